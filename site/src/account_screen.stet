@@ -1,17 +1,18 @@
 // A user's own account.
 import ../../src/account
-import ./layout { Field, Layout }
+import ./layout { Shell }
+import ./parts { Field, Heading }
 
-view AccountScreen() at "/account" in Layout {
-  live is_officer = await Server.account.is_officer()
+view AccountScreen() at "/account" in Shell {
+  <main class="flow narrow">
+    <Heading title="Your password" detail="Choose one that you don't use anywhere else."/>
+    <PasswordForm/>
+  </main>
+}
+
+view PasswordForm() {
   var is_changed = false
 
-  <title>"Your account"</title>
-  <nav class="row">
-    <a href="/">"Back"</a>
-    if @is_officer { <a href="/people">"People"</a> }
-  </nav>
-  <h1>"Your account"</h1>
   <form
     class="card"
     on.submit={

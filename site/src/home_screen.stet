@@ -1,10 +1,14 @@
-// Where someone lands when they sign in.
+// Sends each person to the screen that they start from.
+import router
 import ../../src/account
-import ./layout { Layout }
+import ./layout { Shell }
 
-view HomeScreen() at "/" in Layout {
-  live name = await Server.account.my_name()
+view HomeScreen() at "/" in Shell {
+  live is_officer = await Server.account.is_officer()
 
-  <h1>"Hello, {@name}"</h1>
-  <button on.click={Server.sign_out("/")}>"Sign out"</button>
+  task move_on {
+    router.replace(if @is_officer { "/questions" } else { "/account" })
+  }
+
+  <main></main>
 }

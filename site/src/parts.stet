@@ -1,0 +1,19 @@
+// Small views that many screens use.
+import icons { Icon }
+
+pub view Brand() {
+  <a class="brand" href="/"><Icon name={icons.arrow_left_right}/>"Roommates Both Ways"</a>
+}
+
+// A screen's title, with any buttons beside it.
+pub view Heading(title: Str, detail: Str, children: view()) {
+  <title>{title}</title>
+  <header>
+    <hgroup><h1>{title}</h1><p>{detail}</p></hgroup>
+    children()
+  </header>
+}
+
+// An input and its label. If what's typed is refused, Stet puts the reason after the label, inside
+// the div.
+pub view Field(label: Str, ...input) {<div><label>{label} <input .../></label></div>}
