@@ -1,8 +1,36 @@
 // The questions, as the housing office writes them.
-import server/backend { Staff }
-import ../share/question { Question }
-import ./state { State }
+import calls { Edit, Seen }
+import server/backend { Staff, Tx }
+import ../share/question { Question, Wording }
+import ./state { SavedQuestion, State }
 
-export query list(_: Staff, db: State) -> List<Question> {
-  db.questions.all().map(row => Question { id: row.key(), wording: row.value().wording })
+pub data WrittenQuestion { question: Question }
+
+export query list(_: Staff, db: State) -> List<WrittenQuestion> {
+  db.questions.all().map(row => WrittenQuestion {
+    question: Question { id: row.key(), wording: row.value().wording },
+  })
+}
+
+export mutation add(_: Staff, edit db: State, edit tx: Tx, wording: Wording) -> Text {
+  id = tx.new_id()
+  db.questions.insert(id, SavedQuestion { wording })
+  id
+}
+
+export mutation reword(_: Staff, edit db: State, id: Text, change: Edit<Wording>) -> Wording {
+  var saved = find(db, id)
+  saved.wording = change.over(saved.wording)
+  db.questions.put(id, saved)
+  saved.wording
+}
+
+export mutation delete(_: Staff, edit db: State, seen: Seen<Question>) {
+  id = seen.value.id
+  seen.check_unchanged(Question { id, wording: find(db, id).wording })
+  db.questions.remove(id)
+}
+
+fn find(db: State, id: Str) -> SavedQuestion {
+  db.questions.get(id) else fail calls.not_found("That question has been deleted.")
 }

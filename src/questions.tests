@@ -1,13 +1,81 @@
-import test_tabs
-import server/scenarios
+import test_tabs { BrowserTab, css }
+import server/scenarios { TestClient }
+import ../share/question { Choice, Topic }
 import ./account { joined, signed_in }
 import ./main { play }
 
 with scenarios
 
+// Adds a question whose choices have the ids 0, 1 and so on.
+pub fn ask(officer: TestClient, topic: Topic, prompt: Str, labels: [Str]) -> Question {
+  choices = List.filled_by(labels.size, id => Choice { id, label: labels[id] })
+  wording = Wording { topic, prompt, choices }
+  Question { id: officer.send(Server.questions.add(wording)), wording }
+}
+
+fn begin_question(prompt: Str, first: Str, second: Str) -> BrowserTab {
+  tab = signed_in("admin").open_tab("/questions")
+  tab.click("Write a question")
+  tab.type("Question", prompt)
+  tab.type("Choice 1", first)
+  tab.type("Choice 2", second)
+  tab
+}
+
 test "a new server has no questions, and only an officer can list them" with test_tabs {
   play(() => {
     expect signed_in("admin").open_tab("/questions").is_visible("No questions yet")
     expect joined("ann").send(Server.questions.list()) fails e and e.kind is :forbidden
+  })
+}
+
+test "an officer writes a question, rewords it and deletes it" with test_tabs {
+  play(() => {
+    tab = begin_question("Music?", "Never", "Always")
+    tab.type("Topic", "noise")
+    tab.click("Add a choice")
+    tab.type("Choice 3", "Sometimes")
+    tab.click("Move choice 3")
+    tab.press("arrowup")
+    tab.press("enter")
+    tab.click("Save question")
+    expect tab.texts(css("section h2")) == ["Noise"]
+    expect tab.is_visible("Never · Sometimes · Always")
+
+    tab.click("Edit Music?")
+    tab.type("Question", "Loud music?")
+    tab.click("Remove choice 1")
+    expect tab.is_disabled("Remove choice 1")
+    tab.click("Save question")
+    expect tab.is_visible("Loud music?") and tab.is_visible("Sometimes · Always")
+
+    tab.click("Delete Loud music?")
+    tab.click("Delete it")
+    expect tab.is_visible("No questions yet")
+  })
+}
+
+test "a blank or repeated choice is explained, and what was typed stays" with test_tabs {
+  play(() => {
+    tab = begin_question("Music?", "Never", " ")
+    tab.click("Save question")
+    expect tab.is_visible("Write a choice of up to 80 characters.")
+    tab.type("Choice 2", "never ")
+    tab.click("Save question")
+    expect tab.is_visible("Give 2 to 6 different choices.") and tab.value("Question") == "Music?"
+  })
+}
+
+test "one officer's rewording isn't lost to another whose screen is behind" {
+  play(() => {
+    officer = signed_in("admin")
+    seen = ask(officer, :sleep, "Bedtime?", ["Early", "Late"])
+    (mine, theirs) =
+      (Wording { ..seen.wording, prompt: "A?" }, Wording { ..seen.wording, prompt: "B?" })
+    _ = officer.send(Server.questions.reword(seen.id, Edit.of(seen.wording, mine)))
+    expect officer.send(Server.questions.reword(seen.id, Edit.of(seen.wording, theirs))) fails e
+      and e.code == "changed_elsewhere"
+    expect officer.send(Server.questions.delete(Seen.of(seen))) fails e
+      and e.code == "changed_elsewhere"
   })
 }

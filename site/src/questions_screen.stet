@@ -1,12 +1,71 @@
 // The housing office's list of questions.
-import ../../src/questions
-import ./layout { Layout }
+import calls
+import widgets/dialog
+import ../../share/question { Topic }
+import ../../src/questions { WrittenQuestion }
+import ./layout { Shell }
+import ./parts { Heading }
+import ./question_forms { NewQuestionDialog, RewordDialog }
+import ./topics { TopicHeading }
 
-view QuestionsScreen() at "/questions" in Layout {
+view QuestionsScreen() at "/questions" in Shell {
   live written = await Server.questions.list()
+  var is_adding = false
 
-  <title>"Questions"</title>
-  <h1>"Questions"</h1>
-  if @written.is_empty() { <p class="empty">"No questions yet"</p> }
-  for question in @written { <p>{question.wording.prompt}</p> }
+  <main class="flow">
+    <Heading title="Questions" detail="Every student answers these before they join the list.">
+      <button class="primary" on.click={@is_adding = true}>"Write a question"</button>
+    </Heading>
+    if @written.is_empty() { <p class="empty">"No questions yet"</p> }
+    for topic in Topic.all key topic {
+      <TopicSection
+        topic={topic}
+        written={@written.filter(it => it.question.wording.topic == topic)}
+      />
+    }
+    if @is_adding { <NewQuestionDialog on.close={@is_adding = false}/> }
+  </main>
+}
+
+view TopicSection(topic: Topic, written: [WrittenQuestion]) {
+  if written.is_empty() { return }
+  <section>
+    <TopicHeading topic={topic}/>
+    <ul class="list">
+      for item in written key item.question.id { <QuestionRow written={item}/> }
+    </ul>
+  </section>
+}
+
+view QuestionRow(written: WrittenQuestion) {
+  live wording = written.question.wording
+  live decision = calls.deciding_on(written.question)
+  var is_editing = false
+
+  fn delete() {
+    if await dialog.confirm(
+      "Delete this question?",
+      detail: @wording.prompt,
+      accept: "Delete it",
+      is_destructive: true,
+    ) {
+      await Server.questions.delete(@decision.seen)
+    }
+  }
+
+  <li>
+    <div>
+      <strong>{@wording.prompt}</strong>
+      <small>{@wording.choices.map(choice => choice.label).join(" · ")}</small>
+    </div>
+    <button class="small" aria-label="Edit {@wording.prompt}" on.click={@is_editing = true}>
+      "Edit"
+    </button>
+    <button class="small ghost" aria-label="Delete {@wording.prompt}" on.click={await delete()}>
+      "Delete"
+    </button>
+    if @is_editing {
+      <RewordDialog question={written.question} on.close={@is_editing = false}/>
+    }
+  </li>
 }
