@@ -3,6 +3,7 @@ import calls { Edit, Seen }
 import server/backend { Staff, Tx }
 import ../share/question { Question, Wording }
 import ./state { SavedQuestion, State }
+import ./suggested_questions
 
 pub data WrittenQuestion { question: Question }
 
@@ -16,6 +17,13 @@ export mutation add(_: Staff, edit db: State, edit tx: Tx, wording: Wording) -> 
   id = tx.new_id()
   db.questions.insert(id, SavedQuestion { wording })
   id
+}
+
+export mutation add_suggested(_: Staff, edit db: State, edit tx: Tx) {
+  if db.questions.size() > 0 { fail calls.invalid("Someone has already added questions.") }
+  for wording in suggested_questions.all() {
+    db.questions.insert(tx.new_id(), SavedQuestion { wording })
+  }
 }
 
 export mutation reword(_: Staff, edit db: State, id: Text, change: Edit<Wording>) -> Wording {

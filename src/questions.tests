@@ -1,15 +1,14 @@
 import test_tabs { BrowserTab, css }
 import server/scenarios { TestClient }
-import ../share/question { Choice, Topic }
+import ../share/question { ChoiceLabel, Topic }
 import ./account { joined, signed_in }
 import ./main { play }
 
 with scenarios
 
 // Adds a question whose choices have the ids 0, 1 and so on.
-pub fn ask(officer: TestClient, topic: Topic, prompt: Str, labels: [Str]) -> Question {
-  choices = List.filled_by(labels.size, id => Choice { id, label: labels[id] })
-  wording = Wording { topic, prompt, choices }
+pub fn ask(officer: TestClient, topic: Topic, prompt: Str, labels: List<ChoiceLabel>) -> Question {
+  wording = suggested_questions.wording(topic, prompt, labels)
   Question { id: officer.send(Server.questions.add(wording)), wording }
 }
 
@@ -77,5 +76,17 @@ test "one officer's rewording isn't lost to another whose screen is behind" {
       and e.code == "changed_elsewhere"
     expect officer.send(Server.questions.delete(Seen.of(seen))) fails e
       and e.code == "changed_elsewhere"
+  })
+}
+
+test "the suggested questions cover every topic, and are only added once" with test_tabs {
+  play(() => {
+    officer = signed_in("admin")
+    tab = officer.open_tab("/questions")
+    tab.click("Add the suggested questions")
+    expect tab.texts(css("section h2")) == ["Sleep", "Guests", "Cleaning", "Noise"]
+    expect tab.count(css("section li")) == 12
+    expect officer.send(Server.questions.add_suggested()) fails e
+      and e.message == "Someone has already added questions."
   })
 }

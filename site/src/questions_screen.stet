@@ -16,7 +16,7 @@ view QuestionsScreen() at "/questions" in Shell {
     <Heading title="Questions" detail="Every student answers these before they join the list.">
       <button class="primary" on.click={@is_adding = true}>"Write a question"</button>
     </Heading>
-    if @written.is_empty() { <p class="empty">"No questions yet"</p> }
+    if @written.is_empty() { <NoQuestions/> }
     for topic in Topic.all key topic {
       <TopicSection
         topic={topic}
@@ -25,6 +25,14 @@ view QuestionsScreen() at "/questions" in Shell {
     }
     if @is_adding { <NewQuestionDialog on.close={@is_adding = false}/> }
   </main>
+}
+
+view NoQuestions() {
+  <div class="empty">
+    <h2>"No questions yet"</h2>
+    <p>"Write your own, or start from a dozen about sleep, guests, cleaning and noise."</p>
+    <button on.click={await Server.questions.add_suggested()}>"Add the suggested questions"</button>
+  </div>
 }
 
 view TopicSection(topic: Topic, written: [WrittenQuestion]) {
