@@ -1,0 +1,66 @@
+// How well two students fit. These are plain functions of their answers, and `asked` is always the
+// ids of the questions that count.
+import ../share/answer { Answer }
+
+// One student's answers, by question id.
+pub type Answers = Map<Text, Answer>
+
+pub type Percent = Int where 0 <= it <= 100
+
+// How satisfied each of a pair would be with the other.
+pub data Fit { mine: Percent, theirs: Percent }
+
+pub fn Fit.score(self) -> Percent {
+  // A pair never looks better than it would be for either of them.
+  claim result <= @mine and result <= @theirs
+  claim result == @mine or result == @theirs
+
+  min(@mine, @theirs)
+}
+
+// Returns none if either student fails a deal breaker of the other's.
+pub fn fit(asked: [Text], mine: Answers, theirs: Answers) -> Fit? {
+  claim (result is not none)
+    == (passes_deal_breakers(asked, mine, theirs) and passes_deal_breakers(asked, theirs, mine))
+
+  if rules_out(asked, mine, theirs) or rules_out(asked, theirs, mine) { return none }
+  Fit { mine: satisfaction(asked, mine, theirs), theirs: satisfaction(asked, theirs, mine) }
+}
+
+// For each of the judge's deal breakers, the other student gave an answer that the judge ticked.
+pub spec fn passes_deal_breakers(asked: [Text], judge: Answers, other: Answers) -> Bool {
+  every id in asked {
+    if judge.get(id) is some(wish) and wish.importance is :deal_breaker {
+      other.get(id) is some(given) and wish.could_live_with.has(given.own)
+    }
+  }
+}
+
+pub proof fn is_the_same_both_ways(asked: [Text], first: Answers, second: Answers) {
+  claim fit(asked, first, second)?.score() == fit(asked, second, first)?.score()
+  claim fit(asked, first, second)?.mine == fit(asked, second, first)?.theirs
+}
+
+fn rules_out(asked: [Text], judge: Answers, other: Answers) -> Bool {
+  asked.any(id => judge.get(id)?.importance == :deal_breaker and not suits(id, judge, other))
+}
+
+// A question that the other student hasn't answered yet doesn't suit, since any answer may come.
+fn suits(id: Text, judge: Answers, other: Answers) -> Bool {
+  wish = judge.get(id) else return false
+  given = other.get(id) else return false
+  wish.could_live_with.has(given.own)
+}
+
+// The share of the judge's points that the other student earns. It's rounded down, so that 100
+// means that nothing is wrong.
+fn satisfaction(asked: [Text], judge: Answers, other: Answers) -> Percent {
+  var earned = 0, possible = 0
+  for id in asked {
+    wish = judge.get(id) else continue
+    possible += wish.importance.points
+    if suits(id, judge, other) { earned += wish.importance.points }
+  }
+
+  if possible == 0 { 0 } else { earned * 100 / possible }
+}
