@@ -2,14 +2,16 @@ import server/access_test { Customer }
 import server/scenarios { anonymous }
 import server/two_worlds
 import ./account { joined, signed_in }
+import ./answers { answer }
 import ./main { play }
 import ./people { invited }
+import ./questions { ask }
 
 // This fails if a user can see or change what's another's, or use what's only for officers. It
 // finds each export by itself. What the app is meant to share is listed here.
 test "each route keeps users apart" with scenarios {
   set_time_limit(5m)
-  access_test.run(play, set_up_users, [
+  access_test.run(play_with_question, set_up_users, [
     :shared("/_calls/account/join"),
     :shared("/_calls/reset/*"),
   ])
@@ -36,6 +38,13 @@ const only_for_admins = """
   /_calls/people/set_disabled
   """
 
+fn play_with_question(scene: fn()) {
+  play(() => {
+    _ = ask(signed_in("admin"), :sleep, "Bedtime?", ["Early", "Late"])
+    scene()
+  })
+}
+
 // This is called for each of two users, on one server. If the test can't make an export work, it
 // prints a line to add here, and a release waits for that.
 fn set_up_users(name: Str) -> Customer {
@@ -43,6 +52,8 @@ fn set_up_users(name: Str) -> Customer {
   expect signed_out.post("/_calls/sign_out", "").status() == 204
   ((clerk, _), (leaver, leaver_id)) =
     (invited("clerk-{name}", :officer), invited("left-{name}", :officer))
+  question = copy user.send(Server.answers.mine())[0].question
+  answer(user, question, 0, [0], :a_lot)
   Customer {
     people: [user],
     staff: [copy admin, copy clerk],  // They may see every user's data.

@@ -5,11 +5,13 @@ import ../share/question { Question, Wording }
 import ./state { SavedQuestion, State }
 import ./suggested_questions
 
-pub data WrittenQuestion { question: Question }
+pub data WrittenQuestion { question: Question, is_retired: Bool, answer_count: Int }
 
 export query list(_: Staff, db: State) -> List<WrittenQuestion> {
   db.questions.all().map(row => WrittenQuestion {
     question: Question { id: row.key(), wording: row.value().wording },
+    is_retired: row.value().is_retired,
+    answer_count: db.answer_count(row.key()),
   })
 }
 
@@ -27,7 +29,7 @@ export mutation add_suggested(_: Staff, edit db: State, edit tx: Tx) {
 }
 
 export mutation reword(_: Staff, edit db: State, id: Text, change: Edit<Wording>) -> Wording {
-  var saved = find(db, id)
+  var saved = find_unanswered(db, id)
   saved.wording = change.over(saved.wording)
   db.questions.put(id, saved)
   saved.wording
@@ -35,8 +37,21 @@ export mutation reword(_: Staff, edit db: State, id: Text, change: Edit<Wording>
 
 export mutation delete(_: Staff, edit db: State, seen: Seen<Question>) {
   id = seen.value.id
-  seen.check_unchanged(Question { id, wording: find(db, id).wording })
+  seen.check_unchanged(Question { id, wording: find_unanswered(db, id).wording })
   db.questions.remove(id)
+}
+
+export mutation set_retired(_: Staff, edit db: State, id: Text, is_retired: Bool) {
+  db.questions.put(id, SavedQuestion { ..find(db, id), is_retired })
+}
+
+// New wording would change what the saved answers mean.
+fn find_unanswered(db: State, id: Str) -> SavedQuestion {
+  if db.answer_count(id) > 0 {
+    fail calls.invalid("Someone has already answered that question. Retire it, and write another.")
+  }
+
+  find(db, id)
 }
 
 fn find(db: State, id: Str) -> SavedQuestion {

@@ -1,9 +1,12 @@
 // How well two students fit. These are plain functions of their answers, and `asked` is always the
 // ids of the questions that count.
-import ../share/answer { Answer }
+import ../share/answer { Importance, Ticks }
+
+// This is apart from the page's Answer, so that the compiler refuses any export that would send it.
+pub data SavedAnswer { own: Int, could_live_with: Ticks, importance: Importance }
 
 // One student's answers, by question id.
-pub type Answers = Map<Text, Answer>
+pub type Answers = Map<Text, SavedAnswer>
 
 pub type Percent = Int where 0 <= it <= 100
 

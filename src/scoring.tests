@@ -3,9 +3,9 @@ import ../share/answer { Importance }
 const asked: List<Text> = ["0", "1", "2"]
 
 fn answers(rows: List<(Int, List<Int>, Importance)>) -> Answers {
-  var made = Map<Text, Answer>()
+  var made = Map<Text, SavedAnswer>()
   for at, (own, could_live_with, importance) in rows {
-    made["{at}"] = Answer { own, could_live_with, importance }
+    made["{at}"] = SavedAnswer { own, could_live_with, importance }
   }
 
   made
@@ -44,10 +44,10 @@ type Pick = Int where 0 <= it <= 2
 data Drawn { own: Pick, ticks: (Pick, Pick), importance: Importance }
 
 fn from_drawn(drawn: [Drawn?]) -> Answers {
-  var made = Map<Text, Answer>()
+  var made = Map<Text, SavedAnswer>()
   for at, maybe in drawn {
     Drawn { own, ticks, importance } = maybe else continue
-    made["{at}"] = Answer { own, could_live_with: [ticks.0, ticks.1], importance }
+    made["{at}"] = SavedAnswer { own, could_live_with: [ticks.0, ticks.1], importance }
   }
 
   made

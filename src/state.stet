@@ -1,21 +1,35 @@
-// What the server saves, and the rules that it follows. Rows are held in memory, and each change is
-// synced to a log on disk before the reply is sent.
+// What the server saves. rules.stet has the rules that every change has to follow.
+part rules
+
 import server/members
-import server/saved_state
+import server/private_rows { Private }
+import server/saved_state { Tx }
 import server/store
-import ../share/question { Wording }
+import ../share/question { Question, Wording }
 import ./roles { Role }
+import ./scoring { Answers }
 
 // A form shows the message that follows each `where`.
 pub type UserName = Text
   where not it.is_blank() and it.char_count() <= 100, "Enter a name of up to 100 characters."
 
-pub data SavedQuestion { wording: Wording }
+// A retired question is neither asked nor scored, but its answers are kept.
+pub data SavedQuestion { wording: Wording, is_retired: Bool = false }
+
+pub data AnswerIndexes { question: store.Index<Text> }
+
+pub AnswerIndexes is store.Indexes<Text, Private<Answers>> {
+  fn add_keys(edit self, _student_id: Text, stored: Private<Answers>) {
+    for question_id in stored.read_for_index(@question).keys() { @question.add(question_id) }
+  }
+}
 
 pub type State {
   // By user id. Show these to others, and not email addresses.
   pub names: store.Table<Text, UserName> = store.Table(),
   pub questions: store.Table<Text, SavedQuestion> = store.Table(),  // by id
+  // By student id.
+  pub answers: store.Table<Text, Private<Answers>, store.InMemory, AnswerIndexes> = store.Table(),
 }
 
 pub State is store.Tables
@@ -33,22 +47,23 @@ pub const store_options: saved_state.Options = saved_state.Options {
   },
 }
 
-pub State is saved_state.Stored {
-  keeps_members = true
-  keeps_jobs = true
-  staff_role = Role.officer.rank()  // The lowest rank for an export that takes `Staff`.
-
-  // This runs after every change, whatever made it. If a rule is broken, nothing is saved.
-  fn rules(before: State, after: State, edit tx: saved_state.Tx) {
-    State { names, questions } = after
-    is_officer = tx.role >= Role.officer.rank()
-
-    only_own_name = names.all_changes(before.names, (member_id, _, _) => member_id == tx.user_id)
-    tx.guard_rule("only an officer can set someone else's name", only_own_name or is_officer)
-
-    same_questions = questions.all_changes(before.questions, (_, _, _) => false)
-    kept_authors =
-      tx.keeps_rule("only an officer can write questions", same_questions or is_officer)
-    proved require kept_authors
+// The questions that count, by topic and then in the order that they were written.
+pub fn State.asked_questions(self) -> List<Question> {
+  var asked = List<Question>()
+  for (id, saved) in @questions.all().to_list() {
+    if not saved.is_retired { asked.push(Question { id, wording: saved.wording }) }
   }
+
+  asked.sorted_by(question => Int(question.wording.topic))
+}
+
+pub fn State.answer_count(self, question_id: Str) -> Int {
+  @answers.count_by(it => it.question, question_id)
+}
+
+// A claim in main.stet keeps this from being called except through access.stet and the rules.
+pub fn State.answers_of(self, student_id: Str) -> Answers {
+  stored = @answers.get(student_id) else return Map()
+  stored.read(private_rows.read_as(student_id))
+    else panic("answers are saved under their owner's id")
 }

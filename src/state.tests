@@ -1,6 +1,7 @@
 // These tests break each rule on purpose. The mutations never do, so nothing else would notice if a
 // rule were weakened or removed.
 import ../share/question { Choice }
+import ./scoring { SavedAnswer }
 
 const officer = "olga"
 
@@ -18,6 +19,22 @@ fn bedtime(prompt: Str = "Bedtime?") -> SavedQuestion {
   SavedQuestion { wording: Wording { topic: :sleep, prompt, choices } }
 }
 
+// The answers of someone who can only live with their own bedtime.
+fn insists_on(owner: Str, own: Int) -> Private<Answers> {
+  var answers = Map<Text, SavedAnswer>()
+  answers["bed"] = SavedAnswer { own, could_live_with: [own], importance: :deal_breaker }
+  Private(owner, answers)
+}
+
+// Ann, Bo and Cy go to bed early, and Di goes late.
+fn dorm() -> State {
+  var db = State {}
+  db.questions.put("bed", bedtime())
+  for id in ["ann", "bo", "cy"] { db.answers.put(id, insists_on(id, 0)) }
+  db.answers.put("di", insists_on("di", 1))
+  db
+}
+
 test "only an officer can set someone else's name" {
   expect broken_rule(State {}, each("ann", officer), db => db.names.put("ann", "Ann")) is none
   expect broken_rule(State {}, "bo", db => db.names.put("ann", "Ann"))
@@ -28,4 +45,20 @@ test "only an officer can write questions" {
   expect broken_rule(State {}, officer, db => db.questions.put("bed", bedtime())) is none
   expect broken_rule(State {}, "ann", db => db.questions.put("bed", bedtime()))
     == "only an officer can write questions"
+}
+
+test "only you can change your answers" {
+  rule = "only you can change your answers"
+  expect broken_rule(dorm(), "ann", db => db.answers.put("ann", insists_on("ann", 1))) is none
+  expect broken_rule(dorm(), "bo", db => db.answers.put("ann", insists_on("ann", 1))) == rule
+  expect broken_rule(dorm(), "ann", db => db.answers.put("ann", insists_on("bo", 1))) == rule
+  expect broken_rule(dorm(), officer, db => db.answers.remove("ann")) == rule
+}
+
+test "an answered question isn't reworded or deleted" {
+  rule = "an answered question isn't reworded or deleted"
+  retired = SavedQuestion { ..bedtime(), is_retired: true }
+  expect broken_rule(dorm(), officer, db => db.questions.put("bed", retired)) is none
+  expect broken_rule(dorm(), officer, db => db.questions.put("bed", bedtime(prompt: "Up?"))) == rule
+  expect broken_rule(dorm(), officer, db => db.questions.remove("bed")) == rule
 }

@@ -17,3 +17,8 @@ pub view Heading(title: Str, detail: Str, children: view()) {
 // An input and its label. If what's typed is refused, Stet puts the reason after the label, inside
 // the div.
 pub view Field(label: Str, ...input) {<div><label>{label} <input .../></label></div>}
+
+// A button that each row of a list has. A screen reader also hears which row it's for.
+pub view RowButton(verb: Str, subject: Str, ...button) {
+  <button class="small" aria-label="{verb} {subject}" ...>{verb}</button>
+}

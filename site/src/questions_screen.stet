@@ -4,7 +4,7 @@ import widgets/dialog
 import ../../share/question { Topic }
 import ../../src/questions { WrittenQuestion }
 import ./layout { Shell }
-import ./parts { Heading }
+import ./parts { Heading, RowButton }
 import ./question_forms { NewQuestionDialog, RewordDialog }
 import ./topics { TopicHeading }
 
@@ -13,7 +13,10 @@ view QuestionsScreen() at "/questions" in Shell {
   var is_adding = false
 
   <main class="flow">
-    <Heading title="Questions" detail="Every student answers these before they join the list.">
+    <Heading
+      title="Questions"
+      detail="Every student answers these before they join the list. Once a question has an answer, its wording is fixed."
+    >
       <button class="primary" on.click={@is_adding = true}>"Write a question"</button>
     </Heading>
     if @written.is_empty() { <NoQuestions/> }
@@ -46,34 +49,45 @@ view TopicSection(topic: Topic, written: [WrittenQuestion]) {
 }
 
 view QuestionRow(written: WrittenQuestion) {
-  live wording = written.question.wording
-  live decision = calls.deciding_on(written.question)
+  live question = written.question
+  live prompt = @question.wording.prompt
+  live decision = calls.deciding_on(@question)
   var is_editing = false
 
   fn delete() {
-    if await dialog.confirm(
-      "Delete this question?",
-      detail: @wording.prompt,
-      accept: "Delete it",
-      is_destructive: true,
-    ) {
+    if await dialog.confirm("Delete this question?", accept: "Delete it", is_destructive: true) {
       await Server.questions.delete(@decision.seen)
     }
   }
 
-  <li>
+  fn retire() {
+    detail = "It will stop counting toward scores, even as a deal breaker. You can restore it."
+    if await dialog.confirm("Retire this question?", detail: detail, accept: "Retire it") {
+      await Server.questions.set_retired(@question.id, true)
+    }
+  }
+
+  <li class.muted={written.is_retired}>
     <div>
-      <strong>{@wording.prompt}</strong>
-      <small>{@wording.choices.map(choice => choice.label).join(" · ")}</small>
+      <strong>{@prompt}</strong>
+      <small>{@question.wording.choices.map(choice => choice.label).join(" · ")}</small>
     </div>
-    <button class="small" aria-label="Edit {@wording.prompt}" on.click={@is_editing = true}>
-      "Edit"
-    </button>
-    <button class="small ghost" aria-label="Delete {@wording.prompt}" on.click={await delete()}>
-      "Delete"
-    </button>
+    if written.is_retired { <span class="badge warning">"Retired"</span> }
+    <span class="muted">{written.answer_count.with_noun("answer", "answers")}</span>
+    if written.is_retired {
+      <RowButton
+        verb="Restore"
+        subject={@prompt}
+        on.click={await Server.questions.set_retired(@question.id, false)}
+      />
+    } else if written.answer_count > 0 {
+      <RowButton verb="Retire" subject={@prompt} on.click={await retire()}/>
+    } else {
+      <RowButton verb="Edit" subject={@prompt} on.click={@is_editing = true}/>
+      <RowButton verb="Delete" subject={@prompt} on.click={await delete()}/>
+    }
     if @is_editing {
-      <RewordDialog question={written.question} on.close={@is_editing = false}/>
+      <RewordDialog question={@question} on.close={@is_editing = false}/>
     }
   </li>
 }

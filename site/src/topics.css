@@ -5,8 +5,8 @@
   width: 2rem;
   height: 2rem;
   border-radius: 50%;
-  background: light-dark(oklch(.93 .05 var(--hue)), oklch(.32 .06 var(--hue)));
-  color: light-dark(oklch(.42 .12 var(--hue)), oklch(.86 .09 var(--hue)));
+  background: oklch(.65 .17 var(--hue) / .18);
+  color: oklch(.6 .14 var(--hue));
 }
 .topic-icon :global(svg) { width: 1.05rem; height: 1.05rem }
 .sleep { --hue: 275 }

@@ -1,0 +1,89 @@
+import test_tabs
+import server/scenarios { TestClient, anonymous }
+import ../share/answer { Importance }
+import ../share/question { Wording }
+import ./account { joined, signed_in }
+import ./main { play }
+import ./questions { ask }
+
+with scenarios
+
+// Returns the call that saves this answer over whatever the student has now.
+pub fn answering(
+  student: TestClient,
+  question: Question,
+  given: Answer,
+) -> calls.ExportCall<Answer?> {
+  asked = student.send(Server.answers.mine())
+  saved = asked.first_where(it => it.question.id == question.id)?.answer
+  Server.answers.save(Seen.of(question), Edit.of(saved, some(given)))
+}
+
+pub fn answer(
+  student: TestClient,
+  question: Question,
+  own: Int,
+  could_live_with: List<Int>,
+  importance: Importance,
+) {
+  _ = student.send(answering(student, question, Answer { own, could_live_with, importance }))
+}
+
+fn ask_bedtime() -> Question {
+  ask(signed_in("admin"), :sleep, "Bedtime?", ["Early", "Midnight", "Late"])
+}
+
+test "an answer has to come from a student, and use the question's choices" {
+  play(() => {
+    (bedtime, ann) = (ask_bedtime(), joined("ann"))
+    refusal = "Choose from the answers that the question offers."
+    expect answer(ann, bedtime, 3, [0], :a_lot) fails e and e.message == refusal
+    expect answer(ann, bedtime, 0, [0, 3], :a_lot) fails e and e.message == refusal
+    expect answer(ann, bedtime, 0, [0, 0], :a_lot) fails e and e.message == refusal
+
+    saving = answering(ann, bedtime, Answer { own: 0, could_live_with: [1], importance: :a_lot })
+    expect signed_in("admin").send(saving) fails e and e.kind is :forbidden
+    expect anonymous().send(saving) fails e and e.kind is :signed_out
+    expect ann.send(saving)?.own == 0
+  })
+}
+
+test "an answer to a question that has been reworded meanwhile isn't saved" {
+  play(() => {
+    (bedtime, ann) = (ask_bedtime(), joined("ann"))
+    change = Edit.of(bedtime.wording, Wording { ..bedtime.wording, prompt: "Getting up?" })
+    _ = signed_in("admin").send(Server.questions.reword(bedtime.id, change))
+    expect answer(ann, bedtime, 0, [0], :a_lot) fails e and e.code == "changed_elsewhere"
+  })
+}
+
+test "an answer from an old screen doesn't replace a newer one" {
+  play(() => {
+    (bedtime, ann) = (ask_bedtime(), joined("ann"))
+    late = answering(ann, bedtime, Answer { own: 0, could_live_with: [0], importance: :a_little })
+    answer(ann, bedtime, 0, [0], :deal_breaker)
+    expect ann.send(late) fails e and e.code == "changed_elsewhere"
+  })
+}
+
+test "an answered question can only be retired, and its answers come back with it" with test_tabs {
+  play(() => {
+    (bedtime, ann, officer) = (ask_bedtime(), joined("ann"), signed_in("admin"))
+    answer(ann, bedtime, 1, [0], :a_lot)
+    answer(ann, bedtime, 2, [0], :a_lot)
+    change = Edit.of(bedtime.wording, Wording { ..bedtime.wording, prompt: "Getting up?" })
+    expect officer.send(Server.questions.reword(bedtime.id, change)) fails e
+      and e.message.contains("already answered")
+    expect officer.send(Server.questions.delete(Seen.of(bedtime))) fails e
+      and e.message.contains("already answered")
+
+    tab = officer.open_tab("/questions")
+    expect tab.is_visible("1 answer") and not tab.is_visible("Edit Bedtime?")
+    tab.click("Retire Bedtime?")
+    tab.click("Retire it")
+    expect ann.send(Server.answers.mine()).is_empty()
+    expect answer(ann, bedtime, 0, [0], :a_lot) fails e and e.message.contains("stopped asking")
+    tab.click("Restore Bedtime?")
+    expect ann.send(Server.answers.mine())[0].answer?.own == 2
+  })
+}

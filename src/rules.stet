@@ -1,0 +1,50 @@
+// The rules that every change has to follow, whatever made it. If one is broken, nothing is saved.
+// Each `proved require` has `stet prove` show that no mutation can break its rule.
+part of state
+
+pub State is saved_state.Stored {
+  keeps_members = true
+  keeps_jobs = true
+  staff_role = Role.officer.rank()  // This is the lowest rank for an export that takes `Staff`.
+
+  fn rules(before: State, after: State, edit tx: Tx) {
+    // A new table won't compile until it's listed here, as a reminder to give it rules.
+    State { names: _, questions: _, answers: _ } = after
+
+    tx.guard_rule("only an officer can set someone else's name", keeps_names(before, after, tx))
+
+    kept_answers =
+      tx.keeps_rule("only you can change your answers", keeps_answers(before, after, tx))
+    proved require kept_answers
+
+    kept_authors =
+      tx.keeps_rule("only an officer can write questions", keeps_questions(before, after, tx))
+    proved require kept_authors
+
+    kept_wording =
+      tx.keeps_rule("an answered question isn't reworded or deleted", keeps_wording(before, after))
+    proved require kept_wording
+  }
+}
+
+fn is_by_officer(tx: Tx) -> Bool { tx.role >= Role.officer.rank() }
+
+fn keeps_names(before: State, after: State, tx: Tx) -> Bool {
+  is_by_officer(tx) or after.names.all_changes(before.names, (id, _, _) => id == tx.user_id)
+}
+
+fn keeps_answers(before: State, after: State, tx: Tx) -> Bool {
+  after.answers.all_changes(before.answers, (id, _, row) => {
+    id == tx.user_id and (row is none or row?.owner == id)
+  })
+}
+
+fn keeps_questions(before: State, after: State, tx: Tx) -> Bool {
+  after.questions.all_changes(before.questions, (_, _, _) => is_by_officer(tx))
+}
+
+fn keeps_wording(before: State, after: State) -> Bool {
+  after.questions.all_changes(before.questions, (id, was, now) => {
+    was is none or was?.wording == now?.wording or before.answer_count(id) == 0
+  })
+}
