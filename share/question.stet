@@ -36,3 +36,8 @@ pub fn reads_the_same(first: Str, second: Str) -> Bool {
 pub data Wording { topic: Topic, prompt: Prompt, choices: Choices }
 
 pub data Question { key id: Text, wording: Wording }
+
+// The labels of these choices, in the question's order.
+pub fn Question.labels(self, ids: [Int]) -> Text {
+  @wording.choices.filter(choice => ids.has(choice.id)).map(choice => choice.label).join(" · ")
+}

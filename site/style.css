@@ -20,3 +20,11 @@ h1, h2, h3 { overflow-wrap: anywhere }
 .sign-in-again > .row { order: -1 }
 .sign-in-again::backdrop { background: var(--background) }
 fieldset[name=code] { display: contents }
+
+/* A grid of cards. A card's `card-link` covers all of it, and its `card-foot` stays at the bottom. */
+.cards { display: grid; grid-template-columns: repeat(auto-fill, minmax(min(20rem, 100%), 1fr)); gap: 1rem; padding: 0; list-style: none }
+.cards > li { position: relative; display: flex; flex-direction: column; align-items: stretch; margin: 0; overflow-wrap: anywhere }
+.cards > li:has(.card-link:hover) { border-color: var(--primary) }
+.card-link { color: inherit; font-weight: 600; text-decoration: none }
+.card-link::after { content: ""; position: absolute; inset: 0 }
+.card-foot { margin-top: auto }

@@ -1,4 +1,4 @@
-import test_tabs
+import test_tabs { css, role }
 import server/scenarios { TestClient, anonymous }
 import ../share/answer { Importance }
 import ../share/question { Wording }
@@ -85,5 +85,48 @@ test "an answered question can only be retired, and its answers come back with i
     expect answer(ann, bedtime, 0, [0], :a_lot) fails e and e.message.contains("stopped asking")
     tab.click("Restore Bedtime?")
     expect ann.send(Server.answers.mine())[0].answer?.own == 2
+  })
+}
+
+// ## Through the page
+
+test "a student answers each question in turn, and changes an answer later" with test_tabs {
+  play(() => {
+    _ = ask(signed_in("admin"), :noise, "Music?", ["Quiet", "Loud"])
+    _ = ask_bedtime()
+    tab = joined("ann").open_tab("/answers")
+    tab.click("Answer the next one")
+    expect tab.is_visible("Sleep · Question 1 of 2")
+    tab.click(role(:radio, name: "Midnight"))
+    tab.click(role(:checkbox, name: "Late"))
+    tab.click(role(:checkbox, name: "Early"))
+    tab.click("Deal breaker")
+    tab.click("Save and go on")
+    expect tab.is_visible("Noise · Question 2 of 2")
+    tab.click("All questions")
+    expect tab.has_text(css("hgroup"), "You've answered 1 of 2.")
+    expect tab.texts(css("dd")) == ["Midnight", "Early · Late"]
+    expect tab.texts(css("main .badge")) == ["Deal breaker", "Not answered yet"]
+
+    tab.click("Bedtime?")
+    expect tab.is_checked(role(:radio, name: "Midnight")) and tab.is_checked("Deal breaker")
+    tab.click(role(:checkbox, name: "Late"))
+    tab.click("Save and go on")
+    tab.click("All questions")
+    expect tab.texts(css("dd")) == ["Midnight", "Early"]
+  })
+}
+
+test "an unfinished answer is explained, and isn't saved" with test_tabs {
+  play(() => {
+    (bedtime, ann) = (ask_bedtime(), joined("ann"))
+    tab = ann.open_tab("/answers/{bedtime.id}")
+    tab.click("Save")
+    expect tab.is_visible("Choose your own answer first.")
+    tab.click(role(:radio, name: "Early"))
+    tab.click("Matters a lot")
+    tab.click("Save")
+    expect tab.is_visible("Tick at least one answer that you could live with.")
+    expect ann.send(Server.answers.mine())[0].answer is none
   })
 }

@@ -3,6 +3,8 @@
 import calls { CallError }
 import site
 import ./account_screen
+import ./answer_form
+import ./answers_screen
 import ./home_screen
 import ./layout { Layout }
 import ./parts { Brand }

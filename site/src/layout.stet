@@ -39,12 +39,16 @@ pub view Shell(children: view()) in Layout {
     <header>
       <Brand/>
       <nav>
-        if @is_officer { <OfficerLinks/> }
+        if @is_officer { <OfficerLinks/> } else { <StudentLinks/> }
       </nav>
       <AccountMenu name={@name}/>
     </header>
     children()
   </div>
+}
+
+view StudentLinks() {
+  <NavLink section="answers"><Icon name={icons.list_checks}/>"Answers"</NavLink>
 }
 
 view OfficerLinks() {

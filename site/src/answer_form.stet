@@ -1,0 +1,120 @@
+// Where a student answers one question, and then moves on to the next that's unanswered.
+import calls
+import editing { Draft }
+import router
+import ../../share/answer { Answer, Importance }
+import ../../share/question { Choice }
+import ../../src/answers { AskedQuestion }
+import ./layout { Shell }
+import ./topics { TopicIcon }
+
+view AnswerScreen(id: Text) at "/answers/{id}" in Shell {
+  live asked = await Server.answers.mine()
+  live next = @asked.first_where(it => it.answer is none and it.question.id != id)
+
+  <title>"Your answers"</title>
+  <main class="flow">
+    if @asked.find_where(it => it.question.id == id) is some(at) {
+      wording = @asked[at].question.wording
+      <div class="stack">
+        <p class="row muted">
+          <TopicIcon topic={wording.topic}/>
+          <span>"{wording.topic.title} · Question {at + 1} of {@asked.size}"</span>
+          <progress
+            class="end"
+            aria-label="Answered"
+            max={@asked.size}
+            value={@asked.count(it => it.answer is not none)}
+          ></progress>
+        </p>
+        <h1>{wording.prompt}</h1>
+      </div>
+      <AnswerForm asked={@asked[at]} next_id={@next?.question.id}/>
+    } else {
+      <h1>"That question is no longer asked."</h1>
+      <p><a href="/answers">"Back to your answers"</a></p>
+    }
+  </main>
+}
+
+view AnswerForm(asked: AskedQuestion, next_id: Text?) {
+  live choices = asked.question.wording.choices
+  live decision = calls.deciding_on(asked.question)
+  var draft = Draft.of(asked.answer)
+
+  <form
+    edits={edit @draft}
+    key={asked.question.id}
+    on.submit={
+      await Server.answers.save(@decision.seen, form)
+      if next_id is some(id) { router.push("/answers/{id}") } else { router.push("/answers") }
+    }
+  >
+    <div class="sides">
+      <OwnAnswer choices={@choices} draft={edit @draft}/>
+      <Ticks choices={@choices} draft={edit @draft}/>
+    </div>
+    <HowMuchItMatters draft={edit @draft}/>
+    <footer>
+      <button type="button" class="ghost" on.click={router.push("/answers")}>
+        "All questions"
+      </button>
+      <button class="primary">
+        if next_id is none { "Save" } else { "Save and go on" }
+      </button>
+    </footer>
+  </form>
+}
+
+view OwnAnswer(choices: [Choice], edit draft: Draft<Answer?>) {
+  <fieldset form-part={edit @draft.own}>
+    <legend>"Your own answer" <small>"Your matches see this."</small></legend>
+    for choice in choices {
+      <label class="option">
+        <input type="radio" name="own" value={choice.id} checked={edit @draft.own}/>
+        {choice.label}
+      </label>
+    }
+  </fieldset>
+}
+
+view Ticks(choices: [Choice], edit draft: Draft<Answer?>) {
+  <fieldset form-part={edit @draft.could_live_with}>
+    <legend>
+      "In a roommate, you could live with"
+      <small>"Tick all that would do. Only you see these."</small>
+    </legend>
+    for choice in choices {
+      <label class="option">
+        <input type="checkbox" value={choice.id} checked={edit @draft.could_live_with}/>
+        {choice.label}
+      </label>
+    }
+  </fieldset>
+}
+
+view HowMuchItMatters(edit draft: Draft<Answer?>) {
+  <fieldset form-part={edit @draft.importance}>
+    <legend>"How much does it matter?"</legend>
+    <div class="levels">
+      for importance in Importance.all key importance {
+        <label class="option">
+          <input
+            type="radio"
+            name="importance"
+            aria-label={importance.label}
+            value={importance.name}
+            checked={edit @draft.importance}
+          />
+          <span>
+            {importance.label}
+            <small>
+              {importance.points.with_noun("point", "points")}
+              if importance is :deal_breaker { ", and anyone who fails it is ruled out" }
+            </small>
+          </span>
+        </label>
+      }
+    </div>
+  </fieldset>
+}
