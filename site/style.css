@@ -9,6 +9,7 @@
 }
 
 h1, h2, h3 { overflow-wrap: anywhere }
+.flow > section { border-top: 1px solid var(--border); padding-top: 1.25rem }
 .brand { display: flex; align-items: center; gap: .5rem; color: var(--foreground); font: 700 1.1rem var(--font-heading); text-decoration: none }
 .brand svg { box-sizing: border-box; width: 1.9rem; height: 1.9rem; padding: .4rem; border-radius: .55rem; background: var(--primary); color: var(--primary-foreground) }
 .own-name { max-width: 12rem; overflow: hidden; text-overflow: ellipsis }

@@ -6,6 +6,7 @@ import ./answers { answer }
 import ./main { play }
 import ./people { invited }
 import ./questions { ask }
+import ./listing
 
 // This fails if a user can see or change what's another's, or use what's only for officers. It
 // finds each export by itself. What the app is meant to share is listed here.
@@ -54,6 +55,7 @@ fn set_up_users(name: Str) -> Customer {
     (invited("clerk-{name}", :officer), invited("left-{name}", :officer))
   question = copy user.send(Server.answers.mine())[0].question
   answer(user, question, 0, [0], :a_lot)
+  user.send(Server.listing.join("I'm {name}."))
   Customer {
     people: [user],
     staff: [copy admin, copy clerk],  // They may see every user's data.

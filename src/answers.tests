@@ -29,7 +29,7 @@ pub fn answer(
   _ = student.send(answering(student, question, Answer { own, could_live_with, importance }))
 }
 
-fn ask_bedtime() -> Question {
+pub fn ask_bedtime() -> Question {
   ask(signed_in("admin"), :sleep, "Bedtime?", ["Early", "Midnight", "Late"])
 }
 

@@ -9,7 +9,7 @@ pub State is saved_state.Stored {
 
   fn rules(before: State, after: State, edit tx: Tx) {
     // A new table won't compile until it's listed here, as a reminder to give it rules.
-    State { names: _, questions: _, answers: _ } = after
+    State { names: _, questions: _, answers: _, listed: _ } = after
 
     tx.guard_rule("only an officer can set someone else's name", keeps_names(before, after, tx))
 
@@ -24,6 +24,10 @@ pub State is saved_state.Stored {
     kept_wording =
       tx.keeps_rule("an answered question isn't reworded or deleted", keeps_wording(before, after))
     proved require kept_wording
+
+    kept_listings =
+      tx.keeps_rule("only you can put yourself on the list", keeps_listings(before, after, tx))
+    proved require kept_listings
   }
 }
 
@@ -47,4 +51,8 @@ fn keeps_wording(before: State, after: State) -> Bool {
   after.questions.all_changes(before.questions, (id, was, now) => {
     was is none or was?.wording == now?.wording or before.answer_count(id) == 0
   })
+}
+
+fn keeps_listings(before: State, after: State, tx: Tx) -> Bool {
+  after.listed.all_changes(before.listed, (id, _, listing) => listing is none or id == tx.user_id)
 }

@@ -13,6 +13,8 @@ import ./scoring { Answers }
 pub type UserName = Text
   where not it.is_blank() and it.char_count() <= 100, "Enter a name of up to 100 characters."
 
+pub type Message = Text where it.char_count() <= 280, "Keep it to 280 characters."
+
 // A retired question is neither asked nor scored, but its answers are kept.
 pub data SavedQuestion { wording: Wording, is_retired: Bool = false }
 
@@ -24,12 +26,17 @@ pub AnswerIndexes is store.Indexes<Text, Private<Answers>> {
   }
 }
 
+// A student who is looking for a roommate.
+pub data Listing { intro: Message }
+
 pub type State {
   // By user id. Show these to others, and not email addresses.
   pub names: store.Table<Text, UserName> = store.Table(),
   pub questions: store.Table<Text, SavedQuestion> = store.Table(),  // by id
-  // By student id.
+
+  // These are by student id.
   pub answers: store.Table<Text, Private<Answers>, store.InMemory, AnswerIndexes> = store.Table(),
+  pub listed: store.Table<Text, Listing> = store.Table(),
 }
 
 pub State is store.Tables
@@ -57,6 +64,8 @@ pub fn State.asked_questions(self) -> List<Question> {
   asked.sorted_by(question => Int(question.wording.topic))
 }
 
+pub fn State.asked_ids(self) -> List<Text> { @asked_questions().map(question => question.id) }
+
 pub fn State.answer_count(self, question_id: Str) -> Int {
   @answers.count_by(it => it.question, question_id)
 }
@@ -67,3 +76,5 @@ pub fn State.answers_of(self, student_id: Str) -> Answers {
   stored.read(private_rows.read_as(student_id))
     else panic("answers are saved under their owner's id")
 }
+
+pub fn State.take_off_list(edit self, student_id: Str) { @listed.remove(student_id) }

@@ -26,12 +26,13 @@ fn insists_on(owner: Str, own: Int) -> Private<Answers> {
   Private(owner, answers)
 }
 
-// Ann, Bo and Cy go to bed early, and Di goes late.
+// Ann, Bo and Cy go to bed early, and Di goes late. All four are on the list.
 fn dorm() -> State {
   var db = State {}
   db.questions.put("bed", bedtime())
   for id in ["ann", "bo", "cy"] { db.answers.put(id, insists_on(id, 0)) }
   db.answers.put("di", insists_on("di", 1))
+  for id in ["ann", "bo", "cy", "di"] { db.listed.put(id, Listing { intro: "" }) }
   db
 }
 
@@ -61,4 +62,11 @@ test "an answered question isn't reworded or deleted" {
   expect broken_rule(dorm(), officer, db => db.questions.put("bed", retired)) is none
   expect broken_rule(dorm(), officer, db => db.questions.put("bed", bedtime(prompt: "Up?"))) == rule
   expect broken_rule(dorm(), officer, db => db.questions.remove("bed")) == rule
+}
+
+test "only you can put yourself on the list" {
+  (id, listing) = (each("ann", "ed"), Listing { intro: "Hi" })
+  expect broken_rule(dorm(), id, db => db.listed.put(id, listing)) is none
+  expect broken_rule(dorm(), each("bo", officer), db => db.listed.put(id, listing))
+    == "only you can put yourself on the list"
 }

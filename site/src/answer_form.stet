@@ -17,7 +17,7 @@ view AnswerScreen(id: Text) at "/answers/{id}" in Shell {
     if @asked.find_where(it => it.question.id == id) is some(at) {
       wording = @asked[at].question.wording
       <div class="stack">
-        <p class="row muted">
+        <div class="row muted">
           <TopicIcon topic={wording.topic}/>
           <span>"{wording.topic.title} · Question {at + 1} of {@asked.size}"</span>
           <progress
@@ -26,7 +26,7 @@ view AnswerScreen(id: Text) at "/answers/{id}" in Shell {
             max={@asked.size}
             value={@asked.count(it => it.answer is not none)}
           ></progress>
-        </p>
+        </div>
         <h1>{wording.prompt}</h1>
       </div>
       <AnswerForm asked={@asked[at]} next_id={@next?.question.id}/>
@@ -46,8 +46,9 @@ view AnswerForm(asked: AskedQuestion, next_id: Text?) {
     edits={edit @draft}
     key={asked.question.id}
     on.submit={
+      destination = after_saving(asked, next_id)
       await Server.answers.save(@decision.seen, form)
-      if next_id is some(id) { router.push("/answers/{id}") } else { router.push("/answers") }
+      router.push(destination)
     }
   >
     <div class="sides">
@@ -64,6 +65,13 @@ view AnswerForm(asked: AskedQuestion, next_id: Text?) {
       </button>
     </footer>
   </form>
+}
+
+// Someone who has just finished wants their matches, and someone who is revising wants the rest of
+// their answers.
+fn after_saving(asked: AskedQuestion, next_id: Text?) -> Href {
+  if next_id is some(id) { return "/answers/{id}" }
+  if asked.answer is none { "/matches" } else { "/answers" }
 }
 
 view OwnAnswer(choices: [Choice], edit draft: Draft<Answer?>) {

@@ -48,6 +48,7 @@ pub view Shell(children: view()) in Layout {
 }
 
 view StudentLinks() {
+  <NavLink section="matches"><Icon name={icons.users}/>"Matches"</NavLink>
   <NavLink section="answers"><Icon name={icons.list_checks}/>"Answers"</NavLink>
 }
 

@@ -1,0 +1,15 @@
+ol { display: grid; gap: 1rem; max-width: 44rem; padding: 0; list-style: none }
+li { display: grid; grid-template-columns: auto 1fr; gap: 1rem; margin: 0 }
+h2 { line-height: 2rem }
+.stack { --gap: .6rem }
+progress { width: 100% }
+.step-number {
+  display: grid;
+  place-items: center;
+  width: 2rem;
+  height: 2rem;
+  border-radius: 50%;
+  background: var(--muted);
+  font-weight: 700;
+}
+.done { background: var(--primary); color: var(--primary-foreground) }

@@ -1,0 +1,68 @@
+// What a student who isn't on the list has to do to get on it.
+import icons { Icon }
+import ../../src/listing { Progress }
+import ./parts { Heading }
+
+pub view GettingStarted(progress: Progress) {
+  live is_ready = progress.asked > 0 and progress.next_question is none
+
+  <Heading
+    title="Find your roommate"
+    detail="Other students can't see you until you join the list."
+  />
+  <ol>
+    <Step number={1} title="Say how you live" is_done={@is_ready}>
+      <QuestionProgress progress={progress}/>
+    </Step>
+    <Step number={2} title="Get on the list">
+      <p class="muted">
+        "Your matches will see your name, your introduction and your own answers."
+      </p>
+      if @is_ready { <JoinForm/> }
+    </Step>
+    <Step number={3} title="Ask, or be asked">
+      <p class="muted">
+        "Send requests to the people who suit you. As soon as one is accepted, you're roommates, and you both come off the list."
+      </p>
+    </Step>
+  </ol>
+}
+
+view Step(number: Int, title: Str, is_done: Bool = false, children: view()) {
+  <li class="card">
+    <span class="step-number" class.done={is_done}>
+      if is_done { <Icon name={icons.check}/> } else { "{number}" }
+    </span>
+    <div class="stack"><h2>{title}</h2> children()</div>
+  </li>
+}
+
+view QuestionProgress(progress: Progress) {
+  if progress.asked == 0 {
+    <p class="muted">"The housing office hasn't written any questions yet."</p>
+  } else {
+    <p class="muted">"{progress.answered} of {progress.asked} answered"</p>
+    <progress aria-label="Answered" max={progress.asked} value={progress.answered}></progress>
+  }
+  if progress.next_question is some(id) {
+    <p>
+      <a class="button primary" href="/answers/{id}">
+        if progress.answered == 0 { "Start the questions" } else { "Carry on" }
+      </a>
+    </p>
+  }
+}
+
+view JoinForm() {
+  <form on.submit={await Server.listing.join(form)}>
+    <label>
+      "Introduce yourself (optional)"
+      <textarea
+        name="intro"
+        rows="3"
+        placeholder="What you study, and what you do for fun"
+      ></textarea>
+    </label>
+    <button class="primary">"Join the list"</button>
+  </form>
+}

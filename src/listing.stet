@@ -1,0 +1,56 @@
+// Joining and leaving the list of students who are looking for a roommate.
+import calls { Edit }
+import server/backend { User }
+import ./access
+import ./state { Listing, State }
+
+pub type Intro = state.Message
+
+pub type Standing = off_the_list | listed(intro: Intro)
+
+// `next_question` is the id of the first that the student hasn't answered.
+pub data Progress { standing: Standing, asked: Int, answered: Int, next_question: Text? }
+
+export query progress(user: User, db: State) -> Progress {
+  me = access.student(user)
+  (asked, left) = (db.asked_ids(), unanswered(db, me))
+  Progress {
+    standing: standing(db, me),
+    asked: asked.size,
+    answered: asked.size - left.size,
+    next_question: left.first(),
+  }
+}
+
+export mutation join(user: User, edit db: State, intro: Intro) {
+  me = access.student(user)
+  if db.listed.has(me.id) { fail calls.invalid("You're already on the list.") }
+  if db.asked_ids().is_empty() {
+    fail calls.invalid("The housing office hasn't written any questions yet.")
+  }
+
+  if not unanswered(db, me).is_empty() {
+    fail calls.invalid("Answer every question before you join the list.")
+  }
+
+  db.listed.put(me.id, Listing { intro })
+}
+
+export mutation set_intro(user: User, edit db: State, change: Edit<Intro>) -> Intro {
+  me = access.student(user)
+  saved = db.listed.get(me.id) else fail calls.invalid("You're no longer on the list.")
+  intro = change.over(saved.intro)
+  db.listed.put(me.id, Listing { intro })
+  intro
+}
+
+export mutation leave(user: User, edit db: State) { db.take_off_list(access.student(user).id) }
+
+fn standing(db: State, me: access.Student) -> Standing {
+  if db.listed.get(me.id) is some(listing) { :listed(listing.intro) } else { :off_the_list }
+}
+
+fn unanswered(db: State, me: access.Student) -> List<Text> {
+  answers = access.own_answers(db, me)
+  db.asked_ids().filter(id => not answers.has(id))
+}
