@@ -29,3 +29,14 @@ fieldset[name=code] { display: contents }
 .card-link { color: inherit; font-weight: 600; text-decoration: none }
 .card-link::after { content: ""; position: absolute; inset: 0 }
 .card-foot { margin-top: auto }
+
+/* One color stands for the student who's looking, one for the other, and one for the pair. */
+.mine { --side: var(--primary-text) }
+.theirs { --side: #d9822b }
+:root { --both: #1f9480 }
+
+/* An avatar, a name, and then anything else, such as a score. */
+.person { display: flex; align-items: center; gap: .75rem }
+.person > :nth-child(2) { flex: 1; display: grid; justify-items: start; gap: .15rem; min-width: 0; overflow-wrap: anywhere }
+.person > .avatar { flex: none; width: 2.75rem; height: 2.75rem; font-size: 1rem }
+.person .card-link { font-size: 1.1rem }

@@ -3,7 +3,7 @@
 import calls
 import server/backend { User }
 import ./roles { Role }
-import ./scoring { Answers }
+import ./scoring { Answers, Fit }
 import ./state { State }
 
 pub fn is_officer(user: User) -> Bool { user.role >= Role.officer.rank() }
@@ -19,3 +19,20 @@ pub fn student(user: User) -> Student {
 }
 
 pub fn own_answers(db: State, me: Student) -> Answers { db.answers_of(me.id) }
+
+pub data Candidate { id: Text, fit: Fit }
+
+// Everyone who may be suggested to this student. Of their answers, only the fit gets out.
+pub fn candidates(db: State, me: Student) -> List<Candidate> {
+  claim every found in result { db.fit_between(me.id, found.id) == found.fit }
+  claim every id in db.listed.all().keys() {
+    if db.fit_between(me.id, id) is some(fit) { result.has(Candidate { id, fit }) }
+  }
+
+  if not db.listed.has(me.id) { return [] }
+  (asked, mine) = (db.asked_ids(), db.answers_of(me.id))
+  db.listed.all().keys().filter_map(id => {
+    if id == me.id { return none }
+    some(Candidate { id, fit: try scoring.fit(asked, mine, db.answers_of(id)) })
+  })
+}

@@ -2,7 +2,7 @@ import server/access_test { Customer }
 import server/scenarios { anonymous }
 import server/two_worlds
 import ./account { joined, signed_in }
-import ./answers { answer }
+import ./answers { give_answer }
 import ./main { play }
 import ./people { invited }
 import ./questions { ask }
@@ -15,6 +15,7 @@ test "each route keeps users apart" with scenarios {
   access_test.run(play_with_question, set_up_users, [
     :shared("/_calls/account/join"),
     :shared("/_calls/reset/*"),
+    :shared_reply("/_calls/matches/list"),
   ])
 }
 
@@ -54,7 +55,7 @@ fn set_up_users(name: Str) -> Customer {
   ((clerk, _), (leaver, leaver_id)) =
     (invited("clerk-{name}", :officer), invited("left-{name}", :officer))
   question = copy user.send(Server.answers.mine())[0].question
-  answer(user, question, 0, [0], :a_lot)
+  give_answer(user, question, 0, [0], :a_lot)
   user.send(Server.listing.join("I'm {name}."))
   Customer {
     people: [user],

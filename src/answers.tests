@@ -19,7 +19,7 @@ pub fn answering(
   Server.answers.save(Seen.of(question), Edit.of(saved, some(given)))
 }
 
-pub fn answer(
+pub fn give_answer(
   student: TestClient,
   question: Question,
   own: Int,
@@ -37,9 +37,9 @@ test "an answer has to come from a student, and use the question's choices" {
   play(() => {
     (bedtime, ann) = (ask_bedtime(), joined("ann"))
     refusal = "Choose from the answers that the question offers."
-    expect answer(ann, bedtime, 3, [0], :a_lot) fails e and e.message == refusal
-    expect answer(ann, bedtime, 0, [0, 3], :a_lot) fails e and e.message == refusal
-    expect answer(ann, bedtime, 0, [0, 0], :a_lot) fails e and e.message == refusal
+    expect give_answer(ann, bedtime, 3, [0], :a_lot) fails e and e.message == refusal
+    expect give_answer(ann, bedtime, 0, [0, 3], :a_lot) fails e and e.message == refusal
+    expect give_answer(ann, bedtime, 0, [0, 0], :a_lot) fails e and e.message == refusal
 
     saving = answering(ann, bedtime, Answer { own: 0, could_live_with: [1], importance: :a_lot })
     expect signed_in("admin").send(saving) fails e and e.kind is :forbidden
@@ -53,7 +53,7 @@ test "an answer to a question that has been reworded meanwhile isn't saved" {
     (bedtime, ann) = (ask_bedtime(), joined("ann"))
     change = Edit.of(bedtime.wording, Wording { ..bedtime.wording, prompt: "Getting up?" })
     _ = signed_in("admin").send(Server.questions.reword(bedtime.id, change))
-    expect answer(ann, bedtime, 0, [0], :a_lot) fails e and e.code == "changed_elsewhere"
+    expect give_answer(ann, bedtime, 0, [0], :a_lot) fails e and e.code == "changed_elsewhere"
   })
 }
 
@@ -61,7 +61,7 @@ test "an answer from an old screen doesn't replace a newer one" {
   play(() => {
     (bedtime, ann) = (ask_bedtime(), joined("ann"))
     late = answering(ann, bedtime, Answer { own: 0, could_live_with: [0], importance: :a_little })
-    answer(ann, bedtime, 0, [0], :deal_breaker)
+    give_answer(ann, bedtime, 0, [0], :deal_breaker)
     expect ann.send(late) fails e and e.code == "changed_elsewhere"
   })
 }
@@ -69,8 +69,8 @@ test "an answer from an old screen doesn't replace a newer one" {
 test "an answered question can only be retired, and its answers come back with it" with test_tabs {
   play(() => {
     (bedtime, ann, officer) = (ask_bedtime(), joined("ann"), signed_in("admin"))
-    answer(ann, bedtime, 1, [0], :a_lot)
-    answer(ann, bedtime, 2, [0], :a_lot)
+    give_answer(ann, bedtime, 1, [0], :a_lot)
+    give_answer(ann, bedtime, 2, [0], :a_lot)
     change = Edit.of(bedtime.wording, Wording { ..bedtime.wording, prompt: "Getting up?" })
     expect officer.send(Server.questions.reword(bedtime.id, change)) fails e
       and e.message.contains("already answered")
@@ -82,7 +82,8 @@ test "an answered question can only be retired, and its answers come back with i
     tab.click("Retire Bedtime?")
     tab.click("Retire it")
     expect ann.send(Server.answers.mine()).is_empty()
-    expect answer(ann, bedtime, 0, [0], :a_lot) fails e and e.message.contains("stopped asking")
+    expect give_answer(ann, bedtime, 0, [0], :a_lot) fails e
+      and e.message.contains("stopped asking")
     tab.click("Restore Bedtime?")
     expect ann.send(Server.answers.mine())[0].answer?.own == 2
   })

@@ -1,7 +1,7 @@
 import test_tabs
 import server/scenarios
 import ./account { joined, signed_in }
-import ./answers { answer, ask_bedtime }
+import ./answers { ask_bedtime, give_answer }
 import ./main { play }
 import ./people { invited }
 import ./questions { ask }
@@ -15,7 +15,7 @@ test "a student can't join the list until they've answered every question" with 
     expect tab.is_visible("The housing office hasn't written any questions yet.")
     expect ann.send(Server.listing.join("")) fails e and e.message.contains("any questions yet")
 
-    answer(ann, ask_bedtime(), 0, [0], :a_lot)
+    give_answer(ann, ask_bedtime(), 0, [0], :a_lot)
     for prompt in ["Music?", "Calls?"] {
       _ = ask(signed_in("admin"), :noise, prompt, ["No", "Yes"])
     }
@@ -31,7 +31,7 @@ test "a student can't join the list until they've answered every question" with 
 test "a student joins the list, changes their introduction, and leaves" with test_tabs {
   play(() => {
     ann = joined("ann")
-    answer(ann, ask_bedtime(), 0, [0], :a_lot)
+    give_answer(ann, ask_bedtime(), 0, [0], :a_lot)
     tab = ann.open_tab("/")
     tab.type("Introduce yourself (optional)", "I row.")
     tab.click("Join the list")
@@ -54,7 +54,7 @@ test "a student joins the list, changes their introduction, and leaves" with tes
 test "someone who is disabled, or made an officer, comes off the list" {
   play(() => {
     (admin, (ann, id)) = (signed_in("admin"), invited("ann"))
-    answer(ann, ask_bedtime(), 0, [0], :a_lot)
+    give_answer(ann, ask_bedtime(), 0, [0], :a_lot)
     ann.send(Server.listing.join(""))
     if each(true, false) {
       for is_disabled in [true, false] { admin.send(Server.people.set_disabled(id, is_disabled)) }

@@ -5,6 +5,7 @@ import ./account
 import ./account_mail
 import ./answers
 import ./listing
+import ./matches
 import ./people
 import ./questions
 import ./reset
@@ -22,6 +23,7 @@ pub fn add(edit router: backend.Router) {
   account.add_routes(edit router)
   answers.add_routes(edit router)
   listing.add_routes(edit router)
+  matches.add_routes(edit router)
   people.add_routes(edit router)
   questions.add_routes(edit router)
   reset.add_routes(edit router)

@@ -7,7 +7,7 @@ import server/saved_state { Tx }
 import server/store
 import ../share/question { Question, Wording }
 import ./roles { Role }
-import ./scoring { Answers }
+import ./scoring { Answers, Fit }
 
 // A form shows the message that follows each `where`.
 pub type UserName = Text
@@ -75,6 +75,27 @@ pub fn State.answers_of(self, student_id: Str) -> Answers {
   stored = @answers.get(student_id) else return Map()
   stored.read(private_rows.read_as(student_id))
     else panic("answers are saved under their owner's id")
+}
+
+// Returns none unless these are two students on the list, with no deal breaker between them.
+pub fn State.fit_between(self, first: Str, second: Str) -> Fit? {
+  claim (result is not none)
+    == (first != second
+      and @listed.has(first)
+      and @listed.has(second)
+      and @respects_deal_breakers(first, second))
+
+  if first == second or not @listed.has(first) or not @listed.has(second) { return none }
+  scoring.fit(@asked_ids(), @answers_of(first), @answers_of(second))
+}
+
+pub spec fn State.respects_deal_breakers(self, first: Str, second: Str) -> Bool {
+  scoring.passes_deal_breakers(@asked_ids(), @answers_of(first), @answers_of(second))
+    and scoring.passes_deal_breakers(@asked_ids(), @answers_of(second), @answers_of(first))
+}
+
+pub proof fn both_get_the_same_score(db: State, first: Str, second: Str) {
+  claim db.fit_between(first, second)?.score() == db.fit_between(second, first)?.score()
 }
 
 pub fn State.take_off_list(edit self, student_id: Str) { @listed.remove(student_id) }

@@ -1,12 +1,15 @@
 // A student's first screen, which depends on how far they've got.
 import ../../src/listing
+import ../../src/matches
 import ./getting_started { GettingStarted }
 import ./layout { Shell }
+import ./match_list { Matches, page_size }
 import ./own_listing { ListingButtons }
 import ./parts { Heading }
 
-view MatchesScreen() at "/matches" in Shell {
+view MatchesScreen(edit search: Text = "", edit limit: Size = page_size) at "/matches" in Shell {
   live progress = await Server.listing.progress()
+  live list = await Server.matches.list(@search, @limit)
 
   <main class="flow">
     match @progress.standing {
@@ -19,6 +22,7 @@ view MatchesScreen() at "/matches" in Shell {
           <ListingButtons intro={intro}/>
         </Heading>
         if @progress.next_question is some(id) { <NewQuestionAlert id={id}/> }
+        <Matches list={@list} search={edit @search} limit={edit @limit}/>
       }
     }
   </main>

@@ -1,0 +1,56 @@
+// The people who are suggested to a student.
+import text_search
+import server/backend { User }
+import ./access
+import ./account
+import ./scoring { Fit }
+import ./state { State }
+
+// `for_me` is how satisfied the student who's looking would be, and `for_them` is the other's.
+pub data Scores { pair: Int, for_me: Int, for_them: Int }
+
+pub data Match { key id: Text, name: Text, intro: Text, scores: Scores }
+
+// `found` counts all who fit the search, and `ruled_out` those whom a deal breaker hides.
+pub data MatchList { best: List<Match>, found: Int, ruled_out: Int }
+
+export query list(user: User, db: State, search: Text, limit: Size) -> MatchList {
+  claim if succeeds {
+    every shown in result.best {
+      db.respects_deal_breakers(user.id, shown.id) and db.listed.has(shown.id)
+    }
+  }
+
+  claim if succeeds {
+    every shown in result.best {
+      db.fit_between(user.id, shown.id)?.score() == shown.scores.pair
+    }
+  }
+
+  claim if succeeds {
+    every i in 1..result.best.size { result.best[i - 1].scores.pair >= result.best[i].scores.pair }
+  }
+
+  candidates = access.candidates(db, access.student(user))
+  var found =
+    candidates.filter(it => text_search.contains(account.name_of(db, it.id), search.trim()))
+  found.sort_by(it => -it.fit.score())
+  MatchList {
+    best: found[..min(limit, found.size)].map(it => describe(db, it.id, it.fit)),
+    found: found.size,
+    ruled_out: if db.listed.has(user.id) { db.listed.size() - 1 - candidates.size } else { 0 },
+  }
+}
+
+pub fn scores(fit: Fit) -> Scores {
+  Scores { pair: fit.score(), for_me: fit.mine, for_them: fit.theirs }
+}
+
+fn describe(db: State, id: Str, fit: Fit) -> Match {
+  Match {
+    id,
+    name: account.name_of(db, id),
+    intro: db.listed.get(id)?.intro else "",
+    scores: scores(fit),
+  }
+}

@@ -1,0 +1,88 @@
+import test_tabs { css }
+import server/scenarios { becomes_true }
+import ./account { joined }
+import ./answers { give_answer }
+import ./dorm { Dorm, Resident, open_dorm }
+import ./listing
+import ./main { play }
+import ./questions { ask }
+
+with scenarios
+
+pub fn suggested_to(student: Resident) -> List<Text> {
+  student.client.send(Server.matches.list("", 99)).best.map(it => "{it.name} {it.scores.pair}")
+}
+
+test "each list goes by the lower score, and leaves out deal breakers both ways" {
+  play(() => {
+    Dorm { ann, bo, cy, di, ed, .. } = open_dorm()
+    expect suggested_to(ann) == ["cy 66", "bo 40"]
+    expect suggested_to(bo) == ["ed 100", "di 60", "ann 40", "cy 20"]
+    expect suggested_to(cy) == ["ann 66", "di 57", "bo 20"]
+    expect suggested_to(di) == ["ed 71", "bo 60", "cy 57"]
+    expect suggested_to(ed) == ["bo 100", "di 71"]
+
+    first = bo.client.send(Server.matches.list("", 1))
+    expect first.best.map(it => it.name) == ["ed"] and first.found == 4
+  })
+}
+
+test "someone who is off the list sees nobody, and nobody sees them" {
+  play(() => {
+    Dorm { officer, ann, cy, .. } = open_dorm()
+    cy.client.send(Server.listing.leave())
+    expect suggested_to(ann) == ["bo 40"] and suggested_to(cy).is_empty()
+    expect joined("flo").send(Server.matches.list("", 9))
+      == MatchList { best: [], found: 0, ruled_out: 0 }
+    expect officer.send(Server.matches.list("", 9)) fails e and e.kind is :forbidden
+  })
+}
+
+test "a new deal breaker hides everyone who hasn't answered it, until it's retired" with test_tabs {
+  play(() => {
+    Dorm { officer, ann, cy, .. } = open_dorm()
+    dishes = ask(officer, :cleaning, "Dishes?", ["Now", "Later"])
+    expect suggested_to(ann) == ["cy 66", "bo 40"]
+    give_answer(ann.client, dishes, 0, [0], :deal_breaker)
+    expect ann.client.open_tab("/").is_visible("No matches yet")
+    expect suggested_to(cy) == ["di 57", "bo 20"]
+    expect cy.client.open_tab("/").is_visible("Answer it now")
+
+    give_answer(cy.client, dishes, 0, [0], :a_little)
+    expect suggested_to(ann) == ["cy 78"]
+    officer.send(Server.questions.set_retired(dishes.id, true))
+    expect suggested_to(ann) == ["cy 66", "bo 40"]
+  })
+}
+
+// ## Through the page
+
+test "the list shows each score, both sides of it, and how many are ruled out" with test_tabs {
+  play(() => {
+    tab = open_dorm().ann.client.open_tab("/")
+    expect tab.texts(css(".card-link")) == ["cy", "bo"]
+    expect tab.texts(css(".score")) == ["66%", "40%"]
+    expect tab.texts(css(".sides b")) == ["66%", "85%", "100%", "40%"]
+    expect tab.is_visible("2 matches · 2 ruled out by a deal breaker")
+
+    tab.type("Find by name", "BO")
+    expect becomes_true(5s, () => tab.texts(css(".card-link")) == ["bo"])
+    expect tab.is_visible("I'm bo.")
+    expect tab.attribute(css(".score .arc"), "stroke-dasharray") == "40 100"
+    expect tab.attribute(css(".mine progress"), "value") == "100"
+    expect tab.attribute(css(".theirs progress"), "value") == "40"
+  })
+}
+
+test "both open screens move to the same new score when one student changes an answer"
+    with test_tabs {
+  play(() => {
+    Dorm { ann, cy, music, .. } = open_dorm()
+    tabs = [ann.client.open_tab("/matches?search=cy"), cy.client.open_tab("/matches?search=ann")]
+    for tab in tabs { expect tab.texts(css(".score")) == ["66%"] }
+    give_answer(ann.client, music, 0, [0, 1], :a_lot)
+    for tab in tabs {
+      expect becomes_true(15s, () => tab.texts(css(".score")) == ["85%"])
+    }
+  })
+}
