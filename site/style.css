@@ -40,3 +40,8 @@ fieldset[name=code] { display: contents }
 .person > :nth-child(2) { flex: 1; display: grid; justify-items: start; gap: .15rem; min-width: 0; overflow-wrap: anywhere }
 .person > .avatar { flex: none; width: 2.75rem; height: 2.75rem; font-size: 1rem }
 .person .card-link { font-size: 1.1rem }
+
+/* The card at the top of a match's screen, or a roommate's. */
+.profile { display: flex; flex-wrap: wrap; align-items: center; gap: 1.25rem 2rem; padding: 1.5rem; overflow-wrap: anywhere }
+.profile > .stack { flex: 1 1 14rem }
+.profile > .stack:first-child { flex: 3 1 20rem }

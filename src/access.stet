@@ -36,3 +36,18 @@ pub fn candidates(db: State, me: Student) -> List<Candidate> {
     some(Candidate { id, fit: try scoring.fit(asked, mine, db.answers_of(id)) })
   })
 }
+
+// Returns none unless the other student is a match.
+pub fn fit_with(db: State, me: Student, other_id: Str) -> Fit? { db.fit_between(me.id, other_id) }
+
+// The part of an answer that others may see.
+pub data Habit { question_id: Text, choice: Int }
+
+pub fn habits_of(db: State, me: Student, other_id: Str) -> List<Habit> {
+  claim if not result.is_empty() { db.fit_between(me.id, other_id) is not none }
+
+  if fit_with(db, me, other_id) is none { return [] }
+  answers = db.answers_of(other_id)
+  db.asked_ids()
+    .filter_map(id => answers.get(id).map(it => Habit { question_id: id, choice: it.own }))
+}

@@ -16,6 +16,8 @@ test "each route keeps users apart" with scenarios {
     :shared("/_calls/account/join"),
     :shared("/_calls/reset/*"),
     :shared_reply("/_calls/matches/list"),
+    :shared_input("/_calls/matches/one", "id"),
+    :shared_input("/_calls/matches/habits", "id"),
   ])
 }
 

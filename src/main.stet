@@ -18,7 +18,12 @@ import ./routes
 import ./state { database }
 
 // Only these can look inside a student's saved answers.
-claim never uses private_rows.read_as except [access.own_answers, access.candidates]
+claim never uses private_rows.read_as except [
+  access.own_answers,
+  access.candidates,
+  access.fit_with,
+  access.habits_of,
+]
 
 fn main() {
   system.private_file_modes()  // so that this machine's other users can't read what it saves

@@ -42,6 +42,16 @@ export query list(user: User, db: State, search: Text, limit: Size) -> MatchList
   }
 }
 
+export query one(user: User, db: State, id: Text) -> Match? {
+  access.fit_with(db, access.student(user), id).map(fit => describe(db, id, fit))
+}
+
+pub type Habit = access.Habit
+
+export query habits(user: User, db: State, id: Text) -> List<Habit> {
+  access.habits_of(db, access.student(user), id)
+}
+
 pub fn scores(fit: Fit) -> Scores {
   Scores { pair: fit.score(), for_me: fit.mine, for_them: fit.theirs }
 }

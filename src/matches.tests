@@ -55,6 +55,17 @@ test "a new deal breaker hides everyone who hasn't answered it, until it's retir
   })
 }
 
+test "knowing someone's id doesn't show them to a student who isn't their match" with test_tabs {
+  play(() => {
+    Dorm { ann, cy, di, ed, .. } = open_dorm()
+    cy.client.send(Server.listing.leave())
+    for id in [copy ann.id, cy.id, di.id, ed.id, "nobody"] {
+      expect ann.client.send(Server.matches.habits(id)).is_empty()
+      expect ann.client.open_tab("/matches/{id}").is_visible("This isn't one of your matches")
+    }
+  })
+}
+
 // ## Through the page
 
 test "the list shows each score, both sides of it, and how many are ruled out" with test_tabs {
@@ -84,5 +95,23 @@ test "both open screens move to the same new score when one student changes an a
     for tab in tabs {
       expect becomes_true(15s, () => tab.texts(css(".score")) == ["85%"])
     }
+  })
+}
+
+test "a match's screen shows both answers, and points that add up to your side" with test_tabs {
+  play(() => {
+    Dorm { ann, cy, .. } = open_dorm()
+    tab = ann.client.open_tab("/")
+    tab.click("cy")
+    expect tab.texts(css(".score")) == ["66%"] and tab.texts(css(".sides b")) == ["66%", "85%"]
+    expect tab.is_visible("You'd be the less satisfied, so your side sets the score.")
+    expect tab.texts(css(".mine dd")) == ["Early", "Rarely", "Quiet"]
+    expect tab.texts(css(".theirs dd")) == ["Early", "Rarely", "Loud"]
+    expect tab.texts(css(".card-foot .badge")) == ["Suits you", "Suits you", "Talk about this"]
+    expect tab.texts(css(".card-foot small")) == ["5 of 5 points", "1 of 1 point", "0 of 3 points"]
+
+    other = cy.client.open_tab("/matches/{ann.id}")
+    expect other.texts(css(".score")) == ["66%"] and other.texts(css(".sides b")) == ["85%", "66%"]
+    expect other.is_visible("They'd be the less satisfied, so their side sets the score.")
   })
 }

@@ -6,6 +6,7 @@ import ./account_screen
 import ./answer_form
 import ./answers_screen
 import ./home_screen
+import ./match_screen
 import ./matches_screen
 import ./layout { Layout }
 import ./parts { Brand }
