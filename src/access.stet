@@ -4,7 +4,7 @@ import calls
 import server/backend { User }
 import ./roles { Role }
 import ./scoring { Answers, Fit }
-import ./state { State }
+import ./state { SavedRequest, State }
 
 pub fn is_officer(user: User) -> Bool { user.role >= Role.officer.rank() }
 
@@ -50,4 +50,9 @@ pub fn habits_of(db: State, me: Student, other_id: Str) -> List<Habit> {
   answers = db.answers_of(other_id)
   db.asked_ids()
     .filter_map(id => answers.get(id).map(it => Habit { question_id: id, choice: it.own }))
+}
+
+// The requests that this student has sent or received, each with its key.
+pub fn own_requests(db: State, me: Student) -> List<((Text, Text), SavedRequest)> {
+  db.requests.all_with_key(it => it.student, me.id).to_list()
 }

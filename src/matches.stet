@@ -56,7 +56,7 @@ pub fn scores(fit: Fit) -> Scores {
   Scores { pair: fit.score(), for_me: fit.mine, for_them: fit.theirs }
 }
 
-fn describe(db: State, id: Str, fit: Fit) -> Match {
+pub fn describe(db: State, id: Str, fit: Fit) -> Match {
   Match {
     id,
     name: account.name_of(db, id),

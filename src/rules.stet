@@ -9,7 +9,7 @@ pub State is saved_state.Stored {
 
   fn rules(before: State, after: State, edit tx: Tx) {
     // A new table won't compile until it's listed here, as a reminder to give it rules.
-    State { names: _, questions: _, answers: _, listed: _ } = after
+    State { names: _, questions: _, answers: _, listed: _, requests: _ } = after
 
     tx.guard_rule("only an officer can set someone else's name", keeps_names(before, after, tx))
 
@@ -28,6 +28,16 @@ pub State is saved_state.Stored {
     kept_listings =
       tx.keeps_rule("only you can put yourself on the list", keeps_listings(before, after, tx))
     proved require kept_listings
+
+    kept_requests = tx.keeps_rule(
+      "only you can ask in your name, and only a match",
+      keeps_requests(before, after, tx),
+    )
+    proved require kept_requests
+
+    kept_refusals =
+      tx.keeps_rule("only whoever declined can take it back", keeps_refusals(before, after, tx))
+    proved require kept_refusals
   }
 }
 
@@ -55,4 +65,17 @@ fn keeps_wording(before: State, after: State) -> Bool {
 
 fn keeps_listings(before: State, after: State, tx: Tx) -> Bool {
   after.listed.all_changes(before.listed, (id, _, listing) => listing is none or id == tx.user_id)
+}
+
+fn keeps_requests(before: State, after: State, tx: Tx) -> Bool {
+  after.requests.all_changes(before.requests, ((sender, recipient), _, request) => {
+    request?.status != :pending
+      or (sender == tx.user_id and before.fit_between(sender, recipient) is not none)
+  })
+}
+
+fn keeps_refusals(before: State, after: State, tx: Tx) -> Bool {
+  after.requests.all_changes(before.requests, ((_, recipient), was, _) => {
+    was?.status != :declined or recipient == tx.user_id
+  })
 }

@@ -29,6 +29,20 @@ pub AnswerIndexes is store.Indexes<Text, Private<Answers>> {
 // A student who is looking for a roommate.
 pub data Listing { intro: Message }
 
+// A pending request is closed when either of its students comes off the list.
+pub type RequestStatus = pending | withdrawn | declined | closed
+
+pub data SavedRequest { note: Message, sent_at: Moment, status: RequestStatus }
+
+pub data RequestIndexes { student: store.Index<Text> }
+
+pub RequestIndexes is store.Indexes<(Text, Text), SavedRequest> {
+  fn add_keys(edit self, key: (Text, Text), _request: SavedRequest) {
+    @student.add(key.0)
+    @student.add(key.1)
+  }
+}
+
 pub type State {
   // By user id. Show these to others, and not email addresses.
   pub names: store.Table<Text, UserName> = store.Table(),
@@ -37,6 +51,10 @@ pub type State {
   // These are by student id.
   pub answers: store.Table<Text, Private<Answers>, store.InMemory, AnswerIndexes> = store.Table(),
   pub listed: store.Table<Text, Listing> = store.Table(),
+
+  // By the ids of the sender and the recipient.
+  pub requests: store.Table<(Text, Text), SavedRequest, store.InMemory, RequestIndexes> =
+    store.Table(),
 }
 
 pub State is store.Tables
@@ -98,4 +116,19 @@ pub proof fn both_get_the_same_score(db: State, first: Str, second: Str) {
   claim db.fit_between(first, second)?.score() == db.fit_between(second, first)?.score()
 }
 
-pub fn State.take_off_list(edit self, student_id: Str) { @listed.remove(student_id) }
+pub fn State.request_status(self, sender: Str, recipient: Str) -> RequestStatus? {
+  @requests.get((sender, recipient))?.status
+}
+
+pub fn State.set_request_status(edit self, sender: Str, recipient: Str, status: RequestStatus) {
+  _ = @requests.update((sender, recipient), request => { request.status = status })
+}
+
+pub fn State.take_off_list(edit self, student_id: Str) {
+  @listed.remove(student_id)
+  for (sender, recipient) in @requests.all_with_key(it => it.student, student_id).keys() {
+    if @request_status(sender, recipient) == :pending {
+      @set_request_status(sender, recipient, :closed)
+    }
+  }
+}

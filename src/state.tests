@@ -70,3 +70,23 @@ test "only you can put yourself on the list" {
   expect broken_rule(dorm(), each("bo", officer), db => db.listed.put(id, listing))
     == "only you can put yourself on the list"
 }
+
+fn put_request(edit db: State, sender: Str, recipient: Str, status: RequestStatus) {
+  db.requests.put((sender, recipient), SavedRequest { note: "", sent_at: Moment.epoch(), status })
+}
+
+test "only you can ask in your name, and only a match" {
+  rule = "only you can ask in your name, and only a match"
+  expect broken_rule(dorm(), "ann", db => put_request(edit db, "ann", "bo", :pending)) is none
+  expect broken_rule(dorm(), "bo", db => put_request(edit db, "ann", "bo", :pending)) == rule
+  recipient = each("ann", "di", "nobody")
+  expect broken_rule(dorm(), "ann", db => put_request(edit db, "ann", recipient, :pending)) == rule
+}
+
+test "only whoever declined can take it back" {
+  var declined = dorm()
+  put_request(edit declined, "ann", "bo", :declined)
+  expect broken_rule(declined, "bo", db => put_request(edit db, "ann", "bo", :closed)) is none
+  expect broken_rule(declined, "ann", db => put_request(edit db, "ann", "bo", :pending))
+    == "only whoever declined can take it back"
+}

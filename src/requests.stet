@@ -1,0 +1,89 @@
+// Asking someone to be your roommate, and answering those who have asked you.
+import calls { Seen }
+import server/backend { Tx, User }
+import ./access { Student }
+import ./account
+import ./matches { Match }
+import ./state { SavedRequest, State }
+
+pub type Note = state.Message
+pub type Status = state.RequestStatus
+
+// A request, as one of its two students sees it. It has a `score` while it can be accepted.
+pub data Request {
+  other_id: Text,
+  name: Text,
+  is_incoming: Bool,
+  note: Text,
+  sent_at: Moment,
+  status: Status,
+  score: Int?,
+}
+
+// The newest come first.
+export query mine(user: User, db: State) -> List<Request> {
+  me = access.student(user)
+  shown = access.own_requests(db, me).map(((key, saved)) => describe(db, me, key, saved))
+  shown.sorted_by(request => request.sent_at).reversed()
+}
+
+export mutation send(user: User, edit db: State, edit tx: Tx, seen: Seen<Match>, note: Note) {
+  (me, id) = (access.student(user), seen.value.id)
+  fit = access.fit_with(db, me, id) else fail calls.invalid(no_longer_a_match)
+  seen.check_unchanged(matches.describe(db, id, fit))
+  (sent, received) = (db.request_status(me.id, id), db.request_status(id, me.id))
+  if reason_not_to_ask(sent, received) is some(reason) { fail calls.invalid(reason) }
+
+  // Asking someone takes back your own no, or two who had each declined could never be paired.
+  if received == :declined { db.set_request_status(id, me.id, :closed) }
+  db.requests.put((me.id, id), SavedRequest { note, sent_at: tx.now, status: :pending })
+}
+
+const no_longer_a_match = "You two are no longer a match. One of you has found a roommate, left the list or changed an answer."
+
+table reason_not_to_ask(sent: Status?, received: Status?) -> Str? {
+  _               | some(:pending) => "They've already asked you, so you only have to accept."
+  some(:pending)  | _              => "You've already asked them."
+  some(:declined) | _              => "They've declined, so you can't ask them again."
+  _               | _              => none
+}
+
+export mutation withdraw(user: User, edit db: State, seen: Seen<Request>) {
+  (me, id) = (access.student(user), seen.value.other_id)
+  seen.check_unchanged(waiting_request(db, me, (me.id, id)))
+  db.set_request_status(me.id, id, :withdrawn)
+}
+
+export mutation decline(user: User, edit db: State, seen: Seen<Request>) {
+  (me, id) = (access.student(user), seen.value.other_id)
+  seen.check_unchanged(waiting_request(db, me, (id, me.id)))
+  db.set_request_status(id, me.id, :declined)
+}
+
+fn waiting_request(db: State, me: Student, key: (Text, Text)) -> Request {
+  saved = db.requests.get(key) else fail calls.not_found("There's no such request.")
+  if reason_it_ended(saved.status) is some(reason) { fail calls.invalid(reason) }
+  describe(db, me, key, saved)
+}
+
+table reason_it_ended(status: Status) -> Str? {
+  :pending   => none
+  :withdrawn => "That request has been withdrawn."
+  :declined  => "That request has been declined."
+  :closed    => "That request is closed, since one of you has found a roommate or left the list."
+}
+
+fn describe(db: State, me: Student, key: (Text, Text), saved: SavedRequest) -> Request {
+  (sender, recipient) = key
+  is_incoming = recipient == me.id
+  other_id = if is_incoming { sender } else { recipient }
+  Request {
+    other_id,
+    name: account.name_of(db, other_id),
+    is_incoming,
+    note: saved.note,
+    sent_at: saved.sent_at,
+    status: saved.status,
+    score: if saved.status is :pending { access.fit_with(db, me, other_id)?.score() } else { none },
+  }
+}
