@@ -44,9 +44,11 @@ pub fn fit_with(db: State, me: Student, other_id: Str) -> Fit? { db.fit_between(
 pub data Habit { question_id: Text, choice: Int }
 
 pub fn habits_of(db: State, me: Student, other_id: Str) -> List<Habit> {
-  claim if not result.is_empty() { db.fit_between(me.id, other_id) is not none }
+  claim if not result.is_empty() {
+    db.fit_between(me.id, other_id) is not none or db.roommate_of(me.id) == other_id
+  }
 
-  if fit_with(db, me, other_id) is none { return [] }
+  if fit_with(db, me, other_id) is none and db.roommate_of(me.id) != other_id { return [] }
   answers = db.answers_of(other_id)
   db.asked_ids()
     .filter_map(id => answers.get(id).map(it => Habit { question_id: id, choice: it.own }))

@@ -2,11 +2,14 @@
 import calls { Edit }
 import server/backend { User }
 import ./access
+import ./account
 import ./state { Listing, State }
 
 pub type Intro = state.Message
 
-pub type Standing = off_the_list | listed(intro: Intro)
+pub data Roommate { id: Text, name: Text, score: Int, since: Moment }
+
+pub type Standing = off_the_list | listed(intro: Intro) | paired(roommate: Roommate)
 
 // `next_question` is the id of the first that the student hasn't answered.
 pub data Progress { standing: Standing, asked: Int, answered: Int, next_question: Text? }
@@ -24,6 +27,7 @@ export query progress(user: User, db: State) -> Progress {
 
 export mutation join(user: User, edit db: State, intro: Intro) {
   me = access.student(user)
+  if db.pairings.has(me.id) { fail calls.invalid("You already have a roommate.") }
   if db.listed.has(me.id) { fail calls.invalid("You're already on the list.") }
   if db.asked_ids().is_empty() {
     fail calls.invalid("The housing office hasn't written any questions yet.")
@@ -47,7 +51,9 @@ export mutation set_intro(user: User, edit db: State, change: Edit<Intro>) -> In
 export mutation leave(user: User, edit db: State) { db.take_off_list(access.student(user).id) }
 
 fn standing(db: State, me: access.Student) -> Standing {
-  if db.listed.get(me.id) is some(listing) { :listed(listing.intro) } else { :off_the_list }
+  if db.listed.get(me.id) is some(listing) { return :listed(listing.intro) }
+  state.Pairing { roommate: id, score, since } = db.pairings.get(me.id) else return :off_the_list
+  :paired(Roommate { id, name: account.name_of(db, id), score, since })
 }
 
 fn unanswered(db: State, me: access.Student) -> List<Text> {

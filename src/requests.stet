@@ -1,4 +1,4 @@
-// Asking someone to be your roommate, and answering those who have asked you.
+// Asking someone to be your roommate, taking that back, and saying no. pairing.stet has the yes.
 import calls { Seen }
 import server/backend { Tx, User }
 import ./access { Student }
@@ -39,7 +39,7 @@ export mutation send(user: User, edit db: State, edit tx: Tx, seen: Seen<Match>,
   db.requests.put((me.id, id), SavedRequest { note, sent_at: tx.now, status: :pending })
 }
 
-const no_longer_a_match = "You two are no longer a match. One of you has found a roommate, left the list or changed an answer."
+pub const no_longer_a_match = "You two are no longer a match. One of you has found a roommate, left the list or changed an answer."
 
 table reason_not_to_ask(sent: Status?, received: Status?) -> Str? {
   _               | some(:pending) => "They've already asked you, so you only have to accept."
@@ -60,7 +60,7 @@ export mutation decline(user: User, edit db: State, seen: Seen<Request>) {
   db.set_request_status(id, me.id, :declined)
 }
 
-fn waiting_request(db: State, me: Student, key: (Text, Text)) -> Request {
+pub fn waiting_request(db: State, me: Student, key: (Text, Text)) -> Request {
   saved = db.requests.get(key) else fail calls.not_found("There's no such request.")
   if reason_it_ended(saved.status) is some(reason) { fail calls.invalid(reason) }
   describe(db, me, key, saved)
@@ -70,6 +70,7 @@ table reason_it_ended(status: Status) -> Str? {
   :pending   => none
   :withdrawn => "That request has been withdrawn."
   :declined  => "That request has been declined."
+  :accepted  => "That request has already been accepted."
   :closed    => "That request is closed, since one of you has found a roommate or left the list."
 }
 

@@ -6,6 +6,7 @@ import ./account_mail
 import ./answers
 import ./listing
 import ./matches
+import ./pairing
 import ./people
 import ./questions
 import ./requests
@@ -25,6 +26,7 @@ pub fn add(edit router: backend.Router) {
   answers.add_routes(edit router)
   listing.add_routes(edit router)
   matches.add_routes(edit router)
+  pairing.add_routes(edit router)
   people.add_routes(edit router)
   questions.add_routes(edit router)
   requests.add_routes(edit router)

@@ -9,7 +9,7 @@ pub State is saved_state.Stored {
 
   fn rules(before: State, after: State, edit tx: Tx) {
     // A new table won't compile until it's listed here, as a reminder to give it rules.
-    State { names: _, questions: _, answers: _, listed: _, requests: _ } = after
+    State { names: _, questions: _, answers: _, listed: _, pairings: _, requests: _ } = after
 
     tx.guard_rule("only an officer can set someone else's name", keeps_names(before, after, tx))
 
@@ -38,8 +38,47 @@ pub State is saved_state.Stored {
     kept_refusals =
       tx.keeps_rule("only whoever declined can take it back", keeps_refusals(before, after, tx))
     proved require kept_refusals
+
+    kept_consent = tx.keeps_rule(
+      "a pairing takes a request and its acceptance",
+      keeps_consent(before, after, tx),
+    )
+    proved require kept_consent
+
+    kept_matches =
+      tx.keeps_rule("only a match is paired, at its score", pairs_only_matches(before, after))
+    proved require kept_matches
+
+    kept_pairings =
+      tx.keeps_rule("a pairing lasts until an officer ends it", keeps_pairings(before, after, tx))
+    proved require kept_pairings
+  }
+
+  // A new release also tests these on the rows that it starts with.
+  fn invariants(before: State, after: State, edit checks: saved_state.Checks) {
+    kept_mutual = checks.keeps_rule("your roommate's roommate is you", stays_mutual(before, after))
+    proved require kept_mutual
+
+    kept_apart =
+      checks.keeps_rule("nobody on the list has a roommate", keeps_paired_off_list(before, after))
+    proved require kept_apart
+
+    proved require if before.is_valid() and checks.have_passed() { after.is_valid() }
   }
 }
+
+// Roommates come in twos, and are off the list.
+spec fn State.is_valid(self) -> Bool {
+  every id: Text {
+    if @pairings.row(id) is some(pairing) {
+      pairing.roommate != id
+        and @pairings.row(pairing.roommate)?.roommate == id
+        and @listed.row(id) is none
+    }
+  }
+}
+
+pub proof fn new_state_is_valid() { claim State {}.is_valid() }
 
 fn is_by_officer(tx: Tx) -> Bool { tx.role >= Role.officer.rank() }
 
@@ -78,4 +117,49 @@ fn keeps_refusals(before: State, after: State, tx: Tx) -> Bool {
   after.requests.all_changes(before.requests, ((_, recipient), was, _) => {
     was?.status != :declined or recipient == tx.user_id
   })
+}
+
+fn keeps_consent(before: State, after: State, tx: Tx) -> Bool {
+  after.pairings.all_changes(before.pairings, (id, _, pairing) => {
+    other = pairing?.roommate else return true
+    (tx.user_id == id and before.request_status(other, id) == :pending)
+      or (tx.user_id == other and before.request_status(id, other) == :pending)
+  })
+}
+
+fn pairs_only_matches(before: State, after: State) -> Bool {
+  after.pairings.all_changes(before.pairings, (id, _, now) => {
+    pairing = now else return true
+    before.fit_between(id, pairing.roommate)?.score() == pairing.score
+  })
+}
+
+fn keeps_pairings(before: State, after: State, tx: Tx) -> Bool {
+  after.pairings.all_changes(before.pairings, (_, was, now) => {
+    was is none or (now is none and is_by_officer(tx))
+  })
+}
+
+// A change to one student's row can also strand the roommate that they had.
+fn stays_mutual(before: State, after: State) -> Bool {
+  after.pairings.all_changes(before.pairings, (id, was, _) => {
+    is_mutual(after, id)
+      and (if was is some(earlier) { is_mutual(after, earlier.roommate) } else { true })
+  })
+}
+
+fn is_mutual(db: State, id: Str) -> Bool {
+  other = db.roommate_of(id) else return true
+  other != id and db.roommate_of(other) == id
+}
+
+fn keeps_paired_off_list(before: State, after: State) -> Bool {
+  after.pairings.all_changes(
+    before.pairings,
+    (id, was, _) => was is not none or not after.listed.has(id),
+  )
+    and after.listed.all_changes(
+      before.listed,
+      (id, was, _) => was is not none or not after.pairings.has(id),
+    )
 }

@@ -30,7 +30,7 @@ pub AnswerIndexes is store.Indexes<Text, Private<Answers>> {
 pub data Listing { intro: Message }
 
 // A pending request is closed when either of its students comes off the list.
-pub type RequestStatus = pending | withdrawn | declined | closed
+pub type RequestStatus = pending | withdrawn | declined | accepted | closed
 
 pub data SavedRequest { note: Message, sent_at: Moment, status: RequestStatus }
 
@@ -43,6 +43,9 @@ pub RequestIndexes is store.Indexes<(Text, Text), SavedRequest> {
   }
 }
 
+// Each of two roommates has one of these. `score` is what it was when they agreed.
+pub data Pairing { roommate: Text, score: Int, since: Moment }
+
 pub type State {
   // By user id. Show these to others, and not email addresses.
   pub names: store.Table<Text, UserName> = store.Table(),
@@ -51,6 +54,7 @@ pub type State {
   // These are by student id.
   pub answers: store.Table<Text, Private<Answers>, store.InMemory, AnswerIndexes> = store.Table(),
   pub listed: store.Table<Text, Listing> = store.Table(),
+  pub pairings: store.Table<Text, Pairing> = store.Table(),
 
   // By the ids of the sender and the recipient.
   pub requests: store.Table<(Text, Text), SavedRequest, store.InMemory, RequestIndexes> =
@@ -115,6 +119,8 @@ pub spec fn State.respects_deal_breakers(self, first: Str, second: Str) -> Bool 
 pub proof fn both_get_the_same_score(db: State, first: Str, second: Str) {
   claim db.fit_between(first, second)?.score() == db.fit_between(second, first)?.score()
 }
+
+pub fn State.roommate_of(self, student_id: Str) -> Text? { @pairings.get(student_id)?.roommate }
 
 pub fn State.request_status(self, sender: Str, recipient: Str) -> RequestStatus? {
   @requests.get((sender, recipient))?.status

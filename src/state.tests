@@ -90,3 +90,63 @@ test "only whoever declined can take it back" {
   expect broken_rule(declined, "ann", db => put_request(edit db, "ann", "bo", :pending))
     == "only whoever declined can take it back"
 }
+
+// ## Pairings
+
+fn give_roommate(edit db: State, id: Str, roommate: Str, score: Int = 100) {
+  db.pairings.put(id, Pairing { roommate, score, since: Moment.epoch() })
+  db.listed.remove(id)
+}
+
+fn pair(edit db: State, first: Str, second: Str, score: Int = 100) {
+  give_roommate(edit db, first, second, score: score)
+  give_roommate(edit db, second, first, score: score)
+}
+
+fn ann_asked_everyone() -> State {
+  var db = dorm()
+  for id in ["bo", "cy", "di"] { put_request(edit db, "ann", id, :pending) }
+  db
+}
+
+fn ann_lives_with_bo() -> State {
+  var db = dorm()
+  pair(edit db, "ann", "bo")
+  db
+}
+
+test "a pairing takes a request and its acceptance" {
+  (asked, rule) = (ann_asked_everyone(), "a pairing takes a request and its acceptance")
+  expect broken_rule(asked, "bo", db => pair(edit db, "ann", "bo")) is none
+  expect broken_rule(asked, each("ann", "cy", officer), db => pair(edit db, "ann", "bo")) == rule
+  expect broken_rule(asked, "bo", db => pair(edit db, "cy", "bo")) == rule
+}
+
+test "only a match is paired, at its score" {
+  (asked, rule) = (ann_asked_everyone(), "only a match is paired, at its score")
+  expect broken_rule(asked, "di", db => pair(edit db, "ann", "di")) == rule
+  expect broken_rule(asked, "bo", db => pair(edit db, "ann", "bo", score: 99)) == rule
+}
+
+test "a pairing lasts until an officer ends it" {
+  expect broken_rule(ann_lives_with_bo(), officer, db => db.pairings.clear()) is none
+  expect broken_rule(ann_lives_with_bo(), "ann", db => db.pairings.clear())
+    == "a pairing lasts until an officer ends it"
+}
+
+test "your roommate's roommate is you" {
+  rule = "your roommate's roommate is you"
+  expect broken_rule(ann_asked_everyone(), "bo", db => give_roommate(edit db, "bo", "ann")) == rule
+  expect broken_rule(ann_lives_with_bo(), officer, db => db.pairings.remove("ann")) == rule
+}
+
+test "nobody on the list has a roommate" {
+  (listing, rule) = (Listing { intro: "" }, "nobody on the list has a roommate")
+  expect broken_rule(ann_lives_with_bo(), "ann", db => db.listed.put("ann", listing)) == rule
+  left_on = broken_rule(ann_asked_everyone(), "bo", db => {
+    pair(edit db, "ann", "bo")
+    db.listed.put("bo", listing)
+  })
+
+  expect left_on == rule
+}

@@ -14,6 +14,7 @@ view MatchesScreen(edit search: Text = "", edit limit: Size = page_size) at "/ma
   <main class="flow">
     match @progress.standing {
       :off_the_list => <GettingStarted progress={@progress}/>
+      :paired(roommate) => <Heading title="You have a roommate" detail={roommate.name}/>
       :listed(intro) => {
         <Heading
           title="Your matches"

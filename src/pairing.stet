@@ -1,0 +1,23 @@
+// Accepting a request, which makes two students roommates.
+import calls { Seen }
+import server/backend { Tx, User }
+import ./access
+import ./requests { Request }
+import ./state { Pairing, State }
+
+// Changes take effect one at a time, so of two that arrive together, the second finds that the
+// first has already paired one of its students.
+export mutation accept(user: User, edit db: State, edit tx: Tx, seen: Seen<Request>) {
+  (me, sender) = (access.student(user), seen.value.other_id)
+  if db.pairings.has(me.id) { fail calls.invalid("You already have a roommate.") }
+  request = requests.waiting_request(db, me, (sender, me.id))
+  fit = access.fit_with(db, me, sender) else fail calls.invalid(requests.no_longer_a_match)
+  seen.check_unchanged(request)
+  if db.pairings.has(sender) { panic("nobody on the list has a roommate") }
+
+  db.pairings.put(me.id, Pairing { roommate: sender, score: fit.score(), since: tx.now })
+  db.pairings.put(sender, Pairing { roommate: me.id, score: fit.score(), since: tx.now })
+  db.set_request_status(sender, me.id, :accepted)
+  db.take_off_list(me.id)
+  db.take_off_list(sender)
+}

@@ -1,0 +1,106 @@
+import tasks
+import server/scenarios { kill, start }
+import ./answers { give_answer }
+import ./dorm { Dorm, Resident, open_dorm }
+import ./listing
+import ./main { play }
+import ./matches { suggested_to }
+import ./requests { request_with, send_request }
+
+with scenarios
+
+fn accepting(recipient: Resident, sender: Resident) -> calls.ExportCall<()> {
+  Server.pairing.accept(request_with(recipient, sender))
+}
+
+pub fn pair_up(sender: Resident, recipient: Resident) {
+  send_request(sender, recipient)
+  recipient.client.send(accepting(recipient, sender))
+}
+
+pub fn roommate_of(student: Resident) -> Text {
+  standing = student.client.send(Server.listing.progress()).standing
+  if standing is :paired(roommate) { roommate.name } else { "" }
+}
+
+test "accepting pairs both students, takes them off the list and closes their other requests" {
+  play(() => {
+    Dorm { ann, bo, cy, di, .. } = open_dorm()
+    send_request(ann, bo)
+    send_request(di, cy)
+    pair_up(ann, cy)
+    kill()
+    start([])
+    expect [ann, bo, cy].map(roommate_of) == ["cy", "", "ann"]
+    expect suggested_to(bo) == ["ed 100", "di 60"] and suggested_to(ann).is_empty()
+    expect request_with(bo, ann).value.status is :closed
+    expect request_with(di, cy).value.status is :closed
+    expect request_with(ann, cy).value.status is :accepted
+    expect ann.client.send(Server.listing.join("")) fails e
+      and e.message == "You already have a roommate."
+  })
+}
+
+test "if two requests to one student are accepted at once, only one pairing is made" {
+  play(() => {
+    Dorm { ann, bo, cy, .. } = open_dorm()
+    send_request(ann, cy)
+    send_request(bo, cy)
+    both = [accepting(cy, ann), accepting(cy, bo)]
+    replies = simulate(only: [], () => tasks.map_index(2, i => cy.client.post_call(both[i])))
+    expect replies.count(reply => reply.contains("You already have a roommate.")) == 1
+    roommates = [ann, bo, cy].map(roommate_of)
+    expect roommates == ["cy", "", "ann"] or roommates == ["", "cy", "bo"]
+  })
+}
+
+test "if three students in a ring all accept at once, only one pairing is made" {
+  play(() => {
+    Dorm { ann, bo, cy, .. } = open_dorm()
+    ring = [ann, bo, cy]
+    for i in 0..3 { send_request(ring[(i + 1) % 3], ring[i]) }
+    accepts = List.filled_by(3, i => accepting(ring[i], ring[(i + 1) % 3]))
+    _ = simulate(only: [], () => tasks.map_index(3, i => ring[i].client.post_call(accepts[i])))
+    expect ring.map(roommate_of).join(",") is "bo,ann," | "cy,,ann" | ",cy,bo"
+  })
+}
+
+test "a crash never leaves half a pairing, and accepting again finishes the job" {
+  set_time_limit(5m)
+  play(() => {
+    Dorm { ann, bo, .. } = open_dorm()
+    send_request(ann, bo)
+    (call, same_key) = (accepting(bo, ann), bo.client.with_header("idempotency-key", "yes"))
+    _ = simulate(() => same_key.post_call(call))
+    expect [ann, bo].map(roommate_of).join(",") is "," | "bo,ann"
+    same_key.send(call)
+    expect [ann, bo].map(roommate_of) == ["bo", "ann"]
+  })
+}
+
+test "only its recipient can accept a request, and not once it's withdrawn" {
+  play(() => {
+    Dorm { officer, ann, bo, cy, .. } = open_dorm()
+    send_request(ann, bo)
+    call = accepting(bo, ann)
+    expect ann.client.send(accepting(ann, bo)) fails e and e.kind is :not_found
+    expect cy.client.send(call) fails e and e.kind is :not_found
+    expect officer.send(call) fails e and e.kind is :forbidden
+    ann.client.send(Server.requests.withdraw(request_with(ann, bo)))
+    expect bo.client.send(call) fails e and e.message == "That request has been withdrawn."
+  })
+}
+
+test "a request isn't accepted at a score that wasn't shown, or across a new deal breaker" {
+  play(() => {
+    Dorm { ann, cy, music, .. } = open_dorm()
+    send_request(cy, ann)
+    stale = accepting(ann, cy)
+    give_answer(cy.client, music, 0, [1], :a_little)
+    expect ann.client.send(stale) fails e and e.code == "changed_elsewhere"
+
+    give_answer(each(copy ann, copy cy).client, music, 0, [1], :deal_breaker)
+    expect request_with(ann, cy).value.score is none
+    expect ann.client.send(accepting(ann, cy)) fails e and e.message == requests.no_longer_a_match
+  })
+}
