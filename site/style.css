@@ -12,6 +12,7 @@ h1, h2, h3 { overflow-wrap: anywhere }
 .flow > section { border-top: 1px solid var(--border); padding-top: 1.25rem }
 .brand { display: flex; align-items: center; gap: .5rem; color: var(--foreground); font: 700 1.1rem var(--font-heading); text-decoration: none }
 .brand svg { box-sizing: border-box; width: 1.9rem; height: 1.9rem; padding: .4rem; border-radius: .55rem; background: var(--primary); color: var(--primary-foreground) }
+.count { display: inline-block; min-width: 1.5em; padding-inline: .35em; border-radius: 1em; background: var(--primary); color: var(--primary-foreground); font-size: .8em; font-weight: 700; line-height: 1.5; text-align: center }
 .own-name { max-width: 12rem; overflow: hidden; text-overflow: ellipsis }
 
 .sign-in { width: 100%; max-width: 24rem; margin-inline: auto }

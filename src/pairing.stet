@@ -3,7 +3,7 @@ import calls { Seen }
 import server/backend { Tx, User }
 import ./access
 import ./requests { Request }
-import ./state { Pairing, State }
+import ./state { database, Pairing, State }
 
 // Changes take effect one at a time, so of two that arrive together, the second finds that the
 // first has already paired one of its students.
@@ -20,4 +20,10 @@ export mutation accept(user: User, edit db: State, edit tx: Tx, seen: Seen<Reque
   db.set_request_status(sender, me.id, :accepted)
   db.take_off_list(me.id)
   db.take_off_list(sender)
+}
+
+// This is the only address that a student is ever shown. It's empty if they have no roommate.
+export query roommate_email(user: User) -> Text {
+  roommate = database.state().roommate_of(access.student(user).id) else return ""
+  database.members().get(roommate)?.name else ""
 }

@@ -1,5 +1,6 @@
 import tasks
-import server/scenarios { kill, start }
+import test_tabs { css }
+import server/scenarios { becomes_true, kill, start }
 import ./answers { give_answer }
 import ./dorm { Dorm, Resident, open_dorm }
 import ./listing
@@ -91,7 +92,8 @@ test "only its recipient can accept a request, and not once it's withdrawn" {
   })
 }
 
-test "a request isn't accepted at a score that wasn't shown, or across a new deal breaker" {
+test "a request isn't accepted at a score that wasn't shown, or across a new deal breaker"
+    with test_tabs {
   play(() => {
     Dorm { ann, cy, music, .. } = open_dorm()
     send_request(cy, ann)
@@ -100,7 +102,45 @@ test "a request isn't accepted at a score that wasn't shown, or across a new dea
     expect ann.client.send(stale) fails e and e.code == "changed_elsewhere"
 
     give_answer(each(copy ann, copy cy).client, music, 0, [1], :deal_breaker)
-    expect request_with(ann, cy).value.score is none
+    tab = ann.client.open_tab("/requests")
+    expect tab.is_visible("Not a match right now") and not tab.is_visible("Accept cy")
     expect ann.client.send(accepting(ann, cy)) fails e and e.message == requests.no_longer_a_match
+  })
+}
+
+// ## Through the page
+
+test "both roommates see each other's address and one score, even if a reply is lost"
+    with test_tabs {
+  play(() => {
+    Dorm { ann, bo, cy, .. } = open_dorm()
+    send_request(ann, bo)
+    expect ann.client.send(Server.pairing.roommate_email()) == ""
+    (anns, bos) =
+      (ann.client.open_tab("/"), bo.client.open_tab(each("/requests", "/matches/{ann.id}")))
+    bos.click("Accept ann")
+    bos.set_network(each(:ok, :lost_reply(1)))
+    bos.click("Yes, be roommates")
+    expect becomes_true(
+      45s,
+      () => anns.is_visible("bo@example.com") and bos.is_visible("ann@example.com"),
+    )
+    for tab in [anns, bos] { expect tab.texts(css(".score")) == ["40%"] }
+    expect anns.texts(css(".theirs dd")) == ["Midnight", "Rarely", "Quiet"]
+    expect cy.client.send(Server.matches.habits(ann.id)).is_empty()
+  })
+}
+
+test "of two people who accept the same student, the slower is told what happened" with test_tabs {
+  play(() => {
+    Dorm { ann, bo, cy, .. } = open_dorm()
+    send_request(ann, bo)
+    send_request(ann, cy)
+    (quick, slow) = (bo.client.open_tab("/requests"), cy.client.open_tab("/requests"))
+    for tab in [slow, quick] { tab.click("Accept ann") }
+    slow.set_network(:late_request(2s))
+    for tab in [slow, quick] { tab.click("Yes, be roommates") }
+    expect becomes_true(15s, () => slow.has_text(css("body"), "That request is closed"))
+    expect [ann, bo, cy].map(roommate_of) == ["bo", "ann", ""]
   })
 }

@@ -1,4 +1,5 @@
-import server/scenarios
+import test_tabs { css }
+import server/scenarios { becomes_true, wait }
 import ./answers { give_answer }
 import ./dorm { Dorm, Resident, open_dorm }
 import ./listing
@@ -65,7 +66,7 @@ test "only its sender can withdraw a request, and they can then ask again" {
     ann.client.send(withdrawing)
     expect request_with(bo, ann).value.status is :withdrawn
 
-    scenarios.wait(1s)
+    wait(1s)
     send_request(ann, bo)
     expect ann.client.send(withdrawing) fails e and e.code == "changed_elsewhere"
   })
@@ -96,5 +97,55 @@ test "leaving the list closes your requests for good, and nobody else's" {
     ann.client.send(Server.listing.join(""))
     expect ann.client.send(Server.requests.mine()).map(it => it.status) == [:closed, :closed]
     expect request_with(cy, bo).value.status is :pending
+  })
+}
+
+// ## Through the page
+
+test "a student asks with a note, once whatever the network does, and withdraws" with test_tabs {
+  play(() => {
+    tab = open_dorm().ann.client.open_tab("/requests")
+    expect tab.is_visible("No requests yet")
+    tab.click("your matches")
+    tab.click("bo")
+    tab.click("Ask to be roommates")
+    tab.type("Add a note (optional)", "Coffee first?")
+    tab.set_network(each(:ok, :lost_request(1), :lost_reply(1)))
+    tab.click("Send request")
+    wait(45s)
+    expect tab.is_visible("You've asked") and not tab.is_visible("Send request")
+
+    tab.click("Requests")
+    expect tab.texts(css("section h2")) == ["Waiting for theirs"]
+    expect tab.texts(css(".score")) == ["40%"] and tab.is_visible("Coffee first?")
+    tab.click("Withdraw your request to bo")
+    expect tab.is_visible("You asked bo") and tab.is_visible("Withdrawn")
+  })
+}
+
+test "requests appear as they come, newest first, and a no reaches the sender" with test_tabs {
+  play(() => {
+    Dorm { ann, bo, cy, di, .. } = open_dorm()
+    tab = bo.client.open_tab("/")
+    send_request(ann, bo)
+    wait(1m)
+    send_request(cy, bo)
+    send_request(bo, di)
+    expect becomes_true(
+      15s,
+      () => tab.texts(css("main .badge")) == ["You've asked", "Asked you", "Asked you"],
+    )
+
+    tab.click("Requests 2")
+    expect tab.texts(css(".person strong")) == ["cy", "ann", "di"]
+    expect tab.texts(css(".score")) == ["20%", "40%", "60%"]
+    tab.click("Decline ann")
+    tab.click("Say no")
+    expect tab.texts(css(".count")) == ["1"] and tab.is_visible("You declined")
+
+    senders = ann.client.open_tab("/matches/{bo.id}")
+    expect senders.is_visible("They declined") and not senders.is_visible("Ask to be roommates")
+    tab.visit("/matches/{ann.id}")
+    expect tab.is_visible("Ask to be roommates")
   })
 }

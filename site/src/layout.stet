@@ -6,6 +6,7 @@ import widgets/dialog
 import widgets/menus
 import widgets/toasts
 import ../../src/account
+import ../../src/requests
 import ./parts { Brand }
 import ./sign_in { SignInAgain }
 
@@ -48,7 +49,17 @@ pub view Shell(children: view()) in Layout {
 }
 
 view StudentLinks() {
+  live loaded = Server.requests.mine()
+  live all_requests = @loaded else []
+  live waiting = @all_requests.count(it => it.is_incoming and it.score is not none)
+
   <NavLink section="matches"><Icon name={icons.users}/>"Matches"</NavLink>
+  <NavLink section="requests">
+    <Icon name={icons.inbox}/>
+    <span>
+      "Requests" if @waiting > 0 { " " <span class="count">"{@waiting}"</span> }
+    </span>
+  </NavLink>
   <NavLink section="answers"><Icon name={icons.list_checks}/>"Answers"</NavLink>
 }
 

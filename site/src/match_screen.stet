@@ -2,6 +2,8 @@
 import avatar { Avatar }
 import ../../src/answers
 import ../../src/matches { Match, Scores }
+import ../../src/requests
+import ./asking { Asking }
 import ./comparison { SideBySide }
 import ./layout { Shell }
 import ./scores { BothSides, ScoreRing }
@@ -10,12 +12,13 @@ view MatchScreen(id: Text) at "/matches/{id}" in Shell {
   live found = await Server.matches.one(id)
   live habits = await Server.matches.habits(id)
   live asked = await Server.answers.mine()
+  live all_requests = await Server.requests.mine()
 
   <main class="flow">
     <p><a href="/matches">"← Your matches"</a></p>
     if @found is some(person) {
       <title>{person.name}</title>
-      <Profile person={person}/>
+      <Profile person={person}><Asking person={person} all={@all_requests}/></Profile>
       <SideBySide name={person.name} asked={@asked} habits={@habits}/>
     } else {
       <div class="empty">
@@ -26,11 +29,12 @@ view MatchScreen(id: Text) at "/matches/{id}" in Shell {
   </main>
 }
 
-view Profile(person: Match) {
+view Profile(person: Match, children: view()) {
   <div class="card profile">
     <div class="stack">
       <div class="person"><Avatar name={person.name}/> <h1>{person.name}</h1></div>
       if not person.intro.is_blank() { <p>{person.intro}</p> }
+      children()
     </div>
     <div class="stack">
       <BothSides scores={person.scores}/>

@@ -6,6 +6,7 @@ import ./layout { Shell }
 import ./match_list { Matches, page_size }
 import ./own_listing { ListingButtons }
 import ./parts { Heading }
+import ./roommate { YourRoommate }
 
 view MatchesScreen(edit search: Text = "", edit limit: Size = page_size) at "/matches" in Shell {
   live progress = await Server.listing.progress()
@@ -14,7 +15,7 @@ view MatchesScreen(edit search: Text = "", edit limit: Size = page_size) at "/ma
   <main class="flow">
     match @progress.standing {
       :off_the_list => <GettingStarted progress={@progress}/>
-      :paired(roommate) => <Heading title="You have a roommate" detail={roommate.name}/>
+      :paired(roommate) => <YourRoommate roommate={roommate} key={roommate.id}/>
       :listed(intro) => {
         <Heading
           title="Your matches"

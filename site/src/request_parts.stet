@@ -1,0 +1,66 @@
+// What a student can do about one request.
+import calls
+import router
+import widgets/dialog
+import ../../src/pairing
+import ../../src/requests { Request }
+import ./parts { RowButton }
+
+pub view RequestButtons(request: Request) {
+  live decision = calls.deciding_on(request)
+
+  fn accept() {
+    detail = "You'll both come off the list, and your other requests will close. Only the housing office can undo this."
+    if await dialog.confirm(
+      "Room with {request.name}?",
+      detail: detail,
+      accept: "Yes, be roommates",
+    ) {
+      await Server.pairing.accept(@decision.seen)
+      router.push("/matches")
+    }
+  }
+
+  fn decline() {
+    detail = "They won't be able to ask you again, but you can still ask them."
+    if await dialog.confirm("Say no to {request.name}?", detail: detail, accept: "Say no") {
+      await Server.requests.decline(@decision.seen)
+    }
+  }
+
+  if request.status is not :pending { return }
+  <div class="row">
+    if request.is_incoming {
+      if request.score is not none {
+        <button class="primary" aria-label="Accept {request.name}" on.click={await accept()}>
+          "Accept"
+        </button>
+      }
+      <button aria-label="Decline {request.name}" on.click={await decline()}>"Decline"</button>
+    } else {
+      <RowButton
+        verb="Withdraw"
+        subject="your request to {request.name}"
+        on.click={await Server.requests.withdraw(@decision.seen)}
+      />
+    }
+  </div>
+}
+
+pub view RequestBadge(request: Request) {
+  match request.status {
+    :pending if request.score is none => <span class="badge warning">"Not a match right now"</span>
+    :pending if request.is_incoming => <span class="badge primary">"Asked you"</span>
+    :pending => <span class="badge">"You've asked"</span>
+    :accepted => <span class="badge success">"Accepted"</span>
+    :declined => <span class="badge">
+      if request.is_incoming { "You declined" } else { "They declined" }
+    </span>
+    :withdrawn => <span class="badge">"Withdrawn"</span>
+    :closed => <span class="badge">"Closed"</span>
+  }
+}
+
+pub view RequestNote(request: Request) {
+  if not request.note.is_blank() { <p class="note">{request.note}</p> }
+}

@@ -1,0 +1,37 @@
+// What a student sees once they're paired.
+import avatar { Avatar }
+import locale
+import ../../src/answers
+import ../../src/listing { Roommate }
+import ../../src/matches
+import ../../src/pairing
+import ./comparison { SideBySide }
+import ./parts { Heading }
+import ./scores { ScoreRing }
+
+pub view YourRoommate(roommate: Roommate) {
+  live email = Server.pairing.roommate_email()
+  live loaded_habits = Server.matches.habits(roommate.id)
+  live loaded_answers = Server.answers.mine()
+
+  <Heading
+    title="You have a roommate"
+    detail="You're both off the list. If your plans change, ask the housing office."
+  />
+  <div class="card profile">
+    <div class="stack">
+      <div class="person">
+        <Avatar name={roommate.name}/>
+        <div>
+          <h2>{roommate.name}</h2>
+          if @email is some(address) { <a href="mailto:{address}">{address}</a> }
+        </div>
+      </div>
+      <p class="muted">"You were paired on {locale.date_time(roommate.since)}, with this score."</p>
+    </div>
+    <ScoreRing score={roommate.score} is_large/>
+  </div>
+  if @loaded_answers is some(asked) and @loaded_habits is some(habits) {
+    <SideBySide name={roommate.name} asked={asked} habits={habits}/>
+  }
+}
