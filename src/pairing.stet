@@ -2,6 +2,7 @@
 import calls { Seen }
 import server/backend { Tx, User }
 import ./access
+import ./account
 import ./requests { Request }
 import ./state { database, Pairing, State }
 
@@ -25,5 +26,5 @@ export mutation accept(user: User, edit db: State, edit tx: Tx, seen: Seen<Reque
 // This is the only address that a student is ever shown. It's empty if they have no roommate.
 export query roommate_email(user: User) -> Text {
   roommate = database.state().roommate_of(access.student(user).id) else return ""
-  database.members().get(roommate)?.name else ""
+  account.email_of(roommate)
 }

@@ -71,6 +71,7 @@ table reason_it_ended(status: Status) -> Str? {
   :withdrawn => "That request has been withdrawn."
   :declined  => "That request has been declined."
   :accepted  => "That request has already been accepted."
+  :ended     => "The housing office has ended that pairing."
   :closed    => "That request is closed, since one of you has found a roommate or left the list."
 }
 

@@ -1,12 +1,14 @@
 // The server's routes.
 import server/backend
 import server/http
+import server/verbs { Verbs }
 import ./account
 import ./account_mail
 import ./answers
 import ./listing
 import ./matches
 import ./pairing
+import ./pairs
 import ./people
 import ./questions
 import ./requests
@@ -27,10 +29,12 @@ pub fn add(edit router: backend.Router) {
   listing.add_routes(edit router)
   matches.add_routes(edit router)
   pairing.add_routes(edit router)
+  pairs.add_routes(edit router)
   people.add_routes(edit router)
   questions.add_routes(edit router)
   requests.add_routes(edit router)
   reset.add_routes(edit router)
+  router.read("GET /pairs.csv", pairs.spreadsheet)
   backend.add_sign_out(edit router, database)
   router.background(() => account_mail.send_codes(database))
   router.background(() => account_mail.send_links(database))

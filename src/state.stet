@@ -29,8 +29,9 @@ pub AnswerIndexes is store.Indexes<Text, Private<Answers>> {
 // A student who is looking for a roommate.
 pub data Listing { intro: Message }
 
-// A pending request is closed when either of its students comes off the list.
-pub type RequestStatus = pending | withdrawn | declined | accepted | closed
+// A pending request is closed when either of its students comes off the list. An accepted one is
+// ended when an officer ends the pairing.
+pub type RequestStatus = pending | withdrawn | declined | accepted | closed | ended
 
 pub data SavedRequest { note: Message, sent_at: Moment, status: RequestStatus }
 

@@ -10,6 +10,7 @@ import ./match_screen
 import ./matches_screen
 import ./layout { Layout }
 import ./parts { Brand }
+import ./pairs_screen
 import ./people_screen
 import ./questions_screen
 import ./requests_screen

@@ -57,6 +57,7 @@ pub view RequestBadge(request: Request) {
       if request.is_incoming { "You declined" } else { "They declined" }
     </span>
     :withdrawn => <span class="badge">"Withdrawn"</span>
+    :ended => <span class="badge warning">"Ended by the housing office"</span>
     :closed => <span class="badge">"Closed"</span>
   }
 }

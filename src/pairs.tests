@@ -1,0 +1,57 @@
+import test_tabs { css }
+import server/scenarios { anonymous }
+import ./dorm { Dorm, open_dorm }
+import ./listing
+import ./main { play }
+import ./pairing { pair_up, roommate_of }
+import ./requests { request_with }
+
+with scenarios
+
+test "an officer sees each pair once, and ends one" with test_tabs {
+  play(() => {
+    Dorm { officer, ann, bo, cy, ed, .. } = open_dorm()
+    expect officer.open_tab("/pairs").is_visible("Nobody has accepted a request yet.")
+    pair_up(cy, ann)
+    pair_up(bo, ed)
+    tab = officer.open_tab("/pairs")
+    expect tab.texts(css("td:nth-child(1)")) == ["bo", "ann"]
+    expect tab.texts(css("td:nth-child(2)")) == ["ed", "cy"]
+    expect tab.texts(css("td strong")) == ["100%", "66%"]
+
+    tab.click("End the pairing of ann and cy")
+    tab.click("End it")
+    expect tab.texts(css("td strong")) == ["100%"]
+    expect [ann, bo, cy].map(roommate_of) == ["", "ed", ""]
+    expect ann.client.send(Server.listing.progress()).standing is :off_the_list
+    expect ann.client.open_tab("/requests").is_visible("Ended by the housing office")
+  })
+}
+
+test "neither an old request nor an old screen affects what comes after a pairing has ended" {
+  play(() => {
+    Dorm { officer, ann, bo, cy, .. } = open_dorm()
+    pair_up(ann, cy)
+    ending = Server.pairs.end(Seen.of(officer.send(Server.pairs.list())[0]))
+    expect ann.client.send(ending) fails e and e.kind is :forbidden
+    officer.send(ending)
+    expect officer.send(ending) fails e and e.message == "That pairing has already been ended."
+
+    for student in [ann, cy] { student.client.send(Server.listing.join("")) }
+    expect cy.client.send(Server.pairing.accept(request_with(cy, ann))) fails e
+      and e.message == "The housing office has ended that pairing."
+    pair_up(ann, bo)
+    expect officer.send(ending) fails e and e.code == "changed_elsewhere"
+  })
+}
+
+test "only an officer can download the pairs" {
+  play(() => {
+    Dorm { officer, ann, cy, .. } = open_dorm()
+    pair_up(ann, cy)
+    rows = officer.get("/pairs.csv").body.replace("\"", "").lines().map(line => Text(line))
+    expect rows[1..] == ["ann,ann@example.com,cy,cy@example.com,66"]
+    expect ann.client.get("/pairs.csv").status() == 403
+    expect anonymous().get("/pairs.csv").status() == 401
+  })
+}
