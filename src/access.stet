@@ -1,7 +1,7 @@
 // Who may see and do what. Queries and mutations ask these functions, and don't test the user
 // themselves. An export that's only for the housing office takes `Staff` instead.
 import calls
-import server/backend { User }
+import server/backend { Staff, User }
 import ./roles { Role }
 import ./scoring { Answers, Fit }
 import ./state { SavedRequest, State }
@@ -57,4 +57,27 @@ pub fn habits_of(db: State, me: Student, other_id: Str) -> List<Habit> {
 // The requests that this student has sent or received, each with its key.
 pub fn own_requests(db: State, me: Student) -> List<((Text, Text), SavedRequest)> {
   db.requests.all_with_key(it => it.student, me.id).to_list()
+}
+
+// This is all that an officer learns from the answers: how many each student has given, and who on
+// the list has no match.
+pub data Overview { answered: Map<Text, Int> = Map(), unmatched: Set<Text> = Set() }
+
+pub fn overview(db: State, _: Staff) -> Overview {
+  asked = db.asked_ids()
+  var found = Overview {}, listed = Map<Text, Answers>()
+  for id in db.answers.all().keys() {
+    answers = db.answers_of(id)
+    found.answered[id] = asked.count(question_id => answers.has(question_id))
+    if db.listed.has(id) { listed[id] = answers }
+  }
+
+  for id, mine in listed {
+    has_match = listed.any(
+      (other_id, theirs) => other_id != id and scoring.fit(asked, mine, theirs) is not none
+    )
+    if not has_match { found.unmatched.add(id) }
+  }
+
+  found
 }

@@ -23,6 +23,7 @@ claim never uses private_rows.read_as except [
   access.candidates,
   access.fit_with,
   access.habits_of,
+  access.overview,
   state.State.rules,
 ]
 

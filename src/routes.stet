@@ -14,6 +14,7 @@ import ./questions
 import ./requests
 import ./reset
 import ./state { database }
+import ./students
 
 // To keep one user from filling the server, add `calls_per_tenant` (`stet doc OVERLOAD`).
 pub fn config() -> http.Config {
@@ -34,6 +35,7 @@ pub fn add(edit router: backend.Router) {
   questions.add_routes(edit router)
   requests.add_routes(edit router)
   reset.add_routes(edit router)
+  students.add_routes(edit router)
   router.read("GET /pairs.csv", pairs.spreadsheet)
   backend.add_sign_out(edit router, database)
   router.background(() => account_mail.send_codes(database))

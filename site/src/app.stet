@@ -15,6 +15,7 @@ import ./people_screen
 import ./questions_screen
 import ./requests_screen
 import ./reset_screens
+import ./students_screen
 import ./welcome { Welcome }
 
 // The page's settings, which an ordinary app leaves as they are.

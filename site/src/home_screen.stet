@@ -7,7 +7,7 @@ view HomeScreen() at "/" in Shell {
   live is_officer = await Server.account.is_officer()
 
   task move_on {
-    router.replace(if @is_officer { "/questions" } else { "/matches" })
+    router.replace(if @is_officer { "/students" } else { "/matches" })
   }
 
   <main></main>

@@ -1,0 +1,46 @@
+// How far each student has got, so that the housing office can tell who needs a nudge or a hand.
+import fields
+import server/backend { Staff }
+import ./access
+import ./account
+import ./roles
+import ./state { database, State }
+
+// `no_matches` is for someone on the list who has nobody to ask.
+pub table Stage | title: Str {
+  answering     | "Answering"
+  not_listed    | "Not on the list"
+  looking       | "Looking"
+  no_matches    | "No matches"
+  paired        | "Paired"
+}
+
+pub data StudentRow { id: Text, name: Text, email: Text, answered: Int, stage: Stage }
+
+pub StudentRow is fields.Fields
+
+pub data Roster { students: List<StudentRow>, asked: Int }
+
+export query roster(officer: Staff) -> Roster {
+  db = database.state()
+  (asked, overview) = (db.asked_ids().size, access.overview(db, officer))
+  members = database.members()
+    .list().items
+    .filter(it => roles.with_rank(it.role) is :student and not it.disabled)
+  students = members.map(member => StudentRow {
+    id: member.id,
+    name: account.name_of(db, member.id),
+    email: member.name,
+    answered: overview.answered.get(member.id) else 0,
+    stage: stage(db, overview, member.id, asked),
+  })
+
+  Roster { students, asked }
+}
+
+fn stage(db: State, overview: access.Overview, id: Str, asked: Int) -> Stage {
+  if db.pairings.has(id) { return :paired }
+  if overview.unmatched.has(id) { return :no_matches }
+  if db.listed.has(id) { return :looking }
+  if asked > 0 and overview.answered.get(id) == asked { :not_listed } else { :answering }
+}

@@ -1,0 +1,43 @@
+import test_tabs { css }
+import server/scenarios
+import ./account { joined, signed_in }
+import ./answers { give_answer }
+import ./dorm { Dorm, open_dorm }
+import ./listing
+import ./main { play }
+import ./pairing { pair_up }
+import ./people { invited }
+import ./questions
+
+with scenarios
+
+test "a new officer is pointed to the questions" with test_tabs {
+  play(() => {
+    tab = signed_in("admin").open_tab("/")
+    expect tab.texts(css(".stats dd")) == ["0", "0", "0", "0", "0"]
+    tab.click("Write the questions")
+    expect tab.is_visible("No questions yet")
+  })
+}
+
+test "an officer sees each student's stage, and who is left with no matches" with test_tabs {
+  play(() => {
+    Dorm { officer, music, bo, cy, di, .. } = open_dorm()
+    give_answer(joined("flo"), music, 0, [0], :a_lot)
+    officer.send(Server.people.set_disabled(invited("gus").1, true))
+    pair_up(bo, di)
+
+    tab = officer.open_tab("/")
+    expect tab.texts(css("td:first-child")) == ["ann", "bo", "cy", "di", "ed", "flo"]
+    expect tab.texts(css("td .badge"))
+      == ["Looking", "Paired", "Looking", "Paired", "No matches", "Answering"]
+    expect tab.texts(css(".stats dd")) == ["1", "0", "2", "1", "2"]
+    expect tab.texts(css("td:last-child"))[4..] == ["3 of 3", "1 of 3"]
+
+    cy.client.send(Server.listing.leave())
+    officer.send(Server.questions.set_retired(music.id, true))
+    tab.reload()
+    expect tab.texts(css(".stats dd")) == ["1", "1", "0", "2", "2"]
+    expect tab.texts(css("td:last-child"))[4..] == ["2 of 2", "0 of 2"]
+  })
+}
