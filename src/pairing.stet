@@ -3,6 +3,7 @@ import calls { Seen }
 import server/backend { Tx, User }
 import ./access
 import ./account
+import ./news
 import ./requests { Request }
 import ./state { database, Pairing, State }
 
@@ -21,6 +22,7 @@ export mutation accept(user: User, edit db: State, edit tx: Tx, seen: Seen<Reque
   db.set_request_status(sender, me.id, :accepted)
   db.take_off_list(me.id)
   db.take_off_list(sender)
+  news.tell(edit tx, sender, :accepted)
 }
 
 // This is the only address that a student is ever shown. It's empty if they have no roommate.

@@ -2,10 +2,11 @@
 import calls { Seen }
 import csv
 import fields
-import server/backend { Staff }
+import server/backend { Staff, Tx }
 import server/http
 import server/sheets
 import ./account
+import ./news
 import ./state { database, Pairing, State }
 
 // `id` is the first student's.
@@ -18,18 +19,19 @@ export query list(_: Staff, db: State) -> List<Pair> {
 }
 
 // Neither student goes back on the list, since that's for them to choose.
-export mutation end(_: Staff, edit db: State, seen: Seen<Pair>) {
+export mutation end(_: Staff, edit db: State, edit tx: Tx, seen: Seen<Pair>) {
   id = seen.value.id
   pairing = db.pairings.get(id) else fail calls.invalid("That pairing has already been ended.")
   seen.check_unchanged(describe(db, id, pairing))
   if db.roommate_of(pairing.roommate) != id { panic("your roommate's roommate is you") }
-  unpair(edit db, id, pairing.roommate)
-  unpair(edit db, pairing.roommate, id)
+  unpair(edit db, edit tx, id, pairing.roommate)
+  unpair(edit db, edit tx, pairing.roommate, id)
 }
 
-fn unpair(edit db: State, id: Str, roommate: Str) {
+fn unpair(edit db: State, edit tx: Tx, id: Str, roommate: Str) {
   db.pairings.remove(id)
   if db.request_status(id, roommate) == :accepted { db.set_request_status(id, roommate, :ended) }
+  news.tell(edit tx, id, :ended)
 }
 
 pub fn spreadsheet(_: http.Staff<Text>) -> http.Response {

@@ -4,6 +4,7 @@ import server/backend { Tx, User }
 import ./access { Student }
 import ./account
 import ./matches { Match }
+import ./news
 import ./state { SavedRequest, State }
 
 pub type Note = state.Message
@@ -36,6 +37,10 @@ export mutation send(user: User, edit db: State, edit tx: Tx, seen: Seen<Match>,
 
   // Asking someone takes back your own no, or two who had each declined could never be paired.
   if received == :declined { db.set_request_status(id, me.id, :closed) }
+
+  // Asking again and again mustn't fill someone's inbox.
+  is_repeat = db.requests.get((me.id, id)) is some(last) and tx.now - last.sent_at < 24h
+  if not is_repeat { news.tell(edit tx, id, :asked) }
   db.requests.put((me.id, id), SavedRequest { note, sent_at: tx.now, status: :pending })
 }
 

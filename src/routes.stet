@@ -7,6 +7,7 @@ import ./account_mail
 import ./answers
 import ./listing
 import ./matches
+import ./news
 import ./pairing
 import ./pairs
 import ./people
@@ -40,6 +41,7 @@ pub fn add(edit router: backend.Router) {
   backend.add_sign_out(edit router, database)
   router.background(() => account_mail.send_codes(database))
   router.background(() => account_mail.send_links(database))
+  router.background(() => news.send_letters())
 }
 
 // Says who sent each request.
