@@ -1,12 +1,15 @@
 import server/access_test { Customer }
-import server/scenarios { anonymous }
+import server/scenarios { TestClient, anonymous }
 import server/two_worlds
+import ../share/answer { Answer }
 import ./account { joined, signed_in }
-import ./answers { give_answer }
+import ./answers { answering }
+import ./dorm { Dorm, move_in, open_dorm }
 import ./main { play }
+import ./pairing { pair_up }
 import ./people { invited }
 import ./questions { ask }
-import ./listing
+import ./requests { request_with, send_request }
 
 // This fails if a user can see or change what's another's, or use what's only for officers. It
 // finds each export by itself. What the app is meant to share is listed here.
@@ -15,15 +18,13 @@ test "each route keeps users apart" with scenarios {
   access_test.run(play_with_question, set_up_users, [
     :shared("/_calls/account/join"),
     :shared("/_calls/reset/*"),
-    :shared_reply("/_calls/matches/list"),
-    :shared_input("/_calls/matches/one", "id"),
-    :shared_input("/_calls/matches/habits", "id"),
+    :shared_reply("/_calls/matches/list"),  // It counts everyone who is ruled out.
   ])
 }
 
 // The test above lets a `:shared` route send anything. This one plays a scene twice, changing only
 // a secret, and fails if any route then sends an outsider something different.
-test "only staff can tell what a member's email address is" with scenarios {
+test "a student can't tell what another's email address is" with scenarios {
   set_time_limit(5m)
   two_worlds.run(play, worlds => {
     (admin, (bo, _)) = (signed_in("admin"), invited("bo"))
@@ -32,6 +33,41 @@ test "only staff can tell what a member's email address is" with scenarios {
       outsiders: [bo, anonymous()],
       () => admin.post_call(Server.people.invite("Ann", "ann@example.com", :student)),
       () => admin.post_call(Server.people.invite("Ann", "amy@example.com", :student)),
+    )
+  })
+}
+
+// Both of Ann's answers leave every score as it was, so nothing else may tell them apart.
+test "a match, a roommate and an officer aren't shown your ticks or how much they matter"
+    with scenarios {
+  set_time_limit(5m)
+  is_paired = each(false, true)
+  two_worlds.run(play_with_question, worlds => {
+    officer = signed_in("admin")
+    bedtime = copy officer.send(Server.questions.list())[0].question
+    (ann, bo) =
+      (move_in("ann", [bedtime], [(0, [0], :a_lot)]), move_in("bo", [bedtime], [(0, [0], :a_lot)]))
+    if is_paired { pair_up(bo, ann) } else { send_request(bo, ann) }
+    strict = Answer { own: 0, could_live_with: [0], importance: :deal_breaker }
+    relaxed = Answer { own: 0, could_live_with: [0, 1], importance: :a_little }
+    _ = worlds.secretly_either(
+      owner: ann.client,
+      outsiders: [bo.client, officer, anonymous()],
+      () => ann.client.post_call(answering(ann.client, bedtime, strict)),
+      () => ann.client.post_call(answering(ann.client, bedtime, relaxed)),
+    )
+  })
+}
+
+test "nobody else can tell whom you've asked" with scenarios {
+  set_time_limit(5m)
+  two_worlds.run(play, worlds => {
+    Dorm { officer, ann, bo, cy, .. } = open_dorm()
+    asking = Server.requests.send(requests.match_with(ann, bo), "Shall we?")
+    _ = worlds.secretly(
+      owner: ann.client,
+      outsiders: [cy.client, officer],
+      () => ann.client.post_call(asking),
     )
   })
 }
@@ -49,19 +85,15 @@ fn play_with_question(scene: fn()) {
   })
 }
 
-// This is called for each of two users, on one server. If the test can't make an export work, it
-// prints a line to add here, and a release waits for that.
+// This is called for each of two circles of students, on one server.
 fn set_up_users(name: Str) -> Customer {
-  (user, signed_out, admin) = (joined(name), joined("old-{name}"), signed_in("admin"))
+  (signed_out, admin) = (joined("old-{name}"), signed_in("admin"))
   expect signed_out.post("/_calls/sign_out", "").status() == 204
   ((clerk, _), (leaver, leaver_id)) =
     (invited("clerk-{name}", :officer), invited("left-{name}", :officer))
-  question = copy user.send(Server.answers.mine())[0].question
-  give_answer(user, question, 0, [0], :a_lot)
-  user.send(Server.listing.join("I'm {name}."))
   Customer {
-    people: [user],
-    staff: [copy admin, copy clerk],  // They may see every user's data.
+    people: circle_of_matches(name, admin),
+    staff: [copy admin, copy clerk],
     staff_only: [
       "/_calls/people/*", "/_calls/questions/*", "/_calls/pairs/*", "/pairs.csv",
       "/_calls/students/*",
@@ -69,4 +101,21 @@ fn set_up_users(name: Str) -> Customer {
     refused: [(signed_out, "/_calls/account/my_name"), (clerk, only_for_admins)],
     leavers: [(leaver, admin.new_call(Server.people.set_disabled(leaver_id, true)))],
   }
+}
+
+// Five students who match each other, with requests of every kind and a pairing. A deal breaker
+// keeps them from the other circle.
+fn circle_of_matches(name: Str, admin: TestClient) -> List<TestClient> {
+  bedtime = copy admin.send(Server.questions.list())[0].question
+  own = if name == access_test.names[0] { 0 } else { 1 }
+  circle = List.filled_by(5, i => move_in("{name}-{i}", [bedtime], [(own, [own], :deal_breaker)]))
+  [first, second, third, fourth, fifth] = circle else panic("there are five")
+  pair_up(fourth, fifth)
+  send_request(second, third)
+  third.client.send(Server.requests.decline(request_with(third, second)))
+  send_request(first, third)
+  first.client.send(Server.requests.withdraw(request_with(first, third)))
+  send_request(first, second)
+  send_request(third, first)
+  circle.map(student => student.client)
 }
