@@ -1,0 +1,130 @@
+// Plays random seasons against the real server, and compares it with a plain model of who is on the
+// list, who has asked whom and who is paired.
+import calls { Seen }
+import server/scenarios
+import ./dorm { Dorm, Resident, open_dorm }
+import ./listing
+import ./main { play }
+import ./matches
+import ./pairing { roommate_of }
+import ./pairs
+import ./requests { Request }
+
+type Who = Int where 0 <= it <= 3
+type Move = ask | accept | decline | withdraw | leave | join | unpair
+data Step { move: Move, me: Who, other: Who }
+
+const names: List<Text> = ["ann", "bo", "cy", "di"]
+
+data Model {
+  listed: List<Bool> = [true, true, true, true],
+  roommates: List<Int?> = [none, none, none, none],
+  asked: List<(Int, Int)> = [],
+  declined: List<(Int, Int)> = [],
+}
+
+// Of these four, only Ann and Di have a deal breaker between them.
+fn Model.are_a_match(self, first: Int, second: Int) -> Bool {
+  first != second and @listed[first] and @listed[second] and (first - second).abs() != 3
+}
+
+fn Model.take_off(edit self, who: Int) {
+  @listed[who] = false
+  @asked.retain(request => request.0 != who and request.1 != who)
+}
+
+fn Model.allows(self, move: Move, me: Int, other: Int) -> Bool {
+  (sent, received) = (@asked.has((me, other)), @asked.has((other, me)))
+  match move {
+    :ask => @are_a_match(me, other) and not (sent or received or @declined.has((me, other)))
+    :accept | :decline => received
+    :withdraw => sent
+    :leave => true
+    :join => not @listed[me] and @roommates[me] is none
+    :unpair => @roommates[me] is not none
+  }
+}
+
+fn Model.apply(edit self, move: Move, me: Int, other: Int) {
+  match move {
+    :ask => {
+      @asked.push((me, other))
+      @declined.retain(request => request != (other, me))
+    }
+    :accept => for (who, roommate) in [(me, other), (other, me)] {
+      @roommates[who] = roommate
+      @take_off(who)
+    }
+    :decline => {
+      @asked.retain(request => request != (other, me))
+      @declined.push((other, me))
+    }
+    :withdraw => @asked.retain(request => request != (me, other))
+    :leave => @take_off(me)
+    :join => @listed[me] = true
+    :unpair => for who in [me, @roommates[me] else panic("they're paired")] {
+      @roommates[who] = none
+    }
+  }
+}
+
+// Returns whether the server took the step. It's sent even if the page wouldn't offer it.
+fn attempt(dorm: Dorm, move: Move, me: Resident, other: Resident) -> Bool {
+  sent = find_request(me, other, is_incoming: false)
+  received = find_request(me, other, is_incoming: true)
+  call = match move {
+    :ask => Server.requests.send(
+      Seen.of(me.client.send(Server.matches.one(other.id)) else return false),
+      "",
+    )
+    :accept => Server.pairing.accept(Seen.of(received else return false))
+    :decline => Server.requests.decline(Seen.of(received else return false))
+    :withdraw => Server.requests.withdraw(Seen.of(sent else return false))
+    :leave => Server.listing.leave()
+    :join => Server.listing.join("")
+    :unpair => Server.pairs.end(Seen.of(find_pair(dorm, roommate_of(me)) else return false))
+  }
+
+  caller = if move is :unpair { dorm.officer } else { me.client }
+  status = caller.post_call(call).status()
+  expect status < 500
+  status < 300
+}
+
+fn find_request(me: Resident, other: Resident, is_incoming: Bool) -> Request? {
+  all = me.client.send(Server.requests.mine())
+  all.first_where(it => it.other_id == other.id and it.is_incoming == is_incoming)
+}
+
+fn find_pair(dorm: Dorm, name: Str) -> pairs.Pair? {
+  dorm.officer.send(Server.pairs.list()).first_where(it => it.first == name or it.second == name)
+}
+
+// Every season begins with these, so that there's something to accept.
+const opening: List<Step> = [
+  Step { move: :ask, me: 0, other: 1 },
+  Step { move: :ask, me: 2, other: 1 },
+  Step { move: :ask, me: 2, other: 0 },
+  Step { move: :ask, me: 3, other: 2 },
+]
+
+test "the server agrees with the model after every step" (steps: [Step; 24]) with scenarios {
+  set_time_limit(5m)
+  play(() => {
+    dorm = open_dorm()
+    students = [dorm.ann, dorm.bo, dorm.cy, dorm.di]
+    var model = Model {}
+    for Step { move, me, other } in opening + steps {
+      is_allowed = model.allows(move, me, other)
+      expect attempt(dorm, move, students[me], students[other]) == is_allowed
+      if is_allowed { model.apply(move, me, other) }
+      for who in 0..4 { compare(model, who, students[who]) }
+    }
+  })
+}
+
+fn compare(model: Model, who: Int, student: Resident) {
+  shown = student.client.send(Server.matches.list("", 9)).best.map(it => it.name)
+  for other, name in names { expect shown.has(name) == model.are_a_match(who, other) }
+  expect roommate_of(student) == (model.roommates[who].map(other => names[other]) else "")
+}
