@@ -9,13 +9,14 @@
 }
 
 h1, h2, h3 { overflow-wrap: anywhere }
-.flow > section { border-top: 1px solid var(--border); padding-top: 1.25rem }
+.flow > section { border-top: 0; padding-top: 0 }
 .brand { display: flex; align-items: center; gap: .5rem; color: var(--foreground); font: 700 1.1rem var(--font-heading); text-decoration: none }
 .brand svg { box-sizing: border-box; width: 1.9rem; height: 1.9rem; padding: .4rem; border-radius: .55rem; background: var(--primary); color: var(--primary-foreground) }
 .count { display: inline-block; min-width: 1.5em; padding-inline: .35em; border-radius: 1em; background: var(--primary); color: var(--primary-foreground); font-size: .8em; font-weight: 700; line-height: 1.5; text-align: center }
 .own-name { max-width: 12rem; overflow: hidden; text-overflow: ellipsis }
 
 .sign-in { width: 100%; max-width: 24rem; margin-inline: auto }
+.sign-in button { width: 100%; min-height: 2.5rem }
 .signed-out { visibility: hidden }
 .sign-in-again { width: 26rem; border: 0; background: none; box-shadow: none }
 .sign-in-again[open] { display: grid; gap: 1rem }
@@ -40,9 +41,9 @@ fieldset[name=code] { display: contents }
 .person { display: flex; align-items: center; gap: .75rem }
 .person > :nth-child(2) { flex: 1; display: grid; justify-items: start; gap: .15rem; min-width: 0; overflow-wrap: anywhere }
 .person > .avatar { flex: none; width: 2.75rem; height: 2.75rem; font-size: 1rem }
+.person :is(h1, h2) { margin: 0 }
 .person .card-link { font-size: 1.1rem }
 
 /* The card at the top of a match's screen, or a roommate's. */
 .profile { display: flex; flex-wrap: wrap; align-items: center; gap: 1.25rem 2rem; padding: 1.5rem; overflow-wrap: anywhere }
-.profile > .stack { flex: 1 1 14rem }
-.profile > .stack:first-child { flex: 3 1 20rem }
+.profile > .stack { flex: 2 1 20rem; --gap: .75rem }

@@ -50,7 +50,11 @@ pub fn open_dorm() -> Dorm {
   }
 }
 
-pub fn move_in(name: Str, asked: [Question], given: List<(Int, List<Int>, Importance)>) -> Resident {
+pub fn move_in(
+  name: Str,
+  asked: [Question],
+  given: List<(Int, List<Int>, Importance)>,
+) -> Resident {
   (client, id) = invited(name)
   for at, (own, ticks, importance) in given {
     give_answer(client, asked[at], own, ticks, importance)

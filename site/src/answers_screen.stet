@@ -13,7 +13,7 @@ view AnswersScreen() at "/answers" in Shell {
   <main class="flow">
     <Heading
       title="Your answers"
-      detail="You've answered {@answered} of {@asked.size}. Only you see your ticks, and how much each question matters."
+      detail="You've answered {@answered} of {@asked.size}. Open one to change it. Only you see your ticks, and how much each question matters."
     >
       if @asked.first_where(it => it.answer is none) is some(next) {
         <a class="button primary" href="/answers/{next.question.id}">"Answer the next one"</a>
@@ -56,7 +56,7 @@ view Summary(question: Question, answer: Answer) {
   </dl>
 }
 
-pub view ImportanceBadge(importance: Importance) {
+view ImportanceBadge(importance: Importance) {
   <span
     class="badge"
     class.primary={importance is :a_lot}

@@ -2,21 +2,35 @@
 import icons { Icon }
 import ../../src/listing { Progress }
 import ./parts { Heading }
+import ./scores { ScoreExamples }
 
 pub view GettingStarted(progress: Progress) {
-  live is_ready = progress.asked > 0 and progress.next_question is none
-
   <Heading
     title="Find your roommate"
     detail="Other students can't see you until you join the list."
   />
+  <div class="start">
+    <Steps progress={progress}/>
+    <aside class="stack">
+      <h2>"How scores work"</h2>
+      <p class="muted">
+        "Someone earns your points for each question where you could live with their answer, and you earn theirs. The lower share is your score together."
+      </p>
+      <ScoreExamples/>
+    </aside>
+  </div>
+}
+
+view Steps(progress: Progress) {
+  live is_ready = progress.asked > 0 and progress.next_question is none
+
   <ol>
     <Step number={1} title="Say how you live" is_done={@is_ready}>
       <QuestionProgress progress={progress}/>
     </Step>
     <Step number={2} title="Get on the list">
       <p class="muted">
-        "Your matches will see your name, your introduction and your own answers."
+        "Your matches will see your name, your introduction, your own answers and how well they suit you."
       </p>
       if @is_ready { <JoinForm/> }
     </Step>

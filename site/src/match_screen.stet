@@ -36,11 +36,13 @@ view Profile(person: Match, children: view()) {
       if not person.intro.is_blank() { <p>{person.intro}</p> }
       children()
     </div>
-    <div class="stack">
-      <BothSides scores={person.scores}/>
-      <small class="muted">{explanation(person.scores)}</small>
+    <div class="verdict">
+      <div>
+        <BothSides scores={person.scores}/>
+        <small class="muted">{explanation(person.scores)}</small>
+      </div>
+      <ScoreRing score={person.scores.pair} is_large/>
     </div>
-    <ScoreRing score={person.scores.pair} is_large/>
   </div>
 }
 

@@ -25,3 +25,29 @@ view Side(label: Str, percent: Int, ...div) {
     <b>"{percent}%"</b>
   </div>
 }
+
+// Shows a newcomer why the best fit for them alone doesn't come first.
+pub view ScoreExamples() {
+  <ul class="cards examples" aria-label="Examples">
+    <Example
+      title="Good for both"
+      detail="Near the top of your list"
+      scores={Scores { pair: 82, for_me: 82, for_them: 88 }}
+    />
+    <Example
+      title="Perfect for one"
+      detail="A long way down"
+      scores={Scores { pair: 35, for_me: 100, for_them: 35 }}
+    />
+  </ul>
+}
+
+view Example(title: Str, detail: Str, scores: Scores) {
+  <li class="card stack">
+    <div class="person">
+      <ScoreRing score={scores.pair}/>
+      <div><strong>{title}</strong> <small class="muted">{detail}</small></div>
+    </div>
+    <BothSides scores={scores}/>
+  </li>
+}

@@ -9,9 +9,9 @@
   padding: 2rem 1.25rem;
 }
 .pitch { display: grid; gap: 1.25rem }
-h1 { font-size: clamp(2rem, 4.5vw, 3rem); line-height: 1.1 }
+h1 { margin: 0; font-size: clamp(2rem, 4.5vw, 3rem); line-height: 1.1 }
 em { color: var(--primary-text) }
-.pitch > p { font-size: 1.1rem; color: var(--muted-foreground) }
+.pitch > p { margin: 0; font-size: 1.1rem; color: var(--muted-foreground) }
 
 @media (max-width: 48rem) {
   .welcome { grid-template-columns: 1fr; align-content: start }
