@@ -15,12 +15,14 @@ pub data Match { key id: Text, name: Text, intro: Text, scores: Scores }
 pub data MatchList { best: List<Match>, found: Int, ruled_out: Int }
 
 export query list(user: User, db: State, search: Text, limit: Size) -> MatchList {
+  // Everyone shown is on the list, and no deal breaker is failed in either direction.
   claim if succeeds {
     every shown in result.best {
       db.respects_deal_breakers(user.id, shown.id) and db.listed.has(shown.id)
     }
   }
 
+  // Each has the pair's score, and the best come first.
   claim if succeeds {
     every shown in result.best {
       db.fit_between(user.id, shown.id)?.score() == shown.scores.pair
@@ -43,6 +45,8 @@ export query list(user: User, db: State, search: Text, limit: Size) -> MatchList
 }
 
 export query one(user: User, db: State, id: Text) -> Match? {
+  claim if succeeds { result?.scores.pair == db.fit_between(user.id, id)?.score() }
+
   access.fit_with(db, access.student(user), id).map(fit => describe(db, id, fit))
 }
 

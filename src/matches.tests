@@ -85,6 +85,16 @@ test "the list shows each score, both sides of it, and how many are ruled out" w
   })
 }
 
+test "a list that's cut short counts everyone, and shows the rest on request" with test_tabs {
+  play(() => {
+    tab = open_dorm().bo.client.open_tab("/matches?limit=2")
+    expect tab.texts(css(".card-link")) == ["ed", "di"] and tab.is_visible("4 matches")
+    tab.click("Show more")
+    expect becomes_true(5s, () => tab.texts(css(".card-link")) == ["ed", "di", "ann", "cy"])
+    expect not tab.is_visible("Show more")
+  })
+}
+
 test "both open screens move to the same new score when one student changes an answer"
     with test_tabs {
   play(() => {

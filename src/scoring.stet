@@ -25,6 +25,10 @@ pub fn Fit.score(self) -> Percent {
 pub fn fit(asked: [Text], mine: Answers, theirs: Answers) -> Fit? {
   claim (result is not none)
     == (passes_deal_breakers(asked, mine, theirs) and passes_deal_breakers(asked, theirs, mine))
+  claim if result is some(found) {
+    found.mine == share_earned(asked, mine, theirs)
+      and found.theirs == share_earned(asked, theirs, mine)
+  }
 
   if rules_out(asked, mine, theirs) or rules_out(asked, theirs, mine) { return none }
   Fit { mine: satisfaction(asked, mine, theirs), theirs: satisfaction(asked, theirs, mine) }
@@ -37,6 +41,22 @@ pub spec fn passes_deal_breakers(asked: [Text], judge: Answers, other: Answers) 
       other.get(id) is some(given) and wish.could_live_with.has(given.own)
     }
   }
+}
+
+spec fn share_earned(asked: [Text], judge: Answers, other: Answers) -> Int {
+  possible = asked.sum(id => points_possible(id, judge))
+  if possible == 0 {
+    0
+  } else {
+    asked.sum(id => points_earned(id, judge, other)) * 100 / possible
+  }
+}
+
+spec fn points_possible(id: Text, judge: Answers) -> Int { judge.get(id)?.importance.points else 0 }
+
+spec fn points_earned(id: Text, judge: Answers, other: Answers) -> Int {
+  (some(wish), some(given)) = (judge.get(id), other.get(id)) else return 0
+  if wish.could_live_with.has(given.own) { wish.importance.points } else { 0 }
 }
 
 pub proof fn is_the_same_both_ways(asked: [Text], first: Answers, second: Answers) {
@@ -58,6 +78,8 @@ fn suits(id: Text, judge: Answers, other: Answers) -> Bool {
 // The share of the judge's points that the other student earns. It's rounded down, so that 100
 // means that nothing is wrong.
 fn satisfaction(asked: [Text], judge: Answers, other: Answers) -> Percent {
+  claim result == share_earned(asked, judge, other)
+
   var earned = 0, possible = 0
   for id in asked {
     wish = judge.get(id) else continue

@@ -48,7 +48,7 @@ pub RequestIndexes is store.Indexes<(Text, Text), SavedRequest> {
 pub data Pairing { roommate: Text, score: Int, since: Moment }
 
 pub type State {
-  // By user id. Show these to others, and not email addresses.
+  // By user id. Students are shown these, and not email addresses.
   pub names: store.Table<Text, UserName> = store.Table(),
   pub questions: store.Table<Text, SavedQuestion> = store.Table(),  // by id
 
@@ -71,8 +71,7 @@ pub const store_options: saved_state.Options = saved_state.Options {
   members: members.Options {
     token_transport: :cookie,
     names: :confirmed_emails,
-    // So that an admin who leaves can be removed by another. Any admin can then demote or disable
-    // the rest, so say that in your README.
+    // This lets an admin who leaves be removed by another.
     top_role: Role.admin.rank(),
   },
 }
@@ -87,7 +86,12 @@ pub fn State.asked_questions(self) -> List<Question> {
   asked.sorted_by(question => Int(question.wording.topic))
 }
 
-pub fn State.asked_ids(self) -> List<Text> { @asked_questions().map(question => question.id) }
+pub fn State.asked_ids(self) -> List<Text> {
+  // The claims about deal breakers go by this, so only this one would notice a question left out.
+  claim every id: Text { result.has(id) == (@questions.row(id)?.is_retired == false) }
+
+  @questions.all().keys().filter(id => @questions.get(id)?.is_retired == false)
+}
 
 pub fn State.answer_count(self, question_id: Str) -> Int {
   @answers.count_by(it => it.question, question_id)
@@ -95,6 +99,12 @@ pub fn State.answer_count(self, question_id: Str) -> Int {
 
 // A claim in main.stet keeps this from being called except through access.stet and the rules.
 pub fn State.answers_of(self, student_id: Str) -> Answers {
+  claim if @answers.row(student_id) is some(row) {
+    row.read(private_rows.read_as(student_id)) == result
+  } else {
+    result.size == 0
+  }
+
   stored = @answers.get(student_id) else return Map()
   stored.read(private_rows.read_as(student_id))
     else panic("answers are saved under their owner's id")
