@@ -1,0 +1,157 @@
+#!/usr/bin/env python3
+"""Takes 300 students through the built server, and has dozens of them accept at once."""
+import http.client
+import json
+import os
+import random
+import re
+import subprocess
+import time
+import uuid
+from concurrent.futures import ThreadPoolExecutor
+from pathlib import Path
+
+STUDENTS = 300
+PASSWORD = "a long test password"
+POINTS = {"a_little": 1, "a_lot": 3, "deal_breaker": 5}
+LOG = Path("server.log")
+
+
+class Refused(Exception):
+    pass
+
+
+class Client:
+    cookie = ""
+
+    def call(self, export, **arguments):
+        headers = {
+            "content-type": "application/json",
+            "origin": os.environ["URL"],
+            "cookie": self.cookie,
+            "idempotency-key": str(uuid.uuid4()),
+        }
+        connection = http.client.HTTPConnection("127.0.0.1", int(os.environ["PORT"]), timeout=60)
+        connection.request("POST", f"/_calls/{export}", json.dumps(arguments), headers)
+        reply = connection.getresponse()
+        body = reply.read()
+        connection.close()
+        if reply.status == 400:
+            raise Refused(body)
+        assert reply.status < 300, (export, reply.status, body)
+        if cookies := reply.headers.get_all("set-cookie"):
+            self.cookie = "; ".join(cookie.split(";")[0] for cookie in cookies)
+        return json.loads(body or "null")
+
+
+def wait_for_log(pattern):
+    for _ in range(6000):
+        if found := re.search(pattern, LOG.read_text(), re.DOTALL):
+            return found
+        time.sleep(0.01)
+    raise TimeoutError(pattern)
+
+
+def sign_up(number):
+    student, email = Client(), f"s{number}@example.com"
+    student.name, student.answers = f"Student {number}", []
+    details = dict(name=student.name, email=email, password=PASSWORD)
+    student.call("account/join", **details)
+    code = wait_for_log(rf'to "{email}".*?mail: +"?(\w+-\w+-\w+)"?\n')[1]
+    student.call("account/join", **details, code=code)
+    return student
+
+
+def join_list(student):
+    chance = random.Random(student.name)
+    for asked in student.call("answers/mine"):
+        ids = [choice["id"] for choice in asked["question"]["wording"]["choices"]]
+        answer = {
+            "own": chance.choice(ids),
+            "could_live_with": chance.sample(ids, 2),
+            "importance": chance.choices(list(POINTS), [6, 5, 1])[0],
+        }
+        student.call("answers/save", seen=asked["question"], change={"was": None, "now": answer})
+        student.answers.append(answer)
+    student.call("listing/join", intro="x" * 280)
+
+
+def satisfaction(judge, other):
+    earned = 0
+    for wish, given in zip(judge.answers, other.answers):
+        if given["own"] in wish["could_live_with"]:
+            earned += POINTS[wish["importance"]]
+        elif wish["importance"] == "deal_breaker":
+            return None
+    return earned * 100 // sum(POINTS[wish["importance"]] for wish in judge.answers)
+
+
+def check_list(student, listed):
+    sides = {it.name: (satisfaction(student, it), satisfaction(it, student)) for it in listed}
+    del sides[student.name]
+    expected = {name: min(both) for name, both in sides.items() if None not in both}
+    shown = student.call("matches/list", search="", limit=STUDENTS)["best"]
+    assert {match["name"]: match["scores"]["pair"] for match in shown} == expected
+    assert [match["scores"]["pair"] for match in shown] == sorted(expected.values(), reverse=True)
+
+
+def ask_the_best(student):
+    for match in student.call("matches/list", search="", limit=3)["best"]:
+        try:
+            student.call("requests/send", seen=match, note="")
+        except Refused as refusal:
+            assert "already asked you" in str(refusal), refusal
+
+
+def accept(student, request):
+    try:
+        student.call("pairing/accept", seen=request)
+        return True
+    except Refused as refusal:
+        assert re.search("already have a roommate|request is closed", str(refusal)), refusal
+        return False
+
+
+def check_pairings(students, accepted):
+    standings = {student.name: student.call("listing/progress")["standing"] for student in students}
+    roommates = {name: it["paired"]["name"] for name, it in standings.items() if "paired" in it}
+    assert len(roommates) == 2 * accepted > 0
+    assert all(roommates[roommate] == name for name, roommate in roommates.items())
+    left = [student for student in students if student.name not in roommates]
+    for student in left:
+        check_list(student, left)
+
+
+def play():
+    wait_for_log(r"ready \d+")
+    officer = Client()
+    officer.call("account/sign_in", email="admin@example.com", password=PASSWORD)
+    officer.call("questions/add_suggested")
+    students = [sign_up(number) for number in range(STUDENTS)]
+    with ThreadPoolExecutor(8) as pool:
+        list(pool.map(join_list, students))
+    for student in students:
+        check_list(student, students)
+        ask_the_best(student)
+
+    waiting = [
+        (student, request)
+        for student in students
+        for request in student.call("requests/mine")
+        if request["is_incoming"]
+    ]
+    with ThreadPoolExecutor(24) as pool:
+        accepted = sum(pool.map(lambda it: accept(*it), waiting))
+    check_pairings(students, accepted)
+
+
+settings = {"ADMIN_EMAIL": "admin@example.com", "ADMIN_PASSWORD": PASSWORD, "SMTP": "log"}
+with LOG.open("w") as log:
+    server = subprocess.Popen(
+        [os.environ["PROGRAM"]], env=os.environ | settings, stdout=log, stderr=log
+    )
+try:
+    play()
+finally:
+    server.terminate()
+    server.wait()
