@@ -129,5 +129,10 @@ test "an unfinished answer is explained, and isn't saved" with test_tabs {
     tab.click("Save")
     expect tab.is_visible("Tick at least one answer that you could live with.")
     expect ann.send(Server.answers.mine())[0].answer is none
+
+    // That was the last question, so finishing it leads on to the list.
+    tab.click(role(:checkbox, name: "Early"))
+    tab.click("Save")
+    expect tab.is_visible("Join the list")
   })
 }

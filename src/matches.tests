@@ -125,3 +125,16 @@ test "a match's screen shows both answers, and points that add up to your side" 
     expect other.is_visible("They'd be the less satisfied, so their side sets the score.")
   })
 }
+
+test "a different answer suits you if you ticked it, and a missing one earns nothing"
+    with test_tabs {
+  play(() => {
+    Dorm { officer, ann, bo, .. } = open_dorm()
+    give_answer(ann.client, ask(officer, :noise, "Calls?", ["No", "Yes"]), 0, [0, 1], :a_lot)
+    tab = ann.client.open_tab("/matches/{bo.id}")
+    expect tab.texts(css(".theirs dd")) == ["Midnight", "Rarely", "Quiet", "Not answered yet"]
+    expect tab.texts(css(".card-foot .badge"))
+      == ["Suits you", "Suits you", "Suits you", "Not known"]
+    expect tab.texts(css(".sides b")) == ["75%", "40%"]
+  })
+}

@@ -126,6 +126,7 @@ test "both roommates see each other's address and one score, even if a reply is 
       () => anns.is_visible("bo@example.com") and bos.is_visible("ann@example.com"),
     )
     for tab in [anns, bos] { expect tab.texts(css(".score")) == ["40%"] }
+    expect anns.has_text(css(".profile"), "You were paired on Mar 1, 2027")
     expect anns.texts(css(".theirs dd")) == ["Midnight", "Rarely", "Quiet"]
     expect cy.client.send(Server.matches.habits(ann.id)).is_empty()
   })

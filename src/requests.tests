@@ -109,6 +109,7 @@ test "a student asks with a note, once whatever the network does, and withdraws"
     tab.click("your matches")
     tab.click("bo")
     tab.click("Ask to be roommates")
+    expect tab.has_text(css("dialog"), "Your score is 40%.")
     tab.type("Add a note (optional)", "Coffee first?")
     tab.set_network(each(:ok, :lost_request(1), :lost_reply(1)))
     tab.click("Send request")
