@@ -3,6 +3,8 @@
 ## Open questions for the owner
 - **Who counts as a student?** Today, anyone who confirms an email address, and an officer can disable them. To admit only people whom the office invites, set `anyone_may_join` to false in share/joining.stet.
 - **May a student end their own pairing?** Today only an officer can, since the office may already have given the pair a room.
+- **Should a request lapse if the score falls after it's sent?** Today it stands. Both students see the current score, the sender can withdraw, and a deal breaker still stops it.
+- **Should gender, hall or year limit who is matched?** Today everyone is in one pool.
 - **How much more is "a lot" than "a little"?** Today a question is worth 1 point, 3 points, or 5 for a deal breaker.
 
 ## Rules that must always hold
@@ -26,7 +28,21 @@ Who may see and do what:
 |-|-|-|
 | Visitor | The sign-in screen | Joins, signs in, resets a password |
 | Student | The questions, and their own answers and requests. Of a match: the name, the introduction, their own answers, and how satisfied each of the two would be. Of a roommate: the email address too | Answers, joins or leaves the list, and sends, withdraws, accepts or declines requests |
-| Housing officer | Each student's name, address and progress, and each pairing with its score. Never anyone's answers or requests | Writes questions, ends pairings, invites and disables students. Can't be on the list |
+| Housing officer | Each student's name, address and progress, whether they have any match, and each pairing with its score. Never anyone's answers or requests | Writes questions, ends pairings, invites and disables students. Can't be on the list |
 | Admin | What an officer sees | What an officer does, and gives out roles |
 
 Nobody else is shown which answers you ticked, or how much a question matters to you.
+
+## Other rules
+- A student has to answer every question to join the list, and only sees matches while they're on it. Leaving it removes their introduction.
+- A student stays on the list when a question is added. Until they answer it, they earn nobody's points for it, and fail it for anyone whose deal breaker it is.
+- A retired question isn't asked or scored, even as a deal breaker. Restoring it brings its answers back.
+- A question has 2 to 6 different choices. A student ticks at least one, which needn't be their own answer.
+- Matches with equal scores are listed in the order that their accounts were made.
+- A student is told how many people a deal breaker rules out, but not who, or whose it was.
+- A student can have requests out to several people, but can't ask someone who is already asking them.
+- Someone who has been declined can't ask that person again, unless that person asks them first.
+- Coming off the list closes a student's waiting requests for good. That includes being disabled or made an officer, though neither ends a pairing.
+- A pairing keeps the score that it was made at, and lasts even if either student's answers change. Once an officer ends it, each chooses whether to join the list again.
+- A student is mailed when they're asked, when their request is accepted, and when their pairing is ended. Asking the same person again within a day sends no mail.
+- An introduction or a note has up to 280 characters.
