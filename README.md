@@ -20,7 +20,7 @@ These hold for the server, taking Stet's store and libraries on trust.
 
 ## What's only tested
 - Everything about the page, the mail and the accounts.
-- That a call which should work does, that your list leaves out no match, and that coming off the list closes your requests.
+- That the points are 1, 3 and 5, that a call which should work does, that your list leaves out no match, and that coming off the list closes your requests.
 - Accepting at the same moment, old screens, lost replies, crashes and restarts. test/campus.py takes 300 students through the built server.
 - That others aren't shown your ticks, your weights, your requests or your address. The compiler does check that only the functions listed in src/main.stet can read saved answers. A student who keeps changing their own answers can still work out your ticks from how the scores move.
 

@@ -122,8 +122,8 @@ fn keeps_refusals(before: State, after: State, tx: Tx) -> Bool {
 fn keeps_consent(before: State, after: State, tx: Tx) -> Bool {
   after.pairings.all_changes(before.pairings, (id, _, pairing) => {
     other = pairing?.roommate else return true
-    (tx.user_id == id and before.request_status(other, id) == :pending)
-      or (tx.user_id == other and before.request_status(id, other) == :pending)
+    (tx.user_id == id and before.requests.get((other, id))?.status == :pending)
+      or (tx.user_id == other and before.requests.get((id, other))?.status == :pending)
   })
 }
 

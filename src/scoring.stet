@@ -43,7 +43,7 @@ pub spec fn passes_deal_breakers(asked: [Text], judge: Answers, other: Answers) 
   }
 }
 
-spec fn share_earned(asked: [Text], judge: Answers, other: Answers) -> Int {
+pub spec fn share_earned(asked: [Text], judge: Answers, other: Answers) -> Int {
   possible = asked.sum(id => points_possible(id, judge))
   if possible == 0 {
     0

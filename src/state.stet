@@ -117,6 +117,10 @@ pub fn State.fit_between(self, first: Str, second: Str) -> Fit? {
       and @listed.has(first)
       and @listed.has(second)
       and @respects_deal_breakers(first, second))
+  claim if result is some(fit) {
+    fit.mine == scoring.share_earned(@asked_ids(), @answers_of(first), @answers_of(second))
+      and fit.theirs == scoring.share_earned(@asked_ids(), @answers_of(second), @answers_of(first))
+  }
 
   if first == second or not @listed.has(first) or not @listed.has(second) { return none }
   scoring.fit(@asked_ids(), @answers_of(first), @answers_of(second))
