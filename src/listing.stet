@@ -15,6 +15,23 @@ pub type Standing = off_the_list | listed(intro: Intro) | paired(roommate: Roomm
 pub data Progress { standing: Standing, asked: Int, answered: Int, next_question: Text? }
 
 export query progress(user: User, db: State) -> Progress {
+  claim if succeeds and db.is_valid() {
+    (result.standing is :paired(_)) == db.pairings.has(user.id)
+  }
+
+  claim if succeeds and result.standing is :paired(shown) {
+    db.pairings.row(user.id) is some(mine)
+      and shown.id == mine.roommate
+      and shown.score == mine.score
+  }
+
+  // The roommate's own screen is drawn from their row, so it names this student, at this score.
+  claim if succeeds and result.standing is :paired(shown) and db.is_valid() {
+    db.pairings.row(shown.id) is some(theirs)
+      and theirs.roommate == user.id
+      and theirs.score == shown.score
+  }
+
   me = access.student(user)
   (asked, left) = (db.asked_ids(), unanswered(db, me))
   Progress {

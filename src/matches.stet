@@ -24,9 +24,7 @@ export query list(user: User, db: State, search: Text, limit: Size) -> MatchList
 
   // Each has the pair's score, and the best come first.
   claim if succeeds {
-    every shown in result.best {
-      db.fit_between(user.id, shown.id)?.score() == shown.scores.pair
-    }
+    every shown in result.best { is_scored_for(db, user.id, shown) }
   }
 
   claim if succeeds {
@@ -45,9 +43,19 @@ export query list(user: User, db: State, search: Text, limit: Size) -> MatchList
 }
 
 export query one(user: User, db: State, id: Text) -> Match? {
-  claim if succeeds { result?.scores.pair == db.fit_between(user.id, id)?.score() }
+  claim if succeeds { (result is not none) == db.are_a_match(user.id, id) }
+  claim if succeeds and result is some(shown) {
+    shown.id == id and is_scored_for(db, user.id, shown)
+  }
 
   access.fit_with(db, access.student(user), id).map(fit => describe(db, id, fit))
+}
+
+// "Suits you" goes by the viewer's ticks and points, and "Suits them" by the other student's.
+spec fn is_scored_for(db: State, viewer: Str, shown: Match) -> Bool {
+  shown.scores.for_me == db.satisfaction(viewer, shown.id)
+    and shown.scores.for_them == db.satisfaction(shown.id, viewer)
+    and shown.scores.pair == db.pair_score(viewer, shown.id)
 }
 
 pub type Habit = access.Habit

@@ -23,6 +23,16 @@ pub data Request {
 
 // The newest come first.
 export query mine(user: User, db: State) -> List<Request> {
+  claim if succeeds {
+    every shown in result {
+      if shown.status is :pending and db.are_a_match(user.id, shown.other_id) {
+        shown.score is some(score) and score == db.pair_score(user.id, shown.other_id)
+      } else {
+        shown.score is none
+      }
+    }
+  }
+
   me = access.student(user)
   shown = access.own_requests(db, me).map(((key, saved)) => describe(db, me, key, saved))
   shown.sorted_by(request => request.sent_at).reversed()

@@ -59,6 +59,9 @@ pub State is saved_state.Stored {
     kept_mutual = checks.keeps_rule("your roommate's roommate is you", stays_mutual(before, after))
     proved require kept_mutual
 
+    kept_one_score = checks.keeps_rule("roommates have one score", keeps_one_score(before, after))
+    proved require kept_one_score
+
     kept_apart =
       checks.keeps_rule("nobody on the list has a roommate", keeps_paired_off_list(before, after))
     proved require kept_apart
@@ -67,12 +70,13 @@ pub State is saved_state.Stored {
   }
 }
 
-// Roommates come in twos, and are off the list.
-spec fn State.is_valid(self) -> Bool {
+// Roommates come in twos, have one score, and are off the list.
+pub spec fn State.is_valid(self) -> Bool {
   every id: Text {
     if @pairings.row(id) is some(pairing) {
       pairing.roommate != id
         and @pairings.row(pairing.roommate)?.roommate == id
+        and @pairings.row(pairing.roommate)?.score == pairing.score
         and @listed.row(id) is none
     }
   }
@@ -151,6 +155,13 @@ fn stays_mutual(before: State, after: State) -> Bool {
 fn is_mutual(db: State, id: Str) -> Bool {
   other = db.roommate_of(id) else return true
   other != id and db.roommate_of(other) == id
+}
+
+fn keeps_one_score(before: State, after: State) -> Bool {
+  after.pairings.all_changes(before.pairings, (_, _, now) => {
+    pairing = now else return true
+    after.pairings.get(pairing.roommate)?.score == pairing.score
+  })
 }
 
 fn keeps_paired_off_list(before: State, after: State) -> Bool {

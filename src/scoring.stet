@@ -8,6 +8,11 @@ pub data SavedAnswer { own: Int, could_live_with: Ticks, importance: Importance 
 // One student's answers, by question id.
 pub type Answers = Map<Text, SavedAnswer>
 
+// The code and the claims below read the points from one table, so only this would notice a slip.
+claim Importance.a_little.points == 1
+  and Importance.a_lot.points == 3
+  and Importance.deal_breaker.points == 5
+
 pub type Percent = Int where 0 <= it <= 100
 
 // How satisfied each of a pair would be with the other.

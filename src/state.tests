@@ -140,6 +140,14 @@ test "your roommate's roommate is you" {
   expect broken_rule(ann_lives_with_bo(), officer, db => db.pairings.remove("ann")) == rule
 }
 
+// Ann's row is there already, since an earlier rule would refuse a new one with the wrong score.
+test "roommates have one score" {
+  var half_paired = ann_asked_everyone()
+  half_paired.pairings.put("ann", Pairing { roommate: "bo", score: 99, since: Moment.epoch() })
+  expect broken_rule(half_paired, "bo", db => give_roommate(edit db, "bo", "ann"))
+    == "roommates have one score"
+}
+
 test "nobody on the list has a roommate" {
   (listing, rule) = (Listing { intro: "" }, "nobody on the list has a roommate")
   expect broken_rule(ann_lives_with_bo(), "ann", db => db.listed.put("ann", listing)) == rule
