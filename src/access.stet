@@ -12,7 +12,8 @@ pub fn is_officer(user: User) -> Bool { user.role >= Role.officer.rank() }
 pub check Student { pub readonly id: Text }
 
 pub fn student(user: User) -> Student {
-  claim if succeeds { result.id == user.id and not is_officer(user) }
+  claim succeeds == not is_officer(user)
+  claim if succeeds { result.id == user.id }
 
   if is_officer(user) { fail calls.forbidden("That's only for students.") }
   Student { id: user.id }
@@ -27,6 +28,18 @@ pub fn candidates(db: State, me: Student) -> List<Candidate> {
   claim every found in result { db.fit_between(me.id, found.id) == found.fit }
   claim every id in db.listed.all().keys() {
     if db.fit_between(me.id, id) is some(fit) { result.has(Candidate { id, fit }) }
+  }
+
+  claim result.map(it => it.id) == db.listed.all().keys().filter(id => db.are_a_match(me.id, id))
+  claim every j in 0..result.size {
+    every i in 0..j { result[i].id < result[j].id }
+  } by {
+    prove db.listed.all().keys().strictly_sorted((a, b) => a < b)
+    prove db.listed.all()
+      .keys()
+      .filter(id => db.are_a_match(me.id, id))
+      .strictly_sorted((a, b) => a < b)
+    prove result.map(it => it.id).strictly_sorted((a, b) => a < b)
   }
 
   if not db.listed.has(me.id) { return [] }

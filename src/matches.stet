@@ -15,6 +15,8 @@ pub data Match { key id: Text, name: Text, intro: Text, scores: Scores }
 pub data MatchList { best: List<Match>, found: Int, ruled_out: Int }
 
 export query list(user: User, db: State, search: Text, limit: Size) -> MatchList {
+  claim succeeds == not access.is_officer(user)
+
   // Everyone shown is on the list, and no deal breaker is failed in either direction.
   claim if succeeds {
     every shown in result.best {
@@ -22,24 +24,71 @@ export query list(user: User, db: State, search: Text, limit: Size) -> MatchList
     }
   }
 
-  // Each has the pair's score, and the best come first.
   claim if succeeds {
-    every shown in result.best { is_scored_for(db, user.id, shown) }
+    every shown in result.best {
+      is_found(db, user.id, search, shown.id) and is_scored_for(db, user.id, shown)
+    }
+  }
+
+  // The best come first, and nobody comes twice.
+  claim if succeeds {
+    every i in 1..result.best.size {
+      ranks_above(db, user.id, result.best[i - 1].id, result.best[i].id)
+    }
+  }
+
+  claim if succeeds { result.best.all_distinct(it => it.id) }
+
+  // A match is only left out if the list is full, and everyone in it ranks above them.
+  claim if succeeds {
+    every id in db.listed.all().keys() {
+      if is_found(db, user.id, search, id) and not result.best.any(it => it.id == id) {
+        result.best.size == limit
+          and every shown in result.best { ranks_above(db, user.id, shown.id, id) }
+      }
+    }
   }
 
   claim if succeeds {
-    every i in 1..result.best.size { result.best[i - 1].scores.pair >= result.best[i].scores.pair }
+    result.found == db.listed.all().keys().count(id => is_found(db, user.id, search, id))
+      and result.best.size == min(limit, result.found)
+  }
+
+  // Everyone on the list is the viewer, a match, or counted as ruled out.
+  claim if succeeds and db.listed.has(user.id) {
+    1 + db.listed.all().keys().count(id => db.are_a_match(user.id, id)) + result.ruled_out
+      == db.listed.size()
   }
 
   candidates = access.candidates(db, access.student(user))
   var found =
     candidates.filter(it => text_search.contains(account.name_of(db, it.id), search.trim()))
+  prove found.size == candidates.map(it => it.id).count(id => is_found(db, user.id, search, id))
   found.sort_by(it => -it.fit.score())
+  prove every it in found { it.fit.score() == db.pair_score(user.id, it.id) }
+  prove every j in 0..found.size {
+    every i in 0..j { ranks_above(db, user.id, found[i].id, found[j].id) }
+  }
+
+  prove every id in db.listed.all().keys() {
+    if is_found(db, user.id, search, id) { found.any(it => it.id == id) }
+  }
+
   MatchList {
     best: found[..min(limit, found.size)].map(it => describe(db, it.id, it.fit)),
     found: found.size,
     ruled_out: if db.listed.has(user.id) { db.listed.size() - 1 - candidates.size } else { 0 },
   }
+}
+
+spec fn is_found(db: State, viewer: Str, search: Str, id: Str) -> Bool {
+  db.are_a_match(viewer, id) and text_search.contains(account.name_of(db, id), search.trim())
+}
+
+// Equal scores go by id, which is the order in which the accounts were made.
+spec fn ranks_above(db: State, viewer: Str, first: Str, second: Str) -> Bool {
+  db.pair_score(viewer, first) > db.pair_score(viewer, second)
+    or (db.pair_score(viewer, first) == db.pair_score(viewer, second) and first < second)
 }
 
 export query one(user: User, db: State, id: Text) -> Match? {

@@ -1,8 +1,8 @@
 import test_tabs { css }
-import server/scenarios { becomes_true }
+import server/scenarios { becomes_true, kill, start }
 import ./account { joined }
-import ./answers { give_answer }
-import ./dorm { Dorm, Resident, open_dorm }
+import ./answers { ask_bedtime, give_answer }
+import ./dorm { Dorm, Resident, move_in, open_dorm }
 import ./listing
 import ./main { play }
 import ./questions { ask }
@@ -24,6 +24,36 @@ test "each list goes by the lower score, and leaves out deal breakers both ways"
 
     first = bo.client.send(Server.matches.list("", 1))
     expect first.best.map(it => it.name) == ["ed"] and first.found == 4
+  })
+}
+
+// They join the list in the opposite order, and their names are in neither.
+test "equal scores are listed in the order that the accounts were made, even across a restart" {
+  play(() => {
+    (asked, names) = ([ask_bedtime()], ["mo", "zed", "al", "vi"])
+    var students = List<Resident>()
+    for name in names {
+      students.push(move_in(name, asked, [(0, [0], :a_lot)]))
+      kill()
+      start([])
+    }
+
+    for student in reverse students {
+      student.client.send(Server.listing.leave())
+      student.client.send(Server.listing.join(""))
+    }
+
+    expect suggested_to(students[3]) == ["mo 100", "zed 100", "al 100"]
+    expect suggested_to(students[0]) == ["zed 100", "al 100", "vi 100"]
+    expect students[0].client.send(Server.matches.list("", 1)).best.map(it => it.name) == ["zed"]
+  })
+}
+
+test "a search is made before the list is cut short" {
+  play(() => {
+    bo = open_dorm().bo.client
+    expect bo.send(Server.matches.list(" CY ", 1)).best.map(it => it.name) == ["cy"]
+    expect bo.send(Server.matches.list("", 0)) == MatchList { best: [], found: 4, ruled_out: 0 }
   })
 }
 
