@@ -1,10 +1,13 @@
 import test_tabs { css }
 import server/scenarios { becomes_true, wait }
+import ./account { signed_in }
 import ./answers { give_answer }
 import ./dorm { Dorm, Resident, open_dorm }
 import ./listing
 import ./main { play }
 import ./matches { Scores }
+import ./pairing
+import ./people
 
 with scenarios
 
@@ -97,6 +100,28 @@ test "leaving the list closes your requests for good, and nobody else's" {
     ann.client.send(Server.listing.join(""))
     expect ann.client.send(Server.requests.mine()).map(it => it.status) == [:closed, :closed]
     expect request_with(cy, bo).value.status is :pending
+  })
+}
+
+test "being disabled or made an officer closes your requests, and an old screen can't accept them" {
+  play(() => {
+    Dorm { officer, ann, bo, cy, .. } = open_dorm()
+    send_request(ann, bo)
+    send_request(cy, ann)
+    accepting = Server.pairing.accept(request_with(bo, ann))
+    if each(true, false) {
+      for is_disabled in [true, false] {
+        officer.send(Server.people.set_disabled(ann.id, is_disabled))
+      }
+    } else {
+      officer.send(Server.people.set_role(ann.id, :officer))
+      officer.send(Server.people.set_role(ann.id, :student))
+    }
+
+    back = signed_in("ann")
+    back.send(Server.listing.join(""))
+    expect back.send(Server.requests.mine()).map(it => it.status) == [:closed, :closed]
+    expect bo.client.send(accepting) fails e and e.message.contains("That request is closed")
   })
 }
 

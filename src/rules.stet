@@ -66,18 +66,55 @@ pub State is saved_state.Stored {
       checks.keeps_rule("nobody on the list has a roommate", keeps_paired_off_list(before, after))
     proved require kept_apart
 
-    proved require if before.is_valid() and checks.have_passed() { after.is_valid() }
+    proved require if before.has_valid_pairings() and checks.have_passed() {
+      after.has_valid_pairings()
+    }
+
+    kept_waiting = checks.keeps_rule(
+      "a request only waits while both students are on the list",
+      waits_only_on_list(before, after),
+    )
+    proved require kept_waiting
+
+    kept_closing = checks.keeps_rule(
+      "coming off the list closes your requests",
+      closes_on_leaving(before, after),
+    )
+    proved require kept_closing
+
+    // At a start every request is new, and its proof needs this step.
+    proved require if checks.have_passed() {
+      every key: (Text, Text) {
+        if after.requests.row(key)?.status == :pending and before.requests.row(key) is none {
+          after.listed.has(key.0) and after.listed.has(key.1)
+        }
+      }
+    }
+
+    proved require if before.has_valid_requests() and checks.have_passed() {
+      after.has_valid_requests()
+    }
   }
 }
 
+pub spec fn State.is_valid(self) -> Bool { @has_valid_pairings() and @has_valid_requests() }
+
 // Roommates come in twos, have one score, and are off the list.
-pub spec fn State.is_valid(self) -> Bool {
+spec fn State.has_valid_pairings(self) -> Bool {
   every id: Text {
     if @pairings.row(id) is some(pairing) {
       pairing.roommate != id
         and @pairings.row(pairing.roommate)?.roommate == id
         and @pairings.row(pairing.roommate)?.score == pairing.score
         and @listed.row(id) is none
+    }
+  }
+}
+
+spec fn State.has_valid_requests(self) -> Bool {
+  every key: (Text, Text) {
+    if @requests.row(key) is some(request) and request.status is :pending {
+      @listed.has(key.0) and @listed.has(key.1)
     }
   }
 }
@@ -173,4 +210,27 @@ fn keeps_paired_off_list(before: State, after: State) -> Bool {
       before.listed,
       (id, was, _) => was is not none or not after.pairings.has(id),
     )
+}
+
+fn waits_only_on_list(before: State, after: State) -> Bool {
+  after.requests.all_changes(before.requests, (key, _, request) => {
+    request?.status != :pending or (after.listed.has(key.0) and after.listed.has(key.1))
+  })
+}
+
+fn closes_on_leaving(before: State, after: State) -> Bool {
+  after.listed.all_changes(before.listed, (id, _, listing) => {
+    listing is not none or not has_waiting_request(after, id)
+  })
+}
+
+fn has_waiting_request(db: State, id: Str) -> Bool {
+  claim result == any key: (Text, Text) {
+    (key.0 == id or key.1 == id) and db.requests.row(key)?.status == :pending
+  }
+
+  db.requests
+    .all_with_key(it => it.student, id)
+    .keys()
+    .any(key => db.requests.get(key)?.status == :pending)
 }

@@ -160,10 +160,32 @@ pub fn State.set_request_status(edit self, sender: Str, recipient: Str, status: 
 }
 
 pub fn State.take_off_list(edit self, student_id: Str) {
+  claim not @listed.has(student_id)
+
+  // Their waiting requests are closed, and no other is touched.
+  claim every key: (Text, Text) {
+    @requests.row(key)
+      == closed_if(key.0 == student_id or key.1 == student_id, (old @requests).row(key))
+  }
+
   @listed.remove(student_id)
-  for (sender, recipient) in @requests.all_with_key(it => it.student, student_id).keys() {
+  keys = @requests.all_with_key(it => it.student, student_id).keys()
+  for done, (sender, recipient) in keys {
+    invariant every key: (Text, Text) {
+      @requests.row(key) == closed_if(keys[..done].has(key), (old @requests).row(key))
+    }
+
     if @request_status(sender, recipient) == :pending {
       @set_request_status(sender, recipient, :closed)
     }
+  }
+}
+
+spec fn closed_if(is_theirs: Bool, row: SavedRequest?) -> SavedRequest? {
+  request = try row
+  if is_theirs and request.status is :pending {
+    SavedRequest { ..request, status: :closed }
+  } else {
+    request
   }
 }

@@ -91,11 +91,28 @@ test "only whoever declined can take it back" {
     == "only whoever declined can take it back"
 }
 
+test "a request only waits while both students are on the list" {
+  leaver = each("ann", "bo")
+  asked_and_left = broken_rule(dorm(), "ann", db => {
+    put_request(edit db, "ann", "bo", :pending)
+    db.listed.remove(leaver)
+  })
+
+  expect asked_and_left == "a request only waits while both students are on the list"
+}
+
+test "coming off the list closes your requests" {
+  (asked, leaver) = (ann_asked_everyone(), each("ann", "bo"))
+  expect broken_rule(asked, leaver, db => db.take_off_list(leaver)) is none
+  expect broken_rule(asked, leaver, db => db.listed.remove(leaver))
+    == "coming off the list closes your requests"
+}
+
 // ## Pairings
 
 fn give_roommate(edit db: State, id: Str, roommate: Str, score: Int = 100) {
   db.pairings.put(id, Pairing { roommate, score, since: Moment.epoch() })
-  db.listed.remove(id)
+  db.take_off_list(id)
 }
 
 fn pair(edit db: State, first: Str, second: Str, score: Int = 100) {
