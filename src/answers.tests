@@ -1,5 +1,6 @@
+import tasks
 import test_tabs { css, role }
-import server/scenarios { TestClient, anonymous }
+import server/scenarios { TestClient, anonymous, kill, start }
 import ../share/answer { Importance }
 import ../share/question { Wording }
 import ./account { joined, signed_in }
@@ -86,6 +87,40 @@ test "an answered question can only be retired, and its answers come back with i
       and e.message.contains("stopped asking")
     tab.click("Restore Bedtime?")
     expect ann.send(Server.answers.mine())[0].answer?.own == 2
+  })
+}
+
+test "each question counts the students who answered it once, even after a restart" {
+  play(() => {
+    (bedtime, ann, bo, officer) = (ask_bedtime(), joined("ann"), joined("bo"), signed_in("admin"))
+    music = ask(officer, :noise, "Music?", ["Quiet", "Loud"])
+    calls_home = ask(officer, :noise, "Calls?", ["No", "Yes"])
+    for question in [copy bedtime, music, bedtime] { give_answer(ann, question, 0, [0], :a_lot) }
+    give_answer(bo, bedtime, 1, [1], :a_lot)
+    if each(false, true) {
+      kill()
+      start([])
+    }
+
+    expect officer.send(Server.questions.list()).map(it => it.answer_count) == [2, 1, 0]
+    officer.send(Server.questions.delete(Seen.of(calls_home)))
+  })
+}
+
+test "of a first answer and a rewording that arrive together, only one is saved" {
+  play(() => {
+    (bedtime, ann, officer) = (ask_bedtime(), joined("ann"), signed_in("admin"))
+    saving = answering(ann, bedtime, Answer { own: 0, could_live_with: [0], importance: :a_lot })
+    change = Edit.of(bedtime.wording, Wording { ..bedtime.wording, prompt: "Getting up?" })
+    rewording = Server.questions.reword(bedtime.id, change)
+    _ = simulate(only: [], () => tasks.map_index(2, i => if i == 0 {
+      ann.post_call(saving)
+    } else {
+      officer.post_call(rewording)
+    }))
+
+    AskedQuestion { question, answer } = copy ann.send(Server.answers.mine())[0]
+    expect (answer is not none) == (question.wording.prompt == "Bedtime?")
   })
 }
 

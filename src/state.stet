@@ -22,8 +22,16 @@ pub data AnswerIndexes { question: store.Index<Text> }
 
 pub AnswerIndexes is store.Indexes<Text, Private<Answers>> {
   fn add_keys(edit self, _student_id: Text, stored: Private<Answers>) {
+    claim every id: Text {
+      @question.has(id) == ((old @question).has(id) or has_answer(stored, id))
+    }
+
     for question_id in stored.read_for_index(@question).keys() { @question.add(question_id) }
   }
+}
+
+spec fn has_answer(stored: Private<Answers>, question_id: Str) -> Bool {
+  stored.read(private_rows.read_as(stored.owner)) is some(answers) and answers.has(question_id)
 }
 
 // A student who is looking for a roommate.
@@ -94,7 +102,16 @@ pub fn State.asked_ids(self) -> List<Text> {
 }
 
 pub fn State.answer_count(self, question_id: Str) -> Int {
+  // The rule about rewording and the code both go by this, so only this would notice a wrong count.
+  claim result >= 0 and (result > 0) == @is_answered(question_id)
+
   @answers.count_by(it => it.question, question_id)
+}
+
+pub spec fn State.is_answered(self, question_id: Str) -> Bool {
+  any student_id: Text {
+    @answers.row(student_id) is some(stored) and has_answer(stored, question_id)
+  }
 }
 
 // A claim in main.stet keeps this from being called except through access.stet and the rules.
