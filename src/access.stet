@@ -1,7 +1,7 @@
 // Who may see and do what. Queries and mutations ask these functions, and don't test the user
 // themselves. An export that's only for the housing office takes `Staff` instead.
 import calls
-import server/backend { Staff, User }
+import server/backend { Staff, Tx, User }
 import ./roles { Role }
 import ./scoring { Answers, Fit }
 import ./state { SavedRequest, State }
@@ -15,9 +15,21 @@ pub fn student(user: User) -> Student {
   claim succeeds == not is_officer(user)
   claim if succeeds { result.id == user.id }
 
-  if is_officer(user) { fail calls.forbidden("That's only for students.") }
+  if is_officer(user) { fail calls.forbidden(only_for_students) }
   Student { id: user.id }
 }
+
+// `user` is who the caller was when their call arrived. By the time that it's saved, they may have
+// been disabled or made an officer, and nothing would take them off the list a second time.
+pub fn student_as_of_now(user: User, tx: Tx) -> Student {
+  is_student = tx.members.get(user.id) is some(member)
+    and member.role < Role.officer.rank()
+    and not member.disabled
+  if not is_student { fail calls.forbidden(only_for_students) }
+  student(user)
+}
+
+const only_for_students = "That's only for students."
 
 pub fn own_answers(db: State, me: Student) -> Answers { db.answers_of(me.id) }
 

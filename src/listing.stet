@@ -1,6 +1,6 @@
 // Joining and leaving the list of students who are looking for a roommate.
 import calls { Edit }
-import server/backend { User }
+import server/backend { Tx, User }
 import ./access
 import ./account
 import ./state { Listing, State }
@@ -42,8 +42,8 @@ export query progress(user: User, db: State) -> Progress {
   }
 }
 
-export mutation join(user: User, edit db: State, intro: Intro) {
-  me = access.student(user)
+export mutation join(user: User, edit db: State, edit tx: Tx, intro: Intro) {
+  me = access.student_as_of_now(user, tx)
   if db.pairings.has(me.id) { fail calls.invalid("You already have a roommate.") }
   if db.listed.has(me.id) { fail calls.invalid("You're already on the list.") }
   if db.asked_ids().is_empty() {

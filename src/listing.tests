@@ -1,8 +1,11 @@
+import tasks
 import test_tabs
 import server/scenarios
 import ./account { joined, signed_in }
 import ./answers { ask_bedtime, give_answer }
+import ./dorm { move_in }
 import ./main { play }
+import ./matches { suggested_to }
 import ./people { invited }
 import ./questions { ask }
 
@@ -64,5 +67,37 @@ test "someone who is disabled, or made an officer, comes off the list" {
     }
 
     expect signed_in("ann").send(Server.listing.progress()).standing is :off_the_list
+  })
+}
+
+test "someone who joins just as they're disabled or made an officer isn't left on the list" {
+  play(() => {
+    (admin, asked) = (signed_in("admin"), [ask_bedtime()])
+    (ann, bo) =
+      (move_in("ann", asked, [(0, [0], :a_lot)]), move_in("bo", asked, [(0, [0], :a_lot)]))
+    ann.client.send(Server.listing.leave())
+    removing =
+      each(Server.people.set_disabled(ann.id, true), Server.people.set_role(ann.id, :officer))
+    replies = simulate(only: [], () => tasks.map_index(2, i => {
+      if i == 0 { admin.post_call(removing) } else { ann.client.post_call(Server.listing.join("")) }
+    }))
+
+    expect replies[0].status() < 300 and replies[1].status() < 500
+    expect suggested_to(bo).is_empty()
+  })
+}
+
+// The page can't build a call that's too long, so those are sent as JSON.
+test "an introduction has up to 280 characters, however many bytes they take" {
+  play(() => {
+    (ann, letter) = (joined("ann"), each("x", "🛏"))
+    give_answer(ann, ask_bedtime(), 0, [0], :a_lot)
+    (longest, too_long) = (letter.repeat(280), letter.repeat(281))
+    refusal = "Keep it to 280 characters."
+    expect ann.post("/_calls/listing/join", "\{\"intro\":\"{too_long}\"}").contains(refusal)
+    expect ann.post("/_calls/listing/join", "\{\"intro\":\"{longest}\"}").status() < 300
+    change = "\{\"change\":\{\"was\":\"{longest}\",\"now\":\"{too_long}\"}}"
+    expect ann.post("/_calls/listing/set_intro", change).contains(refusal)
+    expect ann.send(Server.listing.progress()).standing is :listed(intro) and intro == longest
   })
 }

@@ -7,6 +7,8 @@ import ./listing
 import ./main { play }
 import ./matches { suggested_to }
 import ./requests { request_with, send_request }
+import ./people
+import ./pairs
 
 with scenarios
 
@@ -105,6 +107,37 @@ test "a request isn't accepted at a score that wasn't shown, or across a new dea
     tab = ann.client.open_tab("/requests")
     expect tab.is_visible("Not a match right now") and not tab.is_visible("Accept cy")
     expect ann.client.send(accepting(ann, cy)) fails e and e.message == requests.no_longer_a_match
+  })
+}
+
+test "a pairing outlasts one of its students being disabled or made an officer" {
+  play(() => {
+    Dorm { officer, ann, bo, .. } = open_dorm()
+    pair_up(ann, bo)
+    officer.send(
+      each(Server.people.set_disabled(ann.id, true), Server.people.set_role(ann.id, :officer))
+    )
+    expect roommate_of(bo) == "ann"
+    expect bo.client.send(Server.listing.join("")) fails e
+      and e.message == "You already have a roommate."
+
+    pairs = officer.send(Server.pairs.list())
+    expect pairs.map(it => "{it.first} {it.second} {it.score}") == ["ann bo 40"]
+    officer.send(Server.pairs.end(Seen.of(pairs[0])))
+    bo.client.send(Server.listing.join(""))
+    expect suggested_to(bo) == ["ed 100", "di 60", "cy 20"]
+  })
+}
+
+test "a pairing keeps its score on both screens, even if an answer becomes a deal breaker" {
+  play(() => {
+    Dorm { ann, bo, music, .. } = open_dorm()
+    pair_up(ann, bo)
+    give_answer(bo.client, music, 1, [1], each(:a_lot, :deal_breaker))
+    for student in [ann, bo] {
+      expect student.client.send(Server.listing.progress()).standing is :paired(roommate)
+        and roommate.score == 40
+    }
   })
 }
 

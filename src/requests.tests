@@ -149,6 +149,25 @@ test "a student asks with a note, once whatever the network does, and withdraws"
   })
 }
 
+test "a note has up to 280 characters, on the page and on the server" with test_tabs {
+  play(() => {
+    Dorm { ann, bo, .. } = open_dorm()
+    (longest, too_long, refusal) = ("é".repeat(280), "é".repeat(281), "Keep it to 280 characters.")
+    seen = ann.client.post_call(Server.matches.one(bo.id)).body
+    sent = "\{\"seen\":{seen},\"note\":\"{too_long}\"}"
+    expect ann.client.post("/_calls/requests/send", sent).contains(refusal)
+
+    tab = ann.client.open_tab("/matches/{bo.id}")
+    tab.click("Ask to be roommates")
+    tab.type("Add a note (optional)", too_long)
+    tab.click("Send request")
+    expect tab.is_visible(refusal) and bo.client.send(Server.requests.mine()).is_empty()
+    tab.type("Add a note (optional)", longest)
+    tab.click("Send request")
+    expect request_with(bo, ann).value.note == longest
+  })
+}
+
 test "requests appear as they come, newest first, and a no reaches the sender" with test_tabs {
   play(() => {
     Dorm { ann, bo, cy, di, .. } = open_dorm()
