@@ -2,10 +2,12 @@ import server/access_test { Customer }
 import server/scenarios { TestClient, anonymous }
 import server/two_worlds
 import ../share/answer { Answer }
+import ../share/question { Question }
 import ./account { joined, signed_in }
-import ./answers { answering }
-import ./dorm { Dorm, move_in, open_dorm }
+import ./answers { answering, ask_bedtime }
+import ./dorm { Resident, move_in }
 import ./main { play }
+import ./outsiders { collect_refusals, decline_and_withdraw, go_through_a_season, write_a_question }
 import ./pairing { pair_up }
 import ./people { invited }
 import ./questions { ask }
@@ -27,13 +29,18 @@ test "each route keeps users apart" with scenarios {
 test "a student can't tell what another's email address is" with scenarios {
   set_time_limit(5m)
   two_worlds.run(play, worlds => {
-    (admin, (bo, _)) = (signed_in("admin"), invited("bo"))
+    (admin, bedtime) = (signed_in("admin"), ask_bedtime())
+    (bo, cy) = (early_bird("bo", bedtime), early_bird("cy", bedtime))
     _ = worlds.secretly_either(
       owner: admin,
-      outsiders: [bo, anonymous()],
+      outsiders: [bo.client, anonymous()],
       () => admin.post_call(Server.people.invite("Ann", "ann@example.com", :student)),
       () => admin.post_call(Server.people.invite("Ann", "amy@example.com", :student)),
     )
+
+    everyone = admin.send(Server.people.list()).map(it => it.id)
+    for outsider in [copy bo.client, anonymous()] { collect_refusals(outsider, bedtime, everyone) }
+    go_through_a_season(bo, cy, admin)
   })
 }
 
@@ -47,7 +54,6 @@ test "a match, a roommate and an officer aren't shown your ticks or how much the
     bedtime = copy officer.send(Server.questions.list())[0].question
     (ann, bo) =
       (move_in("ann", [bedtime], [(0, [0], :a_lot)]), move_in("bo", [bedtime], [(0, [0], :a_lot)]))
-    if is_paired { pair_up(bo, ann) } else { send_request(bo, ann) }
     strict = Answer { own: 0, could_live_with: [0], importance: :deal_breaker }
     relaxed = Answer { own: 0, could_live_with: [0, 1], importance: :a_little }
     _ = worlds.secretly_either(
@@ -56,20 +62,66 @@ test "a match, a roommate and an officer aren't shown your ticks or how much the
       () => ann.client.post_call(answering(ann.client, bedtime, strict)),
       () => ann.client.post_call(answering(ann.client, bedtime, relaxed)),
     )
+
+    write_a_question(officer)
+    go_through_a_season(bo, ann, officer)
+    if is_paired { pair_up(bo, ann) } else { send_request(bo, ann) }
+    for outsider in [copy bo.client, officer, anonymous()] {
+      collect_refusals(outsider, bedtime, [ann.id, bo.id])
+    }
   })
 }
 
-test "nobody else can tell whom you've asked" with scenarios {
+// Whichever bedtime Ann gives, it's one that Bo and Cy can't live with.
+test "an officer, or a student who isn't your match, can't tell what you answered" with scenarios {
   set_time_limit(5m)
   two_worlds.run(play, worlds => {
-    Dorm { officer, ann, bo, cy, .. } = open_dorm()
+    (officer, bedtime) = (signed_in("admin"), ask_bedtime())
+    ann = move_in("ann", [bedtime], [(1, [0], :a_lot)])
+    (bo, cy) = (early_bird("bo", bedtime), early_bird("cy", bedtime))
+    midnight = Answer { own: 1, could_live_with: [0, 1], importance: :a_little }
+    late = Answer { own: 2, could_live_with: [2], importance: :deal_breaker }
+    _ = worlds.secretly_either(
+      owner: ann.client,
+      outsiders: [bo.client, officer],
+      () => ann.client.post_call(answering(ann.client, bedtime, midnight)),
+      () => ann.client.post_call(answering(ann.client, bedtime, late)),
+    )
+
+    write_a_question(officer)
+    go_through_a_season(bo, cy, officer)
+    for outsider in [bo.client, officer] { collect_refusals(outsider, bedtime, [ann.id]) }
+  })
+}
+
+// Cy pairs with Ann, which closes her secret request, or with Di, which leaves it waiting.
+test "nobody else can tell whom you've asked" with scenarios {
+  set_time_limit(5m)
+  closes_it = each(false, true)
+  two_worlds.run(play, worlds => {
+    (officer, bedtime) = (signed_in("admin"), ask_bedtime())
+    (ann, bo, cy) =
+      (early_bird("ann", bedtime), early_bird("bo", bedtime), early_bird("cy", bedtime))
+    partner = if closes_it { copy ann } else { early_bird("di", bedtime) }
     asking = Server.requests.send(requests.match_with(ann, bo), "Shall we?")
     _ = worlds.secretly(
       owner: ann.client,
       outsiders: [cy.client, officer],
       () => ann.client.post_call(asking),
     )
+
+    for outsider in [copy cy.client, officer] {
+      collect_refusals(outsider, bedtime, [ann.id, bo.id])
+    }
+
+    write_a_question(officer)
+    decline_and_withdraw(cy, bo)
+    go_through_a_season(cy, partner, officer)
   })
+}
+
+fn early_bird(name: Str, bedtime: Question) -> Resident {
+  move_in(name, [bedtime], [(0, [0], :deal_breaker)])
 }
 
 // List what a lower role may use after `except`, so that a route that's added later is refused too.
