@@ -24,6 +24,15 @@ export mutation save(
   seen: Seen<Question>,
   change: Edit<Answer?>,
 ) -> Answer? {
+  // What's scored is the answer that the student is told was saved, so a deal breaker stays one.
+  claim if succeeds {
+    result is some(told)
+      and db.answers_of(user.id).get(seen.value.id) is some(saved)
+      and saved.own == told.own
+      and saved.could_live_with == told.could_live_with
+      and saved.importance == told.importance
+  }
+
   me = access.student(user)
   question = db.asked_questions().first_where(it => it.id == seen.value.id)
     else fail calls.invalid("The housing office has stopped asking that question.")

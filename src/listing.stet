@@ -65,7 +65,11 @@ export mutation set_intro(user: User, edit db: State, change: Edit<Intro>) -> In
   intro
 }
 
-export mutation leave(user: User, edit db: State) { db.take_off_list(access.student(user).id) }
+export mutation leave(user: User, edit db: State) {
+  claim if not access.is_officer(user) { succeeds and not db.listed.has(user.id) }
+
+  db.take_off_list(access.student(user).id)
+}
 
 fn standing(db: State, me: access.Student) -> Standing {
   if db.listed.get(me.id) is some(listing) { return :listed(listing.intro) }

@@ -110,6 +110,10 @@ spec fn is_scored_for(db: State, viewer: Str, shown: Match) -> Bool {
 pub type Habit = access.Habit
 
 export query habits(user: User, db: State, id: Text) -> List<Habit> {
+  claim if succeeds and not result.is_empty() {
+    db.are_a_match(user.id, id) or db.pairings.row(user.id)?.roommate == id
+  }
+
   access.habits_of(db, access.student(user), id)
 }
 

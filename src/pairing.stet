@@ -10,6 +10,20 @@ import ./state { database, Pairing, State }
 // Changes take effect one at a time, so of two that arrive together, the second finds that the
 // first has already paired one of its students.
 export mutation accept(user: User, edit db: State, edit tx: Tx, seen: Seen<Request>) {
+  spec asker = seen.value.other_id
+  claim if succeeds {
+    db.pairings.row(user.id)?.roommate == asker and db.pairings.row(asker)?.roommate == user.id
+  }
+
+  // A server that refused everyone would keep every rule, so this says when it mustn't.
+  claim if not access.is_officer(user)
+      and (old db).is_valid()
+      and (old db).are_a_match(user.id, asker)
+      and requests.shows_waiting_request(old db, user.id, seen.value)
+      and seen.value.is_incoming {
+    succeeds
+  }
+
   (me, sender) = (access.student(user), seen.value.other_id)
   if db.pairings.has(me.id) { fail calls.invalid("You already have a roommate.") }
   request = requests.waiting_request(db, me, (sender, me.id))

@@ -78,6 +78,9 @@ export mutation withdraw(staff: Staff, edit db: State, edit tx: Tx, id: Text) {
 }
 
 export mutation set_role(staff: Staff, edit db: State, edit tx: Tx, id: Text, role: Role) {
+  claim if succeeds and role is not :student { not db.listed.has(id) }
+  claim identical(db.pairings, old db.pairings)
+
   roles.check_at_least(staff.role, :admin)
   members.set_role(edit tx, id, role.rank(), members.as_staff(staff), database)
   if role is not :student { db.take_off_list(id) }
@@ -91,6 +94,9 @@ export mutation set_disabled(
   id: Text,
   is_disabled: Bool,
 ) {
+  claim if succeeds and is_disabled { not db.listed.has(id) }
+  claim identical(db.pairings, old db.pairings)
+
   if is_disabled {
     members.disable(edit tx, id, members.as_staff(staff), database)
     db.take_off_list(id)

@@ -23,6 +23,19 @@ pub data Request {
 
 // The newest come first.
 export query mine(user: User, db: State) -> List<Request> {
+  // A student is shown the requests that they sent or received, and no others.
+  claim if succeeds {
+    every shown in result { is_saved(db, user.id, shown) }
+  }
+
+  claim if succeeds {
+    every key: (Text, Text) {
+      if db.requests.has(key) and (key.0 == user.id or key.1 == user.id) {
+        result.any(it => key_of(user.id, it) == key)
+      }
+    }
+  }
+
   claim if succeeds {
     every shown in result {
       if shown.status is :pending and db.are_a_match(user.id, shown.other_id) {
@@ -38,7 +51,33 @@ export query mine(user: User, db: State) -> List<Request> {
   shown.sorted_by(request => request.sent_at).reversed()
 }
 
+spec fn key_of(viewer: Text, shown: Request) -> (Text, Text) {
+  if shown.is_incoming { (shown.other_id, viewer) } else { (viewer, shown.other_id) }
+}
+
+spec fn is_saved(db: State, viewer: Text, shown: Request) -> Bool {
+  db.requests.row(key_of(viewer, shown)) is some(saved)
+    and saved.note == shown.note
+    and saved.sent_at == shown.sent_at
+    and saved.status == shown.status
+}
+
+// Whether this is an up-to-date view of a request that's waiting between two matches.
+pub spec fn shows_waiting_request(db: State, viewer: Text, shown: Request) -> Bool {
+  is_saved(db, viewer, shown)
+    and shown.status is :pending
+    and shown.name == account.name_of(db, shown.other_id)
+    and shown.score is some(score)
+    and score == db.pair_score(viewer, shown.other_id)
+}
+
 export mutation send(user: User, edit db: State, edit tx: Tx, seen: Seen<Match>, note: Note) {
+  claim if succeeds {
+    db.requests.row((user.id, seen.value.id)) is some(saved)
+      and saved.status is :pending
+      and saved.note == note
+  }
+
   (me, id) = (access.student(user), seen.value.id)
   fit = access.fit_with(db, me, id) else fail calls.invalid(no_longer_a_match)
   seen.check_unchanged(matches.describe(db, id, fit))
@@ -64,12 +103,20 @@ table reason_not_to_ask(sent: Status?, received: Status?) -> Str? {
 }
 
 export mutation withdraw(user: User, edit db: State, seen: Seen<Request>) {
+  claim if succeeds {
+    db.requests.row((user.id, seen.value.other_id))?.status == :withdrawn
+  }
+
   (me, id) = (access.student(user), seen.value.other_id)
   seen.check_unchanged(waiting_request(db, me, (me.id, id)))
   db.set_request_status(me.id, id, :withdrawn)
 }
 
 export mutation decline(user: User, edit db: State, seen: Seen<Request>) {
+  claim if succeeds {
+    db.requests.row((seen.value.other_id, user.id))?.status == :declined
+  }
+
   (me, id) = (access.student(user), seen.value.other_id)
   seen.check_unchanged(waiting_request(db, me, (id, me.id)))
   db.set_request_status(id, me.id, :declined)
