@@ -29,11 +29,23 @@ pub State is saved_state.Stored {
       tx.keeps_rule("only you can put yourself on the list", keeps_listings(before, after, tx))
     proved require kept_listings
 
+    kept_places = tx.keeps_rule(
+      "only you, an officer or a pairing takes you off the list",
+      keeps_places(before, after, tx),
+    )
+    proved require kept_places
+
     kept_requests = tx.keeps_rule(
       "only you can ask in your name, and only a match",
       keeps_requests(before, after, tx),
     )
     proved require kept_requests
+
+    kept_standing = tx.keeps_rule(
+      "a request waits until it's withdrawn, answered or closed",
+      keeps_waiting(before, after, tx),
+    )
+    proved require kept_standing
 
     kept_refusals =
       tx.keeps_rule("only whoever declined can take it back", keeps_refusals(before, after, tx))
@@ -147,10 +159,28 @@ fn keeps_listings(before: State, after: State, tx: Tx) -> Bool {
   after.listed.all_changes(before.listed, (id, _, listing) => listing is none or id == tx.user_id)
 }
 
+fn keeps_places(before: State, after: State, tx: Tx) -> Bool {
+  after.listed.all_changes(before.listed, (id, _, listing) => {
+    listing is not none or id == tx.user_id or is_by_officer(tx) or after.pairings.has(id)
+  })
+}
+
 fn keeps_requests(before: State, after: State, tx: Tx) -> Bool {
   after.requests.all_changes(before.requests, ((sender, recipient), _, request) => {
     request?.status != :pending
       or (sender == tx.user_id and before.fit_between(sender, recipient) is not none)
+  })
+}
+
+fn keeps_waiting(before: State, after: State, tx: Tx) -> Bool {
+  after.requests.all_changes(before.requests, ((sender, recipient), was, now) => {
+    if was?.status != :pending { return true }
+    match now?.status {
+      some(:pending) | some(:withdrawn) => tx.user_id == sender
+      some(:declined) | some(:accepted) => tx.user_id == recipient
+      some(:closed) => not after.listed.has(sender) or not after.listed.has(recipient)
+      some(:ended) | none => false
+    }
   })
 }
 

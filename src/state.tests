@@ -71,6 +71,12 @@ test "only you can put yourself on the list" {
     == "only you can put yourself on the list"
 }
 
+test "only you, an officer or a pairing takes you off the list" {
+  expect broken_rule(dorm(), each("ann", officer), db => db.listed.remove("ann")) is none
+  expect broken_rule(dorm(), "bo", db => db.listed.remove("ann"))
+    == "only you, an officer or a pairing takes you off the list"
+}
+
 fn put_request(edit db: State, sender: Str, recipient: Str, status: RequestStatus) {
   db.requests.put((sender, recipient), SavedRequest { note: "", sent_at: Moment.epoch(), status })
 }
@@ -83,6 +89,19 @@ test "only you can ask in your name, and only a match" {
   expect broken_rule(dorm(), "ann", db => put_request(edit db, "ann", recipient, :pending)) == rule
 }
 
+test "a request waits until it's withdrawn, answered or closed" {
+  (asked, rule) = (ann_asked_everyone(), "a request waits until it's withdrawn, answered or closed")
+  user_id = each("ann", "bo", "cy", officer)
+  status: RequestStatus = each(:withdrawn, :declined, :accepted, :closed, :ended)
+  broken = broken_rule(asked, user_id, db => put_request(edit db, "ann", "bo", status))
+  match (user_id, status) {
+    ("ann", :withdrawn) | ("bo", :declined) | ("bo", :accepted) => expect broken is none
+    else => expect broken == rule
+  }
+
+  expect broken_rule(asked, user_id, db => db.requests.remove(("ann", "bo"))) == rule
+}
+
 test "only whoever declined can take it back" {
   var declined = dorm()
   put_request(edit declined, "ann", "bo", :declined)
@@ -91,10 +110,14 @@ test "only whoever declined can take it back" {
     == "only whoever declined can take it back"
 }
 
+// The sender is an officer, since an earlier rule stops anyone else from taking Bo off the list.
 test "a request only waits while both students are on the list" {
-  leaver = each("ann", "bo")
-  asked_and_left = broken_rule(dorm(), "ann", db => {
-    put_request(edit db, "ann", "bo", :pending)
+  var before = dorm()
+  before.answers.put(officer, insists_on(officer, 0))
+  before.listed.put(officer, Listing { intro: "" })
+  leaver = each(officer, "bo")
+  asked_and_left = broken_rule(before, officer, db => {
+    put_request(edit db, officer, "bo", :pending)
     db.listed.remove(leaver)
   })
 
