@@ -42,3 +42,16 @@ test "asking and withdrawing over and over sends at most one mail a day" {
     expect mailed_to("bo", since) == [:asked, :asked]
   })
 }
+
+test "asking again just under a day later sends no mail, and nor does a no" {
+  play(() => {
+    Dorm { ann, bo, .. } = open_dorm()
+    since = checkpoint()
+    send_request(ann, bo)
+    ann.client.send(Server.requests.withdraw(request_with(ann, bo)))
+    wait(23h + 59m)
+    send_request(ann, bo)
+    bo.client.send(Server.requests.decline(request_with(bo, ann)))
+    expect mailed_to("bo", since) == [:asked] and mailed_to("ann", since).is_empty()
+  })
+}

@@ -65,6 +65,21 @@ test "a blank or repeated choice is explained, and what was typed stays" with te
   })
 }
 
+test "the server only takes a question with 2 to 6 choices" {
+  play(() => {
+    officer = signed_in("admin")
+    for count in 0..=7 {
+      choices = List.filled_by(count, id => "\{\"id\":{id},\"label\":\"{id}\"}").join(",")
+      wording = "\{\"topic\":\"sleep\",\"prompt\":\"Hours?\",\"choices\":[{choices}]}"
+      reply = officer.post("/_calls/questions/add", "\{\"wording\":{wording}}")
+      expect reply.contains("Give 2 to 6 different choices.") == (count < 2 or count > 6)
+    }
+
+    saved = officer.send(Server.questions.list())
+    expect saved.map(it => it.question.wording.choices.size) == [2, 3, 4, 5, 6]
+  })
+}
+
 test "one officer's rewording isn't lost to another whose screen is behind" {
   play(() => {
     officer = signed_in("admin")
