@@ -4,6 +4,7 @@
 - **Who counts as a student?** Today, anyone who confirms an email address, and an officer can disable them. To admit only people whom the office invites, set `anyone_may_join` to false in share/joining.stet.
 - **May a student end their own pairing?** Today only an officer can, since the office may already have given the pair a room.
 - **Should a request lapse if the score falls after it's sent?** Today it stands. Both students see the current score, the sender can withdraw, and a deal breaker still stops it.
+- **Does it matter that scores can give away ticks?** A student who changes one answer at a time can tell from "Suits them" what a match ticked, and roughly how much it matters to them. Today nothing limits that.
 - **Should gender, hall or year limit who is matched?** Today everyone is in one pool.
 - **How much more is "a lot" than "a little"?** Today a question is worth 1 point, 3 points, or 5 for a deal breaker.
 
@@ -21,6 +22,8 @@ Ours:
 7. Only you can change your answers or your introduction, put yourself on the list, or send a request in your name.
 8. Only a housing officer can write questions or end a pairing.
 9. A question isn't reworded or deleted once someone has answered it.
+10. A request only waits while both students are on the list. Until one comes off it, only its sender can withdraw it, and only its recipient can answer it.
+11. Only you, an officer or a pairing takes you off the list.
 
 Who may see and do what:
 

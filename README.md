@@ -10,22 +10,44 @@ Open http://127.0.0.1:8081, sign in as that admin, and add the suggested questio
 A question is worth 1 point if it matters a little to you, 3 if it matters a lot, and 5 if it's a deal breaker. Someone earns those points if you ticked their answer. Their share of your points, rounded down, is how well they suit you, and the pair's score is the lower of the two shares.
 
 ## What's proved
-These hold for the server, taking Stet's store and libraries on trust.
+These hold for the server, taking Stet's store and libraries on trust. They stop at the server's reply, and say nothing of a call that panics, which saves nothing.
+
+Matches and scores:
 - Nobody in your list of matches fails a deal breaker of yours, and you fail none of theirs, on any question that isn't retired. No request is sent and no pairing is made across a deal breaker.
-- The score in your list, and on a match's screen, is worked out as above, and is the same from both sides. The list is in order of it.
+- The score in your list, on a match's screen and on a waiting request is worked out as above, and is the same from both sides. "Suits you" goes by your ticks and points, and "Suits them" by theirs.
+- Two roommates are given the same score, which is the one that they had when they were paired.
+- Your list has each match that fits your search once, best first. If it's cut short, everyone who's left out ranks below everyone who's shown. Its counts of matches and of people ruled out are right. Which names fit a search is only tested.
+- Equal scores go by account id. That this is the order in which the accounts were made is only tested.
+
+Requests and pairings:
 - Your roommate's roommate is you, so nobody has two, and nobody who has one is on the list.
-- A pairing is only made by the recipient of a waiting request, and only an officer can end one.
-- Only you can change your answers, put yourself on the list, ask in your name, or take back your no.
-- Only an officer can change the questions, and one that has an answer isn't reworded or deleted. Counting its answers is only tested.
+- A pairing is only made by the recipient of a waiting request, and isn't refused if the two are still a match and the recipient's screen is up to date.
+- Only an officer can end a pairing. Disabling a student or making them an officer takes them off the list, and changes no pairing.
+- A request waits until its sender withdraws it, its recipient answers it, or one of them comes off the list. None is left waiting for someone who is off the list.
+- Only you can change your answers or your introduction, put yourself on the list, ask in your name, or take back your no. You can always leave the list, and otherwise only an officer or a pairing takes you off it.
+
+Questions and privacy:
+- Only an officer can change the questions, and one that anyone has answered isn't reworded or deleted.
+- Your list of requests has all those that you sent or received, and no others. The comparison of answers is empty unless it's with a match or your roommate.
+- The reply or refusal that a student gets when they answer, join, leave, change their introduction or deal with a request doesn't depend on other people's requests. It only depends on their answers through that student's own matches and scores.
+- The one that an officer gets when they change the questions or end a pairing doesn't depend on any request, or on more of the answers than which questions have one.
+
+## What's checked as it runs
+Each rule in src/rules.stet is tested on every change, and a change that breaks one isn't saved. All but one are proved too. That one is that only an officer can set someone else's name.
 
 ## What's only tested
-- Everything about the page, the mail and the accounts.
-- That the points are 1, 3 and 5, that a call which should work does, that your list leaves out no match, and that coming off the list closes your requests.
-- Accepting at the same moment, old screens, lost replies, crashes and restarts. test/campus.py takes 300 students through the built server.
-- That others aren't shown your ticks, your weights, your requests or your address. The compiler does check that only the functions listed in src/main.stet can read saved answers. A student who keeps changing their own answers can still work out your ticks from how the scores move.
+- Everything about the page, the mail and the accounts, including who is signed in and in what role, and that an officer can't join the list.
+- The officers' figures and spreadsheet, including how many people have answered a question.
+- That any other call which should work does, and that a question has 2 to 6 choices, and an introduction or a note up to 280 characters.
+- Calls that arrive at the same moment, old screens, lost replies, crashes and restarts. test/campus.py takes 300 students through the built server.
+- The rest of privacy: that no query, account call or series of calls gives away your ticks, your weights, your requests or your address, or your answers to an officer or a non-match. src/access.tests plays each scene with two different secrets, and compares all that outsiders are sent. The compiler also checks that only the functions listed in src/main.stet can read saved answers.
+
+A student who keeps changing their own answers can still work out your ticks from how the scores move.
+
+The gate lists three things in src/access.tests as "Not tested", and each is covered another way. `questions/add_suggested` can't succeed once there's an answer or a request to hide, so the scenes compare its refusal. `matches/habits` sends no name to recognize, so it has the claim above and a scene of its own. A disabled officer has no records to lose, so src/people.tests checks that they're signed out.
 
 ## Reading the code
-Start with src/scoring.stet, then src/state.stet and src/rules.stet for what's saved, and src/access.stet for who sees it. The page starts in site/src/app.stet. NOTES.md has the rules and the open questions.
+Start with src/scoring.stet, then src/state.stet and src/rules.stet for what's saved, and src/access.stet and src/privacy.stet for who sees it. The page starts in site/src/app.stet. NOTES.md has the rules and the open questions.
 
 The page uses Stet's look, data tables, sortable list, dialogs, menus, toasts, avatars and icons. It leaves out the combobox, since a question's few choices should all stay in view, and tabs, since a student's requests fit on one screen.
 
