@@ -30,7 +30,7 @@ Questions and privacy:
 - Only an officer can change the questions, and one that anyone has answered isn't reworded or deleted.
 - Your list of requests has all those that you sent or received, and no others. The comparison of answers is empty unless it's with a match or your roommate.
 - The reply or refusal that a student gets when they answer, join, leave, change their introduction or deal with a request doesn't depend on other people's requests. It only depends on their answers through that student's own matches and scores.
-- The one that an officer gets when they change the questions or end a pairing doesn't depend on any request, or on more of the answers than which questions have one.
+- The one that an officer gets when they change the questions or end a pairing doesn't depend on any request, or on more of the answers than which questions have one. The id that a new question is given is only tested.
 
 ## What's checked as it runs
 Each rule in src/rules.stet is tested on every change, and a change that breaks one isn't saved. All but one are proved too. That one is that only an officer can set someone else's name.
@@ -40,7 +40,7 @@ Each rule in src/rules.stet is tested on every change, and a change that breaks 
 - The officers' figures and spreadsheet, including how many people have answered a question.
 - That any other call which should work does, and that a question has 2 to 6 choices, and an introduction or a note up to 280 characters.
 - Calls that arrive at the same moment, old screens, lost replies, crashes and restarts. test/campus.py takes 300 students through the built server.
-- The rest of privacy: that no query, account call or series of calls gives away your ticks, your weights, your requests or your address, or your answers to an officer or a non-match. src/access.tests plays each scene with two different secrets, and compares all that outsiders are sent. The compiler also checks that only the functions listed in src/main.stet can read saved answers.
+- The rest of privacy: that no query or account call gives away your ticks, your weights, your requests or your address, or your answers to an officer or a non-match. src/access.tests plays each scene with two different secrets, and compares all that outsiders are sent. The compiler also checks that only the functions listed in src/main.stet can read saved answers.
 
 A student who keeps changing their own answers can still work out your ticks from how the scores move.
 
