@@ -194,3 +194,26 @@ test "requests appear as they come, newest first, and a no reaches the sender" w
     expect tab.is_visible("Ask to be roommates")
   })
 }
+
+test "the other student can't hold up a withdrawal or a no by changing their answers"
+    with test_tabs {
+  play(() => {
+    Dorm { bo, cy, ed, music, .. } = open_dorm()
+    send_request(bo, ed)
+    send_request(cy, bo)
+    tab = bo.client.open_tab("/requests")
+
+    // Bo's screen may or may not have the new scores by the time that he presses.
+    delay = each(0s, 15s)
+    give_answer(ed.client, music, 1, [1], :a_lot)
+    wait(delay)
+    tab.click("Withdraw your request to ed")
+    expect request_with(ed, bo).value.status is :withdrawn
+
+    tab.click("Decline cy")
+    give_answer(cy.client, music, 1, [1], :deal_breaker)
+    wait(delay)
+    tab.click("Say no")
+    expect request_with(cy, bo).value.status is :declined
+  })
+}
