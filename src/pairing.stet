@@ -20,7 +20,9 @@ export mutation accept(user: User, edit db: State, edit tx: Tx, seen: Seen<Reque
       and (old db).is_valid()
       and (old db).are_a_match(user.id, asker)
       and requests.shows_waiting_request(old db, user.id, seen.value)
-      and seen.value.is_incoming {
+      and seen.value.is_incoming
+      and seen.value.score is some(score)
+      and score == (old db).pair_score(user.id, asker) {
     succeeds
   }
 

@@ -62,13 +62,11 @@ spec fn is_saved(db: State, viewer: Text, shown: Request) -> Bool {
     and saved.status == shown.status
 }
 
-// Whether this is an up-to-date view of a request that's waiting between two matches.
+// Whether this is an up-to-date view of a request that's waiting, leaving aside its score.
 pub spec fn shows_waiting_request(db: State, viewer: Text, shown: Request) -> Bool {
   is_saved(db, viewer, shown)
     and shown.status is :pending
     and shown.name == account.name_of(db, shown.other_id)
-    and shown.score is some(score)
-    and score == db.pair_score(viewer, shown.other_id)
 }
 
 export mutation send(user: User, edit db: State, edit tx: Tx, seen: Seen<Match>, note: Note) {
@@ -107,6 +105,14 @@ export mutation withdraw(user: User, edit db: State, seen: Seen<Request>) {
     db.requests.row((user.id, seen.value.other_id))?.status == :withdrawn
   }
 
+  // While a request waits, nothing that its recipient does can hold the sender to it.
+  claim if not access.is_officer(user)
+      and shows_waiting_request(old db, user.id, seen.value)
+      and not seen.value.is_incoming
+      and seen.value.other_id != user.id {
+    succeeds
+  }
+
   (me, id) = (access.student(user), seen.value.other_id)
   seen.check_unchanged(waiting_request(db, me, (me.id, id)))
   db.set_request_status(me.id, id, :withdrawn)
@@ -115,6 +121,13 @@ export mutation withdraw(user: User, edit db: State, seen: Seen<Request>) {
 export mutation decline(user: User, edit db: State, seen: Seen<Request>) {
   claim if succeeds {
     db.requests.row((seen.value.other_id, user.id))?.status == :declined
+  }
+
+  // While a request waits, nothing that its sender does can keep the recipient from saying no.
+  claim if not access.is_officer(user)
+      and shows_waiting_request(old db, user.id, seen.value)
+      and seen.value.is_incoming {
+    succeeds
   }
 
   (me, id) = (access.student(user), seen.value.other_id)
