@@ -178,3 +178,18 @@ test "of two people who accept the same student, the slower is told what happene
     expect [ann, bo, cy].map(roommate_of) == ["bo", "ann", ""]
   })
 }
+
+test "a yes is stopped once if the score moves on the open screen" with test_tabs {
+  play(() => {
+    Dorm { ann, cy, music, .. } = open_dorm()
+    send_request(cy, ann)
+    tab = ann.client.open_tab("/requests")
+    give_answer(cy.client, music, 0, [1], :a_little)
+    expect becomes_true(15s, () => tab.texts(css(".score")) == ["85%"])
+    for roommate in ["", "cy"] {
+      tab.click("Accept cy")
+      tab.click("Yes, be roommates")
+      expect roommate_of(ann) == roommate
+    }
+  })
+}

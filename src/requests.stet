@@ -114,7 +114,7 @@ export mutation withdraw(user: User, edit db: State, seen: Seen<Request>) {
   }
 
   (me, id) = (access.student(user), seen.value.other_id)
-  seen.check_unchanged(waiting_request(db, me, (me.id, id)))
+  check_same_request(seen, waiting_request(db, me, (me.id, id)))
   db.set_request_status(me.id, id, :withdrawn)
 }
 
@@ -131,8 +131,13 @@ export mutation decline(user: User, edit db: State, seen: Seen<Request>) {
   }
 
   (me, id) = (access.student(user), seen.value.other_id)
-  seen.check_unchanged(waiting_request(db, me, (id, me.id)))
+  check_same_request(seen, waiting_request(db, me, (id, me.id)))
   db.set_request_status(id, me.id, :declined)
+}
+
+// The other student can move the score at will, so it mustn't stop a withdrawal or a no.
+fn check_same_request(seen: Seen<Request>, waiting: Request) {
+  seen.check_unchanged(Request { ..waiting, score: seen.value.score })
 }
 
 pub fn waiting_request(db: State, me: Student, key: (Text, Text)) -> Request {

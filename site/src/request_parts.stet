@@ -7,7 +7,10 @@ import ../../src/requests { Request }
 import ./parts { RowButton }
 
 pub view RequestButtons(request: Request) {
-  live decision = calls.deciding_on(request)
+  live accepting = calls.deciding_on(request)
+
+  // A new score is a reason to look again before a yes, but it mustn't hold up a no.
+  live ending = calls.deciding_on(Request { ..request, score: none })
 
   fn accept() {
     detail = "You'll both come off the list, and your other requests will close. Only the housing office can undo this."
@@ -16,7 +19,7 @@ pub view RequestButtons(request: Request) {
       detail: detail,
       accept: "Yes, be roommates",
     ) {
-      await Server.pairing.accept(@decision.seen)
+      await Server.pairing.accept(@accepting.seen)
       router.push("/matches")
     }
   }
@@ -24,7 +27,7 @@ pub view RequestButtons(request: Request) {
   fn decline() {
     detail = "They won't be able to ask you again, but you can still ask them."
     if await dialog.confirm("Say no to {request.name}?", detail: detail, accept: "Say no") {
-      await Server.requests.decline(@decision.seen)
+      await Server.requests.decline(@ending.seen)
     }
   }
 
@@ -41,7 +44,7 @@ pub view RequestButtons(request: Request) {
       <RowButton
         verb="Withdraw"
         subject="your request to {request.name}"
-        on.click={await Server.requests.withdraw(@decision.seen)}
+        on.click={await Server.requests.withdraw(@ending.seen)}
       />
     }
   </div>
