@@ -1,6 +1,6 @@
 import tasks
 import test_tabs { css, role }
-import server/scenarios { TestClient, anonymous, kill, start }
+import server/scenarios { TestClient, anonymous, kill, start, wait }
 import ../share/answer { Importance }
 import ../share/question { Wording }
 import ./account { joined, signed_in }
@@ -170,4 +170,28 @@ test "an unfinished answer is explained, and isn't saved" with test_tabs {
     tab.click("Save")
     expect tab.is_visible("Join the list")
   })
+}
+
+test "a student can still save after a choice that they had ticked is removed" with test_tabs {
+  play(() => {
+    (bedtime, ann) = (ask_bedtime(), joined("ann"))
+    tab = ann.open_tab("/answers/{bedtime.id}")
+    tab.click(role(:radio, name: "Early"))
+    for label in ["Early", "Late"] { tab.click(role(:checkbox, name: label)) }
+    tab.click("Deal breaker")
+    remove_choice(bedtime, 2)
+
+    // The first press is stopped, to say that the question has changed.
+    for _ in 0..2 { tab.click("Save") }
+    expect ann.send(Server.answers.mine())[0].answer
+      == Answer { own: 0, could_live_with: [0], importance: :deal_breaker }
+  })
+}
+
+// This also waits for open screens to show it.
+fn remove_choice(question: Question, id: Int) {
+  choices = question.wording.choices.filter(it => it.id != id)
+  change = Edit.of(question.wording, Wording { ..question.wording, choices })
+  _ = signed_in("admin").send(Server.questions.reword(question.id, change))
+  wait(15s)
 }
