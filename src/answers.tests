@@ -188,6 +188,30 @@ test "a student can still save after a choice that they had ticked is removed" w
   })
 }
 
+test "whichever choice is removed under an open form, what's saved is what the form shows"
+    with test_tabs {
+  play(() => {
+    (bedtime, ann) = (ask_bedtime(), joined("ann"))
+    ticked: List<Int> = each([0], [1], [0, 1], [1, 2], [0, 1, 2])
+    removed = each(0..3)
+    tab = ann.open_tab("/answers/{bedtime.id}")
+    tab.click(role(:radio, name: "Early"))
+    for id in ticked { tab.click(role(:checkbox, name: bedtime.labels([id]))) }
+    tab.click("Matters a lot")
+    remove_choice(bedtime, removed)
+    for _ in 0..2 { tab.click("Save") }
+
+    (saved, left) = (ann.send(Server.answers.mine())[0].answer, ticked.filter(id => id != removed))
+    if removed == 0 or left.is_empty() {
+      // Each part that's now blank is asked for, as it would be in a new form.
+      blank_parts = [removed == 0, left.is_empty()].count(it => it)
+      expect saved is none and tab.count(css(".field-error")) == blank_parts
+    } else {
+      expect saved == Answer { own: 0, could_live_with: left, importance: :a_lot }
+    }
+  })
+}
+
 // This also waits for open screens to show it.
 fn remove_choice(question: Question, id: Int) {
   choices = question.wording.choices.filter(it => it.id != id)
