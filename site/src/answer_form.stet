@@ -42,6 +42,15 @@ view AnswerForm(asked: AskedQuestion, next_id: Text?) {
   live decision = calls.deciding_on(asked.question)
   var draft = Draft.of(asked.answer)
 
+  // If an officer removes a choice, the draft would keep it, with no box left to untick.
+  task drop_removed_choices {
+    restart on @choices
+
+    offered = @choices.map(choice => some(choice.id))
+    @draft.could_live_with.retain(tick => offered.has(tick.value()))
+    if not offered.has(@draft.own.value()) { editing.enter(edit @draft.own, "") }
+  }
+
   <form
     edits={edit @draft}
     key={asked.question.id}
