@@ -31,6 +31,16 @@ test "a student can't join the list until they've answered every question" with 
   })
 }
 
+test "the questions start at the first, even if it was written last" with test_tabs {
+  play(() => {
+    _ = ask(signed_in("admin"), :noise, "Music?", ["Quiet", "Loud"])
+    _ = ask_bedtime()
+    tab = joined("ann").open_tab("/")
+    tab.click("Start the questions")
+    expect tab.is_visible("Sleep · Question 1 of 2")
+  })
+}
+
 test "a student joins the list, changes their introduction, and leaves" with test_tabs {
   play(() => {
     ann = joined("ann")
