@@ -41,6 +41,26 @@ test "the questions start at the first, even if it was written last" with test_t
   })
 }
 
+test "progress agrees with the student's list of questions, in whatever order they were written" {
+  play(() => {
+    (officer, ann) = (signed_in("admin"), joined("ann"))
+    for _ in 0..3 {
+      _ = ask(officer, each(:sleep, :guests, :noise), "Do you?", ["No", "Yes"])
+    }
+
+    for answered, asked in ann.send(Server.answers.mine()) {
+      expect ann.send(Server.listing.progress()) == Progress {
+        standing: :off_the_list,
+        asked: 3,
+        answered,
+        next_question: asked.question.id,
+      }
+
+      give_answer(ann, asked.question, 0, [0], :a_lot)
+    }
+  })
+}
+
 test "a student joins the list, changes their introduction, and leaves" with test_tabs {
   play(() => {
     ann = joined("ann")
