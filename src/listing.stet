@@ -79,5 +79,5 @@ fn standing(db: State, me: access.Student) -> Standing {
 
 fn unanswered(db: State, me: access.Student) -> List<Text> {
   answers = access.own_answers(db, me)
-  db.asked_ids().filter(id => not answers.has(id))
+  db.asked_questions().map(question => question.id).filter(id => not answers.has(id))
 }
