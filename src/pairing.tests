@@ -193,3 +193,14 @@ test "a yes is stopped once if the score moves on the open screen" with test_tab
     }
   })
 }
+
+test "someone who waits on a match's screen for their answer is shown the yes" with test_tabs {
+  play(() => {
+    Dorm { ann, bo, .. } = open_dorm()
+    tab = ann.client.open_tab("/matches/{bo.id}")
+    tab.click("Ask to be roommates")
+    tab.click("Send request")
+    bo.client.send(accepting(bo, ann))
+    expect becomes_true(15s, () => tab.is_visible("You have a roommate"))
+  })
+}
