@@ -204,3 +204,18 @@ test "someone who waits on a match's screen for their answer is shown the yes" w
     expect becomes_true(15s, () => tab.is_visible("You have a roommate"))
   })
 }
+
+test "a student's screen shows them as your roommate if they are, and otherwise doesn't"
+    with test_tabs {
+  play(() => {
+    Dorm { ann, bo, cy, .. } = open_dorm()
+    pair_up(ann, bo)
+    for viewer in [ann, bo, cy] {
+      for (name, id) in [("ann", ann.id), ("bo", bo.id), ("cy", cy.id)] {
+        is_roommate = roommate_of(viewer) == name
+        heading = if is_roommate { "You have a roommate" } else { "This isn't one of your matches" }
+        expect viewer.client.open_tab("/matches/{id}").texts(css("h1")) == [heading]
+      }
+    }
+  })
+}
