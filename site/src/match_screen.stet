@@ -1,11 +1,13 @@
 // One match, with how their score comes about.
 import avatar { Avatar }
 import ../../src/answers
+import ../../src/listing
 import ../../src/matches { Match, Scores }
 import ../../src/requests
 import ./asking { Asking }
 import ./comparison { SideBySide }
 import ./layout { Shell }
+import ./roommate { YourRoommate }
 import ./scores { BothSides, ScoreRing }
 
 view MatchScreen(id: Text) at "/matches/{id}" in Shell {
@@ -13,6 +15,7 @@ view MatchScreen(id: Text) at "/matches/{id}" in Shell {
   live habits = await Server.matches.habits(id)
   live asked = await Server.answers.mine()
   live all_requests = await Server.requests.mine()
+  live progress = await Server.listing.progress()
 
   <main class="flow">
     <p><a href="/matches">"← Your matches"</a></p>
@@ -20,6 +23,8 @@ view MatchScreen(id: Text) at "/matches/{id}" in Shell {
       <title>{person.name}</title>
       <Profile person={person}><Asking person={person} all={@all_requests}/></Profile>
       <SideBySide name={person.name} asked={@asked} habits={@habits}/>
+    } else if @progress.standing is :paired(roommate) and roommate.id == id {
+      <YourRoommate roommate={roommate}/>
     } else {
       <div class="empty">
         <h1>"This isn't one of your matches"</h1>
