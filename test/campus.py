@@ -7,6 +7,7 @@ import random
 import re
 import subprocess
 import time
+import timeit
 import uuid
 from concurrent.futures import ThreadPoolExecutor
 from pathlib import Path
@@ -14,6 +15,7 @@ from pathlib import Path
 STUDENTS = 300
 PASSWORD = "a long test password"
 POINTS = {"a_little": 1, "a_lot": 3, "deal_breaker": 5}
+LONG_TEXT = "É" * 300_000  # As JSON, this nearly fills a request.
 LOG = Path("server.log")
 
 
@@ -95,6 +97,19 @@ def check_list(student, listed):
     assert [match["scores"]["pair"] for match in shown] == sorted(expected.values(), reverse=True)
 
 
+def seconds_for(student, export, arguments):
+    """Takes the best of three tries, since the machine may be busy."""
+    return min(timeit.repeat(lambda: student.call(export, **arguments), number=1, repeat=3))
+
+
+def check_long_text(listed, newcomer):
+    """A long text should cost about the same with many matches as it does with none."""
+    popular = max(listed, key=lambda it: it.call("matches/list", search="", limit=0)["found"])
+    export, arguments = "matches/list", dict(search=LONG_TEXT, limit=1)
+    many, none = (seconds_for(it, export, arguments) for it in (popular, newcomer))
+    assert many < 5 * none + 0.1, f"{export} took {many:.2f} s, or {none:.2f} s with no matches"
+
+
 def ask_the_best(student):
     for match in student.call("matches/list", search="", limit=3)["best"]:
         try:
@@ -133,6 +148,7 @@ def play():
     for student in students:
         check_list(student, students)
         ask_the_best(student)
+    check_long_text(students, sign_up(STUDENTS))
 
     waiting = [
         (student, request)
