@@ -15,7 +15,7 @@ from pathlib import Path
 STUDENTS = 300
 PASSWORD = "a long test password"
 POINTS = {"a_little": 1, "a_lot": 3, "deal_breaker": 5}
-LONG_TEXT = "É" * 300_000  # As JSON, this nearly fills a request.
+LONG_TEXT, LONG_BLANK = "É" * 300_000, " " * 1_800_000  # As JSON, each nearly fills a request.
 LOG = Path("server.log")
 
 
@@ -105,9 +105,14 @@ def seconds_for(student, export, arguments):
 def check_long_text(listed, newcomer):
     """A long text should cost about the same with many matches as it does with none."""
     popular = max(listed, key=lambda it: it.call("matches/list", search="", limit=0)["found"])
-    export, arguments = "matches/list", dict(search=LONG_TEXT, limit=1)
-    many, none = (seconds_for(it, export, arguments) for it in (popular, newcomer))
-    assert many < 5 * none + 0.1, f"{export} took {many:.2f} s, or {none:.2f} s with no matches"
+    for export, arguments in [
+        ("matches/one", dict(id=LONG_TEXT)),
+        ("matches/habits", dict(id=LONG_TEXT)),
+        ("matches/list", dict(search=LONG_TEXT, limit=1)),
+        ("matches/list", dict(search=LONG_BLANK, limit=1)),
+    ]:
+        many, none = (seconds_for(it, export, arguments) for it in (popular, newcomer))
+        assert many < 5 * none + 0.1, f"{export} took {many:.2f} s, or {none:.2f} s with no matches"
 
 
 def ask_the_best(student):
