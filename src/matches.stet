@@ -61,8 +61,8 @@ export query list(user: User, db: State, search: Text, limit: Size) -> MatchList
   }
 
   candidates = access.candidates(db, access.student(user))
-  var found =
-    candidates.filter(it => text_search.contains(account.name_of(db, it.id), search.trim()))
+  wanted = text_search.fold(search.trim())  // just once, since it can be as long as a request
+  var found = candidates.filter(it => text_search.fold(account.name_of(db, it.id)).contains(wanted))
   prove found.size == candidates.map(it => it.id).count(id => is_found(db, user.id, search, id))
   found.sort_by(it => -it.fit.score())
   prove every it in found { it.fit.score() == db.pair_score(user.id, it.id) }

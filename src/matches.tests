@@ -52,7 +52,8 @@ test "equal scores are listed in the order that the accounts were made, even acr
 test "a search is made before the list is cut short" {
   play(() => {
     bo = open_dorm().bo.client
-    expect bo.send(Server.matches.list(" CY ", 1)).best.map(it => it.name) == ["cy"]
+    expect bo.send(Server.matches.list(each(" CY ", "çÿ", "y"), 1)).best.map(it => it.name)
+      == ["cy"]
     expect bo.send(Server.matches.list("", 0)) == MatchList { best: [], found: 4, ruled_out: 0 }
   })
 }
