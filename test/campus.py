@@ -25,6 +25,7 @@ class Refused(Exception):
 
 class Client:
     cookie = ""
+    address = "127.0.0.1"
 
     def call(self, export, **arguments):
         headers = {
@@ -33,7 +34,9 @@ class Client:
             "cookie": self.cookie,
             "idempotency-key": str(uuid.uuid4()),
         }
-        connection = http.client.HTTPConnection("127.0.0.1", int(os.environ["PORT"]), timeout=60)
+        connection = http.client.HTTPConnection(
+            "127.0.0.1", int(os.environ["PORT"]), timeout=60, source_address=(self.address, 0)
+        )
         connection.request("POST", f"/_calls/{export}", json.dumps(arguments), headers)
         reply = connection.getresponse()
         body = reply.read()
@@ -46,9 +49,9 @@ class Client:
         return json.loads(body or "null")
 
 
-def wait_for_log(pattern):
+def wait_for_log(pattern, after=0):
     for _ in range(6000):
-        if found := re.search(pattern, LOG.read_text(), re.DOTALL):
+        if found := re.search(pattern, LOG.read_bytes()[after:].decode(), re.DOTALL):
             return found
         time.sleep(0.01)
     raise TimeoutError(pattern)
@@ -57,9 +60,11 @@ def wait_for_log(pattern):
 def sign_up(number):
     student, email = Client(), f"s{number}@example.com"
     student.name, student.answers = f"Student {number}", []
+    student.address = f"127.0.0.{1 + number // 500}"  # One address gets 600 sign-ups an hour.
+    logged = LOG.stat().st_size
     details = dict(name=student.name, email=email, password=PASSWORD)
     student.call("account/join", **details)
-    code = wait_for_log(rf'to "{email}".*?mail: +"?(\w+-\w+-\w+)"?\n')[1]
+    code = wait_for_log(rf'to "{email}".*?mail: +"?(\w+-\w+-\w+)"?\n', after=logged)[1]
     student.call("account/join", **details, code=code)
     return student
 
@@ -142,11 +147,7 @@ def check_pairings(students, accepted):
         check_list(student, left)
 
 
-def play():
-    wait_for_log(r"ready \d+")
-    officer = Client()
-    officer.call("account/sign_in", email="admin@example.com", password=PASSWORD)
-    officer.call("questions/add_suggested")
+def play(_officer):
     students = [sign_up(number) for number in range(STUDENTS)]
     with ThreadPoolExecutor(8) as pool:
         list(pool.map(join_list, students))
@@ -166,13 +167,22 @@ def play():
     check_pairings(students, accepted)
 
 
-settings = {"ADMIN_EMAIL": "admin@example.com", "ADMIN_PASSWORD": PASSWORD, "SMTP": "log"}
-with LOG.open("w") as log:
-    server = subprocess.Popen(
-        [os.environ["PROGRAM"]], env=os.environ | settings, stdout=log, stderr=log
-    )
-try:
-    play()
-finally:
-    server.terminate()
-    server.wait()
+def serve(scene, **settings):
+    settings |= {"ADMIN_EMAIL": "admin@example.com", "ADMIN_PASSWORD": PASSWORD, "SMTP": "log"}
+    with LOG.open("w") as log:
+        server = subprocess.Popen(
+            [os.environ["PROGRAM"]], env=os.environ | settings, stdout=log, stderr=log
+        )
+    try:
+        wait_for_log(r"ready \d+")
+        officer = Client()
+        officer.call("account/sign_in", email="admin@example.com", password=PASSWORD)
+        officer.call("questions/add_suggested")
+        scene(officer)
+    finally:
+        server.terminate()
+        server.wait()
+
+
+if __name__ == "__main__":
+    serve(play)
