@@ -1,6 +1,8 @@
 // How far each student has got, so that the housing office can tell who needs a nudge or a hand.
 import fields
 import server/backend { Staff }
+import server/http
+import server/members { Member }
 import ./access
 import ./account
 import ./roles
@@ -21,13 +23,18 @@ pub StudentRow is fields.Fields
 
 pub data Roster { students: List<StudentRow>, asked: Int }
 
-export query roster(officer: Staff) -> Roster {
-  db = database.state()
-  (asked, overview) = (db.asked_ids().size, access.overview(db, officer))
-  members = database.members()
+export query roster(officer: Staff, request: http.Request) -> Roster {
+  accounts = database.members()
     .list().items
     .filter(it => roles.with_rank(it.role) is :student and not it.disabled)
-  students = members.map(member => StudentRow {
+
+  // This may compare every pair of students, and `read` lets other calls be served meanwhile.
+  database.read(request, db => roster_of(db, officer, accounts))
+}
+
+fn roster_of(db: State, officer: Staff, accounts: [Member]) -> Roster {
+  (asked, overview) = (db.asked_ids().size, access.overview(db, officer))
+  students = accounts.map(member => StudentRow {
     id: member.id,
     name: account.name_of(db, member.id),
     email: member.name,
