@@ -65,6 +65,17 @@ test "a blank or repeated choice is explained, and what was typed stays" with te
   })
 }
 
+test "a repeated choice isn't let through by an extra space" with test_tabs {
+  play(() => {
+    tab = begin_question("Music?", "Most days", "Most  days")
+    tab.click("Save question")
+    expect tab.is_visible("Two of those choices read the same.")
+    tab.type("Choice 2", "Never")
+    tab.click("Save question")
+    expect tab.texts(css("section li small")) == ["Most days · Never"]
+  })
+}
+
 test "the server only takes a question with 2 to 6 choices" {
   play(() => {
     officer = signed_in("admin")
