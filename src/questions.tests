@@ -76,6 +76,31 @@ test "a repeated choice isn't let through by an extra space" with test_tabs {
   })
 }
 
+test "choices have to differ in a way that shows, in a new question or a reworded one" {
+  play(() => {
+    officer = signed_in("admin")
+    saved = ask(officer, :noise, "Where?", ["Here", "There"])
+    for (other, does_it_show) in [
+      ("Le  café", false),
+      ("Le\u{a0}café", false),
+      ("Le café\u{3000}", false),
+      ("Le cafe\u{301}", false),
+      ("LE CA\u{ad}FÉ", false),
+      ("\u{200b} Le café", false),
+      ("Le cafe", true),
+      ("Lecafé", true),
+    ] {
+      wording = suggested_questions.wording(:noise, "Where?", ["Le café", "Home", other])
+      was = copy officer.send(Server.questions.list())[0].question.wording
+      adding = officer.post_call(Server.questions.add(wording))
+      rewording = officer.post_call(Server.questions.reword(saved.id, Edit.of(was, wording)))
+      for reply in [adding, rewording] {
+        expect if does_it_show { reply.status() == 200 } else { reply.contains("read the same") }
+      }
+    }
+  })
+}
+
 test "the server only takes a question with 2 to 6 choices" {
   play(() => {
     officer = signed_in("admin")
