@@ -13,6 +13,13 @@ pub State is saved_state.Stored {
 
     tx.guard_rule("only an officer can set someone else's name", keeps_names(before, after, tx))
 
+    // The type Choices makes a rougher test, which can't be tightened now that it's been saved.
+    tx.guard_rule(
+      "no two choices read the same",
+      after.questions.all_new_values(before.questions, it => it.wording, has_different_choices),
+      message: "Two of those choices read the same.",
+    )
+
     kept_answers =
       tx.keeps_rule("only you can change your answers", keeps_answers(before, after, tx))
     proved require kept_answers
@@ -137,6 +144,15 @@ fn is_by_officer(tx: Tx) -> Bool { tx.role >= Role.officer.rank() }
 
 fn keeps_names(before: State, after: State, tx: Tx) -> Bool {
   is_by_officer(tx) or after.names.all_changes(before.names, (id, _, _) => id == tx.user_id)
+}
+
+fn has_different_choices(wording: Wording) -> Bool {
+  Set.of(wording.choices.map(choice => as_read(choice.label))).size == wording.choices.size
+}
+
+fn as_read(label: Str) -> Text {
+  visible = unicode.split_where(label, unicode.is_default_ignorable).join("")
+  unicode.name_key(unicode.words(visible).join(" "))
 }
 
 fn keeps_answers(before: State, after: State, tx: Tx) -> Bool {

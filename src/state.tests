@@ -5,7 +5,7 @@ import ./scoring { SavedAnswer }
 
 const officer = "olga"
 
-// Returns the name of the rule that this edit breaks, if it breaks one.
+// Returns the rule that this edit breaks, if it breaks one, by its message or else its name.
 fn broken_rule(before: State, user_id: Str, make_edit: fn(edit State)) -> Text? {
   role: Role = if user_id == officer { :officer } else { :student }
   var after = copy before, tx = saved_state.fake_tx(user_id, Moment.epoch(), role.rank())
@@ -46,6 +46,18 @@ test "only an officer can write questions" {
   expect broken_rule(State {}, officer, db => db.questions.put("bed", bedtime())) is none
   expect broken_rule(State {}, "ann", db => db.questions.put("bed", bedtime()))
     == "only an officer can write questions"
+}
+
+test "no two choices read the same, but a question that already has them can be retired" {
+  choices: List<Choice> = [Choice { id: 0, label: "At 10" }, Choice { id: 1, label: "At  10" }]
+  saved = SavedQuestion { wording: Wording { ..bedtime().wording, choices } }
+  var before = State {}
+  expect broken_rule(before, officer, db => db.questions.put("bed", saved))
+    == "Two of those choices read the same."
+
+  before.questions.put("bed", saved)
+  retired = SavedQuestion { ..saved, is_retired: true }
+  expect broken_rule(before, officer, db => db.questions.put("bed", retired)) is none
 }
 
 test "only you can change your answers" {
