@@ -209,9 +209,13 @@ fn keeps_refusals(before: State, after: State, tx: Tx) -> Bool {
 fn keeps_consent(before: State, after: State, tx: Tx) -> Bool {
   after.pairings.all_changes(before.pairings, (id, _, pairing) => {
     other = pairing?.roommate else return true
-    (tx.user_id == id and before.requests.get((other, id))?.status == :pending)
-      or (tx.user_id == other and before.requests.get((id, other))?.status == :pending)
+    (tx.user_id == id and accepts(before, after, (other, id)))
+      or (tx.user_id == other and accepts(before, after, (id, other)))
   })
+}
+
+fn accepts(before: State, after: State, key: (Text, Text)) -> Bool {
+  before.requests.get(key)?.status == :pending and after.requests.get(key)?.status == :accepted
 }
 
 fn pairs_only_matches(before: State, after: State) -> Bool {

@@ -147,6 +147,8 @@ test "coming off the list closes your requests" {
 
 fn give_roommate(edit db: State, id: Str, roommate: Str, score: Int = 100) {
   db.pairings.put(id, Pairing { roommate, score, since: Moment.epoch() })
+  db.set_request_status(id, roommate, :accepted)
+  db.set_request_status(roommate, id, :accepted)
   db.take_off_list(id)
 }
 
@@ -170,8 +172,17 @@ fn ann_lives_with_bo() -> State {
 test "a pairing takes a request and its acceptance" {
   (asked, rule) = (ann_asked_everyone(), "a pairing takes a request and its acceptance")
   expect broken_rule(asked, "bo", db => pair(edit db, "ann", "bo")) is none
-  expect broken_rule(asked, each("ann", "cy", officer), db => pair(edit db, "ann", "bo")) == rule
   expect broken_rule(asked, "bo", db => pair(edit db, "cy", "bo")) == rule
+
+  // An earlier rule lets anyone close the request in this way, but only Bo answer it.
+  user_id = each("ann", "bo", "cy", officer)
+  status: RequestStatus = if user_id == "bo" { each(:closed, :declined) } else { :closed }
+  without_a_yes = broken_rule(asked, user_id, db => {
+    pair(edit db, "ann", "bo")
+    db.set_request_status("ann", "bo", status)
+  })
+
+  expect without_a_yes == rule
 }
 
 test "only a match is paired, at its score" {
