@@ -33,6 +33,11 @@ export mutation save(
       and saved.importance == told.importance
   }
 
+  // Answering one question never loses a deal breaker on another, even a retired one.
+  claim every id: Text {
+    id == seen.value.id or db.answers_of(user.id).get(id) == (old db).answers_of(user.id).get(id)
+  }
+
   me = access.student(user)
   question = db.asked_questions().first_where(it => it.id == seen.value.id)
     else fail calls.invalid("The housing office has stopped asking that question.")
