@@ -114,6 +114,20 @@ export query habits(user: User, db: State, id: Text) -> List<Habit> {
     db.are_a_match(user.id, id) or db.pairings.row(user.id)?.roommate == id
   }
 
+  // All that gets out is what that student does, and never what they ticked or how much it matters.
+  claim if succeeds {
+    every shown in result {
+      db.answers_of(id).get(shown.question_id)?.own == shown.choice
+    }
+  }
+
+  // None of it is held back from a match or a roommate.
+  claim if succeeds and (db.are_a_match(user.id, id) or db.pairings.row(user.id)?.roommate == id) {
+    every asked in db.asked_ids() {
+      if db.answers_of(id).has(asked) { result.any(it => it.question_id == asked) }
+    }
+  }
+
   access.habits_of(db, access.student(user), id)
 }
 
