@@ -20,6 +20,15 @@ export query list(_: Staff, db: State) -> List<Pair> {
 
 // Neither student goes back on the list, since that's for them to choose.
 export mutation end(_: Staff, edit db: State, edit tx: Tx, seen: Seen<Pair>) {
+  // The pairing that the officer chose is ended, and no other.
+  claim if succeeds and (old db).is_valid() {
+    every student_id: Text {
+      was = (old db).pairings.row(student_id)
+      is_chosen = student_id == seen.value.id or was?.roommate == seen.value.id
+      db.pairings.row(student_id) == if is_chosen { none } else { was }
+    }
+  }
+
   id = seen.value.id
   pairing = db.pairings.get(id) else fail calls.invalid("That pairing has already been ended.")
   seen.check_unchanged(describe(db, id, pairing))
