@@ -169,3 +169,18 @@ test "a different answer suits you if you ticked it, and a missing one earns not
     expect tab.texts(css(".sides b")) == ["75%", "40%"]
   })
 }
+
+test "scores give away a match's ticks, so each screen that has your ticks says so" with test_tabs {
+  play(() => {
+    Dorm { bo, di, bedtime, .. } = open_dorm()
+    suits_bo = List.filled_by(3, own => {
+      give_answer(di.client, bedtime, own, [0, 1], :a_lot)
+      di.client.send(Server.matches.one(bo.id))?.scores.for_them else panic("they're a match")
+    })
+
+    expect suits_bo == [0, 60, 60]  // Bo ticked the last two, for 3 of his 5 points.
+    for tab in [bo.client.open_tab("/answers"), bo.client.open_tab("/answers/{bedtime.id}")] {
+      expect tab.has_text(css("main"), "a match could work them out from your scores")
+    }
+  })
+}
