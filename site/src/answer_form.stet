@@ -8,6 +8,8 @@ import ../../src/answers { AskedQuestion }
 import ./layout { Shell }
 import ./topics { TopicIcon }
 
+pub const privacy_note = "Nobody else is shown your ticks or how much they matter, but a match could work them out from your scores."
+
 view AnswerScreen(id: Text) at "/answers/{id}" in Shell {
   live asked = await Server.answers.mine()
   live next = @asked.first_where(it => it.answer is none and it.question.id != id)
@@ -65,6 +67,7 @@ view AnswerForm(asked: AskedQuestion, next_id: Text?) {
       <Ticks choices={@choices} draft={edit @draft}/>
     </div>
     <HowMuchItMatters draft={edit @draft}/>
+    <p class="muted">{privacy_note}</p>
     <footer>
       <button type="button" class="ghost" on.click={router.push("/answers")}>
         "All questions"
@@ -99,7 +102,7 @@ view Ticks(choices: [Choice], edit draft: Draft<Answer?>) {
   <fieldset form-part={edit @draft.could_live_with}>
     <legend>
       "In a roommate, you could live with"
-      <small>"Tick all that would do. Only you see these."</small>
+      <small>"Tick all that would do."</small>
     </legend>
     for choice in choices {
       <label class="option">

@@ -2,6 +2,7 @@
 import ../../share/answer { Answer, Importance }
 import ../../share/question { Question, Topic }
 import ../../src/answers { AskedQuestion }
+import ./answer_form { privacy_note }
 import ./layout { Shell }
 import ./parts { Heading }
 import ./topics { TopicHeading }
@@ -13,7 +14,7 @@ view AnswersScreen() at "/answers" in Shell {
   <main class="flow">
     <Heading
       title="Your answers"
-      detail="You've answered {@answered} of {@asked.size}. Open one to change it. Only you see your ticks, and how much each question matters."
+      detail="You've answered {@answered} of {@asked.size}. Open one to change it. {privacy_note}"
     >
       if @asked.first_where(it => it.answer is none) is some(next) {
         <a class="button primary" href="/answers/{next.question.id}">"Answer the next one"</a>
