@@ -126,5 +126,8 @@ test "the server agrees with the model after every step" (steps: [Step; 24]) wit
 fn compare(model: Model, who: Int, student: Resident) {
   shown = student.client.send(Server.matches.list("", 9)).best.map(it => it.name)
   for other, name in names { expect shown.has(name) == model.are_a_match(who, other) }
-  expect roommate_of(student) == (model.roommates[who].map(other => names[other]) else "")
+  roommate = model.roommates[who].map(other => names[other])
+  expect roommate_of(student) == (roommate else "")
+  expect student.client.send(Server.pairing.roommate_email())
+    == (roommate.map(name => "{name}@example.com") else "")
 }
