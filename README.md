@@ -15,36 +15,39 @@ These hold for the server, taking Stet's store and libraries on trust. They stop
 Matches and scores:
 - Nobody in your list of matches fails a deal breaker of yours, and you fail none of theirs, on any question that isn't retired. No request is sent and no pairing is made across a deal breaker.
 - The score in your list, on a match's screen and on a waiting request is worked out as above, and is the same from both sides. "Suits you" goes by your ticks and points, and "Suits them" by theirs.
+- Saving an answer changes none of your other answers.
 - Two roommates are given the same score, which is the one that they had when they were paired.
 - Your list has each match that fits your search once, best first. If it's cut short, everyone who's left out ranks below everyone who's shown. Its counts of matches and of people ruled out are right. Which names fit a search is only tested.
 - Equal scores go by account id. That this is the order in which the accounts were made is only tested.
 
 Requests and pairings:
 - Your roommate's roommate is you, so nobody has two, and nobody who has one is on the list.
-- A pairing is only made by the recipient of a waiting request, and isn't refused if the two are still a match and the recipient's screen is up to date.
-- Only an officer can end a pairing. Disabling a student or making them an officer takes them off the list, and changes no pairing.
+- A pairing is only made when the recipient of a waiting request accepts it, and that isn't refused if the two are still a match and the recipient's screen is up to date.
+- Only an officer can end a pairing, and ending one ends no other. Disabling a student or making them an officer takes them off the list, and changes no pairing.
 - A request waits until its sender withdraws it, its recipient answers it, or one of them comes off the list. None is left waiting for someone who is off the list.
+- While a request to another student waits, its sender can withdraw it and its recipient can decline it, whatever has happened to the score.
 - Only you can change your answers or your introduction, put yourself on the list, ask in your name, or take back your no. You can always leave the list, and otherwise only an officer or a pairing takes you off it.
 
 Questions and privacy:
 - Only an officer can change the questions, and one that anyone has answered isn't reworded or deleted.
-- Your list of requests has all those that you sent or received, and no others. The comparison of answers is empty unless it's with a match or your roommate.
+- Your list of requests has all those that you sent or received, and no others. The comparison of answers is empty unless it's with a match or your roommate. It then has the choice that they made on each question that's asked, and nothing of their ticks or weights.
 - The reply or refusal that a student gets when they answer, join, leave, change their introduction or deal with a request doesn't depend on other people's requests. It only depends on their answers through that student's own matches and scores.
-- The one that an officer gets when they change the questions or end a pairing doesn't depend on any request, or on more of the answers than which questions have one. The id that a new question is given is only tested.
+- The one that an officer gets when they change the questions or end a pairing doesn't depend on any request, or on more of the answers than which questions have one. The id that a new question is given is only tested, and so is the refusal of choices that read the same.
 
 ## What's checked as it runs
-Each rule in src/rules.stet is tested on every change, and a change that breaks one isn't saved. All but one are proved too. That one is that only an officer can set someone else's name.
+Each rule in src/rules.stet is tested on every change, and a change that breaks one isn't saved. All but two are proved too. Those are that only an officer can set someone else's name, and that no two choices of a new or reworded question read the same.
 
 ## What's only tested
 - Everything about the page, the mail and the accounts, including who is signed in and in what role, and that an officer can't join the list.
 - The officers' figures and spreadsheet, including how many people have answered a question.
 - That any other call which should work does, and that a question has 2 to 6 choices, and an introduction or a note up to 280 characters.
 - Calls that arrive at the same moment, old screens, lost replies, crashes and restarts. test/campus.py takes 300 students through the built server.
+- Speed. That script times the longest search, and slow/crowd.py, which takes two minutes and is run by hand, checks that the officers' figures don't keep students waiting.
 - The rest of privacy: that no query or account call gives away your ticks, your weights, your requests or your address, or your answers to an officer or a non-match. src/access.tests plays each scene with two different secrets, and compares all that outsiders are sent. The compiler also checks that only the functions listed in src/main.stet can read saved answers.
 
 A student who keeps changing their own answers can still work out your ticks from how the scores move.
 
-The gate lists three things in src/access.tests as "Not tested", and each is covered another way. `questions/add_suggested` can't succeed once there's an answer or a request to hide, so the scenes compare its refusal. `matches/habits` sends no name to recognize, so it has the claim above and a scene of its own. A disabled officer has no records to lose, so src/people.tests checks that they're signed out.
+The gate lists three things in src/access.tests as "Not tested", and each is covered another way. `questions/add_suggested` can't succeed once there's an answer or a request to hide, so the scenes compare its refusal. `matches/habits` sends no name to recognize, so it has the claims above and a scene of its own. A disabled officer has no records to lose, so src/people.tests checks that they're signed out.
 
 ## Reading the code
 Start with src/scoring.stet, then src/state.stet and src/rules.stet for what's saved, and src/access.stet and src/privacy.stet for who sees it. The page starts in site/src/app.stet. NOTES.md has the rules and the open questions.
