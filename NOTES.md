@@ -1,17 +1,7 @@
 # Notes
 
 ## Open questions for the owner
-Please answer the first three before a release, since each lets one person harm another.
-- **Should a request lapse if the score falls after it's sent?** Today it stands, and only a deal breaker stops it. So its recipient can change their answers and accept before the sender can withdraw, and someone who asked at 100% can be paired at 14%. The alternative is that the sender has to ask again at the lower score.
-- **Who counts as a student?** Today, anyone who confirms an email address, and an officer can disable them. So a stranger, or an officer with a second address, can join the list and read each match's name and answers. To admit only people whom the office invites, set `anyone_may_join` to false in share/joining.stet. An officer could still invite themselves.
-- **Does it matter that scores can give away ticks?** A student who changes one answer at a time can work out what each match ticked and how much it matters, and whose deal breaker hides whom. With the suggested questions that takes about 40 changes. Today the page warns of it, and nothing limits it. The alternative is to limit how often someone on the list can change an answer.
-- **Should asking be limited, or a student be able to block another?** Today one student can ask all their matches, which mails each of them, and do so again every day. A request that's withdrawn at once can't be declined, so only an officer can stop them.
-- **Should names be checked, or be changeable?** Today a name is whatever was typed at joining or in the invitation, and stays that. It can be the same as another student's, or an invisible character, and you only see someone's address once you're paired.
-- **Should disabling a student end their pairing?** Today it doesn't, and neither their roommate nor the list of pairs says that they've gone.
-- **May a student end their own pairing?** Today only an officer can, since the office may already have given the pair a room.
-- **Is there data from the first release?** It could leave someone on the list who joined just as they were made an officer, and a start doesn't repair that. Making them a student and then an officer again does.
-- **Should gender, hall or year limit who is matched?** Today everyone is in one pool.
-- **How much more is "a lot" than "a little"?** Today a question is worth 1 point, 3 points, or 5 for a deal breaker.
+None.
 
 ## Rules that must always hold
 The brief's:
@@ -28,7 +18,7 @@ Ours:
 8. Only a housing officer can write questions or end a pairing.
 9. A question isn't reworded or deleted once someone has answered it.
 10. A request only waits while both students are on the list. Until one comes off it, only its sender can withdraw it, and only its recipient can answer it. A change of score never stops a withdrawal or a no.
-11. Only you, an officer or a pairing takes you off the list.
+11. Only you, an officer or a pairing takes you off the list. An officer's action takes nobody off it but the student whom it names.
 
 Who may see and do what:
 
@@ -39,9 +29,12 @@ Who may see and do what:
 | Housing officer | Each student's name, address and progress, whether they have any match, and each pairing with its score. Never anyone's answers or requests | Writes questions, ends pairings, invites and disables students. Can't be on the list |
 | Admin | What an officer sees | What an officer does, and gives out roles |
 
-Nobody else is shown which answers you ticked, or how much a question matters to you.
+Nobody else is shown which answers you ticked, or how much a question matters to you. Scores may give that away, and the page warns of it.
 
 ## Other rules
+- If JOIN_DOMAINS lists any domains, only an address whose whole domain is one of them, ignoring case, can create an account. Any other is refused before a code is mailed, with a message that names the domains. Invitations can go to any address, and existing accounts keep working. The Accounts screen warns when anyone may join.
+- Names can repeat, and don't change.
+- Everyone is in one pool, whatever their gender, hall or year.
 - A student has to answer every question to join the list, and only sees matches while they're on it. Leaving it removes their introduction.
 - A student stays on the list when a question is added. Until they answer it, they earn nobody's points for it, and fail it for anyone whose deal breaker it is.
 - A retired question isn't asked or scored, even as a deal breaker. Restoring it brings its answers back. If all are retired, everyone on the list matches at 0%.
