@@ -26,6 +26,11 @@ pub fn roommate_of(student: Resident) -> Text {
   if standing is :paired(roommate) { roommate.name } else { "" }
 }
 
+pub fn paired_at(student: Resident) -> Int? {
+  standing = student.client.send(Server.listing.progress()).standing
+  if standing is :paired(roommate) { roommate.score } else { none }
+}
+
 test "accepting pairs both students, takes them off the list and closes their other requests" {
   play(() => {
     Dorm { ann, bo, cy, di, .. } = open_dorm()
@@ -107,6 +112,22 @@ test "a request isn't accepted at a score that wasn't shown, or across a new dea
     tab = ann.client.open_tab("/requests")
     expect tab.is_visible("Not a match right now") and not tab.is_visible("Accept cy")
     expect ann.client.send(accepting(ann, cy)) fails e and e.message == requests.no_longer_a_match
+  })
+}
+
+test "a request isn't accepted while the score is lower than its sender saw" {
+  play(() => {
+    Dorm { bo, ed, music, .. } = open_dorm()
+    send_request(bo, ed)
+    give_answer(ed.client, music, 1, [0], :a_little)
+    kill()
+    start([])
+    expect ed.client.send(accepting(ed, bo)) fails e and e.message.contains("has to confirm")
+    expect request_with(bo, ed).value.status is :pending
+
+    give_answer(ed.client, music, 0, [0], :a_little)
+    ed.client.send(accepting(ed, bo))
+    expect [bo, ed].all(student => paired_at(student) == 100)
   })
 }
 
