@@ -15,6 +15,14 @@ export mutation accept(user: User, edit db: State, edit tx: Tx, seen: Seen<Reque
     db.pairings.row(user.id)?.roommate == asker and db.pairings.row(asker)?.roommate == user.id
   }
 
+  // Neither gets less than they agreed to: the one by asking or confirming, and the other by this.
+  claim if succeeds {
+    db.pairings.row(user.id)?.score == seen.value.score
+      and db.pairings.row(asker) is some(theirs)
+      and (old db).requests.row((asker, user.id))?.agreed_score is some(agreed)
+      and theirs.score >= agreed
+  }
+
   // A server that refused everyone would keep every rule, so this says when it mustn't.
   claim if not access.is_officer(user)
       and (old db).is_valid()

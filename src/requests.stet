@@ -74,6 +74,7 @@ export mutation send(user: User, edit db: State, edit tx: Tx, seen: Seen<Match>,
     db.requests.row((user.id, seen.value.id)) is some(saved)
       and saved.status is :pending
       and saved.note == note
+      and saved.agreed_score == seen.value.scores.pair
   }
 
   (me, id) = (access.student(user), seen.value.id)
@@ -88,7 +89,7 @@ export mutation send(user: User, edit db: State, edit tx: Tx, seen: Seen<Match>,
   // Asking again and again mustn't fill someone's inbox.
   is_repeat = db.requests.get((me.id, id)) is some(last) and tx.now - last.sent_at < 24h
   if not is_repeat { news.tell(edit tx, id, :asked) }
-  db.requests.put((me.id, id), SavedRequest { note, sent_at: tx.now, status: :pending })
+  db.requests.put((me.id, id), SavedRequest { note, sent_at: tx.now, status: :pending, agreed_score: fit.score() })
 }
 
 pub const no_longer_a_match = "You two are no longer a match. One of you has found a roommate, left the list or changed an answer."

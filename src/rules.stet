@@ -48,6 +48,12 @@ pub State is saved_state.Stored {
     )
     proved require kept_requests
 
+    kept_scores = tx.keeps_rule(
+      "a request remembers the score that its sender saw",
+      keeps_agreed_scores(before, after),
+    )
+    proved require kept_scores
+
     kept_standing = tx.keeps_rule(
       "a request waits until it's withdrawn, answered or closed",
       keeps_waiting(before, after, tx),
@@ -67,6 +73,12 @@ pub State is saved_state.Stored {
     kept_matches =
       tx.keeps_rule("only a match is paired, at its score", pairs_only_matches(before, after))
     proved require kept_matches
+
+    kept_agreement = tx.keeps_rule(
+      "nobody is paired below the score that they asked at",
+      pairs_as_agreed(before, after),
+    )
+    proved require kept_agreement
 
     kept_pairings =
       tx.keeps_rule("a pairing lasts until an officer ends it", keeps_pairings(before, after, tx))
@@ -188,6 +200,13 @@ fn keeps_requests(before: State, after: State, tx: Tx) -> Bool {
   })
 }
 
+fn keeps_agreed_scores(before: State, after: State) -> Bool {
+  after.requests.all_changes(before.requests, ((sender, recipient), _, request) => {
+    request?.status != :pending
+      or request?.agreed_score == before.fit_between(sender, recipient)?.score()
+  })
+}
+
 fn keeps_waiting(before: State, after: State, tx: Tx) -> Bool {
   after.requests.all_changes(before.requests, ((sender, recipient), was, now) => {
     if was?.status != :pending { return true }
@@ -222,6 +241,15 @@ fn pairs_only_matches(before: State, after: State) -> Bool {
   after.pairings.all_changes(before.pairings, (id, _, now) => {
     pairing = now else return true
     before.fit_between(id, pairing.roommate)?.score() == pairing.score
+  })
+}
+
+fn pairs_as_agreed(before: State, after: State) -> Bool {
+  after.pairings.all_changes(before.pairings, (id, _, now) => {
+    pairing = now else return true
+    if not accepts(before, after, (id, pairing.roommate)) { return true }
+    before.requests.get((id, pairing.roommate))?.agreed_score is some(agreed)
+      and pairing.score >= agreed
   })
 }
 

@@ -42,7 +42,14 @@ pub data Listing { intro: Message }
 // ended when an officer ends the pairing.
 pub type RequestStatus = pending | withdrawn | declined | accepted | closed | ended
 
-pub data SavedRequest { note: Message, sent_at: Moment, status: RequestStatus }
+// `agreed_score` is the score that the sender saw when they asked, or last confirmed. Requests from
+// before that was kept have none.
+pub data SavedRequest {
+  note: Message,
+  sent_at: Moment,
+  status: RequestStatus,
+  agreed_score: Int? = none,
+}
 
 pub data RequestIndexes { student: store.Index<Text> }
 

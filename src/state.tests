@@ -89,8 +89,15 @@ test "only you, an officer or a pairing takes you off the list" {
     == "only you, an officer or a pairing takes you off the list"
 }
 
-fn put_request(edit db: State, sender: Str, recipient: Str, status: RequestStatus) {
-  db.requests.put((sender, recipient), SavedRequest { note: "", sent_at: Moment.epoch(), status })
+fn put_request(
+  edit db: State,
+  sender: Str,
+  recipient: Str,
+  status: RequestStatus,
+  agreed_score: Int? = 100,
+) {
+  request = SavedRequest { note: "", sent_at: Moment.epoch(), status, agreed_score }
+  db.requests.put((sender, recipient), request)
 }
 
 test "only you can ask in your name, and only a match" {
@@ -99,6 +106,15 @@ test "only you can ask in your name, and only a match" {
   expect broken_rule(dorm(), "bo", db => put_request(edit db, "ann", "bo", :pending)) == rule
   recipient = each("ann", "di", "nobody")
   expect broken_rule(dorm(), "ann", db => put_request(edit db, "ann", recipient, :pending)) == rule
+}
+
+test "a request remembers the score that its sender saw" {
+  score: Int? = each(some(99), none)
+  broken = broken_rule(each(dorm(), ann_asked_everyone()), "ann", db => {
+    put_request(edit db, "ann", "bo", :pending, agreed_score: score)
+  })
+
+  expect broken == "a request remembers the score that its sender saw"
 }
 
 test "a request waits until it's withdrawn, answered or closed" {
@@ -189,6 +205,20 @@ test "only a match is paired, at its score" {
   (asked, rule) = (ann_asked_everyone(), "only a match is paired, at its score")
   expect broken_rule(asked, "di", db => pair(edit db, "ann", "di")) == rule
   expect broken_rule(asked, "bo", db => pair(edit db, "ann", "bo", score: 99)) == rule
+}
+
+// With the only question retired, everyone matches at 0%.
+test "nobody is paired below the score that they asked at" {
+  agreed: Int? = each(some(0), some(1), none)
+  var asked = dorm()
+  asked.questions.put("bed", SavedQuestion { ..bedtime(), is_retired: true })
+  put_request(edit asked, "ann", "bo", :pending, agreed_score: agreed)
+  broken = broken_rule(asked, "bo", db => pair(edit db, "ann", "bo", score: 0))
+  if agreed == 0 {
+    expect broken is none
+  } else {
+    expect broken == "nobody is paired below the score that they asked at"
+  }
 }
 
 test "a pairing lasts until an officer ends it" {
