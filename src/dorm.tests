@@ -21,6 +21,7 @@ pub data Resident { client: TestClient, id: Text }
 pub data Dorm {
   officer: TestClient,
   bedtime: Question,
+  guests: Question,
   music: Question,
   ann: Resident,
   bo: Resident,
@@ -37,6 +38,7 @@ pub fn open_dorm() -> Dorm {
   Dorm {
     officer,
     bedtime,
+    guests,
     music,
     ann: move_in("ann", asked, [(0, [0, 1], :deal_breaker), (0, [0], :a_little), (0, [0], :a_lot)]),
     bo: move_in("bo", asked, [(1, [1, 2], :a_lot), (0, [0], :a_little), (0, [0], :a_little)]),

@@ -41,8 +41,10 @@ pub fn collect_refusals(outsider: TestClient, question: Question, ids: [Text]) {
       sent_at: then,
       status: :pending,
       score: 9,
+      agreed_score: 9,
     })
 
+    refuse(outsider, Server.requests.confirm(request))
     refuse(outsider, Server.requests.withdraw(request))
     refuse(outsider, Server.requests.decline(request))
     refuse(outsider, Server.pairing.accept(request))
@@ -95,6 +97,7 @@ pub fn decline_and_withdraw(outsider: Resident, other: Resident) {
   refuse(outsider.client, Server.requests.send(match_with(outsider, other), ""))
   outsider.client.send(Server.requests.decline(waiting_request(outsider)))
   send_request(outsider, other)
+  outsider.client.send(Server.requests.confirm(waiting_request(outsider)))
   outsider.client.send(Server.requests.withdraw(waiting_request(outsider)))
 }
 

@@ -1,6 +1,7 @@
 // Accepting a request, which makes two students roommates.
 import calls { Seen }
 import server/backend { Tx, User }
+import ../share/agreement { needs_confirming }
 import ./access
 import ./account
 import ./news
@@ -28,9 +29,12 @@ export mutation accept(user: User, edit db: State, edit tx: Tx, seen: Seen<Reque
       and (old db).is_valid()
       and (old db).are_a_match(user.id, asker)
       and requests.shows_waiting_request(old db, user.id, seen.value)
+      and requests.shows_agreed_score(old db, user.id, seen.value)
       and seen.value.is_incoming
       and seen.value.score is some(score)
-      and score == (old db).pair_score(user.id, asker) {
+      and score == (old db).pair_score(user.id, asker)
+      and seen.value.agreed_score is some(agreed)
+      and score >= agreed {
     succeeds
   }
 
@@ -38,6 +42,10 @@ export mutation accept(user: User, edit db: State, edit tx: Tx, seen: Seen<Reque
   if db.pairings.has(me.id) { fail calls.invalid("You already have a roommate.") }
   request = requests.waiting_request(db, me, (sender, me.id))
   fit = access.fit_with(db, me, sender) else fail calls.invalid(requests.no_longer_a_match)
+  if needs_confirming(fit.score(), request.agreed_score) {
+    fail calls.invalid("Your score is now {fit.score()}%, so the sender has to confirm first.")
+  }
+
   seen.check_unchanged(request)
   if db.pairings.has(sender) { panic("nobody on the list has a roommate") }
 

@@ -1,7 +1,8 @@
 import tasks
 import test_tabs { css }
-import server/scenarios { becomes_true, kill, start }
-import ./answers { give_answer }
+import server/scenarios { becomes_true, checkpoint, kill, start, wait }
+import ../share/answer { Answer }
+import ./answers { answering, give_answer }
 import ./dorm { Dorm, Resident, open_dorm }
 import ./listing
 import ./main { play }
@@ -14,6 +15,10 @@ with scenarios
 
 fn accepting(recipient: Resident, sender: Resident) -> calls.ExportCall<()> {
   Server.pairing.accept(request_with(recipient, sender))
+}
+
+fn confirming(sender: Resident, recipient: Resident) -> calls.ExportCall<()> {
+  Server.requests.confirm(request_with(sender, recipient))
 }
 
 pub fn pair_up(sender: Resident, recipient: Resident) {
@@ -112,6 +117,7 @@ test "a request isn't accepted at a score that wasn't shown, or across a new dea
     tab = ann.client.open_tab("/requests")
     expect tab.is_visible("Not a match right now") and not tab.is_visible("Accept cy")
     expect ann.client.send(accepting(ann, cy)) fails e and e.message == requests.no_longer_a_match
+    expect cy.client.send(confirming(cy, ann)) fails e and e.message == requests.no_longer_a_match
   })
 }
 
@@ -128,6 +134,60 @@ test "a request isn't accepted while the score is lower than its sender saw" {
     give_answer(ed.client, music, 0, [0], :a_little)
     ed.client.send(accepting(ed, bo))
     expect [bo, ed].all(student => paired_at(student) == 100)
+  })
+}
+
+test "only the sender confirms a lower score, which has to be the one on their screen" {
+  play(() => {
+    Dorm { bo, ed, guests, music, .. } = open_dorm()
+    send_request(bo, ed)
+    give_answer(ed.client, music, 1, [0], :a_little)
+    wait(1m)
+    since = checkpoint()
+    expect ed.client.send(confirming(ed, bo)) fails e and e.kind is :not_found
+    bo.client.send(confirming(bo, ed))
+    wait(1m)
+    expect since.outgoing_calls("MAIL").is_empty()
+
+    at_80 = confirming(bo, ed)
+    give_answer(ed.client, guests, 1, [0], :a_little)
+    expect ed.client.send(accepting(ed, bo)) fails e
+      and e.message == "Your score is now 60%, so the sender has to confirm first."
+    expect bo.client.send(at_80) fails e and e.code == "changed_elsewhere"
+
+    give_answer(ed.client, guests, 0, [0], :a_little)
+    ed.client.send(accepting(ed, bo))
+    expect [bo, ed].all(student => paired_at(student) == 80)
+  })
+}
+
+test "a higher score needs no confirming" {
+  play(() => {
+    Dorm { ann, bo, bedtime, .. } = open_dorm()
+    send_request(ann, bo)
+    give_answer(bo.client, bedtime, 1, [0, 1, 2], :a_lot)
+    bo.client.send(accepting(bo, ann))
+    expect [ann, bo].all(student => paired_at(student) == 100)
+  })
+}
+
+test "if a confirmation, a new answer and a yes arrive at once, nobody gets an unseen score" {
+  play(() => {
+    Dorm { bo, ed, guests, music, .. } = open_dorm()
+    send_request(bo, ed)
+    give_answer(ed.client, music, 1, [0], :a_little)
+    often =
+      answering(ed.client, guests, Answer { own: 1, could_live_with: [0], importance: :a_little })
+    foreseen = Request { ..request_with(ed, bo).value, score: each(80, 60), agreed_score: 80 }
+    racing = [
+      bo.client.new_call(confirming(bo, ed)),
+      ed.client.new_call(often),
+      ed.client.new_call(Server.pairing.accept(Seen.of(foreseen))),
+    ]
+
+    replies = simulate(only: [], () => tasks.map_index(3, i => racing[i].send()))
+    expect replies.all(reply => reply.status() < 500)
+    expect paired_at(bo) == if replies[2].status() < 300 { some(80) } else { none }
   })
 }
 

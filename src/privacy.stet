@@ -21,6 +21,7 @@ pub type Write =
   | set_intro(Edit<Intro>)
   | leave
   | send(Seen<Match>, Note)
+  | confirm(Seen<Request>)
   | withdraw(Seen<Request>)
   | decline(Seen<Request>)
   | accept(Seen<Request>)
@@ -75,6 +76,7 @@ pub fn tells_a_student_nothing(
     :leave => end_alike(edit one, edit other, db => listing.leave(user, edit db))
     :send(seen, note) =>
       end_alike(edit one, edit other, db => requests.send(user, edit db, edit tx, seen, note))
+    :confirm(seen) => end_alike(edit one, edit other, db => requests.confirm(user, edit db, seen))
     :withdraw(seen) => end_alike(edit one, edit other, db => requests.withdraw(user, edit db, seen))
     :decline(seen) => end_alike(edit one, edit other, db => requests.decline(user, edit db, seen))
     :accept(seen) =>

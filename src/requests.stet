@@ -1,4 +1,5 @@
-// Asking someone to be your roommate, taking that back, and saying no. pairing.stet has the yes.
+// Asking someone to be your roommate, confirming that or taking it back, and saying no.
+// pairing.stet has the yes.
 import calls { Seen }
 import server/backend { Tx, User }
 import ./access { Student }
@@ -10,7 +11,8 @@ import ./state { SavedRequest, State }
 pub type Note = state.Message
 pub type Status = state.RequestStatus
 
-// A request, as one of its two students sees it. It has a `score` while it can be accepted.
+// A request, as one of its two students sees it. It has a `score` while it waits and the two are a
+// match. `agreed_score` is the one that its sender last agreed to.
 pub data Request {
   other_id: Text,
   name: Text,
@@ -19,13 +21,16 @@ pub data Request {
   sent_at: Moment,
   status: Status,
   score: Int?,
+  agreed_score: Int?,
 }
 
 // The newest come first.
 export query mine(user: User, db: State) -> List<Request> {
   // A student is shown the requests that they sent or received, and no others.
   claim if succeeds {
-    every shown in result { is_saved(db, user.id, shown) }
+    every shown in result {
+      is_saved(db, user.id, shown) and shows_agreed_score(db, user.id, shown)
+    }
   }
 
   claim if succeeds {
@@ -62,7 +67,11 @@ spec fn is_saved(db: State, viewer: Text, shown: Request) -> Bool {
     and saved.status == shown.status
 }
 
-// Whether this is an up-to-date view of a request that's waiting, leaving aside its score.
+pub spec fn shows_agreed_score(db: State, viewer: Text, shown: Request) -> Bool {
+  db.requests.row(key_of(viewer, shown))?.agreed_score == shown.agreed_score
+}
+
+// Whether this is an up-to-date view of a request that's waiting, leaving aside its scores.
 pub spec fn shows_waiting_request(db: State, viewer: Text, shown: Request) -> Bool {
   is_saved(db, viewer, shown)
     and shown.status is :pending
@@ -89,7 +98,12 @@ export mutation send(user: User, edit db: State, edit tx: Tx, seen: Seen<Match>,
   // Asking again and again mustn't fill someone's inbox.
   is_repeat = db.requests.get((me.id, id)) is some(last) and tx.now - last.sent_at < 24h
   if not is_repeat { news.tell(edit tx, id, :asked) }
-  db.requests.put((me.id, id), SavedRequest { note, sent_at: tx.now, status: :pending, agreed_score: fit.score() })
+  db.requests.put((me.id, id), SavedRequest {
+    note,
+    sent_at: tx.now,
+    status: :pending,
+    agreed_score: fit.score(),
+  })
 }
 
 pub const no_longer_a_match = "You two are no longer a match. One of you has found a roommate, left the list or changed an answer."
@@ -99,6 +113,34 @@ table reason_not_to_ask(sent: Status?, received: Status?) -> Str? {
   some(:pending)  | _              => "You've already asked them."
   some(:declined) | _              => "They've declined, so you can't ask them again."
   _               | _              => none
+}
+
+// The sender agrees to the score on their screen. This isn't asking, so it sends no mail.
+export mutation confirm(user: User, edit db: State, seen: Seen<Request>) {
+  spec key = (user.id, seen.value.other_id)
+  claim if succeeds {
+    (old db).requests.row(key) is some(was)
+      and db.requests.row(key) == SavedRequest { ..was, agreed_score: seen.value.score }
+  }
+
+  claim if not access.is_officer(user)
+      and (old db).are_a_match(key.0, key.1)
+      and shows_waiting_request(old db, user.id, seen.value)
+      and shows_agreed_score(old db, user.id, seen.value)
+      and not seen.value.is_incoming
+      and seen.value.score is some(score)
+      and score == (old db).pair_score(key.0, key.1) {
+    succeeds
+  }
+
+  // Agreeing to one score agrees to no other.
+  claim db.requests.differs_only_at(old db.requests, key)
+
+  (me, id) = (access.student(user), seen.value.other_id)
+  request = waiting_request(db, me, (me.id, id))
+  if request.score is none { fail calls.invalid(no_longer_a_match) }
+  seen.check_unchanged(request)
+  _ = db.requests.update((me.id, id), saved => { saved.agreed_score = request.score })
 }
 
 export mutation withdraw(user: User, edit db: State, seen: Seen<Request>) {
@@ -136,9 +178,13 @@ export mutation decline(user: User, edit db: State, seen: Seen<Request>) {
   db.set_request_status(id, me.id, :declined)
 }
 
-// The other student can move the score at will, so it mustn't stop a withdrawal or a no.
+// The other student can move the scores at will, so they mustn't stop a withdrawal or a no.
 fn check_same_request(seen: Seen<Request>, waiting: Request) {
-  seen.check_unchanged(Request { ..waiting, score: seen.value.score })
+  seen.check_unchanged(Request {
+    ..waiting,
+    score: seen.value.score,
+    agreed_score: seen.value.agreed_score,
+  })
 }
 
 pub fn waiting_request(db: State, me: Student, key: (Text, Text)) -> Request {
@@ -168,5 +214,6 @@ fn describe(db: State, me: Student, key: (Text, Text), saved: SavedRequest) -> R
     sent_at: saved.sent_at,
     status: saved.status,
     score: if saved.status is :pending { access.fit_with(db, me, other_id)?.score() } else { none },
+    agreed_score: saved.agreed_score,
   }
 }

@@ -1,7 +1,8 @@
 // Plays random seasons against the real server, and compares it with a plain model of who is on the
-// list, who has asked whom and who is paired.
+// list, who has asked whom at what score, and who is paired.
 import calls { Seen }
 import server/scenarios
+import ./answers { give_answer }
 import ./dorm { Dorm, Resident, open_dorm }
 import ./listing
 import ./main { play }
@@ -11,7 +12,7 @@ import ./pairs
 import ./requests { Request }
 
 type Who = Int where 0 <= it <= 3
-type Move = ask | accept | decline | withdraw | leave | join | unpair
+type Move = ask | confirm | accept | decline | withdraw | change_music | leave | join | unpair
 data Step { move: Move, me: Who, other: Who }
 
 const names: List<Text> = ["ann", "bo", "cy", "di"]
@@ -19,7 +20,7 @@ const names: List<Text> = ["ann", "bo", "cy", "di"]
 data Model {
   listed: List<Bool> = [true, true, true, true],
   roommates: List<Int?> = [none, none, none, none],
-  asked: List<(Int, Int)> = [],
+  asked: Map<(Int, Int), Int> = Map(),  // with the score that the sender agreed to
   declined: List<(Int, Int)> = [],
 }
 
@@ -30,36 +31,40 @@ fn Model.are_a_match(self, first: Int, second: Int) -> Bool {
 
 fn Model.take_off(edit self, who: Int) {
   @listed[who] = false
-  @asked.retain(request => request.0 != who and request.1 != who)
+  @asked.retain((request, _) => request.0 != who and request.1 != who)
 }
 
-fn Model.allows(self, move: Move, me: Int, other: Int) -> Bool {
+// `score` is the one on the match's screen, or 0 if there's none.
+fn Model.allows(self, move: Move, me: Int, other: Int, score: Int) -> Bool {
   (sent, received) = (@asked.has((me, other)), @asked.has((other, me)))
   match move {
     :ask => @are_a_match(me, other) and not (sent or received or @declined.has((me, other)))
-    :accept | :decline => received
-    :withdraw => sent
-    :leave => true
+    :accept => @asked.get((other, me)) is some(agreed) and score >= agreed
+    :decline => received
+    :confirm | :withdraw => sent
+    :change_music | :leave => true
     :join => not @listed[me] and @roommates[me] is none
     :unpair => @roommates[me] is not none
   }
 }
 
-fn Model.apply(edit self, move: Move, me: Int, other: Int) {
+fn Model.apply(edit self, move: Move, me: Int, other: Int, score: Int) {
   match move {
     :ask => {
-      @asked.push((me, other))
+      @asked[(me, other)] = score
       @declined.retain(request => request != (other, me))
     }
+    :confirm => @asked[(me, other)] = score
+    :change_music => {}
     :accept => for (who, roommate) in [(me, other), (other, me)] {
       @roommates[who] = roommate
       @take_off(who)
     }
     :decline => {
-      @asked.retain(request => request != (other, me))
+      @asked.retain((request, _) => request != (other, me))
       @declined.push((other, me))
     }
-    :withdraw => @asked.retain(request => request != (me, other))
+    :withdraw => @asked.retain((request, _) => request != (me, other))
     :leave => @take_off(me)
     :join => @listed[me] = true
     :unpair => for who in [me, @roommates[me] else panic("they're paired")] {
@@ -77,6 +82,11 @@ fn attempt(dorm: Dorm, move: Move, me: Resident, other: Resident) -> Bool {
       Seen.of(me.client.send(Server.matches.one(other.id)) else return false),
       "",
     )
+    :change_music => {
+      change_music(me)
+      return true
+    }
+    :confirm => Server.requests.confirm(Seen.of(sent else return false))
     :accept => Server.pairing.accept(Seen.of(received else return false))
     :decline => Server.requests.decline(Seen.of(received else return false))
     :withdraw => Server.requests.withdraw(Seen.of(sent else return false))
@@ -91,6 +101,13 @@ fn attempt(dorm: Dorm, move: Move, me: Resident, other: Resident) -> Bool {
   status < 300
 }
 
+// Music is nobody's deal breaker, so this only moves scores.
+fn change_music(student: Resident) {
+  asked = copy student.client.send(Server.answers.mine())[2]
+  was = asked.answer else panic("they've answered everything")
+  give_answer(student.client, asked.question, 1 - was.own, was.could_live_with, was.importance)
+}
+
 fn find_request(me: Resident, other: Resident, is_incoming: Bool) -> Request? {
   all = me.client.send(Server.requests.mine())
   all.first_where(it => it.other_id == other.id and it.is_incoming == is_incoming)
@@ -100,12 +117,13 @@ fn find_pair(dorm: Dorm, name: Str) -> pairs.Pair? {
   dorm.officer.send(Server.pairs.list()).first_where(it => it.first == name or it.second == name)
 }
 
-// Every season begins with these, so that there's something to accept.
+// Every season begins with these, so that there's something to accept and something to confirm.
 const opening: List<Step> = [
   Step { move: :ask, me: 0, other: 1 },
   Step { move: :ask, me: 2, other: 1 },
   Step { move: :ask, me: 2, other: 0 },
   Step { move: :ask, me: 3, other: 2 },
+  Step { move: :change_music, me: 0, other: 0 },
 ]
 
 test "the server agrees with the model after every step" (steps: [Step; 24]) with scenarios {
@@ -115,9 +133,11 @@ test "the server agrees with the model after every step" (steps: [Step; 24]) wit
     students = [dorm.ann, dorm.bo, dorm.cy, dorm.di]
     var model = Model {}
     for Step { move, me, other } in opening + steps {
-      is_allowed = model.allows(move, me, other)
+      shown = students[me].client.send(Server.matches.one(students[other].id))
+      score = shown?.scores.pair else 0
+      is_allowed = model.allows(move, me, other, score)
       expect attempt(dorm, move, students[me], students[other]) == is_allowed
-      if is_allowed { model.apply(move, me, other) }
+      if is_allowed { model.apply(move, me, other, score) }
       for who in 0..4 { compare(model, who, students[who]) }
     }
   })
