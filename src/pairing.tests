@@ -275,6 +275,49 @@ test "a yes is stopped once if the score moves on the open screen" with test_tab
   })
 }
 
+test "both screens show both scores, until the sender confirms" with test_tabs {
+  play(() => {
+    Dorm { bo, ed, music, .. } = open_dorm()
+    send_request(bo, ed)
+    (to_ed, to_bo) =
+      each((Text("/requests"), Text("/requests")), ("/matches/{ed.id}", "/matches/{bo.id}"))
+    bos = bo.client.open_tab(to_ed)
+    give_answer(ed.client, music, 1, [0], :a_little)
+    eds = ed.client.open_tab(to_bo)
+    expect becomes_true(15s, () => bos.is_visible("Confirm your request to ed"))
+    both = "agreed to 100%, and the score is now 80%."
+    expect bos.texts(css("main .alert"))
+      == ["You {both} You have to confirm before they can accept."]
+    expect eds.texts(css("main .alert"))
+      == ["They {both} They have to confirm before you can accept."]
+    expect eds.texts(css("main button")) == ["Decline"]
+
+    bos.click("Confirm your request to ed")
+    expect becomes_true(15s, () => eds.is_visible("Accept bo"))
+    expect [bos, eds].all(tab => tab.count(css("main .alert")) == 0)
+    eds.click("Accept bo")
+    eds.click("Yes, be roommates")
+    expect paired_at(bo) == 80
+  })
+}
+
+test "a confirmation is stopped once if the score moves on the open screen" with test_tabs {
+  play(() => {
+    Dorm { bo, ed, guests, music, .. } = open_dorm()
+    send_request(bo, ed)
+    give_answer(ed.client, music, 1, [0], :a_little)
+    tab = bo.client.open_tab("/matches")
+    expect tab.texts(css("main .badge")) == ["Needs confirming"]
+    tab.click("Requests")
+    give_answer(ed.client, guests, 1, [0], :a_little)
+    expect becomes_true(15s, () => tab.texts(css(".score")) == ["60%"])
+    for agreed in [100, 60] {
+      tab.click("Confirm your request to ed")
+      expect request_with(ed, bo).value.agreed_score == agreed
+    }
+  })
+}
+
 test "someone who waits on a match's screen for their answer is shown the yes" with test_tabs {
   play(() => {
     Dorm { ann, bo, .. } = open_dorm()

@@ -3,7 +3,7 @@ import calls
 import widgets/dialog
 import ../../src/matches { Match }
 import ../../src/requests { Request }
-import ./request_parts { RequestBadge, RequestButtons, RequestNote }
+import ./request_parts { RequestBadge, RequestButtons, RequestNote, ScoreWarning }
 
 // The request that keeps a student from asking this person, if there is one.
 pub fn standing_request(all: [Request], other_id: Str) -> Request? {
@@ -18,6 +18,7 @@ pub view Asking(person: Match, all: [Request]) {
   if standing_request(all, person.id) is some(request) {
     <div><RequestBadge request={request}/></div>
     <RequestNote request={request}/>
+    <ScoreWarning request={request}/>
     <RequestButtons request={request}/>
   } else {
     <div><button class="primary" on.click={@is_writing = true}>"Ask to be roommates"</button></div>

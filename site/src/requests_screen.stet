@@ -4,7 +4,7 @@ import widgets/relative_time { RelativeTime }
 import ../../src/requests { Request }
 import ./layout { Shell }
 import ./parts { Heading }
-import ./request_parts { RequestBadge, RequestButtons, RequestNote }
+import ./request_parts { RequestBadge, RequestButtons, RequestNote, ScoreWarning }
 import ./scores { ScoreRing }
 
 view RequestsScreen() at "/requests" in Shell {
@@ -50,6 +50,7 @@ view RequestCard(request: Request) {
       if request.score is some(score) { <ScoreRing score={score}/> }
     </div>
     <RequestNote request={request}/>
+    <ScoreWarning request={request}/>
     <div class="card-foot"><RequestButtons request={request}/></div>
   </li>
 }
