@@ -6,7 +6,7 @@ import ./dorm { Dorm, Resident, open_dorm }
 import ./listing
 import ./main { play }
 import ./matches { Scores }
-import ./pairing
+import ./pairing { pair_up, paired_at }
 import ./people
 
 with scenarios
@@ -215,5 +215,24 @@ test "the other student can't hold up a withdrawal or a no by changing their ans
     wait(delay)
     tab.click("Say no")
     expect request_with(cy, bo).value.status is :declined
+  })
+}
+
+test "a withdrawn or closed request can be declined, with the usual effect" with test_tabs {
+  play(() => {
+    (Dorm { cy, di, .. }, leaves) = (open_dorm(), each(false, true))
+    send_request(cy, di)
+    cy.client.send(
+      if leaves { Server.listing.leave() } else { Server.requests.withdraw(request_with(cy, di)) }
+    )
+
+    tab = di.client.open_tab("/requests")
+    tab.click("Decline cy")
+    tab.click("Say no")
+    expect tab.is_visible("You declined") and not tab.is_visible("Decline cy")
+    if leaves { cy.client.send(Server.listing.join("")) }
+    expect send_request(cy, di) fails e and e.message.contains("They've declined")
+    pair_up(di, cy)
+    expect paired_at(di) == 57
   })
 }
