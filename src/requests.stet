@@ -166,12 +166,12 @@ export mutation decline(user: User, edit db: State, seen: Seen<Request>) {
     db.requests.row((seen.value.other_id, user.id))?.status == :declined
   }
 
-  // While a request waits, nothing that its sender does can keep the recipient from saying no.
-  claim if not access.is_officer(user)
-      and shows_waiting_request(old db, user.id, seen.value)
-      and seen.value.is_incoming {
-    succeeds
-  }
+  // Until the recipient has answered, nothing can keep them from saying no, however old their
+  // screen is and whoever has left the list.
+  claim succeeds
+    == (not access.is_officer(user)
+      and (old db).requests.row((seen.value.other_id, user.id)) is some(saved)
+      and saved.status is :pending | :withdrawn | :closed)
 
   (me, id) = (access.student(user), seen.value.other_id)
   check_same_request(seen, waiting_request(db, me, (id, me.id)))

@@ -236,3 +236,49 @@ test "a withdrawn or closed request can be declined, with the usual effect" with
     expect paired_at(di) == 57
   })
 }
+
+type Dodge = withdraw | ask_again | confirm | leave | pair_elsewhere
+
+test "nothing that the sender does while a no is being said can stop it" with test_tabs {
+  set_time_limit(5m)
+  play(() => {
+    Dorm { bo, cy, di, guests, .. } = open_dorm()
+    send_request(cy, di)
+    tab = di.client.open_tab(each("/requests", "/matches/{cy.id}"))
+    tab.click("Decline cy")
+    dodge = each(Dodge.all)
+    match dodge {
+      :withdraw | :ask_again => cy.client.send(Server.requests.withdraw(request_with(cy, di)))
+      :confirm => {
+        give_answer(cy.client, guests, 0, [0], :a_lot)
+        cy.client.send(Server.requests.confirm(request_with(cy, di)))
+      }
+      :leave => cy.client.send(Server.listing.leave())
+      :pair_elsewhere => pair_up(cy, bo)
+    }
+
+    // Di's screen may or may not have caught up by the time that she presses.
+    delay = each(0s, 15s)
+    wait(delay)
+    if dodge is :ask_again {
+      cy.client.send(Server.requests.send(match_with(cy, di), "Please?"))
+    }
+
+    wait(delay)
+    tab.click("Say no")
+    expect request_with(cy, di).value.status is :declined
+  })
+}
+
+test "a no can be said from off the list, but only once, and never to an accepted request" {
+  play(() => {
+    Dorm { bo, cy, di, .. } = open_dorm()
+    send_request(cy, di)
+    pair_up(bo, di)
+    declining = Server.requests.decline(request_with(di, cy))
+    di.client.send(declining)
+    expect di.client.send(declining) fails e and e.message == "That request has been declined."
+    expect di.client.send(Server.requests.decline(request_with(di, bo))) fails e
+      and e.message == "That request has already been accepted."
+  })
+}

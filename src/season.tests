@@ -21,6 +21,7 @@ data Model {
   listed: List<Bool> = [true, true, true, true],
   roommates: List<Int?> = [none, none, none, none],
   asked: Map<(Int, Int), Int> = Map(),  // with the score that the sender agreed to
+  unanswered: Set<(Int, Int)> = Set(),  // including those that were withdrawn or closed
   declined: List<(Int, Int)> = [],
 }
 
@@ -40,7 +41,7 @@ fn Model.allows(self, move: Move, me: Int, other: Int, score: Int) -> Bool {
   match move {
     :ask => @are_a_match(me, other) and not (sent or received or @declined.has((me, other)))
     :accept => @asked.get((other, me)) is some(agreed) and score >= agreed
-    :decline => received
+    :decline => @unanswered.has((other, me))
     :confirm | :withdraw => sent
     :change_music | :leave => true
     :join => not @listed[me] and @roommates[me] is none
@@ -49,9 +50,12 @@ fn Model.allows(self, move: Move, me: Int, other: Int, score: Int) -> Bool {
 }
 
 fn Model.apply(edit self, move: Move, me: Int, other: Int, score: Int) {
+  if move is :accept | :decline { _ = @unanswered.swap_remove((other, me)) }
   match move {
     :ask => {
       @asked[(me, other)] = score
+      _ = @unanswered.add((me, other))
+      if @declined.has((other, me)) { _ = @unanswered.add((other, me)) }
       @declined.retain(request => request != (other, me))
     }
     :confirm => @asked[(me, other)] = score
