@@ -44,6 +44,7 @@ Nobody else is shown which answers you ticked, or how much a question matters to
 - A student is told how many people a deal breaker rules out, but not who, or whose it was.
 - A student can have requests out to several people, but can't ask someone who is already asking them.
 - A request remembers the score that its sender saw. While the pair's score is lower, whoever moved it, the request can be withdrawn or declined but not accepted, and both screens show both scores. The sender can confirm at the current score, if that's the one on their screen, which sends no mail. A request that was saved with no score needs confirming once.
+- A recipient can decline a request that's waiting, withdrawn or closed, whether or not either of them is on the list, and even if it has been sent again since they saw it.
 - Someone who has been declined can't ask that person again, unless that person asks them first.
 - Coming off the list closes a student's waiting requests for good. That includes being disabled or made an officer, though neither ends a pairing.
 - A pairing keeps the score that it was made at, and lasts even if either student's answers change. Once an officer ends it, each chooses whether to join the list again.

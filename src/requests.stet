@@ -157,10 +157,16 @@ export mutation withdraw(user: User, edit db: State, seen: Seen<Request>) {
   }
 
   (me, id) = (access.student(user), seen.value.other_id)
-  check_same_request(seen, waiting_request(db, me, (me.id, id)))
+  waiting = waiting_request(db, me, (me.id, id))
+
+  // The recipient can move the score at will, so it mustn't stop a withdrawal.
+  Request { score, agreed_score, .. } = seen.value
+  seen.check_unchanged(Request { ..waiting, score, agreed_score })
   db.set_request_status(me.id, id, :withdrawn)
 }
 
+// A no is said to the sender, who can change their request at will. So it isn't compared with the
+// one that was seen.
 export mutation decline(user: User, edit db: State, seen: Seen<Request>) {
   claim if succeeds {
     db.requests.row((seen.value.other_id, user.id))?.status == :declined
@@ -174,23 +180,23 @@ export mutation decline(user: User, edit db: State, seen: Seen<Request>) {
       and saved.status is :pending | :withdrawn | :closed)
 
   (me, id) = (access.student(user), seen.value.other_id)
-  check_same_request(seen, waiting_request(db, me, (id, me.id)))
+  status = find(db, (id, me.id)).status
+  if status is not :withdrawn | :closed { check_waiting(status) }
   db.set_request_status(id, me.id, :declined)
 }
 
-// The other student can move the scores at will, so they mustn't stop a withdrawal or a no.
-fn check_same_request(seen: Seen<Request>, waiting: Request) {
-  seen.check_unchanged(Request {
-    ..waiting,
-    score: seen.value.score,
-    agreed_score: seen.value.agreed_score,
-  })
+pub fn waiting_request(db: State, me: Student, key: (Text, Text)) -> Request {
+  saved = find(db, key)
+  check_waiting(saved.status)
+  describe(db, me, key, saved)
 }
 
-pub fn waiting_request(db: State, me: Student, key: (Text, Text)) -> Request {
-  saved = db.requests.get(key) else fail calls.not_found("There's no such request.")
-  if reason_it_ended(saved.status) is some(reason) { fail calls.invalid(reason) }
-  describe(db, me, key, saved)
+fn find(db: State, key: (Text, Text)) -> SavedRequest {
+  db.requests.get(key) else fail calls.not_found("There's no such request.")
+}
+
+fn check_waiting(status: Status) {
+  if reason_it_ended(status) is some(reason) { fail calls.invalid(reason) }
 }
 
 table reason_it_ended(status: Status) -> Str? {

@@ -7,6 +7,7 @@ import widgets/menus
 import widgets/toasts
 import ../../src/account
 import ../../src/requests
+import ./declining { DeclineDialog }
 import ./parts { Brand }
 import ./sign_in { SignInAgain }
 
@@ -46,6 +47,7 @@ pub view Shell(children: view()) in Layout {
     </header>
     children()
   </div>
+  <DeclineDialog/>
 }
 
 view StudentLinks() {

@@ -5,6 +5,7 @@ import widgets/dialog
 import ../../share/agreement { needs_confirming }
 import ../../src/pairing
 import ../../src/requests { Request }
+import ./declining { DeclineButton }
 import ./parts { RowButton }
 
 fn waits_for_sender(request: Request) -> Bool {
@@ -14,8 +15,8 @@ fn waits_for_sender(request: Request) -> Bool {
 pub view RequestButtons(request: Request) {
   live agreeing = calls.deciding_on(request)
 
-  // A new score is a reason to look again before a yes, but it mustn't hold up a no.
-  live ending = calls.deciding_on(Request { ..request, score: none, agreed_score: none })
+  // A new score is a reason to look again before a yes, but it mustn't hold up a withdrawal.
+  live withdrawing = calls.deciding_on(Request { ..request, score: none, agreed_score: none })
 
   fn accept() {
     detail = "You'll both come off the list, and your other requests will close. Only the housing office can undo this."
@@ -29,13 +30,6 @@ pub view RequestButtons(request: Request) {
     }
   }
 
-  fn decline() {
-    detail = "They won't be able to ask you again, but you can still ask them."
-    if await dialog.confirm("Say no to {request.name}?", detail: detail, accept: "Say no") {
-      await Server.requests.decline(@ending.seen)
-    }
-  }
-
   if request.status is not :pending { return }
   <div class="row">
     if request.is_incoming {
@@ -44,12 +38,12 @@ pub view RequestButtons(request: Request) {
           "Accept"
         </button>
       }
-      <button aria-label="Decline {request.name}" on.click={await decline()}>"Decline"</button>
+      <DeclineButton request={request}/>
     } else {
       <RowButton
         verb="Withdraw"
         subject="your request to {request.name}"
-        on.click={await Server.requests.withdraw(@ending.seen)}
+        on.click={await Server.requests.withdraw(@withdrawing.seen)}
       />
       if waits_for_sender(request) {
         <RowButton

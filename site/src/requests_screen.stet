@@ -2,6 +2,7 @@
 import avatar { Avatar }
 import widgets/relative_time { RelativeTime }
 import ../../src/requests { Request }
+import ./declining { DeclineButton }
 import ./layout { Shell }
 import ./parts { Heading }
 import ./request_parts { RequestBadge, RequestButtons, RequestNote, ScoreWarning }
@@ -73,6 +74,9 @@ view Earlier(shown: [Request]) {
             <small><RelativeTime at={request.sent_at} is_past/></small>
           </div>
           <RequestBadge request={request}/>
+          if request.is_incoming and request.status is :withdrawn | :closed {
+            <DeclineButton class="small" request={request}/>
+          }
         </li>
       }
     </ul>
