@@ -86,6 +86,8 @@ export mutation send(user: User, edit db: State, edit tx: Tx, seen: Seen<Match>,
       and saved.agreed_score == seen.value.scores.pair
   }
 
+  claim if succeeds { db.recent_requests(user.id, tx.now).size <= 10 }
+
   (me, id) = (access.student(user), seen.value.id)
   fit = access.fit_with(db, me, id) else fail calls.invalid(no_longer_a_match)
   seen.check_unchanged(matches.describe(db, id, fit))

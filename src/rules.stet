@@ -60,6 +60,18 @@ pub State is saved_state.Stored {
     )
     proved require kept_standing
 
+    kept_times = tx.keeps_rule(
+      "a request keeps the time that it was last sent",
+      keeps_times(before, after, tx),
+    )
+    proved require kept_times
+
+    kept_limit = tx.keeps_rule(
+      "nobody asks more than ten students in 24 hours",
+      keeps_daily_limit(before, after, tx),
+    )
+    proved require kept_limit
+
     kept_refusals =
       tx.keeps_rule("only whoever declined can take it back", keeps_refusals(before, after, tx))
     proved require kept_refusals
@@ -217,6 +229,23 @@ fn keeps_waiting(before: State, after: State, tx: Tx) -> Bool {
       some(:ended) | none => false
     }
   })
+}
+
+// The daily limit goes by these times, so it also needs each request to be kept.
+fn keeps_times(before: State, after: State, tx: Tx) -> Bool {
+  after.requests.all_changes(before.requests, (_, was, now) => {
+    now is some(request) and (not is_asking(was, now) or request.sent_at == tx.now)
+  })
+}
+
+fn keeps_daily_limit(before: State, after: State, tx: Tx) -> Bool {
+  after.requests.all_changes(before.requests, ((sender, _), was, now) => {
+    not is_asking(was, now) or after.recent_requests(sender, tx.now).size <= 10
+  })
+}
+
+fn is_asking(was: SavedRequest?, now: SavedRequest?) -> Bool {
+  now?.sent_at != was?.sent_at or (now?.status == :pending and was?.status != :pending)
 }
 
 fn keeps_refusals(before: State, after: State, tx: Tx) -> Bool {

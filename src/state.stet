@@ -180,6 +180,23 @@ pub fn State.request_status(self, sender: Str, recipient: Str) -> RequestStatus?
   @requests.get((sender, recipient))?.status
 }
 
+// The keys of the requests that this student has sent in the last 24 hours, whatever became of
+// them.
+pub fn State.recent_requests(self, sender: Str, now: Moment) -> List<(Text, Text)> {
+  // The rule about asking and the code both go by this, so only this would notice one left out.
+  claim every key: (Text, Text) {
+    result.has(key)
+      == (key.0 == sender and @requests.row(key) is some(saved) and now - saved.sent_at < 24h)
+  }
+
+  claim result.strictly_sorted((a, b) => a < b)
+
+  @requests.all()
+    .under(sender)
+    .keys()
+    .filter(key => @requests.get(key) is some(saved) and now - saved.sent_at < 24h)
+}
+
 pub fn State.set_request_status(edit self, sender: Str, recipient: Str, status: RequestStatus) {
   _ = @requests.update((sender, recipient), request => { request.status = status })
 }

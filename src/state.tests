@@ -117,6 +117,43 @@ test "a request remembers the score that its sender saw" {
   expect broken == "a request remembers the score that its sender saw"
 }
 
+// Each change in these tests is made at the epoch.
+fn asked_earlier(edit db: State, recipient: Str, ago: Duration) {
+  request = SavedRequest {
+    note: "",
+    sent_at: Moment.epoch() - ago,
+    status: :withdrawn,
+    agreed_score: 100,
+  }
+
+  db.requests.put(("ann", recipient), request)
+}
+
+test "a request keeps the time that it was last sent" {
+  rule = "a request keeps the time that it was last sent"
+  var before = dorm()
+  asked_earlier(edit before, "bo", 1h)
+  expect broken_rule(before, "ann", db => put_request(edit db, "ann", "bo", :pending)) is none
+  expect broken_rule(before, "ann", db => db.set_request_status("ann", "bo", :pending)) == rule
+  expect broken_rule(before, "ann", db => asked_earlier(edit db, "bo", 25h)) == rule
+  expect broken_rule(before, "ann", db => db.requests.remove(("ann", "bo"))) == rule
+}
+
+// A time can be in the future if the clock has been set back.
+test "nobody asks more than ten students in 24 hours" {
+  (count, ago) = (each(9, 10), each(-1h, 0s, 24h - 1ms, 24h))
+  var before = dorm()
+  for i in 0..count { asked_earlier(edit before, "match-{i}", ago) }
+  broken = broken_rule(before, "ann", db => put_request(edit db, "ann", "bo", :pending))
+  if count == 9 or ago == 24h {
+    expect broken is none
+  } else {
+    expect broken == "nobody asks more than ten students in 24 hours"
+  }
+
+  expect broken_rule(before, "bo", db => put_request(edit db, "bo", "ann", :pending)) is none
+}
+
 test "a request waits until it's withdrawn, answered or closed" {
   (asked, rule) = (ann_asked_everyone(), "a request waits until it's withdrawn, answered or closed")
   user_id = each("ann", "bo", "cy", officer)
