@@ -20,6 +20,7 @@ Ours:
 10. A request only waits while both students are on the list. Until one comes off it, only its sender can withdraw it, and only its recipient can answer it. A change of score never stops a withdrawal or a no.
 11. Only you, an officer or a pairing takes you off the list. An officer's action takes nobody off it but the student whom it names.
 12. Nobody is paired at a lower score than they last agreed to, whatever arrives at the same moment.
+13. Nobody asks more than ten different students in 24 hours.
 
 Who may see and do what:
 
@@ -43,6 +44,7 @@ Nobody else is shown which answers you ticked, or how much a question matters to
 - Matches with equal scores are listed in the order that their accounts were made.
 - A student is told how many people a deal breaker rules out, but not who, or whose it was.
 - A student can have requests out to several people, but can't ask someone who is already asking them.
+- Toward the limit of ten, each student counts for 24 hours from when they were last asked, whatever becomes of that request. Confirming isn't asking. A refusal says how long to wait, rounded up to a minute.
 - A request remembers the score that its sender saw. While the pair's score is lower, whoever moved it, the request can be withdrawn or declined but not accepted, and both screens show both scores. The sender can confirm at the current score, if that's the one on their screen, which sends no mail. A request that was saved with no score needs confirming once.
 - A recipient can decline a request that's waiting, withdrawn or closed, whether or not either of them is on the list, and even if it has been sent again since they saw it.
 - Someone who has been declined can't ask that person again, unless that person asks them first.

@@ -1,9 +1,11 @@
+import tasks
+import test_tabs { css }
 import server/scenarios { checkpoint, kill, start, wait }
 import ./answers { ask_bedtime }
 import ./dorm { Resident, move_in }
 import ./listing
 import ./main { play }
-import ./requests { request_with, send_request }
+import ./requests { match_with, request_with, send_request }
 
 // A student and their twelve matches.
 fn crowd() -> (Resident, List<Resident>) {
@@ -42,3 +44,51 @@ test "an eleventh student can't be asked until a day after the first" with scena
     expect send_request(ann, others[11]) fails e and e.message.ends_with("in 59 minutes.")
   })
 }
+
+test "of twelve requests that arrive at once, ten are sent" with scenarios {
+  set_time_limit(5m)
+  play(() => {
+    (ann, others) = crowd()
+    asking = others.map(other => Server.requests.send(match_with(ann, other), ""))
+    replies = simulate(only: [], () => tasks.map_index(12, i => ann.client.post_call(asking[i])))
+    expect replies.count(reply => reply.contains("Try again in 24 hours.")) == 2
+    expect ann.client.send(Server.requests.mine()).size == 10
+  })
+}
+
+test "a no still counts, but confirming and being asked don't" with scenarios, test_tabs {
+  set_time_limit(2m)
+  play(() => {
+    (ann, others) = crowd()
+    send_request(others[11], ann)
+    for other in others[..10] { send_request(ann, other) }
+    others[0].client.send(Server.requests.decline(request_with(others[0], ann)))
+    wait(22h + 30m)
+    for other in others[1..10] {
+      ann.client.send(Server.requests.confirm(request_with(ann, other)))
+    }
+
+    tab = ann.client.open_tab("/matches/{others[10].id}")
+    tab.click("Ask to be roommates")
+    tab.click("Send request")
+    expect tab.has_text(css("dialog"), "Try again in 1 hour and 30 minutes.")
+    tab.close()
+
+    wait(1h + 30m)
+    ann.client.send(Server.requests.decline(request_with(ann, others[11])))
+    for other in others[10..] { send_request(ann, other) }
+  })
+}
+
+type MinuteOfDay = Int where 0 <= it < 24 * 60
+
+test "the wait lasts just until fewer than ten others count" (ages: [MinuteOfDay; 14]) {
+  now = Moment.epoch()
+  times = ages[..each(0, 9, 10, 11, 14)].map(age => now - 1m * age)
+  wait = time_to_wait(times, now) else 0s
+  expect times.count(time => now + wait - time < 24h) < 10
+  expect wait == 0s or times.count(time => now + wait - 1ms - time < 24h) >= 10
+}
+
+expect [1ms, 59m, 59m + 1s, 61m, 24h].map(in_words)
+  == ["1 minute", "59 minutes", "1 hour", "1 hour and 1 minute", "24 hours"]

@@ -4,6 +4,7 @@ import calls { Seen }
 import server/backend { Tx, User }
 import ./access { Student }
 import ./account
+import ./daily_limit
 import ./matches { Match }
 import ./news
 import ./state { SavedRequest, State }
@@ -93,6 +94,7 @@ export mutation send(user: User, edit db: State, edit tx: Tx, seen: Seen<Match>,
   seen.check_unchanged(matches.describe(db, id, fit))
   (sent, received) = (db.request_status(me.id, id), db.request_status(id, me.id))
   if reason_not_to_ask(sent, received) is some(reason) { fail calls.invalid(reason) }
+  daily_limit.check(db, me, id, tx.now)
 
   // Asking someone takes back your own no, or two who had each declined could never be paired.
   if received == :declined { db.set_request_status(id, me.id, :closed) }
