@@ -1,9 +1,10 @@
 import test_tabs { css }
-import server/scenarios { anonymous }
+import server/scenarios { TestClient, anonymous, becomes_true }
 import ./dorm { Dorm, open_dorm }
 import ./listing
 import ./main { play }
 import ./pairing { pair_up, roommate_of }
+import ./people
 import ./requests { request_with }
 
 with scenarios
@@ -45,13 +46,39 @@ test "neither an old request nor an old screen affects what comes after a pairin
   })
 }
 
+fn download(officer: TestClient) -> List<Text> {
+  officer.get("/pairs.csv").body.replace("\"", "").lines().map(line => Text(line))
+}
+
 test "only an officer can download the pairs" {
   play(() => {
     Dorm { officer, ann, cy, .. } = open_dorm()
     pair_up(ann, cy)
-    rows = officer.get("/pairs.csv").body.replace("\"", "").lines().map(line => Text(line))
-    expect rows[1..] == ["ann,ann@example.com,cy,cy@example.com,66"]
+    expect download(officer)[1..] == ["ann,ann@example.com,cy,cy@example.com,66"]
     expect ann.client.get("/pairs.csv").status() == 403
     expect anonymous().get("/pairs.csv").status() == 401
+  })
+}
+
+const gone = "Your roommate's account has been disabled. Please contact the housing office."
+
+test "the office and a roommate are told while a paired student is disabled" with test_tabs {
+  play(() => {
+    Dorm { officer, ann, bo, .. } = open_dorm()
+    pair_up(ann, bo)
+    (office, anns) = (officer.open_tab("/pairs"), ann.client.open_tab("/"))
+    row = "ann,ann@example.com,bo,bo@example.com,40"
+
+    officer.send(Server.people.set_disabled(bo.id, true))
+    expect roommate_of(ann) == "bo"
+    expect becomes_true(15s, () => anns.is_visible(gone) and office.is_visible("Disabled"))
+    expect office.texts(css("td small")) == ["ann@example.com", "bo@example.com"]
+    expect office.count(css("td .badge")) == 1 and office.count(css("td:nth-child(2) .badge")) == 1
+    expect download(officer)[0].ends_with(",Score,Disabled")
+    expect download(officer)[1..] == ["{row},bo@example.com"]
+
+    officer.send(Server.people.set_disabled(bo.id, false))
+    expect becomes_true(15s, () => not anns.is_visible(gone) and not office.is_visible("Disabled"))
+    expect download(officer)[1..] == ["{row},"]
   })
 }
