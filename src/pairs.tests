@@ -82,3 +82,37 @@ test "the office and a roommate are told while a paired student is disabled" wit
     expect download(officer)[1..] == ["{row},"]
   })
 }
+
+test "each view of a pair marks just those who are disabled, and it can still be ended"
+    with test_tabs {
+  set_time_limit(5m)
+  play(() => {
+    Dorm { officer, ann, bo, cy, di, .. } = open_dorm()
+    pair_up(ann, bo)
+    pair_up(di, cy)
+    (students, names) = ([ann, bo, cy, di], ["ann", "bo", "cy", "di"])
+    is_disabled = [each(false, true), each(false, true), each(false, true), false]
+    for at, student in students {
+      officer.send(Server.people.set_disabled(student.id, is_disabled[at]))
+    }
+
+    office = officer.open_tab("/pairs")
+    for (at, roommate) in [(0, 1), (1, 0), (2, 3), (3, 2)] {
+      cells = office.texts(css("td")).filter(cell => cell.contains("{names[at]}@example.com"))
+      expect cells.map(cell => cell.contains("Disabled")) == [is_disabled[at]]
+      if is_disabled[at] { continue }
+      for address in ["/matches", "/matches/{students[roommate].id}"] {
+        expect students[at].client.open_tab(address).is_visible(gone) == is_disabled[roommate]
+      }
+    }
+
+    for row, pair in [[0, 1], [2, 3]] {
+      addresses = pair.filter(at => is_disabled[at]).map(at => "{names[at]}@example.com")
+      expect download(officer)[row + 1].cut_last(',').1 == addresses.join(" ")
+    }
+
+    office.click("End the pairing of ann and bo")
+    office.click("End it")
+    expect office.texts(css("td strong")) == ["57%"]
+  })
+}
