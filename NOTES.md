@@ -27,7 +27,7 @@ Who may see and do what:
 | Person | Sees | Does |
 |-|-|-|
 | Visitor | The sign-in screen | Joins, signs in, resets a password |
-| Student | The questions, and their own answers and requests. Of a match: the name, the introduction, their own answers, and how satisfied each of the two would be. Of a roommate: the email address too | Answers, joins or leaves the list, and sends, withdraws, accepts or declines requests |
+| Student | The questions, and their own answers and requests. Of a match: the name, the introduction, their own answers, and how satisfied each of the two would be. Of a roommate: the email address too, and whether they're disabled | Answers, joins or leaves the list, and sends, withdraws, accepts or declines requests |
 | Housing officer | Each student's name, address and progress, whether they have any match, and each pairing with its score. Never anyone's answers or requests | Writes questions, ends pairings, invites and disables students. Can't be on the list |
 | Admin | What an officer sees | What an officer does, and gives out roles |
 
@@ -50,5 +50,6 @@ Nobody else is shown which answers you ticked, or how much a question matters to
 - Someone who has been declined can't ask that person again, unless that person asks them first.
 - Coming off the list closes a student's waiting requests for good. That includes being disabled or made an officer, though neither ends a pairing.
 - A pairing keeps the score that it was made at, and lasts even if either student's answers change. Once an officer ends it, each chooses whether to join the list again.
+- While a paired student is disabled, the list of pairs marks them, the download's last column, "Disabled", has their address, and their roommate's screen says to contact the office. The list shows both students' addresses.
 - A student is mailed when they're asked, when their request is accepted, and when their pairing is ended. Asking the same person again within a day sends no mail.
 - An introduction or a note has up to 280 characters.

@@ -9,7 +9,7 @@ import ./dorm { Resident }
 import ./listing
 import ./matches { Match, Scores }
 import ./pairing
-import ./pairs { Pair }
+import ./pairs { Occupant, Pair }
 import ./questions { ask }
 import ./requests { Request, match_with, send_request }
 
@@ -31,6 +31,7 @@ pub fn collect_refusals(outsider: TestClient, question: Question, ids: [Text]) {
   refuse(outsider, Server.listing.set_intro(Edit.of("Never said", "Hello")))
 
   (scores, then) = (Scores { pair: 9, for_me: 9, for_them: 9 }, Moment.epoch())
+  nobody = Occupant { name: "", email: "", is_disabled: false }
   for id in ids {
     refuse(outsider, Server.requests.send(Seen.of(Match { id, name: "", intro: "", scores }), ""))
     request = Seen.of(Request {
@@ -50,8 +51,8 @@ pub fn collect_refusals(outsider: TestClient, question: Question, ids: [Text]) {
     refuse(outsider, Server.pairing.accept(request))
     refuse(outsider, Server.pairs.end(Seen.of(Pair {
       id,
-      first: "",
-      second: "",
+      first: nobody,
+      second: nobody,
       score: 9,
       since: then,
     })))

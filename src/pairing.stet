@@ -62,3 +62,8 @@ export query roommate_email(user: User) -> Text {
   roommate = database.state().roommate_of(access.student(user).id) else return ""
   account.email_of(roommate)
 }
+
+export query is_roommate_disabled(user: User) -> Bool {
+  roommate = database.state().roommate_of(access.student(user).id) else return false
+  database.members().get(roommate)?.disabled == true
+}

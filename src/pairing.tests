@@ -203,7 +203,7 @@ test "a pairing outlasts one of its students being disabled or made an officer" 
       and e.message == "You already have a roommate."
 
     pairs = officer.send(Server.pairs.list())
-    expect pairs.map(it => "{it.first} {it.second} {it.score}") == ["ann bo 40"]
+    expect pairs.map(it => "{it.first.name} {it.second.name} {it.score}") == ["ann bo 40"]
     officer.send(Server.pairs.end(Seen.of(pairs[0])))
     bo.client.send(Server.listing.join(""))
     expect suggested_to(bo) == ["ed 100", "di 60", "cy 20"]

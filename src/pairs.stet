@@ -4,19 +4,22 @@ import csv
 import fields
 import server/backend { Staff, Tx }
 import server/http
+import server/members { Members }
 import server/sheets
 import ./account
 import ./news
 import ./state { database, Pairing, State }
 
+pub data Occupant { name: Text, email: Text, is_disabled: Bool }
+
+pub Occupant is fields.Fields
+
 // `id` is the first student's.
-pub data Pair { id: Text, first: Text, second: Text, score: Int, since: Moment }
+pub data Pair { id: Text, first: Occupant, second: Occupant, score: Int, since: Moment }
 
 pub Pair is fields.Fields
 
-export query list(_: Staff, db: State) -> List<Pair> {
-  each_pair_once(db).map(((id, pairing)) => describe(db, id, pairing))
-}
+export query list(_: Staff) -> List<Pair> { each_pair_once() }
 
 // Neither student goes back on the list, since that's for them to choose.
 export mutation end(_: Staff, edit db: State, edit tx: Tx, seen: Seen<Pair>) {
@@ -31,7 +34,7 @@ export mutation end(_: Staff, edit db: State, edit tx: Tx, seen: Seen<Pair>) {
 
   id = seen.value.id
   pairing = db.pairings.get(id) else fail calls.invalid("That pairing has already been ended.")
-  seen.check_unchanged(describe(db, id, pairing))
+  seen.check_unchanged(describe(db, tx.members, id, pairing))
   if db.roommate_of(pairing.roommate) != id { panic("your roommate's roommate is you") }
   unpair(edit db, edit tx, id, pairing.roommate)
   unpair(edit db, edit tx, pairing.roommate, id)
@@ -44,33 +47,37 @@ fn unpair(edit db: State, edit tx: Tx, id: Str, roommate: Str) {
 }
 
 pub fn spreadsheet(_: http.Staff<Text>) -> http.Response {
-  var sheet = csv.Writer.for_people(',', [:words, :words, :words, :words])
-  sheet.write_row(["Student", "Email", "Roommate", "Roommate's email", "Score"])
-  db = database.state()
-  for (id, pairing) in each_pair_once(db) {
-    pair = describe(db, id, pairing)
-    sheet.write_row([
-      pair.first,
-      account.email_of(id),
-      pair.second,
-      account.email_of(pairing.roommate),
-      "{pair.score}",
-    ])
+  var sheet = csv.Writer.for_people(',', [:words, :words, :words, :words, :general, :words])
+  sheet.write_row(["Student", "Email", "Roommate", "Roommate's email", "Score", "Disabled"])
+  for Pair { first, second, score, .. } in each_pair_once() {
+    disabled = [first, second].filter(it => it.is_disabled).map(it => it.email).join(" ")
+    sheet.write_row([first.name, first.email, second.name, second.email, "{score}", disabled])
   }
 
   sheets.download("pairs.csv", sheet)
 }
 
-fn each_pair_once(db: State) -> List<(Text, Pairing)> {
-  db.pairings.all().to_list().filter(((id, pairing)) => id < pairing.roommate)
+fn each_pair_once() -> List<Pair> {
+  (db, accounts) = (database.state(), database.members())
+  firsts = db.pairings.all().to_list().filter(((id, pairing)) => id < pairing.roommate)
+  firsts.map(((id, pairing)) => describe(db, accounts, id, pairing))
 }
 
-fn describe(db: State, id: Str, pairing: Pairing) -> Pair {
+fn describe(db: State, accounts: Members, id: Str, pairing: Pairing) -> Pair {
   Pair {
     id,
-    first: account.name_of(db, id),
-    second: account.name_of(db, pairing.roommate),
+    first: occupant(db, accounts, id),
+    second: occupant(db, accounts, pairing.roommate),
     score: pairing.score,
     since: pairing.since,
+  }
+}
+
+fn occupant(db: State, accounts: Members, id: Str) -> Occupant {
+  member = accounts.get(id)
+  Occupant {
+    name: account.name_of(db, id),
+    email: member?.name else "",
+    is_disabled: member?.disabled == true,
   }
 }

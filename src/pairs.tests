@@ -16,8 +16,8 @@ test "an officer sees each pair once, and ends one" with test_tabs {
     pair_up(cy, ann)
     pair_up(bo, ed)
     tab = officer.open_tab("/pairs")
-    expect tab.texts(css("td:nth-child(1)")) == ["bo", "ann"]
-    expect tab.texts(css("td:nth-child(2)")) == ["ed", "cy"]
+    expect tab.texts(css("td:nth-child(1) .name")) == ["bo", "ann"]
+    expect tab.texts(css("td:nth-child(2) .name")) == ["ed", "cy"]
     expect tab.texts(css("td strong")) == ["100%", "66%"]
 
     tab.click("End the pairing of ann and cy")
@@ -54,7 +54,7 @@ test "only an officer can download the pairs" {
   play(() => {
     Dorm { officer, ann, cy, .. } = open_dorm()
     pair_up(ann, cy)
-    expect download(officer)[1..] == ["ann,ann@example.com,cy,cy@example.com,66"]
+    expect download(officer)[1..] == ["ann,ann@example.com,cy,cy@example.com,66,"]
     expect ann.client.get("/pairs.csv").status() == 403
     expect anonymous().get("/pairs.csv").status() == 401
   })

@@ -2,15 +2,15 @@
 import calls
 import extra/data_table { DataTable, actions_column, column }
 import widgets/dialog
-import ../../src/pairs { Pair }
+import ../../src/pairs { Occupant, Pair }
 import ./layout { Shell }
 import ./parts { Heading, RowButton }
 
 view PairsScreen() at "/pairs" in Shell {
   live all = await Server.pairs.list()
   live columns = [
-    column("first", "Student"),
-    column("second", "Roommate"),
+    column("first.name", "Student", also_shows: ["first.email"]),
+    column("second.name", "Roommate", also_shows: ["second.email"]),
     column("since", "Paired"),
     column("score", "Score"),
     actions_column("End", width: 96),
@@ -27,6 +27,8 @@ view PairsScreen() at "/pairs" in Shell {
     <DataTable table={@table} label="Pairs" empty="Nobody has accepted a request yet.">
       view cell(pair, field) {
         match field {
+          "first.name" => <OccupantCell occupant={pair.first}/>
+          "second.name" => <OccupantCell occupant={pair.second}/>
           "score" => <strong>"{pair.score}%"</strong>
           "actions" => <EndButton pair={pair}/>
           else => "{@table.cell_text(pair, field)}"
@@ -36,9 +38,19 @@ view PairsScreen() at "/pairs" in Shell {
   </main>
 }
 
+view OccupantCell(occupant: Occupant) {
+  <div>
+    <div class="row">
+      <span class="name">{occupant.name}</span>
+      if occupant.is_disabled { <span class="badge danger">"Disabled"</span> }
+    </div>
+    <small class="muted">{occupant.email}</small>
+  </div>
+}
+
 view EndButton(pair: Pair) {
   live decision = calls.deciding_on(pair)
-  live names = "{pair.first} and {pair.second}"
+  live names = "{pair.first.name} and {pair.second.name}"
 
   fn end() {
     detail = "{@names} will have no roommate, and can each join the list again."

@@ -11,6 +11,7 @@ import ./scores { ScoreRing }
 
 pub view YourRoommate(roommate: Roommate) {
   live email = Server.pairing.roommate_email()
+  live is_disabled = Server.pairing.is_roommate_disabled()
   live loaded_habits = Server.matches.habits(roommate.id)
   live loaded_answers = Server.answers.mine()
 
@@ -18,6 +19,11 @@ pub view YourRoommate(roommate: Roommate) {
     title="You have a roommate"
     detail="You're both off the list. If your plans change, ask the housing office."
   />
+  if @is_disabled == true {
+    <div class="alert warning">
+      <p>"Your roommate's account has been disabled. Please contact the housing office."</p>
+    </div>
+  }
   <div class="card profile">
     <div class="stack">
       <div class="person">
