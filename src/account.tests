@@ -1,10 +1,11 @@
 // Scenes get their users from `joined`, `signed_in` and `join_by_form`, and from people.tests.
 import test_tabs { BrowserTab, open_tab }
 import server/scenarios {
-  Checkpoint, Reply, TestClient, anonymous, as_user, becomes_true, checkpoint, last_as_reply,
+  Checkpoint, Reply, TestClient, anonymous, as_user, becomes_true, checkpoint, last_as_reply, wait,
 }
 import ./main { play }
 import ./people { invited }
+import ./reset
 
 // `Server.FILE.NAME(…)` makes the call that the page would. A client's `send` sends it and returns
 // the result, or fails as it would on the page. `post_call` returns the whole reply.
@@ -93,5 +94,58 @@ test "nobody joins with a name that can't be seen" with scenarios, test_tabs {
     tab.type("Password", "a-password")
     tab.click("Join")
     expect tab.is_visible(blank_name) and not tab.is_visible("We've emailed you a code.")
+  })
+}
+
+// Gives the name by joining or in an invitation.
+fn post_name(name: UserName, email: Str, is_invited: Bool, code: Text? = none) -> Reply {
+  if is_invited {
+    return signed_in("admin").post_call(Server.people.invite(name, email, :student))
+  }
+
+  anonymous().post_call(Server.account.join(name, email, "a-password", code))
+}
+
+test "a name with no visible letter or digit is refused, and nobody is mailed" with scenarios {
+  play(() => {
+    (is_invited, since) = (each(true, not anyone_may_join), checkpoint())
+    names: List<UserName> = [
+      "\u{3164}",
+      "\u{2800}",
+      "\u{115f}\u{1160}",
+      "\u{ffa0}",
+      "\u{13441}\u{13442}",
+      "\u{a0}\u{3164}",
+      "\u{200b} \u{2800}",
+      "\u{301}",
+      "-.'",
+      "🛏",
+    ]
+
+    for name in names {
+      expect post_name(name, "ann@example.com", is_invited).contains(blank_name)
+    }
+
+    wait(1m)
+    expect since.outgoing_calls("MAIL").is_empty()
+  })
+}
+
+test "a name with a letter or digit in any script is taken as it's typed" with scenarios {
+  play(() => {
+    (is_invited, since) = (each(true, not anyone_may_join), checkpoint())
+    names: List<UserName> = ["李", "O'Neil", "민수", "ليلى", "7", "७", "\u{3164}é"]
+    for at, name in names {
+      email: Text = "s{at}@example.com"
+      _ = post_name(name, email, is_invited)
+      code = mailed_code("s{at}", since)
+      if is_invited {
+        anonymous().send(Server.reset.set_password(code, "a-password"))
+      } else {
+        _ = post_name(name, email, is_invited, code: code)
+      }
+
+      expect signed_in("s{at}").send(Server.account.my_name()) == name
+    }
   })
 }

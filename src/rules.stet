@@ -13,6 +13,11 @@ pub State is saved_state.Stored {
 
     tx.guard_rule("only an officer can set someone else's name", keeps_names(before, after, tx))
 
+    tx.guard_rule(
+      "a new name has a visible letter or digit",
+      after.names.all_new_values(before.names, name => name, is_readable),
+    )
+
     // The type Choices makes a rougher test, which can't be tightened now that it's been saved.
     tx.guard_rule(
       "no two choices read the same",

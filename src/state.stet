@@ -14,6 +14,15 @@ import ./scoring { Answers, Fit }
 pub type UserName = Text
   where not it.is_blank() and it.char_count() <= 100, "Enter a name of up to 100 characters."
 
+// A new name has to pass this too. It isn't part of UserName, since older names may not.
+pub fn is_readable(name: Str) -> Bool {
+  name.chars.any(c => {
+    // Unicode counts these as letters: the Hangul fillers, and two blank hieroglyphs.
+    is_invisible = unicode.is_default_ignorable(c) or c is '\u{13441}' | '\u{13442}'
+    (unicode.is_letter(c) or unicode.is_digit(c)) and not is_invisible
+  })
+}
+
 pub type Message = Text where it.char_count() <= 280, "Keep it to 280 characters."
 
 // A retired question is neither asked nor scored, but its answers are kept.

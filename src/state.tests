@@ -42,6 +42,15 @@ test "only an officer can set someone else's name" {
     == "only an officer can set someone else's name"
 }
 
+test "a new name has a visible letter or digit, but an old one stays" {
+  var before = State {}
+  expect broken_rule(before, each("ann", officer), db => db.names.put("ann", "\u{3164}"))
+    == "a new name has a visible letter or digit"
+
+  before.names.put("ann", "\u{3164}")
+  expect broken_rule(before, "bo", db => db.names.put("bo", "Bo")) is none
+}
+
 test "only an officer can write questions" {
   expect broken_rule(State {}, officer, db => db.questions.put("bed", bedtime())) is none
   expect broken_rule(State {}, "ann", db => db.questions.put("bed", bedtime()))
