@@ -35,7 +35,7 @@ Nobody else is shown which answers you ticked, or how much a question matters to
 
 ## Other rules
 - If JOIN_DOMAINS lists any domains, only an address whose whole domain is one of them, ignoring case, can create an account. Any other is refused before a code is mailed, with a message that names the domains. Invitations can go to any address, and existing accounts keep working. The Accounts screen warns when anyone may join.
-- Names can repeat, and don't change.
+- A new name, at joining or in an invitation, needs a visible letter or digit, in any script. Names can repeat, and don't change.
 - Everyone is in one pool, whatever their gender, hall or year.
 - A student has to answer every question to join the list, and only sees matches while they're on it. Leaving it removes their introduction.
 - A student stays on the list when a question is added. Until they answer it, they earn nobody's points for it, and fail it for anyone whose deal breaker it is.

@@ -9,6 +9,12 @@ import ./state { database, State }
 
 pub type UserName = state.UserName
 
+pub fn check_new_name(name: Str) {
+  if not state.is_readable(name) {
+    fail calls.invalid("Enter a name with at least one letter or digit.", field: "name")
+  }
+}
+
 pub fn name_of(db: State, user_id: Str) -> Text { db.names.get(user_id) else "" }
 
 pub fn email_of(user_id: Str) -> Text { database.members().get(user_id)?.name else "" }
@@ -32,6 +38,7 @@ export mutation join(
   safe to repeat
 
   if not anyone_may_join { fail calls.forbidden("You need an invitation to join.") }
+  check_new_name(name)
   account_mail.check_can_send()
   backend.sign_up_with_code(edit session, email, password, code, database, (draft, user) => {
     draft.state.names.insert(user.id, name)
