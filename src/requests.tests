@@ -125,6 +125,24 @@ test "being disabled or made an officer closes your requests, and an old screen 
   })
 }
 
+test "disabling a student, or making them an officer, takes nobody else off the list" {
+  play(() => {
+    Dorm { officer, ann, bo, cy, di, ed, .. } = open_dorm()
+    send_request(cy, ann)
+    send_request(ann, bo)
+    send_request(cy, di)
+    officer.send(
+      each(Server.people.set_disabled(ann.id, true), Server.people.set_role(ann.id, :officer))
+    )
+
+    for student in [bo, cy, di, ed] {
+      expect student.client.send(Server.listing.progress()).standing is :listed(_)
+    }
+
+    expect request_with(di, cy).value.status is :pending
+  })
+}
+
 // ## Through the page
 
 test "a student asks with a note, once whatever the network does, and withdraws" with test_tabs {
