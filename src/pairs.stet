@@ -32,6 +32,8 @@ export mutation end(_: Staff, edit db: State, edit tx: Tx, seen: Seen<Pair>) {
     }
   }
 
+  claim identical(db.listed, old db.listed)
+
   id = seen.value.id
   pairing = db.pairings.get(id) else fail calls.invalid("That pairing has already been ended.")
   seen.check_unchanged(describe(db, tx.members, id, pairing))

@@ -65,6 +65,8 @@ data Invitation { name: UserName, email: Text, role: Role }
 
 Invitation is backend.Change {
   fn save(self, staff: Staff, edit db: State, edit tx: Tx) {
+    claim identical(db.listed, old db.listed)
+
     if @role is not :student { roles.check_at_least(staff.role, :admin) }
     member = password_reset.invite(edit tx, @email, members.as_staff(staff), database)
     members.set_role(edit tx, member.id, @role.rank(), members.as_staff(staff), database)
@@ -74,12 +76,15 @@ Invitation is backend.Change {
 
 // Removes someone who hasn't accepted, which ends their link and frees their address.
 export mutation withdraw(staff: Staff, edit db: State, edit tx: Tx, id: Text) {
+  claim identical(db.listed, old db.listed)
+
   members.withdraw_invitation(edit tx, id, members.as_staff(staff), database)
   db.names.remove(id)
 }
 
 export mutation set_role(staff: Staff, edit db: State, edit tx: Tx, id: Text, role: Role) {
   claim if succeeds and role is not :student { not db.listed.has(id) }
+  claim db.listed.differs_only_at(old db.listed, id)
   claim identical(db.pairings, old db.pairings)
 
   roles.check_at_least(staff.role, :admin)
@@ -96,6 +101,7 @@ export mutation set_disabled(
   is_disabled: Bool,
 ) {
   claim if succeeds and is_disabled { not db.listed.has(id) }
+  claim db.listed.differs_only_at(old db.listed, id)
   claim identical(db.pairings, old db.pairings)
 
   if is_disabled {

@@ -16,12 +16,16 @@ export query list(_: Staff, db: State) -> List<WrittenQuestion> {
 }
 
 export mutation add(_: Staff, edit db: State, edit tx: Tx, wording: Wording) -> Text {
+  claim identical(db.listed, old db.listed)
+
   id = tx.new_id()
   db.questions.insert(id, SavedQuestion { wording })
   id
 }
 
 export mutation add_suggested(_: Staff, edit db: State, edit tx: Tx) {
+  claim identical(db.listed, old db.listed)
+
   if db.questions.size() > 0 { fail calls.invalid("Someone has already added questions.") }
   for wording in suggested_questions.all() {
     db.questions.insert(tx.new_id(), SavedQuestion { wording })
@@ -29,6 +33,8 @@ export mutation add_suggested(_: Staff, edit db: State, edit tx: Tx) {
 }
 
 export mutation reword(_: Staff, edit db: State, id: Text, change: Edit<Wording>) -> Wording {
+  claim identical(db.listed, old db.listed)
+
   var saved = find_unanswered(db, id)
   saved.wording = change.over(saved.wording)
   db.questions.put(id, saved)
@@ -36,12 +42,16 @@ export mutation reword(_: Staff, edit db: State, id: Text, change: Edit<Wording>
 }
 
 export mutation delete(_: Staff, edit db: State, seen: Seen<Question>) {
+  claim identical(db.listed, old db.listed)
+
   id = seen.value.id
   seen.check_unchanged(Question { id, wording: find_unanswered(db, id).wording })
   db.questions.remove(id)
 }
 
 export mutation set_retired(_: Staff, edit db: State, id: Text, is_retired: Bool) {
+  claim identical(db.listed, old db.listed)
+
   db.questions.put(id, SavedQuestion { ..find(db, id), is_retired })
 }
 

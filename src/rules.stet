@@ -47,6 +47,12 @@ pub State is saved_state.Stored {
     )
     proved require kept_places
 
+    // Each officer's write claims as much. This also covers one that's added without such a claim.
+    tx.guard_rule(
+      "an officer only takes off the list someone who is disabled or made an officer",
+      spares_bystanders(before, after, tx),
+    )
+
     kept_requests = tx.keeps_rule(
       "only you can ask in your name, and only a match",
       keeps_requests(before, after, tx),
@@ -207,6 +213,15 @@ fn keeps_listings(before: State, after: State, tx: Tx) -> Bool {
 fn keeps_places(before: State, after: State, tx: Tx) -> Bool {
   after.listed.all_changes(before.listed, (id, _, listing) => {
     listing is not none or id == tx.user_id or is_by_officer(tx) or after.pairings.has(id)
+  })
+}
+
+fn spares_bystanders(before: State, after: State, tx: Tx) -> Bool {
+  if not is_by_officer(tx) { return true }
+  after.listed.all_changes(before.listed, (id, _, listing) => {
+    if listing is not none { return true }
+    member = tx.members.get(id) else return true
+    member.disabled or member.role >= Role.officer.rank()
   })
 }
 

@@ -98,6 +98,17 @@ test "only you, an officer or a pairing takes you off the list" {
     == "only you, an officer or a pairing takes you off the list"
 }
 
+test "an officer only takes off the list someone who is disabled or made an officer" {
+  var before = State {}, tx = saved_state.fake_tx(officer, Moment.epoch(), Role.officer.rank())
+  id = members.add_account(edit tx, "ann", members.no_password(), database).id
+  before.listed.put(id, Listing { intro: "" })
+  var after = copy before
+  after.take_off_list(id)
+  saved_state.run_rules(before, after, edit tx)
+  expect tx.broken_rule.map(rule => "{rule.text()}")
+    == "an officer only takes off the list someone who is disabled or made an officer"
+}
+
 fn put_request(
   edit db: State,
   sender: Str,
