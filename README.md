@@ -6,6 +6,8 @@ A roommate finder that scores each pair by its less satisfied half. A housing of
 
 Open http://127.0.0.1:8081, sign in as that admin, and add the suggested questions. Students create their own accounts, with a mailed code that `stet run` prints. The admin makes officers under Accounts, and any admin can demote or disable another. `stet test --scripts` and `stet prove` run the checks. They need Node 22.15 or later, Chromium and Python 3.
 
+We trust officers not to use a second account. An officer's own can't see anyone's answers, but nothing stops them from joining as a student, or inviting themselves, at another address.
+
 ## The score
 A question is worth 1 point if it matters a little to you, 3 if it matters a lot, and 5 if it's a deal breaker. Someone earns those points if you ticked their answer. Their share of your points, rounded down, is how well they suit you, and the pair's score is the lower of the two shares.
 
@@ -60,4 +62,5 @@ For a hosting service, run `stet release --verify --target x86_64-linux-gnu` and
 - STET_BEHIND_PROXY=https says that a proxy in front of it handles TLS. With no proxy, as on a local network, set it to `none`. Passwords and cookies then travel unencrypted.
 - DATA is the folder that it saves in, which has to be on a disk that lasts. After the first start, set DATA_THERE=1, so that it won't start empty if that disk is missing. Back it up with `out/backup --from FOLDER --to NEW_FOLDER`, and never with cp.
 - ADMIN_EMAIL and ADMIN_PASSWORD add an admin. Use an address that's yours, since its mail can reset the password. If no admin can sign in, a new address adds another.
+- JOIN_DOMAINS lists the college's mail domains, separated by commas, such as `college.example,law.college.example`. Only an address at one of those can create an account, so list each subdomain too. Invitations can go anywhere, and existing accounts keep working. Without it, anyone can join and read their matches' answers, and the Accounts screen warns of that.
 - SMTP is the mail relay's HOST:PORT, and SMTP_LOGIN is user:password@HOST if it needs a login. MAIL_FROM is the sender's address, and SITE_URL is where a mail's links lead.

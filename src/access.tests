@@ -127,7 +127,7 @@ fn early_bird(name: Str, bedtime: Question) -> Resident {
 // List what a lower role may use after `except`, so that a route that's added later is refused too.
 const only_for_admins = """
   /_calls/people/* except /_calls/people/list /_calls/people/invite /_calls/people/withdraw
-  /_calls/people/set_disabled
+  /_calls/people/set_disabled /_calls/people/can_strangers_join
   """
 
 fn play_with_question(scene: fn()) {

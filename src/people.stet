@@ -8,9 +8,11 @@ import fields
 import server/backend { After, Staff, Tx }
 import server/members
 import server/password_reset
+import ../share/joining { anyone_may_join }
 import ./account
 import ./account { UserName }
 import ./account_mail
+import ./join_domains
 import ./roles
 import ./roles { Role }
 import ./state { database, State }
@@ -50,6 +52,10 @@ export query list(staff: Staff) -> List<Person> {
     may_change: member.role < staff.role
       or (member.role == staff.role and staff.role >= Role.admin.rank() and member.id != staff.id),
   })
+}
+
+export query can_strangers_join(_: Staff) -> Bool {
+  anyone_may_join and join_domains.admit_anyone()
 }
 
 // Adds a member, and mails them a link. Until they've used it, inviting them again sends a new one.

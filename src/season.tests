@@ -118,7 +118,8 @@ fn find_request(me: Resident, other: Resident, is_incoming: Bool) -> Request? {
 }
 
 fn find_pair(dorm: Dorm, name: Str) -> pairs.Pair? {
-  dorm.officer.send(Server.pairs.list()).first_where(it => it.first.name == name or it.second.name == name)
+  dorm.officer.send(Server.pairs.list())
+    .first_where(it => it.first.name == name or it.second.name == name)
 }
 
 // Every season begins with these, so that there's something to accept and something to confirm.

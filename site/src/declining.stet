@@ -12,6 +12,7 @@ pub view DeclineButton(request: Request, ...button) {
 
 pub view DeclineDialog() {
   request = @chosen else return
+
   <dialog.Dialog aria-label="Say no to {request.name}?" on.close={@chosen = none}>
     <form
       on.submit={

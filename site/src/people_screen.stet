@@ -13,6 +13,7 @@ import ./parts { Field, Heading }
 view PeopleScreen() at "/people" in Shell {
   live everyone = await Server.people.list()
   live is_admin = await Server.account.is_admin()
+  live can_strangers_join = await Server.people.can_strangers_join()
   live columns = [
     column("name", "Name"),
     column("email", "Email"),
@@ -26,6 +27,13 @@ view PeopleScreen() at "/people" in Shell {
     <Heading title="Accounts" detail="Everyone who has joined or been invited.">
       <button class="primary" on.click={@is_inviting = true}>"Invite someone"</button>
     </Heading>
+    if @can_strangers_join {
+      <div class="alert warning">
+        <p>
+          "Anyone with an email address can join, and read their matches' answers. To stop that, have whoever runs this site set JOIN_DOMAINS to the college's mail domains."
+        </p>
+      </div>
+    }
     <DataTable table={@table} label="Accounts">
       view cell(person, field) {
         match field {

@@ -78,6 +78,7 @@ pub view RequestNote(request: Request) {
 
 pub view ScoreWarning(request: Request) {
   score = request.score else return
+
   if not waits_for_sender(request) { return }
   <div class="alert warning">
     <p>
