@@ -6,16 +6,44 @@ import ./state { State }
 const max_asked = 10
 
 pub fn check(db: State, me: Student, recipient: Str, now: Moment) {
-  others = db.recent_requests(me.id, now).filter(key => key.1 != recipient)
-  times = others.map(key => db.requests.get(key)?.sent_at else panic("it was just found"))
-  wait = time_to_wait(times, now) else return
+  claim succeeds == (db.recent_requests(me.id, now).count(key => key.1 != recipient) < 10)
+
+  wait = time_to_wait(times_of_others(db, me.id, recipient, now), now) else return
   fail calls.invalid(
     "You can only ask {max_asked} different students in 24 hours. Try again in {in_words(wait)}."
   )
 }
 
-// `times` has when each of the others who count was last asked. There can be more than the limit,
-// if they were asked before there was one.
+// When the sender last asked each student who counts, apart from this recipient.
+fn times_of_others(db: State, sender: Str, recipient: Str, now: Moment) -> List<Moment> {
+  others = db.recent_requests(sender, now).filter(key => key.1 != recipient)
+  others.filter_map(key => db.requests.get(key)?.sent_at)
+}
+
+pub proof fn goes_by_own_requests(
+  one: State,
+  other: State,
+  sender: Text,
+  recipient: Text,
+  now: Moment,
+) {
+  require every id: Text {
+    one.requests.row((sender, id)) == other.requests.row((sender, id))
+  }
+
+  claim identical(
+    times_of_others(one, sender, recipient, now),
+    times_of_others(other, sender, recipient, now),
+  )
+
+  same_members_sorted(
+    one.recent_requests(sender, now),
+    other.recent_requests(sender, now),
+    (a, b) => a < b,
+  )
+}
+
+// There can be more times than the limit, from before there was one.
 fn time_to_wait(times: [Moment], now: Moment) -> Duration? {
   if times.size < max_asked { return none }
   times.sorted()[times.size - max_asked] + 24h - now

@@ -5,6 +5,7 @@ import server/backend { Staff, Tx, User }
 import ../share/answer { Answer }
 import ../share/question { Question, Wording }
 import ./answers
+import ./daily_limit
 import ./listing { Intro }
 import ./matches { Match }
 import ./pairing
@@ -65,6 +66,12 @@ pub fn tells_a_student_nothing(
 ) -> ProofOnly<Bool> fails nothing {
   proved require look_the_same(one, other, user.id)
   claim result
+
+  proof {
+    if write is :send(seen, _) {
+      daily_limit.goes_by_own_requests(one, other, user.id, seen.value.id, tx.now)
+    }
+  }
 
   match write {
     :save_answer(seen, change) =>

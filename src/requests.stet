@@ -108,6 +108,14 @@ export mutation send(user: User, edit db: State, edit tx: Tx, seen: Seen<Match>,
     status: :pending,
     agreed_score: fit.score(),
   })
+
+  // Whoever counts now either counted before or is the one who has just been asked.
+  spec others = (old db).recent_requests(user.id, tx.now).filter(key => key.1 != seen.value.id)
+  proof pigeonhole(
+    db.recent_requests(user.id, tx.now),
+    key => key,
+    others + [(user.id, seen.value.id)],
+  )
 }
 
 pub const no_longer_a_match = "You two are no longer a match. One of you has found a roommate, left the list or changed an answer."
