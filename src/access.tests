@@ -168,6 +168,7 @@ fn circle_of_matches(name: Str, admin: TestClient) -> List<TestClient> {
   send_request(first, third)
   first.client.send(Server.requests.withdraw(request_with(first, third)))
   send_request(first, second)
+  first.client.send(Server.requests.confirm(request_with(first, second)))
   send_request(third, first)
   circle.map(student => student.client)
 }

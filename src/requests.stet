@@ -177,8 +177,8 @@ export mutation withdraw(user: User, edit db: State, seen: Seen<Request>) {
   db.set_request_status(me.id, id, :withdrawn)
 }
 
-// A no is said to the sender, who can change their request at will. So it isn't compared with the
-// one that was seen.
+// A no is said to the sender, who can change their request at will. So only who it's from has to
+// be as it was seen.
 export mutation decline(user: User, edit db: State, seen: Seen<Request>) {
   claim if succeeds {
     db.requests.row((seen.value.other_id, user.id))?.status == :declined
@@ -188,12 +188,15 @@ export mutation decline(user: User, edit db: State, seen: Seen<Request>) {
   // screen is and whoever has left the list.
   claim succeeds
     == (not access.is_officer(user)
+      and seen.value.is_incoming
+      and seen.value.name == account.name_of(old db, seen.value.other_id)
       and (old db).requests.row((seen.value.other_id, user.id)) is some(saved)
       and saved.status is :pending | :withdrawn | :closed)
 
   (me, id) = (access.student(user), seen.value.other_id)
   status = find(db, (id, me.id)).status
   if status is not :withdrawn | :closed { check_waiting(status) }
+  seen.check_unchanged(Request { ..seen.value, name: account.name_of(db, id), is_incoming: true })
   db.set_request_status(id, me.id, :declined)
 }
 

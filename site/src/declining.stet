@@ -16,6 +16,7 @@ pub view DeclineDialog() {
   <dialog.Dialog aria-label="Say no to {request.name}?" on.close={@chosen = none}>
     <form
       on.submit={
+        // allow(unchecked-edit): no change to a request should stop a no.
         await Server.requests.decline(Seen.of(request))
         @chosen = none
       }
