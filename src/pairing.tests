@@ -1,5 +1,6 @@
 import tasks
 import test_tabs { css }
+import server/saved_state
 import server/scenarios { becomes_true, checkpoint, kill, start, wait }
 import ../share/answer { Answer }
 import ./answers { answering, give_answer }
@@ -169,6 +170,23 @@ test "a higher score needs no confirming" {
     bo.client.send(accepting(bo, ann))
     expect [ann, bo].all(student => paired_at(student) == 100)
   })
+}
+
+// With no questions the score is 0%, so no lower one could be standing in for the missing one.
+test "a request that was saved with no score needs confirming once" {
+  (ann, bo) = (backend.fake_user("ann"), backend.fake_user("bo"))
+  var db = State {}, tx = saved_state.fake_tx("bo", Moment.epoch())
+  for id in ["ann", "bo"] { db.listed.put(id, state.Listing { intro: "" }) }
+  db.requests.put(("ann", "bo"), state.SavedRequest { note: "", sent_at: tx.now, status: :pending })
+  unconfirmed = Seen.of(requests.mine(bo, db)[0])
+  expect accept(bo, edit db, edit tx, unconfirmed) fails calls.CallError(e)
+    and e.message.contains("has to confirm")
+
+  sent = Seen.of(requests.mine(ann, db)[0])
+  requests.confirm(ann, edit db, sent)
+  confirmed = Seen.of(requests.mine(bo, db)[0])
+  accept(bo, edit db, edit tx, confirmed)
+  expect db.roommate_of("ann") == "bo"
 }
 
 test "if a confirmation, a new answer and a yes arrive at once, nobody gets an unseen score" {
