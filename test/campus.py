@@ -128,6 +128,21 @@ def ask_the_best(student):
             assert "already asked you" in str(refusal), refusal
 
 
+def check_daily_limit(students):
+    """Asking every match at once, on every core, still reaches only ten."""
+    eager = max(students, key=lambda it: it.call("matches/list", search="", limit=0)["found"])
+
+    def ask(match):
+        try:
+            eager.call("requests/send", seen=match, note="")
+        except Refused as refusal:
+            assert re.search("already asked|Try again in 2[34] hours", str(refusal)), refusal
+
+    with ThreadPoolExecutor(24) as pool:
+        list(pool.map(ask, eager.call("matches/list", search="", limit=STUDENTS)["best"]))
+    assert sum(not request["is_incoming"] for request in eager.call("requests/mine")) == 10
+
+
 def accept(student, request):
     try:
         student.call("pairing/accept", seen=request)
@@ -154,6 +169,7 @@ def play(_officer):
     for student in students:
         check_list(student, students)
         ask_the_best(student)
+    check_daily_limit(students)
     check_long_text(students, sign_up(STUDENTS))
 
     waiting = [
