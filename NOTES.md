@@ -1,7 +1,7 @@
 # Notes
 
 ## Open questions for the owner
-None.
+- **Should one mailbox be able to have several accounts?** Today ann+2@college.example isn't the same account as ann@college.example. If the college delivers both to Ann, she can use the second to get round a no or the limit of ten, until an officer disables it. The alternative is to refuse a + at joining.
 
 ## Rules that must always hold
 The brief's:
@@ -44,7 +44,7 @@ Nobody else is shown which answers you ticked, or how much a question matters to
 - Matches with equal scores are listed in the order that their accounts were made.
 - A student is told how many people a deal breaker rules out, but not who, or whose it was.
 - A student can have requests out to several people, but can't ask someone who is already asking them.
-- Toward the limit of ten, each student counts for 24 hours from when they were last asked, whatever becomes of that request. Confirming isn't asking. A refusal says how long to wait, rounded up to a minute.
+- Toward the limit of ten, each student counts for 24 hours from when they were last asked, whatever becomes of that request. Confirming isn't asking. Someone who had already asked more when the limit came in can't ask anyone, even again, until fewer than ten others count. A refusal says how long to wait, rounded up to a minute.
 - A request remembers the score that its sender saw. While the pair's score is lower, whoever moved it, the request can be withdrawn or declined but not accepted, and both screens show both scores. The sender can confirm at the current score, if that's the one on their screen, which sends no mail. A request that was saved with no score needs confirming once.
 - A recipient can decline a request that's waiting, withdrawn or closed, whether or not either of them is on the list, and even if it has been sent again since they saw it.
 - Someone who has been declined can't ask that person again, unless that person asks them first.

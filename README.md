@@ -24,10 +24,14 @@ Matches and scores:
 
 Requests and pairings:
 - Your roommate's roommate is you, so nobody has two, and nobody who has one is on the list.
-- A pairing is only made when the recipient of a waiting request accepts it, and that isn't refused if the two are still a match and the recipient's screen is up to date.
+- A pairing is only made when the recipient of a waiting request accepts it, and that isn't refused if the two are still a match, their score is at least what the sender agreed to, and the recipient's screen is up to date.
+- Nobody is paired at a lower score than they last agreed to. For the sender, that's the one on their screen when they asked or confirmed, and for the recipient, when they accepted. A request that was saved with no score isn't accepted until it's confirmed.
+- Only its sender can confirm a request, which isn't refused if the two are a match and the screen is up to date. It changes no other request, and doesn't count as asking. That it sends no mail is only tested.
+- No request is sent that would make more than ten different students asked in the last 24 hours, by the server's clock, whatever became of the others. That limit refuses nothing else. The wait that its message gives is only tested.
 - Only an officer can end a pairing, and ending one ends no other. Disabling a student or making them an officer takes them off the list, and changes no pairing.
+- Nobody else comes off the list when an account is disabled, enabled or given a role. An officer's other writes, to the questions, invitations and pairings, leave the list as it is.
 - A request waits until its sender withdraws it, its recipient answers it, or one of them comes off the list. None is left waiting for someone who is off the list.
-- While a request to another student waits, its sender can withdraw it and its recipient can decline it, whatever has happened to the score.
+- While a request to another student waits, its sender can withdraw it, whatever has happened to the score. Its recipient can decline it while it's waiting, withdrawn or closed, however it has changed since they saw it and whoever is on the list.
 - Only you can change your answers or your introduction, put yourself on the list, ask in your name, or take back your no. You can always leave the list, and otherwise only an officer or a pairing takes you off it.
 
 Questions and privacy:
@@ -37,11 +41,15 @@ Questions and privacy:
 - The one that an officer gets when they change the questions or end a pairing doesn't depend on any request, or on more of the answers than which questions have one. The id that a new question is given is only tested, and so is the refusal of choices that read the same.
 
 ## What's checked as it runs
-Each rule in src/rules.stet is tested on every change, and a change that breaks one isn't saved. All but two are proved too. Those are that only an officer can set someone else's name, and that no two choices of a new or reworded question read the same.
+Each rule in src/rules.stet is tested on every change, and a change that breaks one isn't saved. All but these four are proved too:
+- Only an officer can set someone else's name.
+- A new name has a visible letter or digit.
+- No two choices of a new or reworded question read the same.
+- An officer's write, even one that's added later, only takes off the list someone who is disabled or made an officer.
 
 ## What's only tested
-- Everything about the page, the mail and the accounts, including who is signed in and in what role, and that an officer can't join the list.
-- The officers' figures and spreadsheet, including how many people have answered a question.
+- Everything about the page, the mail and the accounts, including which addresses can create one, who is signed in and in what role, and that an officer can't join the list.
+- The officers' figures and spreadsheet, including how many people have answered a question, and what the office and a roommate are told of a disabled student.
 - That any other call which should work does, and that a question has 2 to 6 choices, and an introduction or a note up to 280 characters.
 - Calls that arrive at the same moment, old screens, lost replies, crashes and restarts. test/campus.py takes 300 students through the built server.
 - Speed. That script times the longest search, and slow/crowd.py, which takes two minutes and is run by hand, checks that the officers' figures don't keep students waiting.
@@ -54,7 +62,7 @@ The gate lists three things in src/access.tests as "Not tested", and each is cov
 ## Reading the code
 Start with src/scoring.stet, then src/state.stet and src/rules.stet for what's saved, and src/access.stet and src/privacy.stet for who sees it. The page starts in site/src/app.stet. NOTES.md has the rules and the open questions.
 
-The page uses Stet's look, data tables, sortable list, dialogs, menus, toasts, avatars and icons. It leaves out the combobox, since a question's few choices should all stay in view, and tabs, since a student's requests fit on one screen.
+The page uses Stet's look, data tables, sortable list, dialogs, menus, toasts, avatars and icons. It leaves out the combobox, since a question's few choices should all stay in view, and tabs, since a student's requests fit on one screen. Declining uses a plain dialog and not the ready-made confirmation, which would close if the sender withdrew.
 
 ## Putting it online
 For a hosting service, run `stet release --verify --target x86_64-linux-gnu` and then `stet deploy docker`, which adds a Dockerfile and out/backup. Ship everything in out/, and give it these settings. `stet doc DEPLOY BACKUPS` has the rest.

@@ -47,7 +47,7 @@ pub State is saved_state.Stored {
     )
     proved require kept_places
 
-    // Each officer's write claims as much. This also covers one that's added without such a claim.
+    // Each officer's write has a claim about the list. This covers one that's added without it.
     tx.guard_rule(
       "an officer only takes off the list someone who is disabled or made an officer",
       spares_bystanders(before, after, tx),
