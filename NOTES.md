@@ -1,7 +1,7 @@
 # Notes
 
 ## Open questions for the owner
-- **Should one mailbox be able to have several accounts?** Today ann+2@college.example isn't the same account as ann@college.example. If the college delivers both to Ann, she can use the second to get round a no or the limit of ten, until an officer disables it. The alternative is to refuse a + at joining.
+- **Should a student be able to rule someone out of their own placement?** Today only declining does that, and it takes a request from the other person. A student who asked someone and then withdrew, or who was never asked, can still be placed with them. The alternative is to count a withdrawal as a no.
 
 ## Rules that must always hold
 The brief's:
@@ -13,31 +13,34 @@ The brief's:
 
 Ours:
 
-6. Nobody is paired unless one of the two asked and the other accepted.
-7. Only you can change your answers or your introduction, put yourself on the list, or send a request in your name.
-8. Only a housing officer can write questions or end a pairing.
+6. Nobody is paired unless one of the two asked and the other accepted, or the office placed them.
+7. Only you can change your answers or your introduction, put yourself on the list, agree to be placed, or send a request in your name.
+8. Only a housing officer can write questions, end a pairing, see or confirm a draft, or keep two students apart.
 9. A question isn't reworded or deleted once someone has answered it.
 10. A request only waits while both students are on the list. Until one comes off it, only its sender can withdraw it, and only its recipient can answer it. A change of score never stops a withdrawal or a no.
-11. Only you, an officer or a pairing takes you off the list. An officer's action takes nobody off it but the student whom it names.
-12. Nobody is paired at a lower score than they last agreed to, whatever arrives at the same moment.
+11. Only you, an officer or a pairing takes you off the list. An officer's action takes nobody off it but the students whom it names.
+12. Nobody is paired at a lower score than they last agreed to, whatever arrives at the same moment. For a placement, that's their lowest score.
 13. Nobody asks more than ten different students in 24 hours.
+14. Nobody is placed without their own agreement at that moment, whatever arrives at the same time.
+15. Nobody is drafted or placed across a deal breaker, a standing no, or the office's keeping apart.
+16. No draft has a student twice, or leaves out two who are possible partners.
 
 Who may see and do what:
 
 | Person | Sees | Does |
 |-|-|-|
 | Visitor | The sign-in screen | Joins, signs in, resets a password |
-| Student | The questions, and their own answers and requests. Of a match: the name, the introduction, their own answers, and how satisfied each of the two would be. Of a roommate: the email address too, and whether they're disabled | Answers, joins or leaves the list, and sends, withdraws, accepts or declines requests |
-| Housing officer | Each student's name, address and progress, whether they have any match, and each pairing with its score. Never anyone's answers or requests | Writes questions, ends pairings, invites and disables students. Can't be on the list |
+| Student | The questions, and their own answers, requests and lowest score. Of a match: the name, the introduction, their own answers, and how satisfied each of the two would be. Of a roommate: the email address too, and whether they're disabled | Answers, joins or leaves the list, agrees to be placed or takes that back, and sends, withdraws, accepts or declines requests |
+| Housing officer | Each student's name, address and progress, whether they have any match, whether they've agreed to be placed, drafts, who is kept apart, and each pairing with its score. Never anyone's answers, requests or lowest score | Writes questions, places students, keeps two apart, ends pairings, invites and disables students. Can't be on the list |
 | Admin | What an officer sees | What an officer does, and gives out roles |
 
-Nobody else is shown which answers you ticked, or how much a question matters to you. Scores may give that away, and the page warns of it.
+Nobody else is shown which answers you ticked, or how much a question matters to you. Scores may give that away, and the page warns of it. An officer might guess at a no or a lowest score from drafts, which the owner accepts. Students aren't told that they're kept apart.
 
 ## Other rules
-- If JOIN_DOMAINS lists any domains, only an address whose whole domain is one of them, ignoring case, can create an account. Any other is refused before a code is mailed, with a message that names the domains. Invitations can go to any address, and existing accounts keep working. The Accounts screen warns when anyone may join.
+- If JOIN_DOMAINS lists any domains, only an address whose whole domain is one of them, ignoring case, can create an account. Any other is refused before a code is mailed, with a message that names the domains. So is an address with a + in it, with a message that says why. Invitations can go to any address, and existing accounts keep working. The Accounts screen warns when anyone may join.
 - A new name, at joining or in an invitation, needs a visible letter or digit, in any script. Names can repeat, and don't change.
 - Everyone is in one pool, whatever their gender, hall or year.
-- A student has to answer every question to join the list, and only sees matches while they're on it. Leaving it removes their introduction.
+- A student has to answer every question to join the list, and only sees matches while they're on it. Coming off it removes their introduction and their agreement to be placed.
 - A student stays on the list when a question is added. Until they answer it, they earn nobody's points for it, and fail it for anyone whose deal breaker it is.
 - A retired question isn't asked or scored, even as a deal breaker. Restoring it brings its answers back. If all are retired, everyone on the list matches at 0%.
 - A question has 2 to 6 choices, which have to differ by more than case, extra spaces or invisible characters. A student ticks at least one, which needn't be their own answer.
@@ -50,6 +53,15 @@ Nobody else is shown which answers you ticked, or how much a question matters to
 - Someone who has been declined can't ask that person again, unless that person asks them first.
 - Coming off the list closes a student's waiting requests for good. That includes being disabled or made an officer, though neither ends a pairing.
 - A pairing keeps the score that it was made at, and lasts even if either student's answers change. Once an officer ends it, each chooses whether to join the list again.
-- While a paired student is disabled, the list of pairs marks them, the download's last column, "Disabled", has their address, and their roommate's screen says to contact the office. The list shows both students' addresses.
-- A student is mailed when they're asked, when their request is accepted, and when their pairing is ended. Asking the same person again within a day sends no mail.
+- While a paired student is disabled, the list of pairs marks them, the download's "Disabled" column has their address, and their roommate's screen says to contact the office. The list shows both students' addresses.
+- A student is mailed when they're asked, when their request is accepted, when they're placed, and when their pairing is ended. Asking the same person again within a day sends no mail.
 - An introduction or a note has up to 280 characters.
+
+Placement:
+- A student who agrees to be placed gives the lowest score that they'd take, a whole number from 0 to 100. It's offered when they join the list, switched off, with 70 suggested. While on the list they can agree, change the number or take it back, and an old screen never stops them from taking it back.
+- Two students are possible partners if they're a match, both have agreed, their score is at least each one's lowest, neither has a standing no from the other, and the office isn't keeping them apart.
+- A draft changes nothing. Of those with any possible partner remaining, it takes the one with the fewest, gives them the remaining one with the highest score, and counts again. Both ties go to the earlier account. It shows its pairs in that order, and then everyone else on the list, as agreed but left out or as not agreed, with no other reason.
+- A draft for 2,000 students takes under 15 seconds, and keeps no student waiting. It stays on the screen as it was drawn, until the officer asks for another, confirms it, keeps a pair apart or undoes that.
+- An officer can keep a drafted pair apart, even if the draft is out of date, unless the two have become roommates. Ending a pairing keeps its two apart too, though not one that was ended before placement came in. That lasts, even off the list, until an officer undoes it. The two can still ask each other and be paired that way, which doesn't undo it.
+- Confirming makes each pair on the officer's screen, at its current score, if they're still possible partners and that score is no lower than the one shown. Any other is skipped, and nobody is substituted. The officer is told how many were made and which were skipped, but not why. Drafts aren't saved, so the server takes any list of pairs that has no student twice, and tests each in that way.
+- A placement closes both students' waiting requests, even one between the two, and doesn't count as asking. Their roommate screen says that the office placed them. The list of pairs and the download's last column, "Made by", say "Office" or "Students", and older pairings are "Students".
