@@ -15,10 +15,17 @@ pub fn admit_anyone() -> Bool { Given<JoinDomains>.get().names.is_empty() }
 pub fn check(email: Str) {
   if admit_anyone() { return }
   domains = Given<JoinDomains>.get()
-  if email.cut('@').1 is some(domain) and domains.names.any(it => it.equals_no_case_ascii(domain)) {
-    return
+  domain = email.cut('@').1 else ""
+  if not domains.names.any(it => it.equals_no_case_ascii(domain)) {
+    endings = domains.names.map(name => "@{name}").join(" or ")
+    fail calls.invalid("Use an address that ends in {endings}.", field: "email")
   }
 
-  endings = domains.names.map(name => "@{name}").join(" or ")
-  fail calls.invalid("Use an address that ends in {endings}.", field: "email")
+  // Mail to ann+2 usually reaches Ann, who could use it to get round a no or the daily limit.
+  if email.has('+') {
+    fail calls.invalid(
+      "Use your address without a +, since each student can only have one account.",
+      field: "email",
+    )
+  }
 }

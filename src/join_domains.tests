@@ -84,6 +84,30 @@ test "an account from before the setting still works, but a code from then doesn
   })
 }
 
+const no_plus = "Use your address without a +, since each student can only have one account."
+
+test "an address with a + can't join and gets no code, but can be invited" {
+  play(() => {
+    restart_with("college.example")
+    (email, since) = (each("ann+2@college.example", "ann+@college.example"), checkpoint())
+    expect send_join(email, none) fails e and e.message == no_plus and e.field == "email"
+    wait(1m)
+    expect since.outgoing_calls("MAIL").is_empty()
+
+    signed_in("admin").send(Server.people.invite("Ann", email, :student))
+    anonymous().send(Server.reset.set_password(code_mailed_to(email, since), "a-password"))
+    anonymous().send(Server.account.sign_in(email, "a-password"))
+  })
+}
+
+test "an address with a + can join while no domain is listed, and its account then keeps working" {
+  play(() => {
+    join_and_sign_in("ann+2@college.example")
+    restart_with(college)
+    anonymous().send(Server.account.sign_in("ann+2@college.example", "a-password"))
+  })
+}
+
 // ## Through the page
 
 test "a stranger is told which domains can join" with test_tabs {
