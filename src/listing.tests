@@ -1,13 +1,15 @@
 import tasks
-import test_tabs
-import server/scenarios
+import test_tabs { css }
+import server/scenarios { kill, start }
 import ./account { joined, signed_in }
 import ./answers { ask_bedtime, give_answer }
-import ./dorm { move_in }
+import ./dorm { Dorm, Resident, move_in, open_dorm }
 import ./main { play }
 import ./matches { suggested_to }
+import ./pairing { pair_up }
 import ./people { invited }
 import ./questions { ask }
+import ./pairs
 
 with scenarios
 
@@ -129,5 +131,141 @@ test "an introduction has up to 280 characters, however many bytes they take" {
     change = "\{\"change\":\{\"was\":\"{longest}\",\"now\":\"{too_long}\"}}"
     expect ann.post("/_calls/listing/set_intro", change).contains(refusal)
     expect ann.send(Server.listing.progress()).standing is :listed(intro) and intro == longest
+  })
+}
+
+// ## Agreeing to be placed
+
+pub fn lowest_score_of(student: Resident) -> LowestScore? {
+  student.client.send(Server.listing.progress()).lowest_score
+}
+
+pub fn agreeing(student: Resident, lowest: LowestScore) -> calls.ExportCall<LowestScore?> {
+  Server.listing.agree(Edit.of(lowest_score_of(student), some(lowest)))
+}
+
+pub fn agree_at(student: Resident, lowest: LowestScore) {
+  _ = student.client.send(agreeing(student, lowest))
+}
+
+test "a lowest score is a whole number from 0 to 100, at joining and afterward" {
+  play(() => {
+    ann = move_in("ann", [ask_bedtime()], [(0, [0], :a_lot)])
+    (number, is_joining) = (each("-1", "101", "70.5", "0", "100"), each(false, true))
+    reply = if is_joining {
+      ann.client.send(Server.listing.leave())
+      ann.client.post("/_calls/listing/join", "\{\"intro\":\"\",\"lowest_score\":{number}}")
+    } else {
+      ann.client.post("/_calls/listing/agree", "\{\"change\":\{\"was\":null,\"now\":{number}}}")
+    }
+
+    if number is "0" | "100" {
+      expect reply.status() < 300 and lowest_score_of(ann) == number.to_int()
+    } else {
+      expect reply.status() == 400 and lowest_score_of(ann) is none
+    }
+  })
+}
+
+test "only a student on the list can agree, and only for themselves" {
+  play(() => {
+    Dorm { officer, ann, bo, cy, .. } = open_dorm()
+    call = agreeing(ann, 70)
+    expect officer.send(call) fails e and e.kind is :forbidden
+    expect officer.send(Server.listing.take_back_agreement()) fails e and e.kind is :forbidden
+    cy.client.send(Server.listing.leave())
+    expect cy.client.send(call) fails e and e.message == "You're no longer on the list."
+    _ = bo.client.send(call)
+    expect [ann, bo, cy].map(lowest_score_of) == [none, some(70), none]
+  })
+}
+
+test "an agreement outlasts a new introduction and a restart, but not coming off the list" {
+  play(() => {
+    Dorm { officer, ann, bo, .. } = open_dorm()
+    agree_at(ann, 70)
+    _ = ann.client.send(Server.listing.set_intro(Edit.of("I'm ann.", "Hello")))
+    kill()
+    start([])
+    expect lowest_score_of(ann) == 70
+
+    match each("leaves", "is paired", "is disabled") {
+      "leaves" => ann.client.send(Server.listing.leave())
+      "is paired" => {
+        pair_up(ann, bo)
+        officer.send(Server.pairs.end(calls.Seen.of(officer.send(Server.pairs.list())[0])))
+      }
+      else => for is_disabled in [true, false] {
+        officer.send(Server.people.set_disabled(ann.id, is_disabled))
+      }
+    }
+
+    back = signed_in("ann")
+    back.send(Server.listing.join(""))
+    expect back.send(Server.listing.progress()).lowest_score is none
+  })
+}
+
+test "a late change of the number doesn't undo taking the agreement back" {
+  play(() => {
+    ann = move_in("ann", [ask_bedtime()], [(0, [0], :a_lot)])
+    agree_at(ann, 70)
+    late = agreeing(ann, 60)
+    ann.client.send(Server.listing.take_back_agreement())
+    expect ann.client.send(late) fails e and e.code == "changed_elsewhere"
+    expect lowest_score_of(ann) is none
+  })
+}
+
+const offer = "Let the housing office place me"
+const lowest_field = "Lowest score you'd take (0 to 100)"
+
+test "joining offers placement, switched off, with 70 suggested" with test_tabs {
+  play(() => {
+    ann = move_in("ann", [ask_bedtime()], [(0, [0], :a_lot)])
+    ann.client.send(Server.listing.leave())
+    tab = ann.client.open_tab("/")
+    expect not tab.is_checked(offer) and tab.has_text(css("form"), "without asking you again")
+    clicks = each(0, 1, 2)
+    for _ in 0..clicks { tab.click(offer) }
+    if clicks == 1 {
+      expect tab.value(lowest_field) == "70"
+      for refused in ["", "-1", "101", "70.5"] {
+        tab.type(lowest_field, refused)
+        tab.click("Join the list")
+        expect tab.count(css(".field-error")) == 1
+      }
+
+      tab.type(lowest_field, "65")
+    }
+
+    tab.click("Join the list")
+    expect tab.is_visible("Your matches")
+    expect lowest_score_of(ann) == if clicks == 1 { some(65) } else { none }
+  })
+}
+
+test "a student on the list agrees, changes the number and takes it back" with test_tabs {
+  play(() => {
+    ann = move_in("ann", [ask_bedtime()], [(0, [0], :a_lot)])
+    tab = ann.client.open_tab("/")
+    tab.click("Agree to be placed")
+    expect tab.has_text(css("dialog"), "without asking you again")
+    tab.click("Agree")
+    expect lowest_score_of(ann) == 70 and tab.has_text(css(".agreement"), "70% or more")
+
+    tab.click("Change lowest score")
+    for refused in ["", "-1", "101", "70.5"] {
+      tab.type(lowest_field, refused)
+      tab.click("Agree")
+      expect tab.count(css(".field-error")) == 1 and lowest_score_of(ann) == 70
+    }
+
+    tab.type(lowest_field, "0")
+    tab.click("Agree")
+    expect lowest_score_of(ann) == 0 and tab.has_text(css(".agreement"), "of 0% or more")
+
+    tab.click("Take back agreement")
+    expect lowest_score_of(ann) is none and tab.is_visible("Agree to be placed")
   })
 }

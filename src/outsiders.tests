@@ -29,6 +29,7 @@ pub fn collect_refusals(outsider: TestClient, question: Question, ids: [Text]) {
   refuse(outsider, Server.questions.delete(Seen.of(Question { ..question, wording: stale })))
   refuse(outsider, Server.answers.save(Seen.of(question), Edit.of(none, some(not_offered))))
   refuse(outsider, Server.listing.set_intro(Edit.of("Never said", "Hello")))
+  refuse(outsider, Server.listing.agree(Edit.of(some(9), some(8))))
 
   (scores, then) = (Scores { pair: 9, for_me: 9, for_them: 9 }, Moment.epoch())
   nobody = Occupant { name: "", email: "", is_disabled: false }
@@ -82,6 +83,8 @@ pub fn go_through_a_season(outsider: Resident, other: Resident, officer: TestCli
   me.send(rejoining)
   refuse(me, rejoining)
   _ = me.send(Server.listing.set_intro(Edit.of("Back", "Hello")))
+  _ = me.send(Server.listing.agree(Edit.of(none, some(70))))
+  me.send(Server.listing.take_back_agreement())
 
   decline_and_withdraw(outsider, other)
   send_request(other, outsider)

@@ -6,7 +6,7 @@ import ../share/answer { Answer }
 import ../share/question { Question, Wording }
 import ./answers
 import ./daily_limit
-import ./listing { Intro }
+import ./listing { Intro, LowestScore }
 import ./matches { Match }
 import ./pairing
 import ./pairs { Pair }
@@ -18,8 +18,10 @@ import ./state { SavedRequest, State }
 // These are all the mutations but those for accounts. Add a case for each new one.
 pub type Write =
   | save_answer(Seen<Question>, Edit<Answer?>)
-  | join(Intro)
+  | join(Intro, LowestScore?)
   | set_intro(Edit<Intro>)
+  | agree(Edit<LowestScore?>)
+  | take_back_agreement
   | leave
   | send(Seen<Match>, Note)
   | confirm(Seen<Request>)
@@ -76,10 +78,13 @@ pub fn tells_a_student_nothing(
   match write {
     :save_answer(seen, change) =>
       end_alike(edit one, edit other, db => answers.save(user, edit db, seen, change))
-    :join(intro) =>
-      end_alike(edit one, edit other, db => listing.join(user, edit db, edit tx, intro))
+    :join(intro, lowest) =>
+      end_alike(edit one, edit other, db => listing.join(user, edit db, edit tx, intro, lowest_score: lowest))
     :set_intro(change) =>
       end_alike(edit one, edit other, db => listing.set_intro(user, edit db, change))
+    :agree(change) => end_alike(edit one, edit other, db => listing.agree(user, edit db, change))
+    :take_back_agreement =>
+      end_alike(edit one, edit other, db => listing.take_back_agreement(user, edit db))
     :leave => end_alike(edit one, edit other, db => listing.leave(user, edit db))
     :send(seen, note) =>
       end_alike(edit one, edit other, db => requests.send(user, edit db, edit tx, seen, note))

@@ -44,8 +44,11 @@ spec fn has_answer(stored: Private<Answers>, question_id: Str) -> Bool {
   stored.read(private_rows.read_as(stored.owner)) is some(answers) and answers.has(question_id)
 }
 
-// A student who is looking for a roommate.
-pub data Listing { intro: Message }
+pub type LowestScore = Int where 0 <= it <= 100, "Enter a whole number from 0 to 100."
+
+// A student who is looking for a roommate. They have a `lowest_score` while they agree to be placed
+// by the office, so coming off the list ends that too.
+pub data Listing { intro: Message, lowest_score: LowestScore? = none }
 
 // A pending request is closed when either of its students comes off the list. An accepted one is
 // ended when an officer ends the pairing.
@@ -181,6 +184,10 @@ pub proof fn both_get_the_same_score(db: State, first: Str, second: Str) {
   claim db.are_a_match(first, second) == db.are_a_match(second, first)
   claim db.pair_score(first, second) == db.pair_score(second, first)
   claim db.fit_between(first, second)?.score() == db.fit_between(second, first)?.score()
+}
+
+pub fn State.has_agreed(self, student_id: Str) -> Bool {
+  @listed.get(student_id)?.lowest_score is not none
 }
 
 pub fn State.roommate_of(self, student_id: Str) -> Text? { @pairings.get(student_id)?.roommate }

@@ -92,6 +92,13 @@ test "only you can put yourself on the list" {
     == "only you can put yourself on the list"
 }
 
+test "only you can agree to be placed" {
+  agreed = Listing { intro: "", lowest_score: 0 }
+  expect broken_rule(dorm(), "ann", db => db.listed.put("ann", agreed)) is none
+  expect broken_rule(dorm(), each("bo", officer), db => db.listed.put("ann", agreed))
+    == "only you can put yourself on the list"
+}
+
 test "only you, an officer or a pairing takes you off the list" {
   expect broken_rule(dorm(), each("ann", officer), db => db.listed.remove("ann")) is none
   expect broken_rule(dorm(), "bo", db => db.listed.remove("ann"))

@@ -17,7 +17,14 @@ pub table Stage | title: Str {
   paired        | "Paired"
 }
 
-pub data StudentRow { id: Text, name: Text, email: Text, answered: Int, stage: Stage }
+pub data StudentRow {
+  id: Text,
+  name: Text,
+  email: Text,
+  answered: Int,
+  stage: Stage,
+  has_agreed: Bool,
+}
 
 pub StudentRow is fields.Fields
 
@@ -40,6 +47,7 @@ fn roster_of(db: State, officer: Staff, accounts: [Member]) -> Roster {
     email: member.name,
     answered: overview.answered.get(member.id) else 0,
     stage: stage(db, overview, member.id, asked),
+    has_agreed: db.has_agreed(member.id),
   })
 
   Roster { students, asked }

@@ -3,7 +3,7 @@ import server/scenarios
 import ./account { joined, signed_in }
 import ./answers { give_answer }
 import ./dorm { Dorm, open_dorm }
-import ./listing
+import ./listing { agree_at }
 import ./main { play }
 import ./pairing { pair_up }
 import ./people { invited }
@@ -39,5 +39,14 @@ test "an officer sees each student's stage, and who is left with no matches" wit
     tab.reload()
     expect tab.texts(css(".stats dd")) == ["1", "1", "0", "2", "2"]
     expect tab.texts(css("td:last-child"))[4..] == ["2 of 2", "0 of 2"]
+  })
+}
+
+test "an officer sees who has agreed to be placed" with test_tabs {
+  play(() => {
+    Dorm { officer, bo, di, .. } = open_dorm()
+    agree_at(bo, 0)
+    agree_at(di, 70)
+    expect officer.open_tab("/").texts(css("td:nth-child(4)")) == ["No", "Yes", "No", "Yes", "No"]
   })
 }

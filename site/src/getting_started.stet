@@ -1,6 +1,7 @@
 // What a student who isn't on the list has to do to get on it.
 import icons { Icon }
 import ../../src/listing { Progress }
+import ./agreeing { AgreementFields }
 import ./parts { Heading }
 import ./scores { ScoreExamples }
 
@@ -77,6 +78,7 @@ view JoinForm() {
         placeholder="What you study, and what you do for fun"
       ></textarea>
     </label>
+    <AgreementFields/>
     <button class="primary">"Join the list"</button>
   </form>
 }

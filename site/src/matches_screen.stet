@@ -1,6 +1,7 @@
 // A student's first screen, which depends on how far they've got.
 import ../../src/listing
 import ../../src/matches
+import ./agreeing { Agreement }
 import ./getting_started { GettingStarted }
 import ./layout { Shell }
 import ./match_list { Matches, page_size }
@@ -24,6 +25,7 @@ view MatchesScreen(edit search: Text = "", edit limit: Size = page_size) at "/ma
           <ListingButtons intro={intro}/>
         </Heading>
         if @progress.next_question is some(id) { <NewQuestionAlert id={id}/> }
+        <Agreement lowest_score={@progress.lowest_score}/>
         <Matches list={@list} search={edit @search} limit={edit @limit}/>
       }
     }

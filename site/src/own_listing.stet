@@ -7,7 +7,7 @@ pub view ListingButtons(intro: Intro) {
   var is_editing = false
 
   fn leave() {
-    detail = "Your introduction is removed and your requests are closed. Your answers are kept, so you can join again."
+    detail = "Your introduction and any agreement to be placed are removed, and your requests are closed. Your answers are kept, so you can join again."
     if await dialog.confirm("Leave the list?", detail: detail, accept: "Leave") {
       await Server.listing.leave()
     }

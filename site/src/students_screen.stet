@@ -37,6 +37,7 @@ view StudentTable(rows: List<StudentRow>, asked: Int) {
     column("name", "Name"),
     column("email", "Email"),
     column("stage", "Stage", options: @stages),
+    column("has_agreed", "Agreed to be placed", filter: true),
     column("answered", "Answered"),
   ]
   live table = data_table.table(rows, row => row.id, @columns, default_sort: "name")

@@ -1,0 +1,1 @@
+.agreement > p { flex: 1 1 20rem; margin: 0 }

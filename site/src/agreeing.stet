@@ -1,0 +1,68 @@
+// A student's agreement to be placed by the housing office.
+import editing { Draft }
+import widgets/dialog
+import ../../src/listing { LowestScore }
+import ./parts { Field }
+
+const suggested_score = 70
+
+const warning = "The office may pair you without asking you again, but never across a deal breaker or below your lowest score. Nobody else is shown that number, and you can take this back until you're paired."
+
+const score_label = "Lowest score you'd take (0 to 100)"
+
+// The part of the form for joining the list. While it's switched off, that form has no lowest score.
+pub view AgreementFields() {
+  var is_agreeing = false
+
+  <label>
+    <input type="checkbox" role="switch" checked={edit @is_agreeing}/>
+    "Let the housing office place me"
+  </label>
+  <p class="muted">{warning}</p>
+  if @is_agreeing {
+    <Field label={score_label} name="lowest_score" inputmode="numeric" value="{suggested_score}" required/>
+  }
+}
+
+// For a student who is on the list.
+pub view Agreement(lowest_score: LowestScore?) {
+  var is_editing = false
+
+  <div class="card row agreement">
+    if lowest_score is some(score) {
+      <p>"The housing office may place you with a match of {score}% or more, without asking you again."</p>
+      <button on.click={@is_editing = true}>"Change lowest score"</button>
+      <button on.click={await Server.listing.take_back_agreement()}>"Take back agreement"</button>
+    } else {
+      <p>"The housing office can choose a roommate for you, but only if you agree."</p>
+      <button on.click={@is_editing = true}>"Agree to be placed"</button>
+    }
+  </div>
+  if @is_editing {
+    <AgreementDialog lowest_score={lowest_score} on.close={@is_editing = false}/>
+  }
+}
+
+view AgreementDialog(lowest_score: LowestScore?, on.close) {
+  var draft = Draft.of(lowest_score)
+    .preset((edit new) => if lowest_score is none { new.set(suggested_score) })
+
+  <dialog.Dialog aria-label="Placement" on.close={on.close()}>
+    <form
+      edits={edit @draft}
+      key={"agreement"}
+      on.submit={
+        await Server.listing.agree(form)
+        on.close()
+      }
+    >
+      <h2>"Let the housing office place you"</h2>
+      <p class="muted">{warning}</p>
+      <label>{score_label} <input inputmode="numeric" value={edit @draft} required/></label>
+      <footer>
+        <button type="button" on.click={on.close()}>"Cancel"</button>
+        <button class="primary">"Agree"</button>
+      </footer>
+    </form>
+  </dialog.Dialog>
+}
