@@ -6,6 +6,7 @@ import ../share/question { Question }
 import ./account { joined, signed_in }
 import ./answers { answering, ask_bedtime }
 import ./dorm { Resident, move_in }
+import ./keeping_apart
 import ./main { play }
 import ./outsiders { collect_refusals, decline_and_withdraw, go_through_a_season, write_a_question }
 import ./pairing { pair_up }
@@ -148,7 +149,7 @@ fn set_up_users(name: Str) -> Customer {
     staff: [copy admin, copy clerk],
     staff_only: [
       "/_calls/people/*", "/_calls/questions/*", "/_calls/pairs/*", "/pairs.csv",
-      "/_calls/students/*",
+      "/_calls/students/*", "/_calls/keeping_apart/*",
     ],
     refused: [(signed_out, "/_calls/account/my_name"), (clerk, only_for_admins)],
     leavers: [(leaver, admin.new_call(Server.people.set_disabled(leaver_id, true)))],
@@ -170,5 +171,6 @@ fn circle_of_matches(name: Str, admin: TestClient) -> List<TestClient> {
   send_request(first, second)
   first.client.send(Server.requests.confirm(request_with(first, second)))
   send_request(third, first)
+  admin.send(Server.keeping_apart.add(first.id, second.id))
   circle.map(student => student.client)
 }

@@ -6,6 +6,7 @@ import ../share/answer { Answer }
 import ../share/question { Question, Wording }
 import ./answers { give_answer }
 import ./dorm { Resident }
+import ./keeping_apart { Separation, undoing_the_first }
 import ./listing
 import ./matches { Match, Scores }
 import ./pairing
@@ -50,6 +51,9 @@ pub fn collect_refusals(outsider: TestClient, question: Question, ids: [Text]) {
     refuse(outsider, Server.requests.withdraw(request))
     refuse(outsider, Server.requests.decline(request))
     refuse(outsider, Server.pairing.accept(request))
+    refuse(outsider, Server.keeping_apart.add(id, id))
+    separation = Separation { first_id: id, second_id: ids[0], since: then }
+    refuse(outsider, Server.keeping_apart.undo(Seen.of(separation)))
     refuse(outsider, Server.pairs.end(Seen.of(Pair {
       id,
       first: nobody,
@@ -73,7 +77,7 @@ pub fn write_a_question(officer: TestClient) {
 }
 
 // The outsider uses each of a student's writes, with a match who has no request waiting with them.
-// The officer ends their pairing, and both finish back on the list.
+// The officer ends their pairing, and both finish back on the list, kept apart.
 pub fn go_through_a_season(outsider: Resident, other: Resident, officer: TestClient) {
   (me, rejoining) = (outsider.client, Server.listing.join("Back"))
   asked = copy me.send(Server.answers.mine())[0]
@@ -94,6 +98,8 @@ pub fn go_through_a_season(outsider: Resident, other: Resident, officer: TestCli
   officer.send(Server.pairs.end(Seen.of(officer.send(Server.pairs.list())[0])))
   me.send(rejoining)
   other.client.send(rejoining)
+  officer.send(undoing_the_first(officer))
+  officer.send(Server.keeping_apart.add(outsider.id, other.id))
 }
 
 pub fn decline_and_withdraw(outsider: Resident, other: Resident) {

@@ -8,7 +8,7 @@ import server/members { Members }
 import server/sheets
 import ./account
 import ./news
-import ./state { database, Pairing, State }
+import ./state { database, pair_key, Pairing, State }
 
 pub data Occupant { name: Text, email: Text, is_disabled: Bool }
 
@@ -40,6 +40,7 @@ export mutation end(_: Staff, edit db: State, edit tx: Tx, seen: Seen<Pair>) {
   if db.roommate_of(pairing.roommate) != id { panic("your roommate's roommate is you") }
   unpair(edit db, edit tx, id, pairing.roommate)
   unpair(edit db, edit tx, pairing.roommate, id)
+  db.kept_apart.put(pair_key(id, pairing.roommate), tx.now)
 }
 
 fn unpair(edit db: State, edit tx: Tx, id: Str, roommate: Str) {
@@ -75,7 +76,7 @@ fn describe(db: State, accounts: Members, id: Str, pairing: Pairing) -> Pair {
   }
 }
 
-fn occupant(db: State, accounts: Members, id: Str) -> Occupant {
+pub fn occupant(db: State, accounts: Members, id: Str) -> Occupant {
   member = accounts.get(id)
   Occupant {
     name: account.name_of(db, id),

@@ -6,6 +6,7 @@ import ../share/answer { Answer }
 import ../share/question { Question, Wording }
 import ./answers
 import ./daily_limit
+import ./keeping_apart { Separation }
 import ./listing { Intro, LowestScore }
 import ./matches { Match }
 import ./pairing
@@ -36,6 +37,8 @@ pub type OfficeWrite =
   | delete(Seen<Question>)
   | set_retired(Text, Bool)
   | end_pairing(Seen<Pair>)
+  | keep_apart(Text, Text)
+  | undo_keeping_apart(Seen<Separation>)
 
 // Two states can look the same to a student however other people's answers and requests differ, as
 // long as that moves no score of the student's own.
@@ -119,6 +122,10 @@ pub fn tells_an_officer_nothing(
       end_alike(edit one, edit other, db => questions.set_retired(staff, edit db, id, is_retired))
     :end_pairing(seen) =>
       end_alike(edit one, edit other, db => pairs.end(staff, edit db, edit tx, seen))
+    :keep_apart(first, second) =>
+      end_alike(edit one, edit other, db => keeping_apart.add(staff, edit db, edit tx, first, second))
+    :undo_keeping_apart(seen) =>
+      end_alike(edit one, edit other, db => keeping_apart.undo(staff, edit db, seen))
   }
 }
 

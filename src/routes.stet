@@ -5,6 +5,7 @@ import server/verbs { Verbs }
 import ./account
 import ./account_mail
 import ./answers
+import ./keeping_apart
 import ./listing
 import ./matches
 import ./news
@@ -28,6 +29,7 @@ pub fn config() -> http.Config {
 pub fn add(edit router: backend.Router) {
   account.add_routes(edit router)
   answers.add_routes(edit router)
+  keeping_apart.add_routes(edit router)
   listing.add_routes(edit router)
   matches.add_routes(edit router)
   pairing.add_routes(edit router)

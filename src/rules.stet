@@ -9,7 +9,15 @@ pub State is saved_state.Stored {
 
   fn rules(before: State, after: State, edit tx: Tx) {
     // A new table won't compile until it's listed here, as a reminder to give it rules.
-    State { names: _, questions: _, answers: _, listed: _, pairings: _, requests: _ } = after
+    State {
+      names: _,
+      questions: _,
+      answers: _,
+      listed: _,
+      pairings: _,
+      requests: _,
+      kept_apart: _,
+    } = after
 
     tx.guard_rule("only an officer can set someone else's name", keeps_names(before, after, tx))
 
@@ -106,6 +114,16 @@ pub State is saved_state.Stored {
     kept_pairings =
       tx.keeps_rule("a pairing lasts until an officer ends it", keeps_pairings(before, after, tx))
     proved require kept_pairings
+
+    kept_separations = tx.keeps_rule(
+      "only an officer can keep two apart, or undo that",
+      after.kept_apart.all_changes(before.kept_apart, (_, _, _) => is_by_officer(tx)),
+    )
+    proved require kept_separations
+
+    kept_endings =
+      tx.keeps_rule("ending a pairing keeps those two apart", parts_on_ending(before, after))
+    proved require kept_endings
   }
 
   // A new release also tests these on the rows that it starts with.
@@ -305,6 +323,13 @@ fn pairs_as_agreed(before: State, after: State) -> Bool {
 fn keeps_pairings(before: State, after: State, tx: Tx) -> Bool {
   after.pairings.all_changes(before.pairings, (_, was, now) => {
     was is none or (now is none and is_by_officer(tx))
+  })
+}
+
+fn parts_on_ending(before: State, after: State) -> Bool {
+  after.pairings.all_changes(before.pairings, (id, was, now) => {
+    (some(ended), none) = (was, now) else return true
+    after.are_kept_apart(id, ended.roommate)
   })
 }
 

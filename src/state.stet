@@ -88,6 +88,9 @@ pub type State {
   // By the ids of the sender and the recipient.
   pub requests: store.Table<(Text, Text), SavedRequest, store.InMemory, RequestIndexes> =
     store.Table(),
+
+  // When the office last chose to keep two students apart, by their `pair_key`.
+  pub kept_apart: store.Table<(Text, Text), Moment> = store.Table(),
 }
 
 pub State is store.Tables
@@ -188,6 +191,14 @@ pub proof fn both_get_the_same_score(db: State, first: Str, second: Str) {
 
 pub fn State.has_agreed(self, student_id: Str) -> Bool {
   @listed.get(student_id)?.lowest_score is not none
+}
+
+pub fn pair_key(one: Str, other: Str) -> (Text, Text) {
+  if one < other { (one, other) } else { (other, one) }
+}
+
+pub fn State.are_kept_apart(self, one: Str, other: Str) -> Bool {
+  @kept_apart.has(pair_key(one, other))
 }
 
 pub fn State.roommate_of(self, student_id: Str) -> Text? { @pairings.get(student_id)?.roommate }

@@ -285,8 +285,31 @@ test "nobody is paired below the score that they asked at" {
   }
 }
 
+fn keep_apart(edit db: State, one: Str, other: Str) {
+  db.kept_apart.put(pair_key(one, other), Moment.epoch())
+}
+
+test "only an officer can keep two apart, or undo that" {
+  (user_id, rule) = (each("ann", officer), "only an officer can keep two apart, or undo that")
+  var apart = dorm()
+  keep_apart(edit apart, "ann", "bo")
+  expected: Text? = if user_id == officer { none } else { rule }
+  expect broken_rule(dorm(), user_id, db => keep_apart(edit db, "ann", "bo")) == expected
+  expect broken_rule(apart, user_id, db => db.kept_apart.clear()) == expected
+}
+
+test "ending a pairing keeps those two apart" {
+  expect broken_rule(ann_lives_with_bo(), officer, db => db.pairings.clear())
+    == "ending a pairing keeps those two apart"
+}
+
 test "a pairing lasts until an officer ends it" {
-  expect broken_rule(ann_lives_with_bo(), officer, db => db.pairings.clear()) is none
+  ended = broken_rule(ann_lives_with_bo(), officer, db => {
+    db.pairings.clear()
+    keep_apart(edit db, "bo", "ann")
+  })
+
+  expect ended is none
   expect broken_rule(ann_lives_with_bo(), "ann", db => db.pairings.clear())
     == "a pairing lasts until an officer ends it"
 }
@@ -294,7 +317,12 @@ test "a pairing lasts until an officer ends it" {
 test "your roommate's roommate is you" {
   rule = "your roommate's roommate is you"
   expect broken_rule(ann_asked_everyone(), "bo", db => give_roommate(edit db, "bo", "ann")) == rule
-  expect broken_rule(ann_lives_with_bo(), officer, db => db.pairings.remove("ann")) == rule
+  half_ended = broken_rule(ann_lives_with_bo(), officer, db => {
+    db.pairings.remove("ann")
+    keep_apart(edit db, "ann", "bo")
+  })
+
+  expect half_ended == rule
 }
 
 // Ann's row is there already, since an earlier rule would refuse a new one with the wrong score.

@@ -12,6 +12,7 @@ import ./layout { Layout }
 import ./parts { Brand }
 import ./pairs_screen
 import ./people_screen
+import ./placement_screen
 import ./questions_screen
 import ./requests_screen
 import ./reset_screens

@@ -67,6 +67,7 @@ view StudentLinks() {
 
 view OfficerLinks() {
   <NavLink section="students"><Icon name={icons.users}/>"Students"</NavLink>
+  <NavLink section="placement"><Icon name={icons.shuffle}/>"Placement"</NavLink>
   <NavLink section="pairs"><Icon name={icons.handshake}/>"Pairs"</NavLink>
   <NavLink section="questions"><Icon name={icons.list_checks}/>"Questions"</NavLink>
   <NavLink section="people"><Icon name={icons.key_round}/>"Accounts"</NavLink>

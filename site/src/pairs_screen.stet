@@ -2,9 +2,9 @@
 import calls
 import extra/data_table { DataTable, actions_column, column }
 import widgets/dialog
-import ../../src/pairs { Occupant, Pair }
+import ../../src/pairs { Pair }
 import ./layout { Shell }
-import ./parts { Heading, RowButton }
+import ./parts { Heading, OccupantCell, RowButton }
 
 view PairsScreen() at "/pairs" in Shell {
   live all = await Server.pairs.list()
@@ -38,22 +38,12 @@ view PairsScreen() at "/pairs" in Shell {
   </main>
 }
 
-view OccupantCell(occupant: Occupant) {
-  <div>
-    <div class="row">
-      <span class="name">{occupant.name}</span>
-      if occupant.is_disabled { <span class="badge danger">"Disabled"</span> }
-    </div>
-    <small class="muted">{occupant.email}</small>
-  </div>
-}
-
 view EndButton(pair: Pair) {
   live decision = calls.deciding_on(pair)
   live names = "{pair.first.name} and {pair.second.name}"
 
   fn end() {
-    detail = "{@names} will have no roommate, and can each join the list again."
+    detail = "{@names} will have no roommate, and can each join the list again. They'll be kept apart in drafts."
     if await dialog.confirm(
       "End this pairing?",
       detail: detail,

@@ -1,5 +1,6 @@
 // Small views that many screens use.
 import icons { Icon }
+import ../../src/pairs { Occupant }
 
 pub view Brand() {
   <a class="brand" href="/"><Icon name={icons.arrow_left_right}/>"Roommates Both Ways"</a>
@@ -21,4 +22,15 @@ pub view Field(label: Str, ...input) {<div><label>{label} <input .../></label></
 // A button that each row of a list has. A screen reader also hears which row it's for.
 pub view RowButton(verb: Str, subject: Str, ...button) {
   <button class="small" aria-label="{verb} {subject}" ...>{verb}</button>
+}
+
+// A student, in one of the office's tables of pairs.
+pub view OccupantCell(occupant: Occupant) {
+  <div>
+    <div class="row">
+      <span class="name">{occupant.name}</span>
+      if occupant.is_disabled { <span class="badge danger">"Disabled"</span> }
+    </div>
+    <small class="muted">{occupant.email}</small>
+  </div>
 }
