@@ -2,6 +2,7 @@
 // themselves. An export that's only for the housing office takes `Staff` instead.
 import calls
 import server/backend { Staff, Tx, User }
+import ./drafting { Grid }
 import ./roles { Role }
 import ./scoring { Answers, Fit }
 import ./state { SavedRequest, State }
@@ -84,7 +85,7 @@ pub fn own_requests(db: State, me: Student) -> List<((Text, Text), SavedRequest)
   db.requests.all_with_key(it => it.student, me.id).to_list()
 }
 
-// This is all that an officer learns from the answers: how many each student has given, and who on
+// Drafts aside, this is all that an officer learns from the answers: how many each student has given, and who on
 // the list has no match.
 pub data Overview { answered: Map<Text, Int> = Map(), unmatched: Set<Text> = Set() }
 
@@ -105,4 +106,28 @@ pub fn overview(db: State, _: Staff) -> Overview {
   }
 
   found
+}
+
+// Which of these students are possible partners, and at what score. It doesn't say why two aren't.
+pub fn partner_grid(db: State, _: Staff, ids: [Text]) -> Grid {
+  claim result.rows.size == ids.size
+  claim every one in 0..ids.size {
+    every other in 0..ids.size {
+      if result.score(one, other) is some(score) {
+        db.are_possible_partners(ids[one], ids[other]) and score == db.pair_score(ids[one], ids[other])
+      } else {
+        not db.are_possible_partners(ids[one], ids[other])
+      }
+    }
+  }
+
+  asked = db.asked_ids()
+  answers = ids.map(id => db.answers_of(id))
+  lowest = ids.map(id => db.listed.get(id)?.lowest_score)
+  Grid(ids.size, (one, other) => {
+    if ids[one] == ids[other] { return none }
+    score = (try scoring.fit(asked, answers[one], answers[other])).score()
+    if score < max(try lowest[one], try lowest[other]) { return none }
+    if db.are_barred(ids[one], ids[other]) { none } else { u8(score) }
+  })
 }

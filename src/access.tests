@@ -149,7 +149,7 @@ fn set_up_users(name: Str) -> Customer {
     staff: [copy admin, copy clerk],
     staff_only: [
       "/_calls/people/*", "/_calls/questions/*", "/_calls/pairs/*", "/pairs.csv",
-      "/_calls/students/*", "/_calls/keeping_apart/*",
+      "/_calls/students/*", "/_calls/keeping_apart/*", "/_calls/placement/*",
     ],
     refused: [(signed_out, "/_calls/account/my_name"), (clerk, only_for_admins)],
     leavers: [(leaver, admin.new_call(Server.people.set_disabled(leaver_id, true)))],

@@ -12,6 +12,7 @@ import ./news
 import ./pairing
 import ./pairs
 import ./people
+import ./placement
 import ./questions
 import ./requests
 import ./reset
@@ -35,6 +36,7 @@ pub fn add(edit router: backend.Router) {
   pairing.add_routes(edit router)
   pairs.add_routes(edit router)
   people.add_routes(edit router)
+  placement.add_routes(edit router)
   questions.add_routes(edit router)
   requests.add_routes(edit router)
   reset.add_routes(edit router)

@@ -201,6 +201,25 @@ pub fn State.are_kept_apart(self, one: Str, other: Str) -> Bool {
   @kept_apart.has(pair_key(one, other))
 }
 
+// Whether a standing no or the office keeps these two from being placed together.
+pub fn State.are_barred(self, one: Str, other: Str) -> Bool {
+  @request_status(one, other) == :declined
+    or @request_status(other, one) == :declined
+    or @are_kept_apart(one, other)
+}
+
+// Each claim about drafting and placing goes by this.
+pub spec fn State.are_possible_partners(self, one: Text, other: Text) -> Bool {
+  @are_a_match(one, other) and @would_take(one, other) and @would_take(other, one)
+    and not @kept_apart.has((min(one, other), max(one, other)))
+}
+
+spec fn State.would_take(self, student_id: Text, other: Text) -> Bool {
+  @listed.row(student_id)?.lowest_score is some(lowest)
+    and @pair_score(student_id, other) >= lowest
+    and @requests.row((other, student_id))?.status != :declined
+}
+
 pub fn State.roommate_of(self, student_id: Str) -> Text? { @pairings.get(student_id)?.roommate }
 
 pub fn State.request_status(self, sender: Str, recipient: Str) -> RequestStatus? {

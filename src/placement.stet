@@ -1,0 +1,73 @@
+// The housing office's placing of students who have agreed to that.
+import fields
+import server/backend { Staff }
+import server/http
+import ./access
+import ./account
+import ./drafting
+import ./state { database, State }
+
+pub data Student { id: Text, name: Text, email: Text }
+
+pub Student is fields.Fields
+
+pub data DraftPair { first: Student, second: Student, score: Int }
+
+pub DraftPair is fields.Fields
+
+// `left_out` and `not_agreed` have everyone else on the list.
+pub data Draft { pairs: List<DraftPair>, left_out: List<Student>, not_agreed: List<Student> }
+
+export query draft(officer: Staff, request: http.Request) -> Draft {
+  emails = Map.of(database.members().list().items, member => (member.id, member.name))
+
+  // This compares every two who have agreed, and `read` lets other calls be served meanwhile.
+  database.read(request, db => draft_of(db, officer, emails))
+}
+
+fn draft_of(db: State, officer: Staff, emails: Map<Text, Text>) -> Draft {
+  claim every pair in result.pairs {
+    db.are_possible_partners(pair.first.id, pair.second.id)
+      and pair.score == db.pair_score(pair.first.id, pair.second.id)
+  }
+
+  // Nobody is in two pairs.
+  claim every j in 0..result.pairs.size {
+    every i in 0..j {
+      not result.pairs[i].has(result.pairs[j].first.id)
+        and not result.pairs[i].has(result.pairs[j].second.id)
+    }
+  }
+
+  // No two possible partners are both left out.
+  claim every one: Text {
+    every other: Text {
+      if db.are_possible_partners(one, other) {
+        result.pairs.any(pair => pair.has(one) or pair.has(other))
+      }
+    }
+  }
+
+  listed = db.listed.all().keys()
+  agreed = listed.filter(id => db.has_agreed(id))
+  picks = drafting.draft(access.partner_grid(db, officer, agreed))
+  pairs = picks.map(pick => DraftPair {
+    first: student(db, emails, agreed[pick.first]),
+    second: student(db, emails, agreed[pick.second]),
+    score: pick.score,
+  })
+
+  Draft {
+    left_out: agreed
+      .filter(id => not pairs.any(pair => pair.has(id)))
+      .map(id => student(db, emails, id)),
+    not_agreed: listed.filter(id => not db.has_agreed(id)).map(id => student(db, emails, id)),
+    pairs,
+  }
+}
+
+fn DraftPair.has(self, id: Str) -> Bool { @first.id == id or @second.id == id }
+
+fn student(db: State, emails: Map<Text, Text>, id: Str) -> Student {
+  Student { id, name: account.name_of(db, id), email: emails.get(id) else "" }
+}
