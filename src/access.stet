@@ -108,7 +108,12 @@ pub fn overview(db: State, _: Staff) -> Overview {
   found
 }
 
-// Which of these students are possible partners, and at what score. It doesn't say why two aren't.
+// Returns none unless the two are possible partners, and doesn't say why they aren't.
+pub fn placement_score(db: State, _: Staff, one: Text, other: Text) -> Int? {
+  db.placement_score(one, other)
+}
+
+// The same for each two of these students.
 pub fn partner_grid(db: State, _: Staff, ids: [Text]) -> Grid {
   claim result.rows.size == ids.size
   claim every one in 0..ids.size {

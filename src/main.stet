@@ -26,6 +26,7 @@ claim never uses private_rows.read_as except [
   access.fit_with,
   access.habits_of,
   access.overview,
+  access.placement_score,
   access.partner_grid,
   state.State.rules,
 ]

@@ -10,10 +10,11 @@ import ./account_mail
 import ./mail_settings { Mailer }
 import ./state { database }
 
-pub table News | subject: Str {
-  asked        | "Someone wants to be your roommate"
-  accepted     | "Your roommate request was accepted"
-  ended        | "The housing office has ended your pairing"
+pub table News | subject: Str                                        | screen: Str {
+  asked        | "Someone wants to be your roommate"                 | "requests"
+  accepted     | "Your roommate request was accepted"                | "requests"
+  ended        | "The housing office has ended your pairing"         | "requests"
+  placed       | "The housing office has placed you with a roommate" | "matches"
 }
 
 data Letter { student_id: Text, news: News }
@@ -29,7 +30,9 @@ Letters is jobs.Queue {
 
 // The letter is saved along with the change that it's about, and sent afterward.
 pub fn tell(edit tx: Tx, student_id: Str, news: News) {
-  Letters {}.add(edit tx, student_id, Letter { student_id, news })
+  // Owners take turns, so a thousand placements don't hold up the news of a request.
+  owner = if news is :placed { "office" } else { student_id }
+  Letters {}.add(edit tx, owner, Letter { student_id, news })
 }
 
 // Sends the letters until the server stops.
@@ -44,7 +47,7 @@ fn send(mailer: Mailer, site_url: Href, job: jobs.Job<Letter>) {
 
   address =
     smtp.Address.parse_international(member.name) else fail jobs.give_up(error.other("bad address"))
-  link: Href = "{site_url}/requests"
+  link: Href = "{site_url}/{job.value.news.screen}"
   message = smtp.Mail {
     sender: smtp.Mailbox { name: "Roommates Both Ways", address: mailer.sender },
     to: [smtp.Mailbox { name: "", address }],

@@ -8,7 +8,7 @@ import ./requests { request_with, send_request }
 
 with scenarios
 
-fn mailed_to(name: Str, since: Checkpoint) -> List<News> {
+pub fn mailed_to(name: Str, since: Checkpoint) -> List<News> {
   wait(1m)
   mails = since.outgoing_calls("MAIL {name}@example.com")
   mails.filter_map(sent => News.all.first_where(news => sent.contains(news.subject)))

@@ -57,7 +57,7 @@ pub State is saved_state.Stored {
 
     // Each officer's write has a claim about the list. This covers one that's added without it.
     tx.guard_rule(
-      "an officer only takes off the list someone who is disabled or made an officer",
+      "an officer only takes off the list someone who is placed, disabled or made an officer",
       spares_bystanders(before, after, tx),
     )
 
@@ -100,6 +100,12 @@ pub State is saved_state.Stored {
       keeps_consent(before, after, tx),
     )
     proved require kept_consent
+
+    kept_placements = tx.keeps_rule(
+      "only an officer places students, and only possible partners",
+      places_only_partners(before, after, tx),
+    )
+    proved require kept_placements
 
     kept_matches =
       tx.keeps_rule("only a match is paired, at its score", pairs_only_matches(before, after))
@@ -237,7 +243,7 @@ fn keeps_places(before: State, after: State, tx: Tx) -> Bool {
 fn spares_bystanders(before: State, after: State, tx: Tx) -> Bool {
   if not is_by_officer(tx) { return true }
   after.listed.all_changes(before.listed, (id, _, listing) => {
-    if listing is not none { return true }
+    if listing is not none or after.pairings.get(id)?.made_by == :office { return true }
     member = tx.members.get(id) else return true
     member.disabled or member.role >= Role.officer.rank()
   })
@@ -295,8 +301,17 @@ fn keeps_refusals(before: State, after: State, tx: Tx) -> Bool {
 fn keeps_consent(before: State, after: State, tx: Tx) -> Bool {
   after.pairings.all_changes(before.pairings, (id, _, pairing) => {
     other = pairing?.roommate else return true
+    if pairing?.made_by == :office { return true }  // The next rule is for those.
     (tx.user_id == id and accepts(before, after, (other, id)))
       or (tx.user_id == other and accepts(before, after, (id, other)))
+  })
+}
+
+fn places_only_partners(before: State, after: State, tx: Tx) -> Bool {
+  after.pairings.all_changes(before.pairings, (id, _, now) => {
+    pairing = now else return true
+    pairing.made_by is :students
+      or (is_by_officer(tx) and before.placement_score(id, pairing.roommate) == pairing.score)
   })
 }
 

@@ -72,8 +72,13 @@ pub RequestIndexes is store.Indexes<(Text, Text), SavedRequest> {
   }
 }
 
-// Each of two roommates has one of these. `score` is what it was when they agreed.
-pub data Pairing { roommate: Text, score: Int, since: Moment }
+pub table MadeBy | title: Str {
+  students       | "Students"
+  office         | "Office"
+}
+
+// Each of two roommates has one of these. `score` is what it was when they were paired.
+pub data Pairing { roommate: Text, score: Int, since: Moment, made_by: MadeBy = :students }
 
 pub type State {
   // By user id. Students are shown these, and not email addresses.
@@ -208,9 +213,21 @@ pub fn State.are_barred(self, one: Str, other: Str) -> Bool {
     or @are_kept_apart(one, other)
 }
 
+// Returns none unless the two are possible partners.
+pub fn State.placement_score(self, one: Text, other: Text) -> Int? {
+  claim (result is not none) == @are_possible_partners(one, other)
+  claim if result is some(score) { score == @pair_score(one, other) }
+
+  score = (try @fit_between(one, other)).score()
+  lowest = max(try @listed.get(one)?.lowest_score, try @listed.get(other)?.lowest_score)
+  if score < lowest or @are_barred(one, other) { none } else { score }
+}
+
 // Each claim about drafting and placing goes by this.
 pub spec fn State.are_possible_partners(self, one: Text, other: Text) -> Bool {
-  @are_a_match(one, other) and @would_take(one, other) and @would_take(other, one)
+  @are_a_match(one, other)
+    and @would_take(one, other)
+    and @would_take(other, one)
     and not @kept_apart.has((min(one, other), max(one, other)))
 }
 

@@ -105,7 +105,7 @@ test "only you, an officer or a pairing takes you off the list" {
     == "only you, an officer or a pairing takes you off the list"
 }
 
-test "an officer only takes off the list someone who is disabled or made an officer" {
+test "an officer only takes off the list someone who is placed, disabled or made an officer" {
   var before = State {}, tx = saved_state.fake_tx(officer, Moment.epoch(), Role.officer.rank())
   id = members.add_account(edit tx, "ann", members.no_password(), database).id
   before.listed.put(id, Listing { intro: "" })
@@ -113,7 +113,7 @@ test "an officer only takes off the list someone who is disabled or made an offi
   after.take_off_list(id)
   saved_state.run_rules(before, after, edit tx)
   expect tx.broken_rule.map(rule => "{rule.text()}")
-    == "an officer only takes off the list someone who is disabled or made an officer"
+    == "an officer only takes off the list someone who is placed, disabled or made an officer"
 }
 
 fn put_request(
@@ -263,6 +263,38 @@ test "a pairing takes a request and its acceptance" {
   })
 
   expect without_a_yes == rule
+}
+
+fn place(edit db: State, first: Str, second: Str, score: Int) {
+  for (id, roommate) in [(first, second), (second, first)] {
+    db.pairings.put(id, Pairing { roommate, score, since: Moment.epoch(), made_by: :office })
+    db.take_off_list(id)
+  }
+}
+
+test "only an officer places students, and only possible partners" {
+  rule = "only an officer places students, and only possible partners"
+  (one, other) = each(("ann", "bo"), ("bo", "ann"))
+  var before = dorm()
+  for id in ["ann", "bo", "di"] {
+    before.listed.put(id, Listing { intro: "", lowest_score: 0 })
+  }
+
+  expect broken_rule(before, officer, db => place(edit db, one, other, 100)) is none
+  expect broken_rule(before, one, db => place(edit db, one, other, 100)) == rule
+  expect broken_rule(before, officer, db => place(edit db, one, "cy", 100)) == rule
+  expect broken_rule(before, officer, db => place(edit db, one, "di", 0)) == rule
+
+  // With the only question retired, everyone matches at 0%.
+  before.questions.put("bed", SavedQuestion { ..bedtime(), is_retired: true })
+  expect broken_rule(before, officer, db => place(edit db, "ann", "bo", 0)) is none
+  match each("wants more", "has declined", "is kept apart") {
+    "wants more" => before.listed.put(one, Listing { intro: "", lowest_score: 1 })
+    "has declined" => put_request(edit before, other, one, :declined)
+    else => keep_apart(edit before, one, other)
+  }
+
+  expect broken_rule(before, officer, db => place(edit db, "ann", "bo", 0)) == rule
 }
 
 test "only a match is paired, at its score" {
