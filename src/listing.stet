@@ -8,7 +8,7 @@ import ./state { Listing, State }
 pub type Intro = state.Message
 pub type LowestScore = state.LowestScore
 
-pub data Roommate { id: Text, name: Text, score: Int, since: Moment }
+pub data Roommate { id: Text, name: Text, score: Int, since: Moment, is_placed: Bool }
 
 pub type Standing = off_the_list | listed(intro: Intro) | paired(roommate: Roommate)
 
@@ -31,6 +31,7 @@ export query progress(user: User, db: State) -> Progress {
     db.pairings.row(user.id) is some(mine)
       and shown.id == mine.roommate
       and shown.score == mine.score
+      and shown.is_placed == (mine.made_by is :office)
   }
 
   // The roommate's own screen is drawn from their row, so it names this student, at this score.
@@ -127,8 +128,8 @@ fn own_listing(db: State, me: access.Student) -> Listing {
 
 fn standing(db: State, me: access.Student) -> Standing {
   if db.listed.get(me.id) is some(listing) { return :listed(listing.intro) }
-  state.Pairing { roommate: id, score, since, made_by: _ } = db.pairings.get(me.id) else return :off_the_list
-  :paired(Roommate { id, name: account.name_of(db, id), score, since })
+  state.Pairing { roommate: id, score, since, made_by } = db.pairings.get(me.id) else return :off_the_list
+  :paired(Roommate { id, name: account.name_of(db, id), score, since, is_placed: made_by is :office })
 }
 
 fn unanswered(db: State, me: access.Student) -> List<Text> {

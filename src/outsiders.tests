@@ -60,6 +60,7 @@ pub fn collect_refusals(outsider: TestClient, question: Question, ids: [Text]) {
       second: nobody,
       score: 9,
       since: then,
+      made_by: :students,
     })))
   }
 }

@@ -14,8 +14,17 @@ pub data Occupant { name: Text, email: Text, is_disabled: Bool }
 
 pub Occupant is fields.Fields
 
+pub type MadeBy = state.MadeBy
+
 // `id` is the first student's.
-pub data Pair { id: Text, first: Occupant, second: Occupant, score: Int, since: Moment }
+pub data Pair {
+  id: Text,
+  first: Occupant,
+  second: Occupant,
+  score: Int,
+  since: Moment,
+  made_by: MadeBy,
+}
 
 pub Pair is fields.Fields
 
@@ -50,11 +59,21 @@ fn unpair(edit db: State, edit tx: Tx, id: Str, roommate: Str) {
 }
 
 pub fn spreadsheet(_: http.Staff<Text>) -> http.Response {
-  var sheet = csv.Writer.for_people(',', [:words, :words, :words, :words, :general, :words])
-  sheet.write_row(["Student", "Email", "Roommate", "Roommate's email", "Score", "Disabled"])
-  for Pair { first, second, score, .. } in each_pair_once() {
+  var sheet = csv.Writer.for_people(',', [:words, :words, :words, :words, :general, :words, :words])
+  sheet.write_row([
+    "Student", "Email", "Roommate", "Roommate's email", "Score", "Disabled", "Made by",
+  ])
+  for Pair { first, second, score, made_by, .. } in each_pair_once() {
     disabled = [first, second].filter(it => it.is_disabled).map(it => it.email).join(" ")
-    sheet.write_row([first.name, first.email, second.name, second.email, "{score}", disabled])
+    sheet.write_row([
+      first.name,
+      first.email,
+      second.name,
+      second.email,
+      "{score}",
+      disabled,
+      made_by.title,
+    ])
   }
 
   sheets.download("pairs.csv", sheet)
@@ -73,6 +92,7 @@ fn describe(db: State, accounts: Members, id: Str, pairing: Pairing) -> Pair {
     second: occupant(db, accounts, pairing.roommate),
     score: pairing.score,
     since: pairing.since,
+    made_by: pairing.made_by,
   }
 }
 

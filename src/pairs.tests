@@ -12,7 +12,7 @@ with scenarios
 test "an officer sees each pair once, and ends one" with test_tabs {
   play(() => {
     Dorm { officer, ann, bo, cy, ed, .. } = open_dorm()
-    expect officer.open_tab("/pairs").is_visible("Nobody has accepted a request yet.")
+    expect officer.open_tab("/pairs").is_visible("Nobody has been paired yet.")
     pair_up(cy, ann)
     pair_up(bo, ed)
     tab = officer.open_tab("/pairs")
@@ -46,7 +46,7 @@ test "neither an old request nor an old screen affects what comes after a pairin
   })
 }
 
-fn download(officer: TestClient) -> List<Text> {
+pub fn download(officer: TestClient) -> List<Text> {
   officer.get("/pairs.csv").body.replace("\"", "").lines().map(line => Text(line))
 }
 
@@ -54,7 +54,7 @@ test "only an officer can download the pairs" {
   play(() => {
     Dorm { officer, ann, cy, .. } = open_dorm()
     pair_up(ann, cy)
-    expect download(officer)[1..] == ["ann,ann@example.com,cy,cy@example.com,66,"]
+    expect download(officer)[1..] == ["ann,ann@example.com,cy,cy@example.com,66,,Students"]
     expect ann.client.get("/pairs.csv").status() == 403
     expect anonymous().get("/pairs.csv").status() == 401
   })
@@ -74,12 +74,12 @@ test "the office and a roommate are told while a paired student is disabled" wit
     expect becomes_true(15s, () => anns.is_visible(gone) and office.is_visible("Disabled"))
     expect office.texts(css("td small")) == ["ann@example.com", "bo@example.com"]
     expect office.count(css("td .badge")) == 1 and office.count(css("td:nth-child(2) .badge")) == 1
-    expect download(officer)[0].ends_with(",Score,Disabled")
-    expect download(officer)[1..] == ["{row},bo@example.com"]
+    expect download(officer)[0].ends_with(",Score,Disabled,Made by")
+    expect download(officer)[1..] == ["{row},bo@example.com,Students"]
 
     officer.send(Server.people.set_disabled(bo.id, false))
     expect becomes_true(15s, () => not anns.is_visible(gone) and not office.is_visible("Disabled"))
-    expect download(officer)[1..] == ["{row},"]
+    expect download(officer)[1..] == ["{row},,Students"]
   })
 }
 
@@ -108,7 +108,7 @@ test "each view of a pair marks just those who are disabled, and it can still be
 
     for row, pair in [[0, 1], [2, 3]] {
       addresses = pair.filter(at => is_disabled[at]).map(at => "{names[at]}@example.com")
-      expect download(officer)[row + 1].cut_last(',').1 == addresses.join(" ")
+      expect download(officer)[row + 1].split(',').list()[5] == addresses.join(" ")
     }
 
     office.click("End the pairing of ann and bo")

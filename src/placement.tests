@@ -1,4 +1,5 @@
 import tasks
+import test_tabs { css }
 import server/scenarios { TestClient, anonymous, checkpoint, kill, start, wait }
 import ./answers { give_answer }
 import ./dorm { Dorm, Resident, open_dorm }
@@ -8,6 +9,7 @@ import ./main { play }
 import ./news { mailed_to }
 import ./people { invited }
 import ./pairing { pair_up, paired_at, roommate_of }
+import ./pairs { download }
 import ./requests { request_with, send_request }
 
 with scenarios
@@ -133,6 +135,40 @@ test "confirming pairs the draft's students, closes their requests and mails eac
     expect request_with(di, bo).value.status is :closed
       and ann.client.send(Server.requests.mine()).is_empty()
     expect drafted(officer) == " | di | " and lowest_score_of(di) == 0
+  })
+}
+
+test "the roommates' screens, the list of pairs and the download say who made each pairing"
+    with test_tabs {
+  play(() => {
+    Dorm { officer, ann, bo, cy, ed, .. } = agreed_dorm()
+    is_by_request = each(false, true)
+    if is_by_request {
+      officer.send(Server.keeping_apart.add(bo.id, ed.id))
+      pair_up(bo, ed)
+    }
+
+    _ = officer.send(confirming(officer))
+    kill()
+    start([])
+    for (student, is_placed) in [
+      (ann, true),
+      (cy, true),
+      (bo, not is_by_request),
+      (ed, not is_by_request),
+    ] {
+      tab = student.client.open_tab("/")
+      expect tab.has_text(css(".profile"), "The housing office placed you together") == is_placed
+      expect tab.has_text(css(".profile"), "the score of whichever of you was less satisfied")
+    }
+
+    made_by = if is_by_request { "Students" } else { "Office" }
+    expect download(officer)[1..] == [
+      "ann,ann@example.com,cy,cy@example.com,66,,Office",
+      "bo,bo@example.com,ed,ed@example.com,100,,{made_by}",
+    ]
+
+    expect officer.open_tab("/pairs").texts(css("td:nth-child(4)")) == ["Office", made_by]
   })
 }
 

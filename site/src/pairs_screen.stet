@@ -12,6 +12,7 @@ view PairsScreen() at "/pairs" in Shell {
     column("first.name", "Student", also_shows: ["first.email"]),
     column("second.name", "Roommate", also_shows: ["second.email"]),
     column("since", "Paired"),
+    column("made_by", "Made by", filter: true),
     column("score", "Score"),
     actions_column("End", width: 96),
   ]
@@ -20,15 +21,16 @@ view PairsScreen() at "/pairs" in Shell {
   <main class="flow">
     <Heading
       title="Pairs"
-      detail="Students who have agreed to share, with their score at the time."
+      detail="Students who chose each other or were placed, with their score at the time."
     >
       <a class="button" href="/pairs.csv" rel="external">"Download spreadsheet"</a>
     </Heading>
-    <DataTable table={@table} label="Pairs" empty="Nobody has accepted a request yet.">
+    <DataTable table={@table} label="Pairs" empty="Nobody has been paired yet.">
       view cell(pair, field) {
         match field {
           "first.name" => <OccupantCell occupant={pair.first}/>
           "second.name" => <OccupantCell occupant={pair.second}/>
+          "made_by" => "{pair.made_by.title}"
           "score" => <strong>"{pair.score}%"</strong>
           "actions" => <EndButton pair={pair}/>
           else => "{@table.cell_text(pair, field)}"

@@ -33,7 +33,11 @@ pub view YourRoommate(roommate: Roommate) {
           if @email is some(address) { <a href="mailto:{address}">{address}</a> }
         </div>
       </div>
-      <p class="muted">"You were paired on {locale.date_time(roommate.since)}, with this score."</p>
+      <p class="muted">
+        if roommate.is_placed { "The housing office placed you together" } else { "You were paired" }
+        " on {locale.date_time(roommate.since)}, with this score. "
+        "It's the score of whichever of you was less satisfied."
+      </p>
     </div>
     <ScoreRing score={roommate.score} is_large/>
   </div>
