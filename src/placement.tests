@@ -1,6 +1,6 @@
 import tasks
-import test_tabs { css }
-import server/scenarios { TestClient, anonymous, checkpoint, kill, start, wait }
+import test_tabs { BrowserTab, css }
+import server/scenarios { TestClient, anonymous, becomes_true, checkpoint, kill, start, wait }
 import ./answers { give_answer }
 import ./dorm { Dorm, Resident, open_dorm }
 import ./keeping_apart { end_first_pairing, kept_apart, undoing_the_first }
@@ -310,5 +310,88 @@ test "a crash never leaves half a draft confirmed, and confirming again finishes
     expect [ann, bo, cy, ed].map(roommate_of).join(",") is ",,," | "cy,ed,ann,bo"
     expect same_key.send(call) == Outcome { made: 2, skipped: [] }
     expect [ann, bo, cy, ed].map(roommate_of) == ["cy", "ed", "ann", "bo"]
+  })
+}
+
+// ## Through the page
+
+fn open_draft(officer: TestClient) -> BrowserTab {
+  tab = officer.open_tab("/")
+  tab.click("Placement")
+  tab.click("Make a draft")
+  tab
+}
+
+fn shown_pairs(tab: BrowserTab) -> Text { tab.texts(css(".drafted :is(.name, strong)")).join(" ") }
+
+test "the screen shows a draft's pairs in order, and then everyone else on the list"
+    with test_tabs {
+  play(() => {
+    Dorm { officer, bo, cy, .. } = agreed_dorm()
+    cy.client.send(Server.listing.take_back_agreement())
+    agree_at(bo, 41)
+    tab = open_draft(officer)
+    expect shown_pairs(tab) == "bo ed 100%"
+    expect tab.texts(css(".drafted td small")) == ["bo@example.com", "ed@example.com"]
+    expect tab.texts(css(".left-out td")) == ["ann", "ann@example.com", "di", "di@example.com"]
+    expect tab.texts(css(".not-agreed td")) == ["cy", "cy@example.com"]
+
+    agree_at(bo, 40)
+    tab.click("Make a draft")
+    expect shown_pairs(tab) == "ann bo 40% di ed 71%" and tab.is_visible("Agreed but left out (0)")
+  })
+}
+
+test "a draft with no pairs has nothing to confirm" with test_tabs {
+  play(() => {
+    tab = open_draft(open_dorm().officer)
+    expect tab.is_visible("No two students can be placed together.")
+    expect tab.is_visible("Not agreed (5)") and not tab.is_visible("Confirm the draft")
+  })
+}
+
+test "keeping a pair apart redraws the draft, and so does undoing that" with test_tabs {
+  play(() => {
+    tab = open_draft(agreed_dorm().officer)
+    tab.set_network(:late_request(2s))
+    tab.click("Keep apart bo and ed")
+    expect tab.is_disabled("Confirm the draft")
+    tab.set_network(:ok)
+    expect becomes_true(15s, () => shown_pairs(tab) == "ed di 71% ann cy 66%")
+    expect tab.texts(css(".left-out td:first-child")) == ["bo"]
+
+    tab.click("Undo keeping bo and ed apart")
+    expect shown_pairs(tab) == "ann cy 66% bo ed 100%"
+  })
+}
+
+test "the officer is told how many pairs were made, even if the reply is lost" with test_tabs {
+  play(() => {
+    Dorm { officer, ann, bo, .. } = agreed_dorm()
+    tab = open_draft(officer)
+    tab.click("Confirm the draft")
+    tab.click("Cancel")
+    expect roommate_of(ann) == ""
+    tab.click("Confirm the draft")
+    tab.set_network(each(:ok, :lost_reply(1)))
+    tab.click("Place them")
+    expect becomes_true(45s, () => tab.texts(css("main .alert")) == ["2 pairs were made."])
+    expect [ann, bo].map(roommate_of) == ["cy", "ed"] and not tab.is_visible("Confirm the draft")
+  })
+}
+
+test "the draft on the screen is the one that's confirmed, and its skipped pairs are named"
+    with test_tabs {
+  play(() => {
+    Dorm { officer, ann, bo, ed, music, .. } = agreed_dorm()
+    tab = open_draft(officer)
+    give_answer(ed.client, music, 1, [0], :a_little)
+    wait(1m)
+    expect shown_pairs(tab) == "ann cy 66% bo ed 100%"
+    tab.click("Confirm the draft")
+    tab.click("Place them")
+    expect tab.texts(css("main .alert :is(p, li)"))
+      == ["1 pair was made. These were skipped:", "bo (bo@example.com) and ed (ed@example.com)"]
+    expect [ann, bo].map(roommate_of) == ["cy", ""]
   })
 }

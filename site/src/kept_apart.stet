@@ -4,7 +4,7 @@ import extra/data_table { DataTable, actions_column, column }
 import ../../src/keeping_apart { KeptApart }
 import ./parts { OccupantCell, RowButton }
 
-pub view KeptApartTable(rows: List<KeptApart>) {
+pub view KeptApartTable(rows: List<KeptApart>, on.undo) {
   live columns = [
     column("first.name", "Student", also_shows: ["first.email"]),
     column("second.name", "Kept apart from", also_shows: ["second.email"]),
@@ -28,7 +28,7 @@ pub view KeptApartTable(rows: List<KeptApart>) {
         match field {
           "first.name" => <OccupantCell occupant={row.first}/>
           "second.name" => <OccupantCell occupant={row.second}/>
-          "actions" => <UndoButton row={row}/>
+          "actions" => <UndoButton row={row} on.undo={await on.undo()}/>
           else => "{@table.cell_text(row, field)}"
         }
       }
@@ -36,12 +36,15 @@ pub view KeptApartTable(rows: List<KeptApart>) {
   </section>
 }
 
-view UndoButton(row: KeptApart) {
+view UndoButton(row: KeptApart, on.undo) {
   live decision = calls.deciding_on(row.separation)
 
   <RowButton
     verb="Undo"
     subject="keeping {row.first.name} and {row.second.name} apart"
-    on.click={await Server.keeping_apart.undo(@decision.seen)}
+    on.click={
+      await Server.keeping_apart.undo(@decision.seen)
+      await on.undo()
+    }
   />
 }
