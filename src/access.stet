@@ -85,8 +85,8 @@ pub fn own_requests(db: State, me: Student) -> List<((Text, Text), SavedRequest)
   db.requests.all_with_key(it => it.student, me.id).to_list()
 }
 
-// Drafts aside, this is all that an officer learns from the answers: how many each student has given, and who on
-// the list has no match.
+// Drafts aside, this is all that an officer learns from the answers: how many each student has
+// given, and who on the list has no match.
 pub data Overview { answered: Map<Text, Int> = Map(), unmatched: Set<Text> = Set() }
 
 pub fn overview(db: State, _: Staff) -> Overview {
@@ -119,7 +119,8 @@ pub fn partner_grid(db: State, _: Staff, ids: [Text]) -> Grid {
   claim every one in 0..ids.size {
     every other in 0..ids.size {
       if result.score(one, other) is some(score) {
-        db.are_possible_partners(ids[one], ids[other]) and score == db.pair_score(ids[one], ids[other])
+        db.are_possible_partners(ids[one], ids[other])
+          and score == db.pair_score(ids[one], ids[other])
       } else {
         not db.are_possible_partners(ids[one], ids[other])
       }
@@ -127,11 +128,11 @@ pub fn partner_grid(db: State, _: Staff, ids: [Text]) -> Grid {
   }
 
   asked = db.asked_ids()
-  answers = ids.map(id => db.answers_of(id))
+  sheets = ids.map(id => scoring.sheet(asked, db.answers_of(id)))
   lowest = ids.map(id => db.listed.get(id)?.lowest_score)
   Grid(ids.size, (one, other) => {
     if ids[one] == ids[other] { return none }
-    score = (try scoring.fit(asked, answers[one], answers[other])).score()
+    score = (try scoring.quick_fit(asked, sheets[one], sheets[other])).score()
     if score < max(try lowest[one], try lowest[other]) { return none }
     if db.are_barred(ids[one], ids[other]) { none } else { u8(score) }
   })

@@ -128,8 +128,15 @@ fn own_listing(db: State, me: access.Student) -> Listing {
 
 fn standing(db: State, me: access.Student) -> Standing {
   if db.listed.get(me.id) is some(listing) { return :listed(listing.intro) }
-  state.Pairing { roommate: id, score, since, made_by } = db.pairings.get(me.id) else return :off_the_list
-  :paired(Roommate { id, name: account.name_of(db, id), score, since, is_placed: made_by is :office })
+  state.Pairing { roommate: id, score, since, made_by } =
+    db.pairings.get(me.id) else return :off_the_list
+  :paired(Roommate {
+    id,
+    name: account.name_of(db, id),
+    score,
+    since,
+    is_placed: made_by is :office,
+  })
 }
 
 fn unanswered(db: State, me: access.Student) -> List<Text> {

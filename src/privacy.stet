@@ -81,8 +81,11 @@ pub fn tells_a_student_nothing(
   match write {
     :save_answer(seen, change) =>
       end_alike(edit one, edit other, db => answers.save(user, edit db, seen, change))
-    :join(intro, lowest) =>
-      end_alike(edit one, edit other, db => listing.join(user, edit db, edit tx, intro, lowest_score: lowest))
+    :join(intro, lowest) => end_alike(
+      edit one,
+      edit other,
+      db => listing.join(user, edit db, edit tx, intro, lowest_score: lowest),
+    )
     :set_intro(change) =>
       end_alike(edit one, edit other, db => listing.set_intro(user, edit db, change))
     :agree(change) => end_alike(edit one, edit other, db => listing.agree(user, edit db, change))
@@ -122,8 +125,11 @@ pub fn tells_an_officer_nothing(
       end_alike(edit one, edit other, db => questions.set_retired(staff, edit db, id, is_retired))
     :end_pairing(seen) =>
       end_alike(edit one, edit other, db => pairs.end(staff, edit db, edit tx, seen))
-    :keep_apart(first, second) =>
-      end_alike(edit one, edit other, db => keeping_apart.add(staff, edit db, edit tx, first, second))
+    :keep_apart(first, second) => end_alike(
+      edit one,
+      edit other,
+      db => keeping_apart.add(staff, edit db, edit tx, first, second),
+    )
     :undo_keeping_apart(seen) =>
       end_alike(edit one, edit other, db => keeping_apart.undo(staff, edit db, seen))
   }

@@ -94,3 +94,51 @@ fn satisfaction(asked: [Text], judge: Answers, other: Answers) -> Percent {
 
   if possible == 0 { 0 } else { earned * 100 / possible }
 }
+
+// A student's answers, lined up with the questions. A draft scores millions of pairs, and looking
+// each answer up by its id would be most of that work.
+pub data Sheet { answers: Answers, in_order: List<SavedAnswer?> }
+
+pub fn sheet(asked: [Text], answers: Answers) -> Sheet {
+  claim identical(result.answers, answers) and result.is_lined_up(asked)
+
+  Sheet { answers, in_order: asked.map(id => answers.get(id)) }
+}
+
+pub spec fn Sheet.is_lined_up(self, asked: [Text]) -> Bool {
+  @in_order.size == asked.size and every at, id in asked { @in_order[at] == @answers.get(id) }
+}
+
+pub fn quick_fit(asked: [Text], mine: Sheet, theirs: Sheet) -> Fit? {
+  proved require mine.is_lined_up(asked) and theirs.is_lined_up(asked)
+  claim result == fit(asked, mine.answers, theirs.answers)
+
+  Fit {
+    mine: try quick_satisfaction(asked, mine, theirs),
+    theirs: try quick_satisfaction(asked, theirs, mine),
+  }
+}
+
+// Returns none if the other student fails a deal breaker of the judge's.
+fn quick_satisfaction(asked: [Text], judge: Sheet, other: Sheet) -> Percent? {
+  proved require judge.is_lined_up(asked) and other.is_lined_up(asked)
+  claim (result is not none) == passes_deal_breakers(asked, judge.answers, other.answers)
+  claim if result is some(share) { share == share_earned(asked, judge.answers, other.answers) }
+
+  var earned = 0, possible = 0
+  for at in 0..asked.size {
+    invariant passes_deal_breakers(asked[..at], judge.answers, other.answers)
+    invariant possible == asked[..at].sum(id => points_possible(id, judge.answers))
+    invariant earned == asked[..at].sum(id => points_earned(id, judge.answers, other.answers))
+
+    wish = judge.in_order[at] else continue
+    possible += wish.importance.points
+    if other.in_order[at] is some(given) and wish.could_live_with.has(given.own) {
+      earned += wish.importance.points
+    } else if wish.importance is :deal_breaker {
+      return none
+    }
+  }
+
+  if possible == 0 { 0 } else { earned * 100 / possible }
+}

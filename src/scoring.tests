@@ -71,6 +71,7 @@ fn by_voting(judge: [Drawn?], other: [Drawn?]) -> Int? {
 
 test "the fit agrees with a model that counts votes" (ann: [Drawn?; 3], bo: [Drawn?; 3]) {
   found = fit(asked, from_drawn(ann), from_drawn(bo))
+  expect quick_fit(asked, sheet(asked, from_drawn(ann)), sheet(asked, from_drawn(bo))) == found
   match (by_voting(ann, bo), by_voting(bo, ann)) {
     (some(mine), some(theirs)) => expect found == Fit { mine, theirs }
     else => expect found is none

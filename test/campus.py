@@ -162,6 +162,13 @@ def check_pairings(students, accepted):
         check_list(student, left)
 
 
+def proposals(draft):
+    return [
+        dict(first_id=pair["first"]["id"], second_id=pair["second"]["id"], score=pair["score"])
+        for pair in draft["pairs"]
+    ]
+
+
 def play(_officer):
     students = [sign_up(number) for number in range(STUDENTS)]
     with ThreadPoolExecutor(8) as pool:

@@ -10,7 +10,8 @@ const warning = "The office may pair you without asking you again, but never acr
 
 const score_label = "Lowest score you'd take (0 to 100)"
 
-// The part of the form for joining the list. While it's switched off, that form has no lowest score.
+// The part of the form for joining the list. While it's switched off, that form has no lowest
+// score.
 pub view AgreementFields() {
   var is_agreeing = false
 
@@ -20,7 +21,13 @@ pub view AgreementFields() {
   </label>
   <p class="muted">{warning}</p>
   if @is_agreeing {
-    <Field label={score_label} name="lowest_score" inputmode="numeric" value="{suggested_score}" required/>
+    <Field
+      label={score_label}
+      name="lowest_score"
+      inputmode="numeric"
+      value="{suggested_score}"
+      required
+    />
   }
 }
 
@@ -30,7 +37,9 @@ pub view Agreement(lowest_score: LowestScore?) {
 
   <div class="card row agreement">
     if lowest_score is some(score) {
-      <p>"The housing office may place you with a match of {score}% or more, without asking you again."</p>
+      <p>
+        "The housing office may place you with a match of {score}% or more, without asking you again."
+      </p>
       <button on.click={@is_editing = true}>"Change lowest score"</button>
       <button on.click={await Server.listing.take_back_agreement()}>"Take back agreement"</button>
     } else {

@@ -65,7 +65,10 @@ view PlacementScreen() at "/placement" in Shell {
         <p>"A draft changes nothing until you confirm it."</p>
       </div>
     }
-    <KeptApartTable rows={@kept_apart} on.undo={if @draft is not none or redraw.running { redraw() }}/>
+    <KeptApartTable
+      rows={@kept_apart}
+      on.undo={if @draft is not none or redraw.running { redraw() }}
+    />
   </main>
 }
 

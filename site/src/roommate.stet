@@ -34,7 +34,11 @@ pub view YourRoommate(roommate: Roommate) {
         </div>
       </div>
       <p class="muted">
-        if roommate.is_placed { "The housing office placed you together" } else { "You were paired" }
+        if roommate.is_placed {
+          "The housing office placed you together"
+        } else {
+          "You were paired"
+        }
         " on {locale.date_time(roommate.since)}, with this score. "
         "It's the score of whichever of you was less satisfied."
       </p>
