@@ -4,8 +4,8 @@ import calls
 import server/backend { Staff, Tx, User }
 import ./drafting { Grid }
 import ./roles { Role }
-import ./scoring { Answers, Fit }
-import ./state { SavedRequest, State }
+import ./scoring { Answers, Fit, Sheet }
+import ./state { LowestScore, SavedRequest, State }
 
 pub fn is_officer(user: User) -> Bool { user.role >= Role.officer.rank() }
 
@@ -117,23 +117,54 @@ pub fn placement_score(db: State, _: Staff, one: Text, other: Text) -> Int? {
 pub fn partner_grid(db: State, _: Staff, ids: [Text]) -> Grid {
   claim result.rows.size == ids.size
   claim every one in 0..ids.size {
-    every other in 0..ids.size {
-      if result.score(one, other) is some(score) {
-        db.are_possible_partners(ids[one], ids[other])
-          and score == db.pair_score(ids[one], ids[other])
-      } else {
-        not db.are_possible_partners(ids[one], ids[other])
-      }
-    }
+    every other in 0..ids.size { is_cell(db, ids[one], ids[other], result.score(one, other)) }
   }
 
   asked = db.asked_ids()
-  sheets = ids.map(id => scoring.sheet(asked, db.answers_of(id)))
-  lowest = ids.map(id => db.listed.get(id)?.lowest_score)
-  Grid(ids.size, (one, other) => {
-    if ids[one] == ids[other] { return none }
-    score = (try scoring.quick_fit(asked, sheets[one], sheets[other])).score()
-    if score < max(try lowest[one], try lowest[other]) { return none }
-    if db.are_barred(ids[one], ids[other]) { none } else { u8(score) }
+  entrants = ids.map(id => Entrant {
+    id,
+    sheet: scoring.sheet(asked, db.answers_of(id)),
+    lowest_score: db.listed.get(id)?.lowest_score,
   })
+
+  prove every at in 0..ids.size { entrants[at].id == ids[at] and is_entrant(db, entrants[at]) }
+  rows = List.filled_by(ids.size, one => {
+    List.filled_by(one, other => cell(db, asked, entrants[one], entrants[other]))
+  })
+
+  prove every one in 0..ids.size {
+    every other in 0..one {
+      is_cell(db, ids[one], ids[other], rows[one][other])
+        and is_cell(db, ids[other], ids[one], rows[one][other])
+    }
+  }
+
+  Grid(rows)
+}
+
+// What's read once for each student, and not again for each pair.
+data Entrant { id: Text, sheet: Sheet, lowest_score: LowestScore? }
+
+spec fn is_entrant(db: State, entrant: Entrant) -> Bool {
+  identical(entrant.sheet.answers, db.answers_of(entrant.id))
+    and entrant.sheet.is_lined_up(db.asked_ids())
+    and entrant.lowest_score == db.listed.row(entrant.id)?.lowest_score
+}
+
+fn cell(db: State, asked: [Text], one: Entrant, other: Entrant) -> u8? {
+  proved require identical(asked, db.asked_ids()) and is_entrant(db, one) and is_entrant(db, other)
+  claim is_cell(db, one.id, other.id, result) and is_cell(db, other.id, one.id, result)
+
+  if one.id == other.id { return none }
+  score = (try scoring.quick_fit(asked, one.sheet, other.sheet)).score()
+  if score < max(try one.lowest_score, try other.lowest_score) { return none }
+  if db.are_barred(one.id, other.id) { none } else { u8(score) }
+}
+
+pub spec fn is_cell(db: State, one: Text, other: Text, found: u8?) -> Bool {
+  if found is some(score) {
+    db.are_possible_partners(one, other) and score == db.pair_score(one, other)
+  } else {
+    not db.are_possible_partners(one, other)
+  }
 }

@@ -4,16 +4,10 @@
 pub type Grid { pub readonly rows: List<List<u8?>> }
   claim every student, row in @rows { row.size == student }
 
-// `score` is asked about each two students once, with the later one first.
-pub fn Grid.new(size: Size, score: fn(Int, Int) -> u8?) -> Grid {
-  claim result.rows.size == size
-  claim every later in 0..size {
-    every earlier in 0..later { result.score(later, earlier) == score(later, earlier) }
-  }
+pub fn Grid.new(take rows: List<List<u8?>>) -> Grid {
+  proved require every student, row in rows { row.size == student }
 
-  Grid {
-    rows: List.filled_by(size, later => List.filled_by(later, earlier => score(later, earlier))),
-  }
+  Grid { rows }
 }
 
 // Returns none unless the two are possible partners.

@@ -37,7 +37,12 @@ fn slow_draft(size: Size, links: [Link]) -> List<(Int, Int, Int)> {
 }
 
 fn drafted(size: Size, links: [Link]) -> List<(Int, Int, Int)> {
-  grid = Grid(size, (one, other) => score_in(links, one, other).map(it => u8(it)))
+  grid = Grid(
+    List.filled_by(
+      size,
+      one => List.filled_by(one, other => score_in(links, one, other).map(it => u8(it))),
+    )
+  )
   draft(grid).map(pick => (pick.first, pick.second, Int(pick.score)))
 }
 
@@ -60,6 +65,6 @@ test "the hardest to place goes first, even if that splits the best pair" {
 }
 
 test "when everyone is alike, accounts are paired in order, and an odd one is left" {
-  grid = Grid(5, (_, _) => some(100))
+  grid = Grid(List.filled_by(5, student => List.filled(student, some(u8(100)))))
   expect draft(grid).map(pick => "{pick.first} {pick.second}") == ["0 1", "2 3"]
 }

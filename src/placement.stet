@@ -1,4 +1,6 @@
-// The housing office's placing of students who have agreed to that.
+// The housing office's placing of students who have agreed to that. This file makes the draft.
+part confirming
+
 import calls
 import fields
 import server/backend { Staff, Tx }
@@ -59,6 +61,22 @@ fn draft_of(db: State, officer: Staff, emails: Map<Text, Text>) -> Draft {
     score: pick.score,
   })
 
+  prove every at in 0..agreed.size {
+    if drafting.is_picked(picks, at) { pairs.any(pair => pair.has(agreed[at])) }
+  }
+
+  prove every one in agreed {
+    every other in agreed {
+      if db.are_possible_partners(one, other) {
+        pairs.any(pair => pair.has(one)) or pairs.any(pair => pair.has(other))
+      }
+    }
+  }
+
+  prove every id: Text {
+    if db.has_agreed(id) { agreed.has(id) }
+  }
+
   Draft {
     left_out: agreed
       .filter(id => not pairs.any(pair => pair.has(id)))
@@ -72,40 +90,4 @@ fn DraftPair.has(self, id: Str) -> Bool { @first.id == id or @second.id == id }
 
 fn student(db: State, emails: Map<Text, Text>, id: Str) -> Student {
   Student { id, name: account.name_of(db, id), email: emails.get(id) else "" }
-}
-
-// A pair from the draft on an officer's screen, with the score that was shown.
-pub data Proposal { first_id: Text, second_id: Text, score: Int }
-
-pub data Outcome { made: Int, skipped: List<Proposal> }
-
-// Changes take effect one at a time, so what's tested here is still true when it's saved.
-export mutation confirm(
-  officer: Staff,
-  edit db: State,
-  edit tx: Tx,
-  proposals: List<Proposal>,
-) -> Outcome {
-  ids = proposals.flat_map(it => [it.first_id, it.second_id])
-  if Set.of(ids).size != ids.size { fail calls.invalid("A draft can't have a student twice.") }
-
-  scores = proposals.map(it => access.placement_score(db, officer, it.first_id, it.second_id))
-  var skipped = List<Proposal>()
-  for at, proposal in proposals {
-    if scores[at] is some(score) and score >= proposal.score {
-      place(edit db, edit tx, proposal.first_id, proposal.second_id, score)
-      place(edit db, edit tx, proposal.second_id, proposal.first_id, score)
-    } else {
-      skipped.push(proposal)
-    }
-  }
-
-  Outcome { made: proposals.size - skipped.size, skipped }
-}
-
-fn place(edit db: State, edit tx: Tx, id: Text, roommate: Text, score: Int) {
-  if db.pairings.has(id) { panic("nobody on the list has a roommate") }
-  db.pairings.put(id, Pairing { roommate, score, since: tx.now, made_by: :office })
-  db.take_off_list(id)
-  news.tell(edit tx, id, :placed)
 }

@@ -11,6 +11,7 @@ import ./listing { Intro, LowestScore }
 import ./matches { Match }
 import ./pairing
 import ./pairs { Pair }
+import ./placement { Proposal }
 import ./questions
 import ./requests { Note, Request }
 import ./scoring { Answers }
@@ -40,26 +41,40 @@ pub type OfficeWrite =
   | keep_apart(Text, Text)
   | undo_keeping_apart(Seen<Separation>)
 
-// Two states can look the same to a student however other people's answers and requests differ, as
-// long as that moves no score of the student's own.
+// Two states can look the same to a student however other people's answers, requests and
+// agreements differ, and whoever is kept apart, as long as that moves no score of the student's
+// own.
 spec fn look_the_same(one: State, other: State, viewer: Text) -> Bool {
-  differ_only_in_secrets(one, other)
+  identical(other, State {
+    ..one,
+    answers: other.answers,
+    requests: other.requests,
+    listed: other.listed,
+    kept_apart: other.kept_apart,
+  })
     and identical(one.answers.row(viewer), other.answers.row(viewer))
+    and one.listed.row(viewer) == other.listed.row(viewer)
     and every id: Text {
       one.fit_between(viewer, id) == other.fit_between(viewer, id)
+        and one.listed.row(id)?.intro == other.listed.row(id)?.intro
         and one.requests.row((viewer, id)) == other.requests.row((viewer, id))
         and one.requests.row((id, viewer)) == other.requests.row((id, viewer))
     }
 }
 
-// To an officer, all that shows is which questions have an answer.
+// Drafts aside, all that shows to an officer is which questions have an answer, and who has agreed.
 spec fn look_the_same_to_the_office(one: State, other: State) -> Bool {
-  differ_only_in_secrets(one, other)
-    and every id: Text { one.is_answered(id) == other.is_answered(id) }
-}
-
-spec fn differ_only_in_secrets(one: State, other: State) -> Bool {
-  identical(other, State { ..one, answers: other.answers, requests: other.requests })
+  identical(other, State {
+    ..one,
+    answers: other.answers,
+    requests: other.requests,
+    listed: other.listed,
+  })
+    and every id: Text {
+      one.is_answered(id) == other.is_answered(id)
+        and one.listed.has(id) == other.listed.has(id)
+        and one.has_agreed(id) == other.has_agreed(id)
+    }
 }
 
 pub fn tells_a_student_nothing(
@@ -133,6 +148,24 @@ pub fn tells_an_officer_nothing(
     :undo_keeping_apart(seen) =>
       end_alike(edit one, edit other, db => keeping_apart.undo(staff, edit db, seen))
   }
+}
+
+// Confirming shows which pairs are possible partners and at what score, but never why two aren't.
+pub fn tells_no_reason_for_skipping(
+  edit one: State,
+  edit other: State,
+  edit tx: Tx,
+  staff: Staff,
+  proposals: List<Proposal>,
+) -> ProofOnly<Bool> fails nothing {
+  proved require every it in proposals {
+    one.placement_score(it.first_id, it.second_id)
+      == other.placement_score(it.first_id, it.second_id)
+  }
+
+  claim result
+
+  end_alike(edit one, edit other, db => placement.confirm(staff, edit db, edit tx, proposals))
 }
 
 fn end_alike<T, E>(

@@ -144,6 +144,15 @@ pub State is saved_state.Stored {
       checks.keeps_rule("nobody on the list has a roommate", keeps_paired_off_list(before, after))
     proved require kept_apart
 
+    // At a start every pairing is new, and its proof needs this step.
+    proved require if checks.have_passed() {
+      every id: Text {
+        if after.pairings.row(id) is some(pairing) and before.pairings.row(id) is none {
+          pairing.roommate != id and after.pairings.row(pairing.roommate)?.roommate == id
+        }
+      }
+    }
+
     proved require if before.has_valid_pairings() and checks.have_passed() {
       after.has_valid_pairings()
     }
@@ -154,20 +163,20 @@ pub State is saved_state.Stored {
     )
     proved require kept_waiting
 
+    // At a start every request is new, and its proof needs this step.
+    proved require if checks.have_passed() {
+      every key: (Text, Text) {
+        if after.requests.row(key) is some(request) and before.requests.row(key) is none {
+          request.status is not :pending or (after.listed.has(key.0) and after.listed.has(key.1))
+        }
+      }
+    }
+
     kept_closing = checks.keeps_rule(
       "coming off the list closes your requests",
       closes_on_leaving(before, after),
     )
     proved require kept_closing
-
-    // At a start every request is new, and its proof needs this step.
-    proved require if checks.have_passed() {
-      every key: (Text, Text) {
-        if after.requests.row(key)?.status == :pending and before.requests.row(key) is none {
-          after.listed.has(key.0) and after.listed.has(key.1)
-        }
-      }
-    }
 
     proved require if before.has_valid_requests() and checks.have_passed() {
       after.has_valid_requests()

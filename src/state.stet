@@ -286,6 +286,44 @@ pub fn State.take_off_list(edit self, student_id: Str) {
   }
 }
 
+// Gives each of these students their pairing, and takes them off the list.
+pub fn State.place(edit self, placed: Map<Text, Pairing>) {
+  claim identical(self, State {
+    ..old self,
+    pairings: @pairings,
+    listed: @listed,
+    requests: @requests,
+  })
+
+  claim is_placing(old self, self, placed, placed.keys())
+
+  ids = placed.keys()
+  for done, id in ids {
+    invariant is_placing(old self, self, placed, ids[..done])
+
+    if @pairings.has(id) { panic("nobody on the list has a roommate") }
+    @pairings.put(id, placed.get(id) else panic("that's one of its keys"))
+    @take_off_list(id)
+  }
+}
+
+spec fn is_placing(before: State, after: State, placed: Map<Text, Pairing>, ids: [Text]) -> Bool {
+  (every id: Text {
+    if ids.has(id) {
+      before.pairings.row(id) is none
+        and after.pairings.row(id) == placed.get(id)
+        and after.listed.row(id) is none
+    } else {
+      after.pairings.row(id) == before.pairings.row(id)
+        and after.listed.row(id) == before.listed.row(id)
+    }
+  })
+    and every key: (Text, Text) {
+      after.requests.row(key)
+        == closed_if(ids.has(key.0) or ids.has(key.1), before.requests.row(key))
+    }
+}
+
 spec fn closed_if(is_theirs: Bool, row: SavedRequest?) -> SavedRequest? {
   request = try row
   if is_theirs and request.status is :pending {
