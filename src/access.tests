@@ -7,10 +7,12 @@ import ./account { joined, signed_in }
 import ./answers { answering, ask_bedtime }
 import ./dorm { Resident, move_in }
 import ./keeping_apart
+import ./listing { agree_at, agreeing, lowest_score_of }
 import ./main { play }
 import ./outsiders { collect_refusals, decline_and_withdraw, go_through_a_season, write_a_question }
 import ./pairing { pair_up }
 import ./people { invited }
+import ./placement { confirming }
 import ./questions { ask }
 import ./requests { request_with, send_request }
 
@@ -121,6 +123,48 @@ test "nobody else can tell whom you've asked" with scenarios {
   })
 }
 
+// Everyone matches at 100%, so both of Ann's numbers give the same drafts.
+test "nobody else is shown your lowest score" with scenarios {
+  set_time_limit(5m)
+  is_placed = each(false, true)
+  two_worlds.run(play, worlds => {
+    (officer, bedtime) = (signed_in("admin"), ask_bedtime())
+    (ann, bo, cy) =
+      (early_bird("ann", bedtime), early_bird("bo", bedtime), early_bird("cy", bedtime))
+    _ = worlds.secretly_either(
+      owner: ann.client,
+      outsiders: [bo.client, officer],
+      () => ann.client.post_call(agreeing(ann, 31)),
+      () => ann.client.post_call(agreeing(ann, 87)),
+    )
+
+    expect lowest_score_of(ann) is some(31 | 87)
+    write_a_question(officer)
+    go_through_a_season(bo, cy, officer)
+    agree_at(bo, 0)
+    if is_placed { expect officer.send(confirming(officer)).made == 1 }
+    for outsider in [bo.client, officer] { collect_refusals(outsider, bedtime, [ann.id]) }
+  })
+}
+
+test "students can't tell that they're kept apart" with scenarios {
+  set_time_limit(5m)
+  two_worlds.run(play, worlds => {
+    (officer, bedtime) = (signed_in("admin"), ask_bedtime())
+    (ann, bo, cy) =
+      (early_bird("ann", bedtime), early_bird("bo", bedtime), early_bird("cy", bedtime))
+    _ = worlds.secretly(
+      owner: officer,
+      outsiders: [ann.client],
+      () => officer.post_call(Server.keeping_apart.add(ann.id, cy.id)),
+    )
+
+    collect_refusals(ann.client, bedtime, [cy.id])
+    decline_and_withdraw(ann, cy)
+    go_through_a_season(ann, bo, officer)
+  })
+}
+
 fn early_bird(name: Str, bedtime: Question) -> Resident {
   move_in(name, [bedtime], [(0, [0], :deal_breaker)])
 }
@@ -172,5 +216,7 @@ fn circle_of_matches(name: Str, admin: TestClient) -> List<TestClient> {
   first.client.send(Server.requests.confirm(request_with(first, second)))
   send_request(third, first)
   admin.send(Server.keeping_apart.add(first.id, second.id))
+  agree_at(first, 70)
+  _ = admin.send(confirming(admin))
   circle.map(student => student.client)
 }

@@ -11,6 +11,7 @@ import ./listing
 import ./matches { Match, Scores }
 import ./pairing
 import ./pairs { Occupant, Pair }
+import ./placement { proposal }
 import ./questions { ask }
 import ./requests { Request, match_with, send_request }
 
@@ -51,6 +52,7 @@ pub fn collect_refusals(outsider: TestClient, question: Question, ids: [Text]) {
     refuse(outsider, Server.requests.withdraw(request))
     refuse(outsider, Server.requests.decline(request))
     refuse(outsider, Server.pairing.accept(request))
+    refuse(outsider, Server.placement.confirm([proposal(id, id)]))
     refuse(outsider, Server.keeping_apart.add(id, id))
     separation = Separation { first_id: id, second_id: ids[0], since: then }
     refuse(outsider, Server.keeping_apart.undo(Seen.of(separation)))
@@ -101,6 +103,7 @@ pub fn go_through_a_season(outsider: Resident, other: Resident, officer: TestCli
   other.client.send(rejoining)
   officer.send(undoing_the_first(officer))
   officer.send(Server.keeping_apart.add(outsider.id, other.id))
+  _ = officer.send(Server.placement.confirm([proposal(outsider.id, other.id)]))
 }
 
 pub fn decline_and_withdraw(outsider: Resident, other: Resident) {
