@@ -12,7 +12,7 @@ from pathlib import Path
 
 PROJECT = Path(__file__).resolve().parent.parent
 sys.path.append(str(PROJECT / "test"))
-from campus import LOG, proposals, serve, sign_up
+from campus import LOG, proposals, serve, shown_pairs, sign_up
 
 STUDENTS = 2000
 QUESTIONS = int(sys.argv[1]) if len(sys.argv) > 1 else 40
@@ -59,8 +59,8 @@ def play(officer):
 
     draft, seconds, longest = while_a_student_waits(bystander, officer, "placement/draft")
     assert seconds < 15 and longest < 0.25
-    shown = [(it["first"]["name"], it["second"]["name"], it["score"]) for it in draft["pairs"]]
-    assert shown == [(one.name, other.name, 100) for one, other in zip(students[::2], students[1::2])]
+    in_order = zip(students[::2], students[1::2])
+    assert shown_pairs(draft) == [(one.name, other.name, 100) for one, other in in_order]
 
     outcome, _, _ = while_a_student_waits(
         bystander, officer, "placement/confirm", proposals=proposals(draft)

@@ -1,6 +1,7 @@
 #!/usr/bin/env python3
-"""Takes 300 students through the built server, and has dozens of them accept at once."""
+"""Takes 300 students through the built server, has dozens accept at once, and places the rest."""
 import http.client
+import itertools
 import json
 import os
 import random
@@ -160,6 +161,60 @@ def check_pairings(students, accepted):
     left = [student for student in students if student.name not in roommates]
     for student in left:
         check_list(student, left)
+    return left
+
+
+def slow_draft(students):
+    """Counts everyone's possible partners again for each pair. `students` are in account order."""
+    scores = {student: {} for student in students}
+    for one, other in itertools.permutations(students, 2):
+        sides = satisfaction(one, other), satisfaction(other, one)
+        if None not in sides and min(sides) >= max(one.lowest, other.lowest):
+            scores[one][other] = min(sides)
+    pairs = []
+    while hardest := min(filter(scores.get, scores), key=lambda it: len(scores[it]), default=None):
+        partner = max(scores[hardest], key=scores[hardest].get)
+        pairs.append((hardest, partner, scores[hardest][partner]))
+        del scores[hardest], scores[partner]
+        for partners in scores.values():
+            partners.pop(hardest, None)
+            partners.pop(partner, None)
+    return pairs
+
+
+def take_back(student):
+    try:
+        student.call("listing/take_back_agreement")
+        return True
+    except Refused as refusal:
+        assert "no longer on the list" in str(refusal), refusal
+        return False
+
+
+def check_placement(officer, left):
+    """One of each pair takes their agreement back while the draft is confirmed twice."""
+    for student in left:
+        student.lowest = random.Random(student.name).choice([0, 50, 70])
+        student.call("listing/agree", change={"was": None, "now": student.lowest})
+    draft, expected = officer.call("placement/draft"), slow_draft(left)
+    assert len(expected) > 1
+    assert shown_pairs(draft) == [(one.name, other.name, score) for one, other, score in expected]
+
+    with ThreadPoolExecutor(8) as pool:
+        taken_back, outcomes = [], []
+        for at, (one, _, _) in enumerate(expected):
+            if at == len(expected) // 2:
+                confirm = lambda: officer.call("placement/confirm", proposals=proposals(draft))
+                outcomes = [pool.submit(confirm), pool.submit(confirm)]
+            taken_back.append(pool.submit(take_back, one))
+    assert sum(it.result()["made"] for it in outcomes) == sum(not it.result() for it in taken_back)
+    for (one, other, _), is_saved in zip(expected, taken_back):
+        roommate = one.call("listing/progress")["standing"].get("paired", {}).get("name")
+        assert roommate == (None if is_saved.result() else other.name)
+
+
+def shown_pairs(draft):
+    return [(it["first"]["name"], it["second"]["name"], it["score"]) for it in draft["pairs"]]
 
 
 def proposals(draft):
@@ -169,7 +224,7 @@ def proposals(draft):
     ]
 
 
-def play(_officer):
+def play(officer):
     students = [sign_up(number) for number in range(STUDENTS)]
     with ThreadPoolExecutor(8) as pool:
         list(pool.map(join_list, students))
@@ -187,7 +242,7 @@ def play(_officer):
     ]
     with ThreadPoolExecutor(24) as pool:
         accepted = sum(pool.map(lambda it: accept(*it), waiting))
-    check_pairings(students, accepted)
+    check_placement(officer, check_pairings(students, accepted))
 
 
 def serve(scene, **settings):
