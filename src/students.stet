@@ -23,7 +23,7 @@ pub data StudentRow {
   email: Text,
   answered: Int,
   stage: Stage,
-  has_agreed: Bool,
+  has_agreed: Bool?,  // none off the list, which clears an agreement
 }
 
 pub StudentRow is fields.Fields
@@ -47,7 +47,7 @@ fn roster_of(db: State, officer: Staff, accounts: [Member]) -> Roster {
     email: member.name,
     answered: overview.answered.get(member.id) else 0,
     stage: stage(db, overview, member.id, asked),
-    has_agreed: db.has_agreed(member.id),
+    has_agreed: if db.listed.has(member.id) { db.has_agreed(member.id) } else { none },
   })
 
   Roster { students, asked }

@@ -42,11 +42,12 @@ test "an officer sees each student's stage, and who is left with no matches" wit
   })
 }
 
-test "an officer sees who has agreed to be placed" with test_tabs {
+test "an officer sees who on the list has agreed to be placed" with test_tabs {
   play(() => {
-    Dorm { officer, bo, di, .. } = open_dorm()
+    Dorm { officer, bo, di, ed, .. } = open_dorm()
     agree_at(bo, 0)
-    agree_at(di, 70)
-    expect officer.open_tab("/").texts(css("td:nth-child(4)")) == ["No", "Yes", "No", "Yes", "No"]
+    for student in [di, copy ed] { agree_at(student, 70) }
+    ed.client.send(Server.listing.leave())
+    expect officer.open_tab("/").texts(css("td:nth-child(4)")) == ["No", "Yes", "No", "Yes", ""]
   })
 }
