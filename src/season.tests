@@ -1,18 +1,36 @@
 // Plays random seasons against the real server, and compares it with a plain model of who is on the
-// list, who has asked whom at what score, and who is paired.
+// list, who has asked whom at what score, who may be placed, and who is paired.
 import calls { Seen }
 import server/scenarios
 import ./answers { give_answer }
 import ./dorm { Dorm, Resident, open_dorm }
-import ./listing
+import ./keeping_apart
+import ./listing { agreeing }
 import ./main { play }
 import ./matches
 import ./pairing { roommate_of }
 import ./pairs
+import ./placement { proposal }
 import ./requests { Request }
 
 type Who = Int where 0 <= it <= 3
-type Move = ask | confirm | accept | decline | withdraw | change_music | leave | join | unpair
+
+type Move =
+  | ask
+  | confirm
+  | accept
+  | decline
+  | withdraw
+  | change_music
+  | leave
+  | join
+  | unpair
+  | agree
+  | take_back
+  | keep_apart
+  | undo
+  | place
+
 data Step { move: Move, me: Who, other: Who }
 
 const names: List<Text> = ["ann", "bo", "cy", "di"]
@@ -23,6 +41,8 @@ data Model {
   asked: Map<(Int, Int), Int> = Map(),  // with the score that the sender agreed to
   unanswered: Set<(Int, Int)> = Set(),  // including those that were withdrawn or closed
   declined: List<(Int, Int)> = [],
+  lowest: List<Int?> = [none, none, none, none],
+  apart: Set<(Int, Int)> = Set(),  // in both orders
 }
 
 // Of these four, only Ann and Di have a deal breaker between them.
@@ -32,8 +52,16 @@ fn Model.are_a_match(self, first: Int, second: Int) -> Bool {
 
 fn Model.take_off(edit self, who: Int) {
   @listed[who] = false
+  @lowest[who] = none
   @asked.retain((request, _) => request.0 != who and request.1 != who)
 }
+
+fn Model.would_take(self, me: Int, other: Int, score: Int) -> Bool {
+  @lowest[me] is some(lowest) and score >= lowest and not @declined.has((other, me))
+}
+
+// An `agree` step has no other student, so that part of it picks the number.
+fn lowest_for(other: Who) -> listing.LowestScore { other * 20 }
 
 // `score` is the one on the match's screen, or 0 if there's none.
 fn Model.allows(self, move: Move, me: Int, other: Int, score: Int) -> Bool {
@@ -46,10 +74,17 @@ fn Model.allows(self, move: Move, me: Int, other: Int, score: Int) -> Bool {
     :change_music | :leave => true
     :join => not @listed[me] and @roommates[me] is none
     :unpair => @roommates[me] is not none
+    :agree | :take_back => @listed[me]
+    :keep_apart => me != other and @roommates[me] != other
+    :undo => @apart.has((me, other))
+    :place => @are_a_match(me, other)
+      and @would_take(me, other, score)
+      and @would_take(other, me, score)
+      and not @apart.has((me, other))
   }
 }
 
-fn Model.apply(edit self, move: Move, me: Int, other: Int, score: Int) {
+fn Model.apply(edit self, move: Move, me: Int, other: Who, score: Int) {
   if move is :accept | :decline { _ = @unanswered.swap_remove((other, me)) }
   match move {
     :ask => {
@@ -60,7 +95,7 @@ fn Model.apply(edit self, move: Move, me: Int, other: Int, score: Int) {
     }
     :confirm => @asked[(me, other)] = score
     :change_music => {}
-    :accept => for (who, roommate) in [(me, other), (other, me)] {
+    :accept | :place => for (who, roommate) in [(me, other), (other, me)] {
       @roommates[who] = roommate
       @take_off(who)
     }
@@ -72,13 +107,23 @@ fn Model.apply(edit self, move: Move, me: Int, other: Int, score: Int) {
     :leave => @take_off(me)
     :join => @listed[me] = true
     :unpair => for who in [me, @roommates[me] else panic("they're paired")] {
-      @roommates[who] = none
+      _ = @apart.add((who, @roommates[who].take() else panic("they're paired")))
     }
+    :agree => @lowest[me] = lowest_for(other)
+    :take_back => @lowest[me] = none
+    :keep_apart => for pair in [(me, Int(other)), (Int(other), me)] { _ = @apart.add(pair) }
+    :undo => for pair in [(me, Int(other)), (Int(other), me)] { _ = @apart.swap_remove(pair) }
   }
 }
 
 // Returns whether the server took the step. It's sent even if the page wouldn't offer it.
-fn attempt(dorm: Dorm, move: Move, me: Resident, other: Resident) -> Bool {
+fn attempt(
+  dorm: Dorm,
+  move: Move,
+  me: Resident,
+  other: Resident,
+  lowest: listing.LowestScore,
+) -> Bool {
   sent = find_request(me, other, is_incoming: false)
   received = find_request(me, other, is_incoming: true)
   call = match move {
@@ -97,9 +142,15 @@ fn attempt(dorm: Dorm, move: Move, me: Resident, other: Resident) -> Bool {
     :leave => Server.listing.leave()
     :join => Server.listing.join("")
     :unpair => Server.pairs.end(Seen.of(find_pair(dorm, roommate_of(me)) else return false))
+    :agree => return me.client.post_call(agreeing(me, lowest)).status() < 300
+    :take_back => Server.listing.take_back_agreement()
+    :keep_apart => Server.keeping_apart.add(me.id, other.id)
+    :undo => Server.keeping_apart.undo(Seen.of(find_separation(dorm, me, other) else return false))
+    :place => return me.id != other.id
+      and dorm.officer.send(Server.placement.confirm([proposal(me.id, other.id)])).made == 1
   }
 
-  caller = if move is :unpair { dorm.officer } else { me.client }
+  caller = if move is :unpair | :keep_apart | :undo { dorm.officer } else { me.client }
   status = caller.post_call(call).status()
   expect status < 500
   status < 300
@@ -122,16 +173,25 @@ fn find_pair(dorm: Dorm, name: Str) -> pairs.Pair? {
     .first_where(it => it.first.name == name or it.second.name == name)
 }
 
-// Every season begins with these, so that there's something to accept and something to confirm.
+fn find_separation(dorm: Dorm, me: Resident, other: Resident) -> keeping_apart.Separation? {
+  all = dorm.officer.send(Server.keeping_apart.list()).map(it => it.separation)
+  all.first_where(it => (it.first_id, it.second_id) == (min(me.id, other.id), max(me.id, other.id)))
+}
+
+// Every season begins with these, so that there's something to accept, to confirm and to place.
 const opening: List<Step> = [
   Step { move: :ask, me: 0, other: 1 },
   Step { move: :ask, me: 2, other: 1 },
   Step { move: :ask, me: 2, other: 0 },
   Step { move: :ask, me: 3, other: 2 },
   Step { move: :change_music, me: 0, other: 0 },
+  Step { move: :agree, me: 0, other: 0 },
+  Step { move: :agree, me: 1, other: 2 },
+  Step { move: :agree, me: 2, other: 1 },
+  Step { move: :agree, me: 3, other: 3 },
 ]
 
-test "the server agrees with the model after every step" (steps: [Step; 24]) with scenarios {
+test "the server agrees with the model after every step" (steps: [Step; 36]) with scenarios {
   set_time_limit(5m)
   play(() => {
     dorm = open_dorm()
@@ -141,7 +201,7 @@ test "the server agrees with the model after every step" (steps: [Step; 24]) wit
       shown = students[me].client.send(Server.matches.one(students[other].id))
       score = shown?.scores.pair else 0
       is_allowed = model.allows(move, me, other, score)
-      expect attempt(dorm, move, students[me], students[other]) == is_allowed
+      expect attempt(dorm, move, students[me], students[other], lowest_for(other)) == is_allowed
       if is_allowed { model.apply(move, me, other, score) }
       for who in 0..4 { compare(model, who, students[who]) }
     }
