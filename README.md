@@ -1,6 +1,6 @@
 # Roommates Both Ways
 
-A roommate finder that scores each pair by its less satisfied half. A housing officer writes multiple-choice questions. Each student answers them, ticks what they could live with, and says how much it matters. They then join the list, compare their matches, and send or accept a request. The office follows everyone's progress and downloads the pairs.
+A roommate finder that scores each pair by its less satisfied half. A housing officer writes multiple-choice questions. Each student answers them, ticks what they could live with, and says how much it matters. They then join the list, compare their matches, and send or accept a request. The office follows everyone's progress, places those who have agreed to that, and downloads the pairs.
 
     ADMIN_EMAIL=you@example.com ADMIN_PASSWORD='a long password' stet run --watch
 
@@ -24,45 +24,53 @@ Matches and scores:
 
 Requests and pairings:
 - Your roommate's roommate is you, so nobody has two, and nobody who has one is on the list.
-- A pairing is only made when the recipient of a waiting request accepts it, and that isn't refused if the two are still a match, their score is at least what the sender agreed to, and the recipient's screen is up to date.
-- Nobody is paired at a lower score than they last agreed to. For the sender, that's the one on their screen when they asked or confirmed, and for the recipient, when they accepted. A request that was saved with no score isn't accepted until it's confirmed.
+- Unless it's a placement, a pairing is only made when the recipient of a waiting request accepts it, and that isn't refused if the two are still a match, their score is at least what the sender agreed to, and the recipient's screen is up to date.
+- Nobody is paired at a lower score than they last agreed to. For the sender, that's the one on their screen when they asked or confirmed, and for the recipient, when they accepted. For a placement, it's each one's lowest score. A request that was saved with no score isn't accepted until it's confirmed.
 - Only its sender can confirm a request, which isn't refused if the two are a match and the screen is up to date. It changes no other request, and doesn't count as asking. That it sends no mail is only tested.
 - No request is sent that would make more than ten different students asked in the last 24 hours, by the server's clock, whatever became of the others. That limit refuses nothing else. The wait that its message gives is only tested.
 - Only an officer can end a pairing, and ending one ends no other. Disabling a student or making them an officer takes them off the list, and changes no pairing.
-- Nobody else comes off the list when an account is disabled, enabled or given a role. An officer's other writes, to the questions, invitations and pairings, leave the list as it is.
+- Nobody else comes off the list when an account is disabled, enabled or given a role. Changing the questions or invitations, ending a pairing, and keeping two apart or undoing that all leave the list as it is.
 - A request waits until its sender withdraws it, its recipient answers it, or one of them comes off the list. None is left waiting for someone who is off the list.
 - While a request to another student waits, its sender can withdraw it, whatever has happened to the score. Its recipient can decline it while it's waiting, withdrawn or closed, however it has changed since they saw it and whoever is on the list.
-- Only you can change your answers or your introduction, put yourself on the list, ask in your name, or take back your no. You can always leave the list, and otherwise only an officer or a pairing takes you off it.
+- Only you can change your answers or your introduction, put yourself on the list, agree to be placed, ask in your name, or take back your no. You can always leave the list, and otherwise only an officer or a pairing takes you off it.
+
+Placement:
+- Two students are possible partners if they're a match, both have agreed, their score is at least each one's lowest, neither has a standing no from the other, and the office isn't keeping them apart. Only an officer places anyone, and only two who are possible partners at that moment.
+- Your lowest score is the one that you gave, and changing your introduction keeps it. While you're on the list, taking your agreement back is never refused.
+- Each pair in a draft is of possible partners, with their score. No draft has a student in two pairs, or leaves out two who are possible partners. The order in which it picks them, its names and addresses, and its two lists of everyone else are only tested.
+- Confirming makes each pair that it's sent, at its current score, if they're still possible partners and that's no lower than the score shown. It reports just the others as skipped, and counts the rest. Nobody else is paired or comes off the list. It only refuses an officer if a student comes twice. That each is mailed once, and that the page sends the draft that it shows, are only tested.
+- Only an officer can keep two apart or undo that, which changes no other two. Ending a pairing keeps its two apart.
 
 Questions and privacy:
 - Only an officer can change the questions, and one that anyone has answered isn't reworded or deleted.
 - Your list of requests has all those that you sent or received, and no others. The comparison of answers is empty unless it's with a match or your roommate. It then has the choice that they made on each question that's asked, and nothing of their ticks or weights.
-- The reply or refusal that a student gets when they answer, join, leave, change their introduction or deal with a request doesn't depend on other people's requests. It only depends on their answers through that student's own matches and scores.
-- The one that an officer gets when they change the questions or end a pairing doesn't depend on any request, or on more of the answers than which questions have one. The id that a new question is given is only tested, and so is the refusal of choices that read the same.
+- The reply or refusal that a student gets when they answer, join, leave, change their introduction or their agreement, or deal with a request doesn't depend on other people's requests or agreements, or on who is kept apart. It only depends on their answers through that student's own matches and scores.
+- The one that an officer gets when they change the questions, end a pairing, keep two apart or undo that doesn't depend on any request or lowest score, or on more of the answers than which questions have one. The id that a new question is given is only tested, and so is the refusal of choices that read the same.
+- The reply to confirming a draft only depends on which of its pairs are possible partners and at what score, so it gives no reason for a skip.
 
 ## What's checked as it runs
 Each rule in src/rules.stet is tested on every change, and a change that breaks one isn't saved. All but these four are proved too:
 - Only an officer can set someone else's name.
 - A new name has a visible letter or digit.
 - No two choices of a new or reworded question read the same.
-- An officer's write, even one that's added later, only takes off the list someone who is disabled or made an officer.
+- An officer's write, even one that's added later, only takes off the list someone who is placed, disabled or made an officer.
 
 ## What's only tested
 - Everything about the page, the mail and the accounts, including which addresses can create one, who is signed in and in what role, and that an officer can't join the list.
-- The officers' figures and spreadsheet, including how many people have answered a question, and what the office and a roommate are told of a disabled student.
+- The officers' figures and spreadsheet, including how many people have answered a question, who has agreed to be placed, who is shown as kept apart, who made each pairing, and what the office and a roommate are told of a disabled student.
 - That any other call which should work does, and that a question has 2 to 6 choices, and an introduction or a note up to 280 characters.
-- Calls that arrive at the same moment, old screens, lost replies, crashes and restarts. test/campus.py takes 300 students through the built server.
-- Speed. That script times the longest search, and slow/crowd.py, which takes two minutes and is run by hand, checks that the officers' figures don't keep students waiting.
-- The rest of privacy: that no query or account call gives away your ticks, your weights, your requests or your address, or your answers to an officer or a non-match. src/access.tests plays each scene with two different secrets, and compares all that outsiders are sent. The compiler also checks that only the functions listed in src/main.stet can read saved answers.
+- Calls that arrive at the same moment, old screens, lost replies, crashes and restarts. test/campus.py takes 300 students through the built server, and compares their draft with a slow model's.
+- Speed. That script times the longest search, and slow/crowd.py, which takes two minutes and is run by hand, checks that the officers' figures don't keep students waiting. slow/intake.py, which takes three, drafts and places 2,000 students who have answered 40 questions. The draft takes about 2 seconds, which grows with the square of their number, and keeps nobody waiting. Confirming it holds up other writes for about 0.2 seconds.
+- The rest of privacy: that no query or account call gives away your ticks, your weights, your requests, your lowest score or your address, your answers to an officer or a non-match, or to a student that they're kept apart. src/access.tests plays each scene with two different secrets, and compares all that outsiders are sent. The compiler also checks that only the functions listed in src/main.stet can read saved answers.
 
-A student who keeps changing their own answers can still work out your ticks from how the scores move.
+A student who keeps changing their own answers can still work out your ticks from how the scores move. An officer might guess at a no or a lowest score from drafts, or from which pairs are skipped.
 
 The gate lists three things in src/access.tests as "Not tested", and each is covered another way. `questions/add_suggested` can't succeed once there's an answer or a request to hide, so the scenes compare its refusal. `matches/habits` sends no name to recognize, so it has the claims above and a scene of its own. A disabled officer has no records to lose, so src/people.tests checks that they're signed out.
 
 ## Reading the code
-Start with src/scoring.stet, then src/state.stet and src/rules.stet for what's saved, and src/access.stet and src/privacy.stet for who sees it. The page starts in site/src/app.stet. NOTES.md has the rules and the open questions.
+Start with src/scoring.stet, then src/state.stet and src/rules.stet for what's saved, and src/access.stet and src/privacy.stet for who sees it. src/drafting.stet picks a draft's pairs, and src/placement.stet and src/confirming.stet serve it. The page starts in site/src/app.stet. NOTES.md has the rules and the open questions.
 
-The page uses Stet's look, data tables, sortable list, dialogs, menus, toasts, avatars and icons. It leaves out the combobox, since a question's few choices should all stay in view, and tabs, since a student's requests fit on one screen. Declining uses a plain dialog and not the ready-made confirmation, which would close if the sender withdrew.
+The page uses Stet's look, data tables, sortable list, dialogs, menus, toasts, avatars and icons. It leaves out the combobox, since a question's few choices should all stay in view, and tabs, since a student's requests fit on one screen, and a draft is read from top to bottom. Declining uses a plain dialog and not the ready-made confirmation, which would close if the sender withdrew.
 
 ## Putting it online
 For a hosting service, run `stet release --verify --target x86_64-linux-gnu` and then `stet deploy docker`, which adds a Dockerfile and out/backup. Ship everything in out/, and give it these settings. `stet doc DEPLOY BACKUPS` has the rest.
@@ -70,5 +78,5 @@ For a hosting service, run `stet release --verify --target x86_64-linux-gnu` and
 - STET_BEHIND_PROXY=https says that a proxy in front of it handles TLS. With no proxy, as on a local network, set it to `none`. Passwords and cookies then travel unencrypted.
 - DATA is the folder that it saves in, which has to be on a disk that lasts. After the first start, set DATA_THERE=1, so that it won't start empty if that disk is missing. Back it up with `out/backup --from FOLDER --to NEW_FOLDER`, and never with cp.
 - ADMIN_EMAIL and ADMIN_PASSWORD add an admin. Use an address that's yours, since its mail can reset the password. If no admin can sign in, a new address adds another.
-- JOIN_DOMAINS lists the college's mail domains, separated by commas, such as `college.example,law.college.example`. Only an address at one of those can create an account, so list each subdomain too. Invitations can go anywhere, and existing accounts keep working. Without it, anyone can join and read their matches' answers, and the Accounts screen warns of that.
+- JOIN_DOMAINS lists the college's mail domains, separated by commas, such as `college.example,law.college.example`. Only an address at one of those, with no + in it, can create an account, so list each subdomain too. Invitations can go anywhere, and existing accounts keep working. Without it, anyone can join and read their matches' answers, and the Accounts screen warns of that.
 - SMTP is the mail relay's HOST:PORT, and SMTP_LOGIN is user:password@HOST if it needs a login. MAIL_FROM is the sender's address, and SITE_URL is where a mail's links lead.
