@@ -60,7 +60,7 @@ Each rule in src/rules.stet is tested on every change, and a change that breaks 
 - The officers' figures and spreadsheet, including how many people have answered a question, who has agreed to be placed, who is shown as kept apart, who made each pairing, and what the office and a roommate are told of a disabled student.
 - That any other call which should work does, and that a question has 2 to 6 choices, and an introduction or a note up to 280 characters.
 - Calls that arrive at the same moment, old screens, lost replies, crashes and restarts. test/campus.py takes 300 students through the built server, and compares their draft with a slow model's.
-- Speed. That script times the longest search, and slow/crowd.py, which takes two minutes and is run by hand, checks that the officers' figures don't keep students waiting. slow/intake.py, which takes three, drafts and places 2,000 students who have answered 40 questions. The draft takes about 2 seconds, which grows with the square of their number, and keeps nobody waiting. Confirming it holds up other writes for about 0.2 seconds.
+- Speed. That script times the longest search, and slow/crowd.py, which takes two minutes and is run by hand, checks that the officers' figures don't keep students waiting. slow/intake.py, which takes three, drafts and places 2,000 students who have answered 40 questions. The draft takes about 2 seconds, which grows with the square of their number, and keeps nobody waiting. Confirming it holds up other writes for under half a second.
 - The rest of privacy: that no query or account call gives away your ticks, your weights, your requests, your lowest score or your address, your answers to an officer or a non-match, or to a student that they're kept apart. src/access.tests plays each scene with two different secrets, and compares all that outsiders are sent. The compiler also checks that only the functions listed in src/main.stet can read saved answers.
 
 A student who keeps changing their own answers can still work out your ticks from how the scores move. An officer might guess at a no or a lowest score from drafts, or from which pairs are skipped.
