@@ -172,6 +172,17 @@ test "the roommates' screens, the list of pairs and the download say who made ea
   })
 }
 
+test "a pair is skipped if one of them has accepted a request since the draft" {
+  play(() => {
+    Dorm { officer, ann, bo, cy, di, ed, .. } = agreed_dorm()
+    call = confirming(officer)
+    pair_up(di, bo)
+    expect officer.send(call).skipped.map(it => it.second_id) == [ed.id]
+    expect [ann, bo, cy, di, ed].map(roommate_of) == ["cy", "di", "ann", "bo", ""]
+    expect drafted(officer) == " | ed | "
+  })
+}
+
 test "a request between two who are placed is closed" {
   play(() => {
     Dorm { officer, ann, cy, .. } = agreed_dorm()
