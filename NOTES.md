@@ -1,7 +1,7 @@
 # Notes
 
 ## Open questions for the owner
-- **Should a student be able to rule someone out of their own placement?** Today only declining does that, and it takes a request from the other person. A student who asked someone and then withdrew, or who was never asked, can still be placed with them. The alternative is to count a withdrawal as a no.
+- **When keeping two apart frees someone who has another possible partner, should the draft pair them?** The ticket only speaks of taking the row out, but that alone can leave out two who are possible partners, which rule 16 forbids. So today any such pair is added at the end of the draft, after undoing too, and no other pair moves. The alternative is to leave them out until the next "Make a draft", and have rule 16 cover only fresh drafts.
 
 ## Rules that must always hold
 The brief's:
@@ -24,6 +24,8 @@ Ours:
 14. Nobody is placed without their own agreement at that moment, whatever arrives at the same time.
 15. Nobody is drafted or placed across a deal breaker, a standing no, or the office's keeping apart.
 16. No draft has a student twice, or leaves out two who are possible partners.
+17. Keeping two apart, or undoing that, never breaks up any other pair on the officer's screen.
+18. The pairs that an officer confirms are those in the draft on their screen.
 
 Who may see and do what:
 
@@ -59,9 +61,11 @@ Nobody else is shown which answers you ticked, or how much a question matters to
 
 Placement:
 - A student who agrees to be placed gives the lowest score that they'd take, a whole number from 0 to 100. It's offered when they join the list, switched off, with 70 suggested. While on the list they can agree, change the number or take it back, and an old screen never stops them from taking it back.
-- Two students are possible partners if they're a match, both have agreed, their score is at least each one's lowest, neither has a standing no from the other, and the office isn't keeping them apart.
+- Two students are possible partners if they're a match, both have agreed, their score is at least each one's lowest, neither has a standing no from the other, and the office isn't keeping them apart. A withdrawal isn't a no, and both forms for agreeing say so.
 - A draft changes nothing. Of those with any possible partner remaining, it takes the one with the fewest, gives them the remaining one with the highest score, and counts again. Both ties go to the earlier account. It shows its pairs in that order, and then everyone else on the list, as agreed but left out or as not agreed, with no other reason.
-- A draft for 2,000 students takes under 15 seconds, and keeps no student waiting. It stays on the screen as it was drawn, until the officer asks for another, confirms it, keeps a pair apart or undoes that.
+- A draft for 2,000 students takes under 15 seconds, and keeps no student waiting. It stays on the screen as it was drawn, until the officer asks for another, which starts afresh, confirms it, keeps a pair apart or undoes that.
+- Keeping a pair apart takes its row out of the draft on the screen, unless that's refused. After that or an undo, every other pair stays, in order and at the score shown, even if it's out of date. The search, sorting and page stay too, or go to the last page if theirs is gone.
+- Everyone on the list who then has no pair is drafted again, as they are at that moment. Any new pairs go at the end, and a message names them. The draft can't be confirmed until that's done. If the server can't be reached for it, the draft stays as it was, and confirming skips a pair that's kept apart.
 - An officer can keep a drafted pair apart, even if the draft is out of date, unless the two have become roommates. Ending a pairing keeps its two apart too, though not one that was ended before placement came in. That lasts, even off the list, until an officer undoes it. The two can still ask each other and be paired that way, which doesn't undo it.
 - Confirming makes each pair on the officer's screen, at its current score, if they're still possible partners and that score is no lower than the one shown. Any other is skipped, and nobody is substituted. The officer is told how many were made and which were skipped, but not why. Drafts aren't saved, so the server takes any list of pairs that has no student twice, and tests each in that way.
 - A placement closes both students' waiting requests, even one between the two, and doesn't count as asking. Their roommate screen says that the office placed them. The list of pairs and the download's last column, "Made by", say "Office" or "Students", and older pairings are "Students".
