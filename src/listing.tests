@@ -245,6 +245,19 @@ test "joining offers placement, switched off, with 70 suggested" with test_tabs 
   })
 }
 
+test "both forms for agreeing say that declining rules someone out, and withdrawing doesn't"
+    with test_tabs {
+  play(() => {
+    ann = move_in("ann", [ask_bedtime()], [(0, [0], :a_lot)])
+    is_joining = each(true, false)
+    if is_joining { ann.client.send(Server.listing.leave()) }
+    tab = ann.client.open_tab("/")
+    tab.click(if is_joining { offer } else { "Agree to be placed" })
+    expect tab.has_text(css("form"), "Declining someone rules them out")
+    expect tab.has_text(css("form"), "Withdrawing a request doesn't")
+  })
+}
+
 test "a student on the list agrees, changes the number and takes it back" with test_tabs {
   play(() => {
     ann = move_in("ann", [ask_bedtime()], [(0, [0], :a_lot)])

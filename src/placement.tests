@@ -77,6 +77,15 @@ test "a no keeps two out of a draft, whichever said it, until it's taken back" {
   })
 }
 
+test "a withdrawal isn't a no" {
+  play(() => {
+    Dorm { officer, ann, cy, .. } = agreed_dorm()
+    send_request(ann, cy)
+    ann.client.send(Server.requests.withdraw(request_with(ann, cy)))
+    expect drafted(officer) == usual_draft
+  })
+}
+
 test "two who are kept apart aren't drafted, even after a restart, until that's undone" {
   play(() => {
     Dorm { officer, bo, ed, .. } = agreed_dorm()

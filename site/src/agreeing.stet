@@ -8,6 +8,8 @@ const suggested_score = 70
 
 const warning = "The office may pair you without asking you again, but never across a deal breaker or below your lowest score. Nobody else is shown that number, and you can take this back until you're paired."
 
+const ruling_out = "Declining someone rules them out, unless you ask them later. Withdrawing a request doesn't, so you could still be placed with that person."
+
 const score_label = "Lowest score you'd take (0 to 100)"
 
 // The part of the form for joining the list. While it's switched off, that form has no lowest
@@ -20,6 +22,7 @@ pub view AgreementFields() {
     "Let the housing office place me"
   </label>
   <p class="muted">{warning}</p>
+  <p class="muted">{ruling_out}</p>
   if @is_agreeing {
     <Field
       label={score_label}
@@ -67,6 +70,7 @@ view AgreementDialog(lowest_score: LowestScore?, on.close) {
     >
       <h2>"Let the housing office place you"</h2>
       <p class="muted">{warning}</p>
+      <p class="muted">{ruling_out}</p>
       <label>{score_label} <input inputmode="numeric" value={edit @draft} required/></label>
       <footer>
         <button type="button" on.click={on.close()}>"Cancel"</button>
