@@ -23,19 +23,32 @@ pub DraftPair is fields.Fields
 pub data Draft { pairs: List<DraftPair>, left_out: List<Student>, not_agreed: List<Student> }
 
 export query draft(officer: Staff, request: http.Request) -> Draft {
+  draft_around(officer, request, [])
+}
+
+// Drafts everyone but the students in the pairs that stay on an officer's screen.
+export query draft_the_rest(officer: Staff, request: http.Request, paired: List<Text>) -> Draft {
+  draft_around(officer, request, paired)
+}
+
+fn draft_around(officer: Staff, request: http.Request, paired: [Text]) -> Draft {
   emails = Map.of(database.members().list().items, member => (member.id, member.name))
 
   // This compares every two who have agreed, and `read` lets other calls be served meanwhile.
-  database.read(request, db => draft_of(db, officer, emails))
+  database.read(request, db => draft_of(db, officer, emails, Set.of(paired)))
 }
 
-fn draft_of(db: State, officer: Staff, emails: Map<Text, Text>) -> Draft {
+fn draft_of(db: State, officer: Staff, emails: Map<Text, Text>, paired: Set<Text>) -> Draft {
   claim every pair in result.pairs {
     db.are_possible_partners(pair.first.id, pair.second.id)
       and pair.score == db.pair_score(pair.first.id, pair.second.id)
   }
 
   // Nobody is in two pairs.
+  claim every pair in result.pairs {
+    not paired.has(pair.first.id) and not paired.has(pair.second.id)
+  }
+
   claim every j in 0..result.pairs.size {
     every i in 0..j {
       not result.pairs[i].has(result.pairs[j].first.id)
@@ -47,12 +60,14 @@ fn draft_of(db: State, officer: Staff, emails: Map<Text, Text>) -> Draft {
   claim every one: Text {
     every other: Text {
       if db.are_possible_partners(one, other) {
-        result.pairs.any(pair => pair.has(one) or pair.has(other))
+        paired.has(one)
+          or paired.has(other)
+          or result.pairs.any(pair => pair.has(one) or pair.has(other))
       }
     }
   }
 
-  listed = db.listed.all().keys()
+  listed = db.listed.all().keys().filter(id => not paired.has(id))
   agreed = listed.filter(id => db.has_agreed(id))
   picks = drafting.draft(access.partner_grid(db, officer, agreed))
   pairs = picks.map(pick => DraftPair {
@@ -74,7 +89,7 @@ fn draft_of(db: State, officer: Staff, emails: Map<Text, Text>) -> Draft {
   }
 
   prove every id: Text {
-    if db.has_agreed(id) { agreed.has(id) }
+    if db.has_agreed(id) and not paired.has(id) { agreed.has(id) }
   }
 
   Draft {

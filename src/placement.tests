@@ -23,8 +23,10 @@ fn agreed_dorm() -> Dorm {
 }
 
 // The pairs, those who are left out, and those who haven't agreed.
-fn drafted(officer: TestClient) -> Text {
-  Draft { pairs, left_out, not_agreed } = officer.send(Server.placement.draft())
+fn drafted(officer: TestClient) -> Text { summary(officer.send(Server.placement.draft())) }
+
+fn summary(draft: Draft) -> Text {
+  Draft { pairs, left_out, not_agreed } = draft
   [
     pairs.map(it => "{it.first.name} {it.second.name} {it.score}").join(", "),
     left_out.map(it => it.name).join(" "),
@@ -107,10 +109,29 @@ test "a deal breaker keeps two out of a draft, even if nobody else is left" {
   })
 }
 
+test "the rest of a draft has everyone on the list but those who already have a pair" {
+  play(() => {
+    Dorm { officer, ann, bo, cy, di, ed, .. } = agreed_dorm()
+    expect rest_without(officer, []) == usual_draft
+    expect rest_without(officer, [ann.id, bo.id]) == "cy di 57 | ed | "
+    expect rest_without(officer, [ann.id, bo.id, cy.id, di.id, ed.id]) == " |  | "
+
+    for student in [ann, cy] { student.client.send(Server.listing.take_back_agreement()) }
+    expect rest_without(officer, [ann.id, bo.id, bo.id, "nobody"]) == "di ed 71 |  | cy"
+  })
+}
+
+fn rest_without(officer: TestClient, paired: List<Text>) -> Text {
+  summary(officer.send(Server.placement.draft_the_rest(paired)))
+}
+
 test "only an officer can see a draft" {
   play(() => {
-    expect agreed_dorm().ann.client.send(Server.placement.draft()) fails e and e.kind is :forbidden
-    expect anonymous().send(Server.placement.draft()) fails e and e.kind is :signed_out
+    student = agreed_dorm().ann.client
+    for call in [Server.placement.draft(), Server.placement.draft_the_rest([])] {
+      expect student.send(call) fails e and e.kind is :forbidden
+      expect anonymous().send(call) fails e and e.kind is :signed_out
+    }
   })
 }
 
