@@ -65,7 +65,7 @@ Placement:
 - A draft changes nothing. Of those with any possible partner remaining, it takes the one with the fewest, gives them the remaining one with the highest score, and counts again. Both ties go to the earlier account. It shows its pairs in that order, and then everyone else on the list, as agreed but left out or as not agreed, with no other reason.
 - A draft for 2,000 students takes under 15 seconds, and keeps no student waiting. It stays on the screen as it was drawn, until the officer asks for another, which starts afresh, confirms it, keeps a pair apart or undoes that.
 - Keeping a pair apart takes its row out of the draft on the screen, unless that's refused. After that or an undo, every other pair stays, in order and at the score shown, even if it's out of date. The search, sorting and page stay too, or go to the last page if theirs is gone.
-- Everyone on the list who then has no pair is drafted again, as they are at that moment. Any new pairs go at the end, and a message names them. The draft can't be confirmed until that's done. If the server can't be reached for it, the draft stays as it was, and confirming skips a pair that's kept apart.
+- Everyone on the list who then has no pair is drafted again, as they are at that moment. Any new pairs go at the end, and a message names the pair, or counts them if there are several. The draft can't be confirmed until that's done. If the server can't be reached for it, the draft stays as it was, and confirming skips a pair that's kept apart.
 - An officer can keep a drafted pair apart, even if the draft is out of date, unless the two have become roommates. Ending a pairing keeps its two apart too, though not one that was ended before placement came in. That lasts, even off the list, until an officer undoes it. The two can still ask each other and be paired that way, which doesn't undo it.
 - Confirming makes each pair on the officer's screen, at its current score, if they're still possible partners and that score is no lower than the one shown. Any other is skipped, and nobody is substituted. The officer is told how many were made and which were skipped, but not why. Drafts aren't saved, so the server takes any list of pairs that has no student twice, and tests each in that way.
 - A placement closes both students' waiting requests, even one between the two, and doesn't count as asking. Their roommate screen says that the office placed them. The list of pairs and the download's last column, "Made by", say "Office" or "Students", and older pairings are "Students".

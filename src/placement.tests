@@ -16,7 +16,7 @@ with scenarios
 
 // The dorm's matches are Ann and Bo 40%, Ann and Cy 66%, Bo and Cy 20%, Bo and Di 60%, Bo and Ed
 // 100%, Cy and Di 57%, and Di and Ed 71%.
-fn agreed_dorm() -> Dorm {
+pub fn agreed_dorm() -> Dorm {
   dorm = open_dorm()
   for student in [dorm.ann, dorm.bo, dorm.cy, dorm.di, dorm.ed] { agree_at(student, 0) }
   dorm
@@ -356,14 +356,16 @@ test "a crash never leaves half a draft confirmed, and confirming again finishes
 
 // ## Through the page
 
-fn open_draft(officer: TestClient) -> BrowserTab {
+pub fn open_draft(officer: TestClient) -> BrowserTab {
   tab = officer.open_tab("/")
   tab.click("Placement")
   tab.click("Make a draft")
   tab
 }
 
-fn shown_pairs(tab: BrowserTab) -> Text { tab.texts(css(".drafted :is(.name, strong)")).join(" ") }
+pub fn shown_pairs(tab: BrowserTab) -> Text {
+  tab.texts(css(".drafted :is(.name, strong)")).join(" ")
+}
 
 test "the screen shows a draft's pairs in order, and then everyone else on the list"
     with test_tabs {
@@ -391,17 +393,20 @@ test "a draft with no pairs has nothing to confirm" with test_tabs {
   })
 }
 
-test "keeping a pair apart redraws the draft, and so does undoing that" with test_tabs {
+test "a fresh draft goes by who is kept apart, and by undoing that" with test_tabs {
   play(() => {
     tab = open_draft(agreed_dorm().officer)
     tab.set_network(:late_request(2s))
     tab.click("Keep apart bo and ed")
     expect tab.is_disabled("Confirm the draft")
     tab.set_network(:ok)
-    expect becomes_true(15s, () => shown_pairs(tab) == "ed di 71% ann cy 66%")
+    expect becomes_true(15s, () => tab.is_enabled("Confirm the draft"))
+    tab.click("Make a draft")
+    expect shown_pairs(tab) == "ed di 71% ann cy 66%"
     expect tab.texts(css(".left-out td:first-child")) == ["bo"]
 
     tab.click("Undo keeping bo and ed apart")
+    tab.click("Make a draft")
     expect shown_pairs(tab) == "ann cy 66% bo ed 100%"
   })
 }

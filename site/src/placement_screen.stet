@@ -1,11 +1,15 @@
 // Where the office places the students who have agreed to that.
 import widgets/dialog
+import widgets/toasts
 import ../../src/keeping_apart
 import ../../src/placement { Draft, DraftPair, Proposal }
 import ./draft_tables { DraftPairs, StudentGroup }
 import ./kept_apart { KeptApartTable }
 import ./layout { Shell }
 import ./parts { Heading }
+import ./revising { revise }
+
+type Change = afresh | kept_apart(DraftPair) | undone
 
 data Report { made: Int, skipped: List<DraftPair> }
 
@@ -16,20 +20,37 @@ view PlacementScreen() at "/placement" in Shell {
   var draft: Draft? = none
   var report: Report? = none
 
-  live is_busy = redraw.running or keep_apart.running
+  // The draft is about to change, so it can't be confirmed.
+  live is_busy =
+    update.running or keep_apart.running or not Server.keeping_apart.undo.pending.is_empty()
 
-  action redraw() {
-    restart if running
+  // Each change starts from the draft that the one before it left.
+  action update(change: Change) {
+    queue if running
 
-    @draft = await Server.placement.draft()
-    @report = none
+    match change {
+      :afresh => {
+        @draft = await Server.placement.draft()
+        @report = none
+      }
+      :kept_apart(pair) => await show_revised(pair)
+      :undone => await show_revised(none)
+    }
+  }
+
+  fn show_revised(parted: DraftPair?) {
+    shown = @draft else return
+    revision = await revise(shown.pairs, parted)
+    if @draft is none { return }  // It was confirmed meanwhile.
+    @draft = revision.draft
+    if not revision.added.is_empty() { toasts.show(news_of(revision.added)) }
   }
 
   action keep_apart(pair: DraftPair) {
     overlap if running
 
     await Server.keeping_apart.add(pair.first.id, pair.second.id)
-    redraw()
+    update(:kept_apart(pair))
   }
 
   fn confirm(pairs: List<DraftPair>) {
@@ -45,7 +66,7 @@ view PlacementScreen() at "/placement" in Shell {
   <main class="flow">
     <Heading title="Placement" detail="Pair the students on the list who have agreed to be placed.">
       <div class="row">
-        <button class.primary={@draft is none} disabled={@is_busy} on.click={redraw()}>
+        <button class.primary={@draft is none} disabled={@is_busy} on.click={update(:afresh)}>
           if @is_busy { "Drafting…" } else { "Make a draft" }
         </button>
         if @draft is some(draft) and not draft.pairs.is_empty() {
@@ -65,15 +86,22 @@ view PlacementScreen() at "/placement" in Shell {
         <p>"A draft changes nothing until you confirm it."</p>
       </div>
     }
-    <KeptApartTable
-      rows={@kept_apart}
-      on.undo={if @draft is not none or redraw.running { redraw() }}
-    />
+    <KeptApartTable rows={@kept_apart} on.undo={update(:undone)}/>
   </main>
 }
 
 fn proposal(pair: DraftPair) -> Proposal {
   Proposal { first_id: pair.first.id, second_id: pair.second.id, score: pair.score }
+}
+
+// The officer may have sorted the draft, or be on another page, and would miss these.
+fn news_of(added: [DraftPair]) -> Text {
+  pairs = match added {
+    [only] => "{only.first.name} and {only.second.name}"
+    else => "{added.size.with_commas()} pairs"
+  }
+
+  "{pairs} were added to the end of the draft."
 }
 
 view ReportAlert(report: Report) {

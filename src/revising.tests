@@ -1,0 +1,156 @@
+// What keeping two apart, or undoing that, does to the draft on an officer's screen.
+import test_tabs { BrowserTab, css }
+import server/scenarios { becomes_true, checkpoint, wait }
+import ./answers { give_answer }
+import ./dorm { Dorm, Resident }
+import ./keeping_apart { kept_apart }
+import ./listing { agree_at }
+import ./main { play }
+import ./news { mailed_to }
+import ./pairing { pair_up, roommate_of }
+import ./placement { agreed_dorm, open_draft, shown_pairs }
+
+with scenarios, test_tabs
+
+// The pairs, those who are left out, and those who haven't agreed.
+fn shown(tab: BrowserTab) -> Text {
+  [
+    shown_pairs(tab),
+    tab.texts(css(".left-out td:first-child")).join(" "),
+    tab.texts(css(".not-agreed td:first-child")).join(" "),
+  ].join(" | ")
+}
+
+fn take_back(student: Resident) { student.client.send(Server.listing.take_back_agreement()) }
+
+// Returns the lines of the report.
+fn confirm_draft(tab: BrowserTab) -> List<Text> {
+  tab.click("Confirm the draft")
+  tab.click("Place them")
+  tab.texts(css("main .alert :is(p, li)"))
+}
+
+test "keeping a pair apart takes out its row, and the rest is what's confirmed" {
+  play(() => {
+    Dorm { officer, ann, bo, cy, di, ed, .. } = agreed_dorm()
+    take_back(ed)
+    (tab, since) = (open_draft(officer), checkpoint())
+    expect shown(tab) == "ann cy 66% bo di 60% |  | ed"
+    tab.click("Keep apart ann and cy")
+    expect shown(tab) == "bo di 60% | ann cy | ed"
+    expect tab.texts(css("main h2"))
+      == ["Drafted pairs (1)", "Agreed but left out (2)", "Not agreed (1)", "Kept apart"]
+
+    expect confirm_draft(tab) == ["1 pair was made."]
+    wait(1m)
+    expect [ann, bo, cy, di, ed].map(roommate_of) == ["", "di", "", "bo", ""]
+    for name in ["bo", "di"] { expect mailed_to(name, since) == [:placed] }
+    expect since.outgoing_calls("MAIL").size == 2
+  })
+}
+
+test "Make a draft starts afresh, and undoing leaves its pairs where they are" {
+  play(() => {
+    Dorm { officer, ed, .. } = agreed_dorm()
+    take_back(ed)
+    tab = open_draft(officer)
+    tab.click("Keep apart ann and cy")
+    tab.click("Make a draft")
+    expect shown(tab) == "ann bo 40% cy di 57% |  | ed"
+
+    tab.click("Undo keeping ann and cy apart")
+    expect tab.is_visible("Nobody is being kept apart.")
+    expect shown(tab) == "ann bo 40% cy di 57% |  | ed"
+    tab.click("Make a draft")
+    expect shown(tab) == "ann cy 66% bo di 60% |  | ed"
+  })
+}
+
+test "a pair stays, though a fresh draft would break it up" {
+  play(() => {
+    Dorm { officer, cy, .. } = agreed_dorm()
+    take_back(cy)
+    tab = open_draft(officer)
+    expect shown(tab) == "ann bo 40% di ed 71% |  | cy"
+    tab.click("Keep apart ann and bo")
+    expect shown(tab) == "di ed 71% | ann bo | cy"
+  })
+}
+
+test "a pair keeps the score that was shown, and is skipped if that has dropped" {
+  play(() => {
+    Dorm { officer, ann, bo, ed, music, .. } = agreed_dorm()
+    take_back(ann)
+    tab = open_draft(officer)
+    expect shown(tab) == "cy di 57% bo ed 100% |  | ann"
+    drops_first = each(false, true)
+    if drops_first { give_answer(ed.client, music, 1, [0], :a_little) }
+    tab.click("Keep apart cy and di")
+    expect shown(tab) == "bo ed 100% | cy di | ann"
+
+    if not drops_first { give_answer(ed.client, music, 1, [0], :a_little) }
+    expect confirm_draft(tab)
+      == ["0 pairs were made. These were skipped:", "bo (bo@example.com) and ed (ed@example.com)"]
+    expect roommate_of(bo) == ""
+  })
+}
+
+test "if keeping two apart is refused, the draft doesn't change" {
+  play(() => {
+    Dorm { officer, ann, cy, ed, .. } = agreed_dorm()
+    take_back(ed)
+    tab = open_draft(officer)
+    pair_up(ann, cy)
+    tab.click("Keep apart ann and cy")
+    expect tab.screen().contains("They're already roommates.") and kept_apart(officer).is_empty()
+    expect shown(tab) == "ann cy 66% bo di 60% |  | ed" and tab.is_enabled("Confirm the draft")
+  })
+}
+
+// ## Nobody is left out with a possible partner
+
+test "a student who is freed is paired at the end of the draft, with one who was left out" {
+  play(() => {
+    Dorm { officer, ann, bo, cy, di, ed, .. } = agreed_dorm()
+    tab = open_draft(officer)
+    expect shown(tab) == "ann cy 66% bo ed 100% | di | "
+    tab.click("Keep apart ann and cy")
+    expect shown(tab) == "bo ed 100% cy di 57% | ann | "
+    expect tab.is_visible("cy and di were added to the end of the draft.")
+    expect confirm_draft(tab) == ["2 pairs were made."]
+    expect [ann, bo, cy, di, ed].map(roommate_of) == ["", "ed", "di", "cy", "bo"]
+  })
+}
+
+test "undoing pairs the two again, at the end, if both are still left out" {
+  play(() => {
+    Dorm { officer, ed, .. } = agreed_dorm()
+    take_back(ed)
+    tab = open_draft(officer)
+    tab.click("Keep apart ann and cy")
+    tab.click("Undo keeping ann and cy apart")
+    expect shown(tab) == "bo di 60% ann cy 66% |  | ed"
+  })
+}
+
+test "those with no pair are listed as they are now, and nobody is shown twice" {
+  play(() => {
+    Dorm { officer, bo, cy, ed, .. } = agreed_dorm()
+    take_back(ed)
+    tab = open_draft(officer)
+    for student in [bo, cy] { take_back(student) }
+    agree_at(ed, 0)
+    tab.click("Keep apart ann and cy")
+    expect shown(tab) == "bo di 60% | ann ed | cy"
+  })
+}
+
+test "undoing doesn't make a draft when there's none" {
+  play(() => {
+    Dorm { officer, ann, cy, .. } = agreed_dorm()
+    officer.send(Server.keeping_apart.add(ann.id, cy.id))
+    tab = officer.open_tab("/placement")
+    tab.click("Undo keeping ann and cy apart")
+    expect tab.is_visible("A draft changes nothing until you confirm it.")
+  })
+}
