@@ -1,8 +1,9 @@
 // What keeping two apart, or undoing that, does to the draft on an officer's screen.
 import test_tabs { BrowserTab, css }
 import server/scenarios { becomes_true, checkpoint, wait }
-import ./answers { give_answer }
-import ./dorm { Dorm, Resident }
+import ./account { signed_in }
+import ./answers { ask_bedtime, give_answer }
+import ./dorm { Dorm, Resident, move_in }
 import ./keeping_apart { kept_apart }
 import ./listing { agree_at }
 import ./main { play }
@@ -152,5 +153,59 @@ test "undoing doesn't make a draft when there's none" {
     tab = officer.open_tab("/placement")
     tab.click("Undo keeping ann and cy apart")
     expect tab.is_visible("A draft changes nothing until you confirm it.")
+  })
+}
+
+// ## A long draft
+
+// Everyone matches at 100%, so the draft pairs s01 with s02, and so on.
+fn open_long_draft(students: Int) -> BrowserTab {
+  bedtime = ask_bedtime()
+  for number in 1..=students {
+    agree_at(move_in("s{number.zero_pad(2)}", [bedtime], [(0, [0], :a_lot)]), 0)
+  }
+
+  open_draft(signed_in("admin"))
+}
+
+fn first_column(tab: BrowserTab) -> Text {
+  tab.texts(css(".drafted td:first-child .name")).join(" ")
+}
+
+test "the officer stays on their page" {
+  set_time_limit(2m)
+  play(() => {
+    tab = open_long_draft(60)
+    tab.click("Next page")
+    tab.click("Keep apart s51 and s52")
+    expect first_column(tab) == "s53 s55 s57 s59" and tab.is_visible("Drafted pairs (29)")
+    expect tab.texts(css(".left-out td:first-child")) == ["s51", "s52"]
+    expect confirm_draft(tab) == ["29 pairs were made."]
+  })
+}
+
+test "the officer goes to the last page if theirs is gone, and stays there if it comes back" {
+  set_time_limit(2m)
+  play(() => {
+    tab = open_long_draft(52)
+    first_page = first_column(tab)
+    tab.click("Next page")
+    tab.click("Keep apart s51 and s52")
+    expect first_column(tab) == first_page
+    tab.click("Undo keeping s51 and s52 apart")
+    expect first_column(tab) == first_page and tab.is_visible("Drafted pairs (26)")
+  })
+}
+
+test "the search and the sorting stay, and don't limit what's confirmed" {
+  play(() => {
+    tab = open_long_draft(12)
+    tab.type(css(".drafted input[type=search]"), "s0")
+    for _ in 0..2 { tab.click(css(".drafted th button", text: "Student")) }
+    expect first_column(tab) == "s09 s07 s05 s03 s01"
+    tab.click("Keep apart s05 and s06")
+    expect first_column(tab) == "s09 s07 s03 s01"
+    expect tab.value(css(".drafted input[type=search]")) == "s0"
+    expect confirm_draft(tab) == ["5 pairs were made."]
   })
 }
