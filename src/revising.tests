@@ -1,5 +1,5 @@
 // What keeping two apart, or undoing that, does to the draft on an officer's screen.
-import test_tabs { BrowserTab, css }
+import test_tabs { BrowserTab, css, role }
 import server/scenarios { becomes_true, checkpoint, wait }
 import ./account { signed_in }
 import ./answers { ask_bedtime, give_answer }
@@ -207,5 +207,81 @@ test "the search and the sorting stay, and don't limit what's confirmed" {
     expect first_column(tab) == "s09 s07 s03 s01"
     expect tab.value(css(".drafted input[type=search]")) == "s0"
     expect confirm_draft(tab) == ["5 pairs were made."]
+  })
+}
+
+// ## Slow and lost calls
+
+fn wait_until_ready(tab: BrowserTab) {
+  expect becomes_true(45s, () => not tab.is_visible("Drafting…"))
+}
+
+test "two pairs that are kept apart in quick succession both go" {
+  play(() => {
+    tab = open_long_draft(6)
+    slow_call = each("keeping_apart/add", "draft_the_rest")
+    tab.set_network(each(:late_request(2s), :late_reply(2s), :lost_reply(1)), only: slow_call)
+    tab.click("Keep apart s01 and s02")
+    tab.click("Keep apart s05 and s06")
+    wait(15s)
+    expect shown(tab) == "s03 s04 100% s01 s05 100% s02 s06 100% |  | "
+  })
+}
+
+test "the draft can't be confirmed while keeping apart or undoing is on its way" {
+  play(() => {
+    Dorm { officer, ed, .. } = agreed_dorm()
+    take_back(ed)
+    tab = open_draft(officer)
+    slow_call = each("keeping_apart/", "draft_the_rest")
+    for (button, outcome) in [
+      ("Keep apart ann and cy", "bo di 60%"),
+      ("Undo keeping ann and cy apart", "bo di 60% ann cy 66%"),
+    ] {
+      tab.set_network(:late_reply(2s), only: slow_call)
+      tab.click(button)
+      expect tab.is_disabled("Confirm the draft")
+      expect becomes_true(15s, () => tab.is_enabled("Confirm the draft"))
+      expect shown_pairs(tab) == outcome
+    }
+  })
+}
+
+test "a fresh draft that's on its way doesn't bring back two who are kept apart meanwhile" {
+  play(() => {
+    tab = open_draft(agreed_dorm().officer)
+    tab.set_network(:late_reply(2s), only: "placement/draft")
+    tab.click("Make a draft")
+    tab.click("Keep apart bo and ed")
+    wait_until_ready(tab)
+    expect shown(tab) == "ed di 71% ann cy 66% | bo | "
+  })
+}
+
+test "keeping two apart as the draft is confirmed doesn't bring the draft back" {
+  play(() => {
+    Dorm { officer, ann, bo, ed, .. } = agreed_dorm()
+    tab = open_draft(officer)
+    take_back(ed)
+    tab.set_network(:late_request(2s))
+    _ = confirm_draft(tab)
+    tab.click("Keep apart bo and ed")
+    wait(15s)
+    expect tab.has_text(css("main .alert"), "1 pair was made.") and shown(tab) == " |  | "
+    expect [ann, bo].map(roommate_of) == ["cy", ""]
+  })
+}
+
+test "if the rest can't be drafted, the draft stays, and the two still aren't placed" {
+  play(() => {
+    Dorm { officer, ann, bo, .. } = agreed_dorm()
+    tab = open_draft(officer)
+    tab.set_network(:lost_request(1000), only: "draft_the_rest")
+    tab.click("Keep apart ann and cy")
+    wait_until_ready(tab)
+    expect shown(tab) == "ann cy 66% bo ed 100% | di | " and tab.count(role(:alert)) == 1
+    tab.set_network(:ok)
+    expect confirm_draft(tab)[0] == "1 pair was made. These were skipped:"
+    expect [ann, bo].map(roommate_of) == ["", "ed"]
   })
 }
