@@ -10,6 +10,7 @@ import ./main { play }
 import ./news { mailed_to }
 import ./pairing { pair_up, roommate_of }
 import ./placement { agreed_dorm, open_draft, shown_pairs }
+import ./pairs
 
 with scenarios, test_tabs
 
@@ -283,5 +284,57 @@ test "if the rest can't be drafted, the draft stays, and the two still aren't pl
     tab.set_network(:ok)
     expect confirm_draft(tab)[0] == "1 pair was made. These were skipped:"
     expect [ann, bo].map(roommate_of) == ["", "ed"]
+  })
+}
+
+// ## Any run of clicks
+
+const dorm_matches: List<(Text, Text)> = [
+  ("ann", "bo"), ("ann", "cy"), ("bo", "cy"), ("bo", "di"), ("bo", "ed"), ("cy", "di"),
+  ("di", "ed"),
+]
+
+type Row = Int where 0 <= it <= 5
+type Click = keep_apart(Row) | undo(Row)
+
+fn names_in(tab: BrowserTab, table: Str) -> List<(Text, Text)> {
+  tab.texts(css("{table} .name")).chunks(2).map(it => (copy it[0], copy it[1]))
+}
+
+test "no run of clicks breaks up another pair, or leaves out two who are possible partners" (
+  clicks: [Click; 8],
+) {
+  set_time_limit(2m)
+  play(() => {
+    officer = agreed_dorm().officer
+    tab = open_draft(officer)
+    for click in clicks {
+      var staying = names_in(tab, ".drafted")
+      apart = names_in(tab, ".kept-apart")
+      match click {
+        :keep_apart(row) if not staying.is_empty() => {
+          (one, other) = staying.remove(row % staying.size)
+          tab.click("Keep apart {one} and {other}")
+        }
+        :undo(row) if not apart.is_empty() => {
+          (one, other) = apart[row % apart.size]
+          tab.click("Undo keeping {one} and {other} apart")
+        }
+        else => continue
+      }
+
+      wait(1s)
+      (pairs, left_out) = (names_in(tab, ".drafted"), tab.texts(css(".left-out td:first-child")))
+      possible = dorm_matches.filter(it => not names_in(tab, ".kept-apart").has(it))
+      expect pairs[..staying.size] == staying
+      expect pairs.all(it => possible.has(it) or possible.has((it.1, it.0)))
+      expect not possible.any(it => left_out.has(it.0) and left_out.has(it.1))
+      expect (pairs.flat_map(it => [it.0, it.1]) + left_out).sorted().join(" ") == "ann bo cy di ed"
+    }
+
+    on_screen = names_in(tab, ".drafted")
+    if not on_screen.is_empty() { _ = confirm_draft(tab) }
+    expect officer.send(Server.pairs.list()).map(it => (it.first.name, it.second.name)).sorted()
+      == on_screen.map(it => if it.0 < it.1 { copy it } else { (it.1, it.0) }).sorted()
   })
 }
