@@ -69,12 +69,21 @@ fn draft_of(db: State, officer: Staff, emails: Map<Text, Text>, paired: Set<Text
 
   listed = db.listed.all().keys().filter(id => not paired.has(id))
   agreed = listed.filter(id => db.has_agreed(id))
+  prove agreed.all_distinct(id => id)
   picks = drafting.draft(access.partner_grid(db, officer, agreed))
   pairs = picks.map(pick => DraftPair {
     first: student(db, emails, agreed[pick.first]),
     second: student(db, emails, agreed[pick.second]),
     score: pick.score,
   })
+
+  prove every j in 0..picks.size {
+    every i in 0..j {
+      drafting.are_separate(picks[i], picks[j])
+        and not pairs[i].has(pairs[j].first.id)
+        and not pairs[i].has(pairs[j].second.id)
+    }
+  }
 
   prove every at in 0..agreed.size {
     if drafting.is_picked(picks, at) { pairs.any(pair => pair.has(agreed[at])) }
