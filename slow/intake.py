@@ -12,7 +12,7 @@ from pathlib import Path
 
 PROJECT = Path(__file__).resolve().parent.parent
 sys.path.append(str(PROJECT / "test"))
-from campus import LOG, proposals, serve, shown_pairs, sign_up
+from campus import LOG, paired_ids, proposals, serve, shown_pairs, sign_up
 
 STUDENTS = 2000
 QUESTIONS = int(sys.argv[1]) if len(sys.argv) > 1 else 40
@@ -61,6 +61,15 @@ def play(officer):
     assert seconds < 15 and longest < 0.25
     in_order = zip(students[::2], students[1::2])
     assert shown_pairs(draft) == [(one.name, other.name, 100) for one, other in in_order]
+
+    # The most pairs that can stay, and then the most students who can be left to draft.
+    for staying in (STUDENTS // 2 - 1, 0):
+        paired = paired_ids(draft["pairs"][:staying])
+        rest, seconds, longest = while_a_student_waits(
+            bystander, officer, "placement/draft_the_rest", paired=paired
+        )
+        assert seconds < 15 and longest < 0.25
+        assert rest["pairs"] == draft["pairs"][staying:]
 
     outcome, _, _ = while_a_student_waits(
         bystander, officer, "placement/confirm", proposals=proposals(draft)

@@ -199,6 +199,7 @@ def check_placement(officer, left):
     draft, expected = officer.call("placement/draft"), slow_draft(left)
     assert len(expected) > 1
     assert shown_pairs(draft) == [(one.name, other.name, score) for one, other, score in expected]
+    check_the_rest(officer, left, draft)
 
     with ThreadPoolExecutor(8) as pool:
         taken_back, outcomes = [], []
@@ -211,6 +212,20 @@ def check_placement(officer, left):
     for (one, other, _), is_saved in zip(expected, taken_back):
         roommate = one.call("listing/progress")["standing"].get("paired", {}).get("name")
         assert roommate == (None if is_saved.result() else other.name)
+
+
+def check_the_rest(officer, students, draft):
+    """Every second pair stays, and everyone else is drafted around them."""
+    staying = {"pairs": draft["pairs"][::2]}
+    names = {name for pair in shown_pairs(staying) for name in pair[:2]}
+    expected = slow_draft([it for it in students if it.name not in names])
+    rest = officer.call("placement/draft_the_rest", paired=paired_ids(staying["pairs"]))
+    assert shown_pairs(rest) == [(one.name, other.name, score) for one, other, score in expected]
+    assert len(names) + 2 * len(expected) + len(rest["left_out"]) == len(students)
+
+
+def paired_ids(pairs):
+    return [pair[side]["id"] for pair in pairs for side in ("first", "second")]
 
 
 def shown_pairs(draft):
