@@ -12,7 +12,7 @@ We trust officers not to use a second account. An officer's own can't see anyone
 A question is worth 1 point if it matters a little to you, 3 if it matters a lot, and 5 if it's a deal breaker. Someone earns those points if you ticked their answer. Their share of your points, rounded down, is how well they suit you, and the pair's score is the lower of the two shares.
 
 ## What's proved
-These hold for the server, taking Stet's store and libraries on trust. They stop at the server's reply, and say nothing of a call that panics, which saves nothing.
+These hold for the server, taking Stet's store and libraries on trust. Unless they name the page, they stop at the server's reply. They say nothing of a call that panics, which saves nothing.
 
 Matches and scores:
 - Nobody in your list of matches fails a deal breaker of yours, and you fail none of theirs, on any question that isn't retired. No request is sent and no pairing is made across a deal breaker.
@@ -38,6 +38,7 @@ Placement:
 - Two students are possible partners if they're a match, both have agreed, their score is at least each one's lowest, neither has a standing no from the other, and the office isn't keeping them apart. Only an officer places anyone, and only two who are possible partners at that moment.
 - Your lowest score is the one that you gave, and changing your introduction keeps it. While you're on the list, taking your agreement back is never refused.
 - Each pair in a draft is of possible partners, with their score. No draft has a student in two pairs, or leaves out two who are possible partners. The order in which it picks them, its names and addresses, and its two lists of everyone else are only tested.
+- After two are kept apart, or that's undone, the page's new draft has every other pair as it was, in the same order, and any new ones after them. The server's new pairs have nobody who it's told already has one, and leave out no two others who are possible partners. That the page tells it the right students, and shows that draft, are only tested.
 - Confirming makes each pair that it's sent, at its current score, if they're still possible partners and that's no lower than the score shown. It reports just the others as skipped, and counts the rest. Nobody else is paired or comes off the list. It only refuses an officer if a student comes twice. That each is mailed once, and that the page sends the draft that it shows, are only tested.
 - Only an officer can keep two apart or undo that, which changes no other two. Ending a pairing keeps its two apart.
 
@@ -56,19 +57,19 @@ Each rule in src/rules.stet is tested on every change, and a change that breaks 
 - An officer's write, even one that's added later, only takes off the list someone who is placed, disabled or made an officer.
 
 ## What's only tested
-- Everything about the page, the mail and the accounts, including which addresses can create one, who is signed in and in what role, and that an officer can't join the list.
+- Everything else about the page, the mail and the accounts, including which addresses can create one, who is signed in and in what role, and that an officer can't join the list.
 - The officers' figures and spreadsheet, including how many people have answered a question, who has agreed to be placed, who is shown as kept apart, who made each pairing, and what the office and a roommate are told of a disabled student.
 - That any other call which should work does, and that a question has 2 to 6 choices, and an introduction or a note up to 280 characters.
 - Calls that arrive at the same moment, old screens, lost replies, crashes and restarts. test/campus.py takes 300 students through the built server, and compares their draft with a slow model's.
-- Speed. That script times the longest search, and slow/crowd.py, which takes two minutes and is run by hand, checks that the officers' figures don't keep students waiting. slow/intake.py, which takes three, drafts and places 2,000 students who have answered 40 questions. The draft takes about 2 seconds, which grows with the square of their number, and keeps nobody waiting. Confirming it holds up other writes for under half a second.
+- Speed. That script times the longest search, and slow/crowd.py, which takes two minutes and is run by hand, checks that the officers' figures don't keep students waiting. slow/intake.py, which takes three, drafts and places 2,000 students who have answered 40 questions. The draft takes about 2 seconds, which grows with the square of their number, and keeps nobody waiting. Keeping two apart only drafts those with no pair, which takes 0.01 seconds if that's just the two. Confirming it holds up other writes for under half a second.
 - The rest of privacy: that no query or account call gives away your ticks, your weights, your requests, your lowest score or your address, your answers to an officer or a non-match, or to a student that they're kept apart. src/access.tests plays each scene with two different secrets, and compares all that outsiders are sent. The compiler also checks that only the functions listed in src/main.stet can read saved answers.
 
-A student who keeps changing their own answers can still work out your ticks from how the scores move. An officer might guess at a no or a lowest score from drafts, or from which pairs are skipped.
+A student who keeps changing their own answers can still work out your ticks from how the scores move. An officer might guess at a no or a lowest score from drafts, or from which pairs are skipped. With a hand-made call, they can ask for a draft of any two students.
 
 The gate lists three things in src/access.tests as "Not tested", and each is covered another way. `questions/add_suggested` can't succeed once there's an answer or a request to hide, so the scenes compare its refusal. `matches/habits` sends no name to recognize, so it has the claims above and a scene of its own. A disabled officer has no records to lose, so src/people.tests checks that they're signed out.
 
 ## Reading the code
-Start with src/scoring.stet, then src/state.stet and src/rules.stet for what's saved, and src/access.stet and src/privacy.stet for who sees it. src/drafting.stet picks a draft's pairs, and src/placement.stet and src/confirming.stet serve it. The page starts in site/src/app.stet. NOTES.md has the rules and the open questions.
+Start with src/scoring.stet, then src/state.stet and src/rules.stet for what's saved, and src/access.stet and src/privacy.stet for who sees it. src/drafting.stet picks a draft's pairs, and src/placement.stet and src/confirming.stet serve it. The page starts in site/src/app.stet, and site/src/revising.stet keeps a draft still when two are kept apart. NOTES.md has the rules and the open questions.
 
 The page uses Stet's look, data tables, sortable list, dialogs, menus, toasts, avatars and icons. It leaves out the combobox, since a question's few choices should all stay in view, and tabs, since a student's requests fit on one screen, and a draft is read from top to bottom. Declining uses a plain dialog and not the ready-made confirmation, which would close if the sender withdrew.
 
