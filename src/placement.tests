@@ -23,7 +23,7 @@ pub fn agreed_dorm() -> Dorm {
 }
 
 // The pairs, those who are left out, and those who haven't agreed.
-fn drafted(officer: TestClient) -> Text { summary(officer.send(Server.placement.draft())) }
+pub fn drafted(officer: TestClient) -> Text { summary(officer.send(Server.placement.draft())) }
 
 fn summary(draft: Draft) -> Text {
   Draft { pairs, left_out, not_agreed } = draft
