@@ -26,6 +26,7 @@ Ours:
 16. No draft has a student twice, or leaves out two who are possible partners.
 17. Keeping two apart, or undoing that, never breaks up any other pair on the officer's screen.
 18. The pairs that an officer confirms are those in the draft on their screen.
+19. Once someone has reversed what a button did, their next press of it is saved the first time, even if the page never heard what became of the last one.
 
 Who may see and do what:
 
@@ -58,6 +59,7 @@ Nobody else is shown which answers you ticked, or how much a question matters to
 - While a paired student is disabled, the list of pairs marks them, the download's "Disabled" column has their address, and their roommate's screen says to contact the office. The list shows both students' addresses.
 - A student is mailed when they're asked, when their request is accepted, when they're placed, and when their pairing is ended. Asking the same person again within a day sends no mail.
 - An introduction or a note has up to 280 characters.
+- After lost replies, every press counts, so inviting someone again mails them again. The two exceptions mustn't act twice: "Save question" in a new question's dialog that's still open, and "Confirm the draft" for the same draft, are a second try of the first press, whatever has been done elsewhere meanwhile.
 
 Placement:
 - A student who agrees to be placed gives the lowest score that they'd take, a whole number from 0 to 100. It's offered when they join the list, switched off, with 70 suggested. While on the list they can agree, change the number or take it back, and an old screen never stops them from taking it back.

@@ -221,6 +221,7 @@ test "an answer that was changed back elsewhere is saved again with one press" {
     with_replies_lost(tab, () => click_each(tab, ["Deal breaker", "Save"]))
     give_answer(ann.client, music, 0, [0], :a_lot)
     wait(15s)
+    if not tab.is_visible("Save") { tab.click("Music?") }
     click_each(tab, ["Deal breaker", "Save"])
     expect ann.client.send(Server.answers.mine())[2].answer?.importance == :deal_breaker
   })
@@ -238,6 +239,20 @@ test "the suggested questions are added again with one press, once they've been 
     wait(15s)
     tab.click("Add the suggested questions")
     expect officer.send(Server.questions.list()).size == 12
+  })
+}
+
+test "an edit that wasn't heard of stays open, unless it turns out to have been saved" {
+  play(() => {
+    ann = agreed_dorm().ann
+    (tab, does_it_arrive) = (ann.client.open_tab("/matches"), each(true, false))
+    tab.set_network(if does_it_arrive { :lost_reply(1000) } else { :lost_request(1000) })
+    follow(tab, filling_in("Change lowest score", [(lowest_field, "50")], "Agree"))
+    wait(1m)
+    tab.set_network(:ok)
+    expect tab.is_visible("Agree") == not does_it_arrive
+    if not does_it_arrive { tab.click("Agree") }
+    expect lowest_score_of(ann) == 50 and not tab.is_visible("Agree")
   })
 }
 

@@ -15,7 +15,14 @@ export query list(_: Staff, db: State) -> List<WrittenQuestion> {
   })
 }
 
-export mutation add(_: Staff, edit db: State, edit tx: Tx, wording: Wording) -> Text {
+// `_form_id` only keeps the page from taking a question that's written again for a second try.
+export mutation add(
+  _: Staff,
+  edit db: State,
+  edit tx: Tx,
+  wording: Wording,
+  _form_id: Int = 0,
+) -> Text {
   claim identical(db.listed, old db.listed)
 
   id = tx.new_id()

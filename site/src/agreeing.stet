@@ -1,7 +1,9 @@
 // A student's agreement to be placed by the housing office.
+import calls { Edit }
 import editing { Draft }
 import widgets/dialog
 import ../../src/listing { LowestScore }
+import ./lost_replies { fail_unless_saved }
 import ./parts { Field }
 
 const suggested_score = 70
@@ -38,13 +40,19 @@ pub view AgreementFields() {
 pub view Agreement(lowest_score: LowestScore?) {
   var is_editing = false
 
+  action take_back() {
+    queue if running
+
+    await Server.listing.take_back_agreement()
+  }
+
   <div class="card row agreement">
     if lowest_score is some(score) {
       <p>
         "The housing office may place you with a match of {score}% or more, without asking you again."
       </p>
       <button on.click={@is_editing = true}>"Change lowest score"</button>
-      <button on.click={await Server.listing.take_back_agreement()}>"Take back agreement"</button>
+      <button disabled={take_back.running} on.click={take_back()}>"Take back agreement"</button>
     } else {
       <p>"The housing office can choose a roommate for you, but only if you agree."</p>
       <button on.click={@is_editing = true}>"Agree to be placed"</button>
@@ -59,15 +67,21 @@ view AgreementDialog(lowest_score: LowestScore?, on.close) {
   var draft = Draft.of(lowest_score)
     .preset((edit new) => if lowest_score is none { new.set(suggested_score) })
 
+  action agree(change: Edit<LowestScore?>) {
+    queue if running
+
+    await Server.listing.agree(change) catch e {
+      await fail_unless_saved(e, () => {
+        saved = await Server.listing.progress()
+        saved.lowest_score == @draft.value()
+      })
+    }
+
+    await on.close()
+  }
+
   <dialog.Dialog aria-label="Placement" on.close={on.close()}>
-    <form
-      edits={edit @draft}
-      key={"agreement"}
-      on.submit={
-        await Server.listing.agree(form)
-        on.close()
-      }
-    >
+    <form edits={edit @draft} key={"agreement"} on.submit={agree(form)}>
       <h2>"Let the housing office place you"</h2>
       <p class="muted">{warning}</p>
       <p class="muted">{ruling_out}</p>

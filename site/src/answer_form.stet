@@ -1,11 +1,12 @@
 // Where a student answers one question, and then moves on to the next that's unanswered.
-import calls
+import calls { Edit, Seen }
 import editing { Draft }
 import router
 import ../../share/answer { Answer, Importance }
-import ../../share/question { Choice }
+import ../../share/question { Choice, Question }
 import ../../src/answers { AskedQuestion }
 import ./layout { Shell }
+import ./lost_replies { fail_unless_saved }
 import ./topics { TopicIcon }
 
 pub const privacy_note = "Nobody else is shown your ticks or how much they matter, but a match could work them out from your scores."
@@ -53,15 +54,21 @@ view AnswerForm(asked: AskedQuestion, next_id: Text?) {
     if not offered.has(@draft.own.value()) { editing.enter(edit @draft.own, "") }
   }
 
-  <form
-    edits={edit @draft}
-    key={asked.question.id}
-    on.submit={
-      destination = after_saving(asked, next_id)
-      await Server.answers.save(@decision.seen, form)
-      router.push(destination)
+  action save(seen: Seen<Question>, change: Edit<Answer?>) {
+    queue if running
+
+    destination = after_saving(asked, next_id)
+    await Server.answers.save(seen, change) catch e {
+      await fail_unless_saved(e, () => {
+        saved = await Server.answers.mine()
+        saved.has(AskedQuestion { question: seen.value, answer: @draft.value() })
+      })
     }
-  >
+
+    router.push(destination)
+  }
+
+  <form edits={edit @draft} key={asked.question.id} on.submit={save(@decision.seen, form)}>
     <div class="sides">
       <OwnAnswer choices={@choices} draft={edit @draft}/>
       <Ticks choices={@choices} draft={edit @draft}/>

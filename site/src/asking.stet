@@ -1,8 +1,8 @@
 // The part of a match's screen where a student asks them, or answers them.
-import calls
+import calls { Seen }
 import widgets/dialog
 import ../../src/matches { Match }
-import ../../src/requests { Request }
+import ../../src/requests { Note, Request }
 import ./request_parts { RequestBadge, RequestButtons, RequestNote, ScoreWarning }
 
 // The request that keeps a student from asking this person, if there is one.
@@ -31,13 +31,15 @@ pub view Asking(person: Match, all: [Request]) {
 view AskDialog(person: Match, on.close) {
   live decision = calls.deciding_on(person)
 
+  action send(seen: Seen<Match>, note: Note) {
+    queue if running
+
+    await Server.requests.send(seen, note)
+    await on.close()
+  }
+
   <dialog.Dialog aria-label="Your request" on.close={on.close()}>
-    <form
-      on.submit={
-        await Server.requests.send(@decision.seen, form)
-        on.close()
-      }
-    >
+    <form on.submit={send(@decision.seen, form)}>
       <h2>"Ask {person.name}"</h2>
       <p class="muted">
         "Your score is {person.scores.pair}%. If they accept, you're roommates straight away, so only ask people you'd say yes to."

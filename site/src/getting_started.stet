@@ -1,6 +1,6 @@
 // What a student who isn't on the list has to do to get on it.
 import icons { Icon }
-import ../../src/listing { Progress }
+import ../../src/listing { Intro, LowestScore, Progress }
 import ./agreeing { AgreementFields }
 import ./parts { Heading }
 import ./scores { ScoreExamples }
@@ -69,7 +69,13 @@ view QuestionProgress(progress: Progress) {
 }
 
 view JoinForm() {
-  <form on.submit={await Server.listing.join(form)}>
+  action join(intro: Intro, lowest_score: LowestScore? = none) {
+    queue if running
+
+    await Server.listing.join(intro, lowest_score: lowest_score)
+  }
+
+  <form on.submit={join(form)}>
     <label>
       "Introduce yourself (optional)"
       <textarea

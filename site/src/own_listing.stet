@@ -1,21 +1,27 @@
 // A student's own place on the list.
+import calls { Edit }
 import editing { Draft }
 import widgets/dialog
 import ../../src/listing { Intro }
+import ./lost_replies { fail_unless_saved }
 
 pub view ListingButtons(intro: Intro) {
   var is_editing = false
 
-  fn leave() {
+  action leave() {
+    queue if running
+
+    await Server.listing.leave()
+  }
+
+  fn ask_to_leave() {
     detail = "Your introduction and any agreement to be placed are removed, and your requests are closed. Your answers are kept, so you can join again."
-    if await dialog.confirm("Leave the list?", detail: detail, accept: "Leave") {
-      await Server.listing.leave()
-    }
+    if await dialog.confirm("Leave the list?", detail: detail, accept: "Leave") { leave() }
   }
 
   <div class="row">
     <button on.click={@is_editing = true}>"Edit introduction"</button>
-    <button class="ghost" on.click={await leave()}>"Leave the list"</button>
+    <button class="ghost" on.click={await ask_to_leave()}>"Leave the list"</button>
   </div>
   if @is_editing {
     <IntroDialog intro={intro} on.close={@is_editing = false}/>
@@ -25,15 +31,21 @@ pub view ListingButtons(intro: Intro) {
 view IntroDialog(intro: Intro, on.close) {
   var draft = Draft.of(intro)
 
+  action save(change: Edit<Intro>) {
+    queue if running
+
+    await Server.listing.set_intro(change) catch e {
+      await fail_unless_saved(e, () => {
+        saved = await Server.listing.progress()
+        saved.standing is :listed(text) and text == @draft.value()
+      })
+    }
+
+    await on.close()
+  }
+
   <dialog.Dialog aria-label="Your introduction" on.close={on.close()}>
-    <form
-      edits={edit @draft}
-      key={"intro"}
-      on.submit={
-        await Server.listing.set_intro(form)
-        on.close()
-      }
-    >
+    <form edits={edit @draft} key={"intro"} on.submit={save(form)}>
       <h2>"Your introduction"</h2>
       <label>"What your matches read" <textarea rows="4" value={edit @draft}></textarea></label>
       <footer>

@@ -4,7 +4,7 @@ import extra/data_table { DataTable, actions_column, column }
 import widgets/dialog
 import widgets/menus
 import widgets/toasts
-import ../../src/account
+import ../../src/account { UserName }
 import ../../src/people { Person }
 import ../../src/roles { Role }
 import ./layout { Shell }
@@ -58,14 +58,24 @@ view RoleCell(person: Person) {
 }
 
 view PersonMenu(person: Person, is_admin: Bool) {
+  action set_role(role: Role) {
+    queue if running
+
+    await Server.people.set_role(person.id, role)
+  }
+
+  action set_disabled(is_disabled: Bool) {
+    queue if running
+
+    await Server.people.set_disabled(person.id, is_disabled)
+  }
+
   <menus.Menu class="ghost icon small" aria-label="Change {person.email}">
     view label() { <Icon name={icons.ellipsis}/> }
     for role in Role.all.filter(it => is_admin and it != person.role) key role {
-      <menus.MenuItem on.click={await Server.people.set_role(person.id, role)}>
-        "Make {role.name}"
-      </menus.MenuItem>
+      <menus.MenuItem on.click={set_role(role)}>"Make {role.name}"</menus.MenuItem>
     }
-    <menus.MenuItem on.click={await Server.people.set_disabled(person.id, not person.is_disabled)}>
+    <menus.MenuItem on.click={set_disabled(not person.is_disabled)}>
       if person.is_disabled { "Enable" } else { "Disable" }
     </menus.MenuItem>
     if person.is_invited {
@@ -77,14 +87,16 @@ view PersonMenu(person: Person, is_admin: Bool) {
 }
 
 view InviteDialog(is_admin: Bool, on.close) {
+  action invite(name: UserName, email: Text, role: Role) {
+    queue if running
+
+    await Server.people.invite(name, email, role)
+    toasts.show("The invitation is on its way.", kind: :success)
+    await on.close()
+  }
+
   <dialog.Dialog aria-label="Invitation" on.close={on.close()}>
-    <form
-      on.submit={
-        await Server.people.invite(form)
-        toasts.show("The invitation is on its way.", kind: :success)
-        on.close()
-      }
-    >
+    <form on.submit={invite(form)}>
       <h2>"Invite someone"</h2>
       <Field label="Their name" name="name" required autocomplete="off"/>
       <Field label="Their email" name="email" type="email" required autocomplete="off"/>

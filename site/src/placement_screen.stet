@@ -18,6 +18,7 @@ view PlacementScreen() at "/placement" in Shell {
 
   // This isn't live, since it's slow to work out and mustn't change while it's being read.
   var draft: Draft? = none
+  var draft_id = 0
   var report: Report? = none
 
   // The draft is about to change, so it can't be confirmed.
@@ -36,6 +37,8 @@ view PlacementScreen() at "/placement" in Shell {
       :kept_apart(pair) => await show_revised(pair)
       :undone => await show_revised(none)
     }
+
+    @draft_id = Random.below(1 << 50)
   }
 
   fn show_revised(parted: DraftPair?) {
@@ -47,7 +50,7 @@ view PlacementScreen() at "/placement" in Shell {
   }
 
   action keep_apart(pair: DraftPair) {
-    overlap if running
+    queue if running
 
     await Server.keeping_apart.add(pair.first.id, pair.second.id)
     update(:kept_apart(pair))
@@ -57,7 +60,7 @@ view PlacementScreen() at "/placement" in Shell {
     question = "Make {pairs.size.with_noun("pair", "pairs")}?"
     detail = "They'll come off the list and be mailed. A pair is skipped if it's no longer possible, or its score has dropped."
     if not await dialog.confirm(question, detail: detail, accept: "Place them") { return }
-    outcome = await Server.placement.confirm(pairs.map(proposal))
+    outcome = await Server.placement.confirm(pairs.map(proposal), _draft_id: @draft_id)
     skipped = Set.of(outcome.skipped)
     @report = Report { made: outcome.made, skipped: pairs.filter(it => skipped.has(proposal(it))) }
     @draft = none
@@ -70,7 +73,13 @@ view PlacementScreen() at "/placement" in Shell {
           if @is_busy { "Drafting…" } else { "Make a draft" }
         </button>
         if @draft is some(draft) and not draft.pairs.is_empty() {
-          <button class="primary" disabled={@is_busy} on.click={await confirm(draft.pairs)}>
+          // Each draft has its own button, or lost replies to the last one's would stop a press.
+          <button
+            key={@draft_id}
+            class="primary"
+            disabled={@is_busy}
+            on.click={await confirm(draft.pairs)}
+          >
             "Confirm the draft"
           </button>
         }

@@ -1,13 +1,16 @@
 // The dialogs in which an officer writes a question, or rewords one.
+import calls { Edit }
 import editing { Draft }
 import icons { Icon }
 import extra/sortable { Sortable }
 import widgets/dialog
 import ../../share/question { Choice, Question, Topic, Wording, max_choices, min_choices }
 import ../../src/questions
+import ./lost_replies { fail_unless_saved }
 import ./parts { Field }
 
 pub view NewQuestionDialog(on.close) {
+  var form_id = Random.below(1 << 50)
   var draft = Draft<Wording>.blank().preset((edit blank) => {
     blank.topic.set(:sleep)
     for id in 0..min_choices { blank.choices.add().id.set(id) }
@@ -18,7 +21,7 @@ pub view NewQuestionDialog(on.close) {
       edits={edit @draft}
       key={"new"}
       on.submit={
-        _ = await Server.questions.add(form)
+        _ = await Server.questions.add(form, _form_id: @form_id)
         on.close()
       }
     >
@@ -31,15 +34,21 @@ pub view NewQuestionDialog(on.close) {
 pub view RewordDialog(question: Question, on.close) {
   var draft = Draft.of(question.wording)
 
+  action reword(change: Edit<Wording>) {
+    queue if running
+
+    await Server.questions.reword(question.id, change) catch e {
+      await fail_unless_saved(e, () => {
+        saved = await Server.questions.list()
+        saved.any(it => it.question.id == question.id and it.question.wording == @draft.value())
+      })
+    }
+
+    await on.close()
+  }
+
   <dialog.Dialog aria-label="Edit the question" on.close={on.close()}>
-    <form
-      edits={edit @draft}
-      key={question.id}
-      on.submit={
-        await Server.questions.reword(question.id, form)
-        on.close()
-      }
-    >
+    <form edits={edit @draft} key={question.id} on.submit={reword(form)}>
       <h2>"Edit the question"</h2>
       <WordingFields draft={edit @draft} on.cancel={on.close()}/>
     </form>

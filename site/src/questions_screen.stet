@@ -31,10 +31,18 @@ view QuestionsScreen() at "/questions" in Shell {
 }
 
 view NoQuestions() {
+  action add_suggested() {
+    queue if running
+
+    await Server.questions.add_suggested()
+  }
+
   <div class="empty">
     <h2>"No questions yet"</h2>
     <p>"Write your own, or start from a dozen about sleep, guests, cleaning and noise."</p>
-    <button on.click={await Server.questions.add_suggested()}>"Add the suggested questions"</button>
+    <button disabled={add_suggested.running} on.click={add_suggested()}>
+      "Add the suggested questions"
+    </button>
   </div>
 }
 
@@ -60,10 +68,16 @@ view QuestionRow(written: WrittenQuestion) {
     }
   }
 
+  action set_retired(is_retired: Bool) {
+    queue if running
+
+    await Server.questions.set_retired(@question.id, is_retired)
+  }
+
   fn retire() {
     detail = "It will stop counting toward scores, even as a deal breaker. You can restore it."
     if await dialog.confirm("Retire this question?", detail: detail, accept: "Retire it") {
-      await Server.questions.set_retired(@question.id, true)
+      set_retired(true)
     }
   }
 
@@ -75,11 +89,7 @@ view QuestionRow(written: WrittenQuestion) {
     if written.is_retired { <span class="badge warning">"Retired"</span> }
     <span class="muted">{written.answer_count.with_noun("answer", "answers")}</span>
     if written.is_retired {
-      <RowButton
-        verb="Restore"
-        subject={@prompt}
-        on.click={await Server.questions.set_retired(@question.id, false)}
-      />
+      <RowButton verb="Restore" subject={@prompt} on.click={set_retired(false)}/>
     } else if written.answer_count > 0 {
       <RowButton verb="Retire" subject={@prompt} on.click={await retire()}/>
     } else {
