@@ -2,14 +2,16 @@ import tasks
 import test_tabs { BrowserTab, css }
 import server/scenarios { TestClient, anonymous, becomes_true, checkpoint, kill, start, wait }
 import ./answers { give_answer }
-import ./dorm { Dorm, Resident, open_dorm }
+import ./dorm { Dorm, Resident, move_in, open_dorm }
 import ./keeping_apart { end_first_pairing, kept_apart, undoing_the_first }
 import ./listing { agree_at, agreeing, lowest_score_of }
 import ./main { play }
+import ./matches { suggested_to }
 import ./news { mailed_to }
 import ./people { invited }
 import ./pairing { pair_up, paired_at, roommate_of }
 import ./pairs { download }
+import ./questions
 import ./requests { request_with, send_request }
 
 with scenarios
@@ -292,6 +294,38 @@ test "a placement that's ended isn't drafted again" {
     expect drafted(officer) == " | di | ann cy"
     for student in [ann, cy] { agree_at(student, 0) }
     expect drafted(officer) == "cy di 57 | ann | " and kept_apart(officer) == ["ann cy"]
+  })
+}
+
+// ## Retired questions
+
+test "a retired deal breaker keeps two from being placed, but not from choosing each other" {
+  play(() => {
+    Dorm { officer, ann, ed, bedtime, .. } = open_dorm()
+    for student in [ann, ed] { agree_at(student, 0) }
+    officer.send(Server.questions.set_retired(bedtime.id, true))
+    expect suggested_to(ann).has("ed 100") and suggested_to(ed).has("ann 100")
+    expect drafted(officer) == " | ann ed | bo cy di"
+    skipped = [each(proposal(ann.id, ed.id), proposal(ed.id, ann.id))]
+    expect officer.send(Server.placement.confirm(skipped)) == Outcome { made: 0, skipped }
+    pair_up(ann, ed)
+    expect paired_at(ed) == 100
+  })
+}
+
+test "a retired deal breaker doesn't rule out someone who never answered it, until it's restored" {
+  play(() => {
+    Dorm { officer, ed, bedtime, guests, music, .. } = open_dorm()
+    officer.send(Server.questions.set_retired(bedtime.id, true))
+    flo = move_in("flo", [guests, music], [(0, [0], :a_little), (0, [0], :a_little)])
+    for student in [ed, flo] { agree_at(student, 0) }
+    expect drafted(officer) == "ed flo 100 |  | ann bo cy di"
+    (call, is_restored) = (confirming(officer), each(false, true))
+    if is_restored {
+      officer.send(Server.questions.set_retired(bedtime.id, false))
+    }
+
+    expect officer.send(call).made == if is_restored { 0 } else { 1 }
   })
 }
 
