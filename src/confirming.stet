@@ -39,6 +39,7 @@ export mutation confirm(
       (old db).listed.row(id)?.lowest_score is some(lowest)
         and pairing.score >= lowest
         and (old db).respects_deal_breakers(id, pairing.roommate)
+        and (old db).can_live_with(id, pairing.roommate)
         and (old db).requests.row((pairing.roommate, id))?.status != :declined
     }
   }

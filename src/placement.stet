@@ -44,6 +44,11 @@ fn draft_of(db: State, officer: Staff, emails: Map<Text, Text>, paired: Set<Text
       and pair.score == db.pair_score(pair.first.id, pair.second.id)
   }
 
+  claim every pair in result.pairs {
+    db.can_live_with(pair.first.id, pair.second.id)
+      and db.can_live_with(pair.second.id, pair.first.id)
+  }
+
   // Nobody is in two pairs.
   claim every pair in result.pairs {
     not paired.has(pair.first.id) and not paired.has(pair.second.id)

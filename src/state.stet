@@ -218,6 +218,9 @@ pub fn State.placement_score(self, one: Text, other: Text) -> Int? {
   claim (result is not none) == @are_possible_partners(one, other)
   claim if result is some(score) { score == @pair_score(one, other) }
 
+  // The rule about placing goes by this, so it holds for any change that places someone.
+  claim if result is not none { @can_live_with(one, other) and @can_live_with(other, one) }
+
   score = (try @fit_between(one, other)).score()
   lowest = max(try @listed.get(one)?.lowest_score, try @listed.get(other)?.lowest_score)
   if score < lowest or @are_barred(one, other) { none } else { score }
@@ -235,6 +238,18 @@ spec fn State.would_take(self, student_id: Text, other: Text) -> Bool {
   @listed.row(student_id)?.lowest_score is some(lowest)
     and @pair_score(student_id, other) >= lowest
     and @requests.row((other, student_id))?.status != :declined
+}
+
+// No saved answer of the other student's fails a deal breaker of the judge's, on any question.
+pub spec fn State.can_live_with(self, judge: Str, other: Str) -> Bool {
+  every id: Text {
+    if @questions.has(id)
+        and @answers_of(judge).get(id) is some(wish)
+        and wish.importance is :deal_breaker
+        and @answers_of(other).get(id) is some(given) {
+      wish.could_live_with.has(given.own)
+    }
+  }
 }
 
 pub fn State.roommate_of(self, student_id: Str) -> Text? { @pairings.get(student_id)?.roommate }
