@@ -5,7 +5,7 @@
 
 ## Rules that must always hold
 The brief's:
-1. Nobody is suggested to a person whose deal breaker they fail, in either direction. Nor can those two ask each other, or be paired.
+1. Nobody is suggested to a person whose deal breaker they fail, in either direction. Nor can those two ask each other, or be paired. This goes by the questions that are asked, and rule 15 covers the retired ones.
 2. A pair's score is that of the less satisfied person, and candidates are listed by it, best first.
 3. A pair's score is the same on both students' screens.
 4. Nobody has two roommates. If two requests are accepted at once, only one pairing is made.
@@ -22,7 +22,7 @@ Ours:
 12. Nobody is paired at a lower score than they last agreed to, whatever arrives at the same moment. For a placement, that's their lowest score.
 13. Nobody asks more than ten different students in 24 hours.
 14. Nobody is placed without their own agreement at that moment, whatever arrives at the same time.
-15. Nobody is drafted or placed across a deal breaker, a standing no, or the office's keeping apart.
+15. Nobody is drafted or placed across a deal breaker, a standing no, or the office's keeping apart. That includes a deal breaker on a retired question, if the other's saved answer fails it.
 16. No draft has a student twice, or leaves out two who are possible partners.
 17. Keeping two apart, or undoing that, never breaks up any other pair on the officer's screen.
 18. The pairs that an officer confirms are those in the draft on their screen.
@@ -45,7 +45,7 @@ Nobody else is shown which answers you ticked, or how much a question matters to
 - Everyone is in one pool, whatever their gender, hall or year.
 - A student has to answer every question to join the list, and only sees matches while they're on it. Coming off it removes their introduction and their agreement to be placed.
 - A student stays on the list when a question is added. Until they answer it, they earn nobody's points for it, and fail it for anyone whose deal breaker it is.
-- A retired question isn't asked or scored, even as a deal breaker. Restoring it brings its answers back. If all are retired, everyone on the list matches at 0%.
+- A retired question isn't asked, and matches, scores and requests ignore it, even as a deal breaker. In drafting and confirming, a deal breaker on it still rules out anyone whose saved answer fails it, but not someone who never answered it. The officer is told so when they retire one. Restoring it brings its answers back. If all are retired, everyone on the list matches at 0%.
 - A question has 2 to 6 choices, which have to differ by more than case, extra spaces or invisible characters. A student ticks at least one, which needn't be their own answer.
 - Matches with equal scores are listed in the order that their accounts were made.
 - A student is told how many people a deal breaker rules out, but not who, or whose it was.
@@ -63,7 +63,7 @@ Nobody else is shown which answers you ticked, or how much a question matters to
 
 Placement:
 - A student who agrees to be placed gives the lowest score that they'd take, a whole number from 0 to 100. It's offered when they join the list, switched off, with 70 suggested. While on the list they can agree, change the number or take it back, and an old screen never stops them from taking it back.
-- Two students are possible partners if they're a match, both have agreed, their score is at least each one's lowest, neither has a standing no from the other, and the office isn't keeping them apart. A withdrawal isn't a no, and both forms for agreeing say so.
+- Two students are possible partners if they're a match, both have agreed, their score is at least each one's lowest, neither's saved answer fails the other's deal breaker on a retired question, neither has a standing no from the other, and the office isn't keeping them apart. A withdrawal isn't a no, and both forms for agreeing say so.
 - A draft changes nothing. Of those with any possible partner remaining, it takes the one with the fewest, gives them the remaining one with the highest score, and counts again. Both ties go to the earlier account. It shows its pairs in that order, and then everyone else on the list, as agreed but left out or as not agreed, with no other reason.
 - A draft for 2,000 students takes under 15 seconds, and keeps no student waiting. It stays on the screen as it was drawn, until the officer asks for another, which starts afresh, confirms it, keeps a pair apart or undoes that.
 - Keeping a pair apart takes its row out of the draft on the screen, unless that's refused. After that or an undo, every other pair stays, in order and at the score shown, even if it's out of date. The search, sorting and page stay too, or go to the last page if theirs is gone.

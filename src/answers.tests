@@ -81,6 +81,7 @@ test "an answered question can only be retired, and its answers come back with i
     tab = officer.open_tab("/questions")
     expect tab.is_visible("1 answer") and not tab.is_visible("Edit Bedtime?")
     tab.click("Retire Bedtime?")
+    expect tab.has_text(css("dialog"), "will still rule out anyone whose saved answer fails it")
     tab.click("Retire it")
     expect ann.send(Server.answers.mine()).is_empty()
     expect give_answer(ann, bedtime, 0, [0], :a_lot) fails e

@@ -313,6 +313,17 @@ test "a retired deal breaker keeps two from being placed, but not from choosing 
   })
 }
 
+// Ann can't live with Di's bedtime, but Di has no deal breaker.
+test "a retired deal breaker counts if it's only one student's" {
+  play(() => {
+    Dorm { officer, ann, di, bedtime, .. } = open_dorm()
+    for student in [ann, di] { agree_at(student, 0) }
+    officer.send(Server.questions.set_retired(bedtime.id, true))
+    call = Server.placement.confirm([each(proposal(ann.id, di.id), proposal(di.id, ann.id))])
+    expect officer.send(call).made == 0 and drafted(officer) == " | ann di | bo cy ed"
+  })
+}
+
 test "a retired deal breaker doesn't rule out someone who never answered it, until it's restored" {
   play(() => {
     Dorm { officer, ed, bedtime, guests, music, .. } = open_dorm()

@@ -142,3 +142,37 @@ fn quick_satisfaction(asked: [Text], judge: Sheet, other: Sheet) -> Percent? {
 
   if possible == 0 { 0 } else { earned * 100 / possible }
 }
+
+// A retired question can't be answered any more, so only an answer that was given can fail it.
+pub spec fn passes_retired(retired: [Text], judge: Answers, other: Answers) -> Bool {
+  every id in retired {
+    if judge.get(id) is some(wish)
+        and wish.importance is :deal_breaker
+        and other.get(id) is some(given) {
+      wish.could_live_with.has(given.own)
+    }
+  }
+}
+
+// Whether either student fails a deal breaker of the other's on a retired question.
+pub fn clash(retired: [Text], one: Sheet, other: Sheet) -> Bool {
+  proved require one.is_lined_up(retired) and other.is_lined_up(retired)
+  claim result
+    == not (passes_retired(retired, one.answers, other.answers)
+      and passes_retired(retired, other.answers, one.answers))
+
+  for at in 0..retired.size {
+    invariant passes_retired(retired[..at], one.answers, other.answers)
+    invariant passes_retired(retired[..at], other.answers, one.answers)
+
+    mine = one.in_order[at] else continue
+    theirs = other.in_order[at] else continue
+    if refuses(mine, theirs) or refuses(theirs, mine) { return true }
+  }
+
+  false
+}
+
+fn refuses(wish: SavedAnswer, given: SavedAnswer) -> Bool {
+  wish.importance is :deal_breaker and not wish.could_live_with.has(given.own)
+}

@@ -11,6 +11,7 @@ import ./matches
 import ./pairing { roommate_of }
 import ./pairs
 import ./placement { proposal }
+import ./questions
 import ./requests { Request }
 
 type Who = Int where 0 <= it <= 3
@@ -22,6 +23,7 @@ type Move =
   | decline
   | withdraw
   | change_music
+  | toggle_bedtime
   | leave
   | join
   | unpair
@@ -43,11 +45,17 @@ data Model {
   declined: List<(Int, Int)> = [],
   lowest: List<Int?> = [none, none, none, none],
   apart: Set<(Int, Int)> = Set(),  // in both orders
+  is_bedtime_retired: Bool = false,
 }
 
-// Of these four, only Ann and Di have a deal breaker between them.
+// Of these four, only Ann and Di have a deal breaker between them, which is about bedtime.
+fn have_deal_breaker(first: Int, second: Int) -> Bool { (first - second).abs() == 3 }
+
 fn Model.are_a_match(self, first: Int, second: Int) -> Bool {
-  first != second and @listed[first] and @listed[second] and (first - second).abs() != 3
+  first != second
+    and @listed[first]
+    and @listed[second]
+    and (@is_bedtime_retired or not have_deal_breaker(first, second))
 }
 
 fn Model.take_off(edit self, who: Int) {
@@ -68,16 +76,19 @@ fn Model.allows(self, move: Move, me: Int, other: Int, score: Int) -> Bool {
   (sent, received) = (@asked.has((me, other)), @asked.has((other, me)))
   match move {
     :ask => @are_a_match(me, other) and not (sent or received or @declined.has((me, other)))
-    :accept => @asked.get((other, me)) is some(agreed) and score >= agreed
+    :accept =>
+      @are_a_match(me, other) and @asked.get((other, me)) is some(agreed) and score >= agreed
     :decline => @unanswered.has((other, me))
-    :confirm | :withdraw => sent
-    :change_music | :leave => true
+    :confirm => sent and @are_a_match(me, other)
+    :withdraw => sent
+    :change_music | :toggle_bedtime | :leave => true
     :join => not @listed[me] and @roommates[me] is none
     :unpair => @roommates[me] is not none
     :agree | :take_back => @listed[me]
     :keep_apart => me != other and @roommates[me] != other
     :undo => @apart.has((me, other))
     :place => @are_a_match(me, other)
+      and not have_deal_breaker(me, other)
       and @would_take(me, other, score)
       and @would_take(other, me, score)
       and not @apart.has((me, other))
@@ -95,6 +106,7 @@ fn Model.apply(edit self, move: Move, me: Int, other: Who, score: Int) {
     }
     :confirm => @asked[(me, other)] = score
     :change_music => {}
+    :toggle_bedtime => @is_bedtime_retired = not @is_bedtime_retired
     :accept | :place => for (who, roommate) in [(me, other), (other, me)] {
       @roommates[who] = roommate
       @take_off(who)
@@ -135,6 +147,10 @@ fn attempt(
       change_music(me)
       return true
     }
+    :toggle_bedtime => Server.questions.set_retired(
+      dorm.bedtime.id,
+      not dorm.officer.send(Server.questions.list())[0].is_retired,
+    )
     :confirm => Server.requests.confirm(Seen.of(sent else return false))
     :accept => Server.pairing.accept(Seen.of(received else return false))
     :decline => Server.requests.decline(Seen.of(received else return false))
@@ -150,7 +166,12 @@ fn attempt(
       and dorm.officer.send(Server.placement.confirm([proposal(me.id, other.id)])).made == 1
   }
 
-  caller = if move is :unpair | :keep_apart | :undo { dorm.officer } else { me.client }
+  caller = if move is :toggle_bedtime | :unpair | :keep_apart | :undo {
+    dorm.officer
+  } else {
+    me.client
+  }
+
   status = caller.post_call(call).status()
   expect status < 500
   status < 300
@@ -158,7 +179,7 @@ fn attempt(
 
 // Music is nobody's deal breaker, so this only moves scores.
 fn change_music(student: Resident) {
-  asked = copy student.client.send(Server.answers.mine())[2]
+  asked = copy student.client.send(Server.answers.mine()).reversed()[0]
   was = asked.answer else panic("they've answered everything")
   give_answer(student.client, asked.question, 1 - was.own, was.could_live_with, was.importance)
 }

@@ -25,7 +25,8 @@ pub fn is_readable(name: Str) -> Bool {
 
 pub type Message = Text where it.char_count() <= 280, "Keep it to 280 characters."
 
-// A retired question is neither asked nor scored, but its answers are kept.
+// A retired question is neither asked nor scored. Its answers are kept, and its deal breakers still
+// stop a placement.
 pub data SavedQuestion { wording: Wording, is_retired: Bool = false }
 
 pub data AnswerIndexes { question: store.Index<Text> }
@@ -129,6 +130,12 @@ pub fn State.asked_ids(self) -> List<Text> {
   @questions.all().keys().filter(id => @questions.get(id)?.is_retired == false)
 }
 
+pub fn State.retired_ids(self) -> List<Text> {
+  claim every id: Text { result.has(id) == (@questions.row(id)?.is_retired == true) }
+
+  @questions.all().keys().filter(id => @questions.get(id)?.is_retired == true)
+}
+
 pub fn State.answer_count(self, question_id: Str) -> Int {
   // The rule about rewording and the code both go by this, so only this would notice a wrong count.
   claim result >= 0 and (result > 0) == @is_answered(question_id)
@@ -223,7 +230,11 @@ pub fn State.placement_score(self, one: Text, other: Text) -> Int? {
 
   score = (try @fit_between(one, other)).score()
   lowest = max(try @listed.get(one)?.lowest_score, try @listed.get(other)?.lowest_score)
-  if score < lowest or @are_barred(one, other) { none } else { score }
+  if score < lowest or @are_barred(one, other) { return none }
+  retired = @retired_ids()
+  (mine, theirs) =
+    (scoring.sheet(retired, @answers_of(one)), scoring.sheet(retired, @answers_of(other)))
+  if scoring.clash(retired, mine, theirs) { none } else { score }
 }
 
 // Each claim about drafting and placing goes by this.
@@ -238,6 +249,7 @@ spec fn State.would_take(self, student_id: Text, other: Text) -> Bool {
   @listed.row(student_id)?.lowest_score is some(lowest)
     and @pair_score(student_id, other) >= lowest
     and @requests.row((other, student_id))?.status != :declined
+    and scoring.passes_retired(@retired_ids(), @answers_of(student_id), @answers_of(other))
 }
 
 // No saved answer of the other student's fails a deal breaker of the judge's, on any question.

@@ -288,6 +288,7 @@ test "only an officer places students, and only possible partners" {
   // With the only question retired, everyone matches at 0%.
   before.questions.put("bed", SavedQuestion { ..bedtime(), is_retired: true })
   expect broken_rule(before, officer, db => place(edit db, "ann", "bo", 0)) is none
+  expect broken_rule(before, officer, db => place(edit db, one, "di", 0)) == rule
   match each("wants more", "has declined", "is kept apart") {
     "wants more" => before.listed.put(one, Listing { intro: "", lowest_score: 1 })
     "has declined" => put_request(edit before, other, one, :declined)

@@ -164,10 +164,26 @@ def check_pairings(students, accepted):
     return left
 
 
+def retire_the_first(officer, students, count):
+    for asked in students[0].call("answers/mine")[:count]:
+        officer.call("questions/set_retired", id=asked["question"]["id"], is_retired=True)
+    for student in students:
+        student.retired, student.answers = student.answers[:count], student.answers[count:]
+
+
+def fails_retired(judge, other):
+    return any(
+        wish["importance"] == "deal_breaker" and given["own"] not in wish["could_live_with"]
+        for wish, given in zip(judge.retired, other.retired)
+    )
+
+
 def slow_draft(students):
     """Counts everyone's possible partners again for each pair. `students` are in account order."""
     scores = {student: {} for student in students}
     for one, other in itertools.permutations(students, 2):
+        if fails_retired(one, other) or fails_retired(other, one):
+            continue
         sides = satisfaction(one, other), satisfaction(other, one)
         if None not in sides and min(sides) >= max(one.lowest, other.lowest):
             scores[one][other] = min(sides)
@@ -193,7 +209,9 @@ def take_back(student):
 
 def check_placement(officer, left):
     """One of each pair takes their agreement back while the draft is confirmed twice."""
+    retire_the_first(officer, left, 4)
     for student in left:
+        check_list(student, left)
         student.lowest = random.Random(student.name).choice([0, 50, 70])
         student.call("listing/agree", change={"was": None, "now": student.lowest})
     draft, expected = officer.call("placement/draft"), slow_draft(left)

@@ -75,7 +75,7 @@ view QuestionRow(written: WrittenQuestion) {
   }
 
   fn retire() {
-    detail = "It will stop counting toward scores, even as a deal breaker. You can restore it."
+    detail = "Matches, scores and requests will ignore it, even as a deal breaker. In drafting and confirming, a deal breaker on it will still rule out anyone whose saved answer fails it, but not someone who never answered it. You can restore it."
     if await dialog.confirm("Retire this question?", detail: detail, accept: "Retire it") {
       set_retired(true)
     }
