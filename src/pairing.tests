@@ -361,3 +361,63 @@ test "a student's screen shows them as your roommate if they are, and otherwise 
     }
   })
 }
+
+// ## A no to someone whom you've asked
+
+// Ann has asked Bo and withdrawn, and his own request to her is waiting.
+pub fn cross_requests(ann: Resident, bo: Resident) -> Seen<Request> {
+  send_request(ann, bo)
+  ann.client.send(Server.requests.withdraw(request_with(ann, bo)))
+  old_request = request_with(bo, ann)
+  wait(1s)
+  send_request(bo, ann)
+  old_request
+}
+
+test "declining someone withdraws your request to them, so an old screen can't accept it" {
+  play(() => {
+    Dorm { ann, bo, cy, .. } = open_dorm()
+    old_request = cross_requests(ann, bo)
+    send_request(bo, cy)
+    from_old_screen = accepting(ann, bo)
+    bo.client.send(Server.requests.decline(old_request))
+    expect request_with(bo, ann).value.status is :withdrawn
+    expect ann.client.send(from_old_screen) fails e
+      and e.message == "That request has been withdrawn."
+    for it in [ann, bo] {
+      expect it.client.send(Server.listing.progress()).standing is :listed(_)
+    }
+
+    expect request_with(bo, cy).value.status is :pending
+  })
+}
+
+test "if a no and a yes arrive at once, the two are only paired if the yes came first" {
+  play(() => {
+    Dorm { ann, bo, .. } = open_dorm()
+    declining = bo.client.new_call(Server.requests.decline(cross_requests(ann, bo)))
+    racing = [declining, ann.client.new_call(accepting(ann, bo))]
+    replies = if each(true, false) {
+      simulate(only: [], () => tasks.map_index(2, i => racing[i].send()))
+    } else {
+      racing.reversed().map(call => call.send()).reversed()
+    }
+
+    is_accepted = replies[1].status() < 300
+    expect replies[0].status() < 300 and replies[1].status() < 500
+    expect roommate_of(bo) == if is_accepted { "ann" } else { "" }
+    expect request_with(bo, ann).value.status == if is_accepted { :accepted } else { :withdrawn }
+  })
+}
+
+test "a request that was saved as waiting despite its sender's no can't be accepted" {
+  var db = State {}, tx = saved_state.fake_tx("ann", Moment.epoch())
+  for id in ["ann", "bo"] { db.listed.put(id, state.Listing { intro: "" }) }
+  waiting = state.SavedRequest { note: "", sent_at: tx.now, status: :pending, agreed_score: 0 }
+  db.requests.put(("bo", "ann"), waiting)
+  ann = backend.fake_user("ann")
+  seen = Seen.of(requests.mine(ann, db)[0])
+  db.requests.put(("ann", "bo"), state.SavedRequest { ..waiting, status: :declined })
+  expect accept(ann, edit db, edit tx, seen) fails calls.CallError(e)
+    and e.message.contains("They've declined")
+}
