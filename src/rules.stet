@@ -117,6 +117,12 @@ pub State is saved_state.Stored {
     )
     proved require kept_agreement
 
+    kept_noes = tx.keeps_rule(
+      "nobody is paired while either one's no stands",
+      pairs_without_a_no(before, after),
+    )
+    proved require kept_noes
+
     kept_pairings =
       tx.keeps_rule("a pairing lasts until an officer ends it", keeps_pairings(before, after, tx))
     proved require kept_pairings
@@ -341,6 +347,15 @@ fn pairs_as_agreed(before: State, after: State) -> Bool {
     if not accepts(before, after, (id, pairing.roommate)) { return true }
     before.requests.get((id, pairing.roommate))?.agreed_score is some(agreed)
       and pairing.score >= agreed
+  })
+}
+
+// Each of two roommates has a row, so this looks at both of their requests.
+fn pairs_without_a_no(before: State, after: State) -> Bool {
+  after.pairings.all_changes(before.pairings, (id, _, now) => {
+    pairing = now else return true
+    before.request_status(id, pairing.roommate) != :declined
+      and after.request_status(id, pairing.roommate) != :declined
   })
 }
 

@@ -318,6 +318,17 @@ test "nobody is paired below the score that they asked at" {
   }
 }
 
+test "nobody is paired while either one's no stands" {
+  var before = ann_asked_everyone()
+  put_request(edit before, "bo", "ann", :declined)
+  broken = broken_rule(before, "bo", db => {
+    pair(edit db, "ann", "bo")
+    db.set_request_status("bo", "ann", :declined)
+  })
+
+  expect broken == "nobody is paired while either one's no stands"
+}
+
 fn keep_apart(edit db: State, one: Str, other: Str) {
   db.kept_apart.put(pair_key(one, other), Moment.epoch())
 }
