@@ -27,6 +27,7 @@ Ours:
 17. Keeping two apart, or undoing that, never breaks up any other pair on the officer's screen.
 18. The pairs that an officer confirms are those in the draft on their screen.
 19. Once someone has reversed what a button did, their next press of it is saved the first time, even if the page never heard what became of the last one.
+20. No pairing is made, by a request or by the office, while either one's no to the other stands. Only you can take back your no.
 
 Who may see and do what:
 
@@ -53,6 +54,7 @@ Nobody else is shown which answers you ticked, or how much a question matters to
 - Toward the limit of ten, each student counts for 24 hours from when they were last asked, whatever becomes of that request. Confirming isn't asking. Someone who had already asked more when the limit came in can't ask anyone, even again, until fewer than ten others count. A refusal says how long to wait, rounded up to a minute.
 - A request remembers the score that its sender saw. While the pair's score is lower, whoever moved it, the request can be withdrawn or declined but not accepted, and both screens show both scores. The sender can confirm at the current score, if that's the one on their screen, which sends no mail. A request that was saved with no score needs confirming once.
 - A recipient can decline a request that's waiting, withdrawn or closed, whether or not either of them is on the list, and even if it has been sent again since they saw it.
+- Declining someone also withdraws your waiting request to them, at the same moment, and the dialog says so when there is one. If their acceptance came first, the pairing stands. A request from before this, which waits despite its sender's no, is still shown as waiting, but accepting it is refused while that no stands.
 - Someone who has been declined can't ask that person again, unless that person asks them first.
 - Coming off the list closes a student's waiting requests for good. That includes being disabled or made an officer, though neither ends a pairing.
 - A pairing keeps the score that it was made at, and lasts even if either student's answers change. Once an officer ends it, each chooses whether to join the list again.

@@ -31,6 +31,7 @@ export mutation accept(user: User, edit db: State, edit tx: Tx, seen: Seen<Reque
       and requests.shows_waiting_request(old db, user.id, seen.value)
       and requests.shows_agreed_score(old db, user.id, seen.value)
       and seen.value.is_incoming
+      and (old db).requests.row((user.id, asker))?.status != :declined
       and seen.value.score is some(score)
       and score == (old db).pair_score(user.id, asker)
       and seen.value.agreed_score is some(agreed)
@@ -41,6 +42,12 @@ export mutation accept(user: User, edit db: State, edit tx: Tx, seen: Seen<Reque
   (me, sender) = (access.student(user), seen.value.other_id)
   if db.pairings.has(me.id) { fail calls.invalid("You already have a roommate.") }
   request = requests.waiting_request(db, me, (sender, me.id))
+
+  // A no withdraws its owner's request, but older data may have both.
+  if db.request_status(me.id, sender) == :declined {
+    fail calls.invalid("They've declined you since they asked, so you can't accept.")
+  }
+
   fit = access.fit_with(db, me, sender) else fail calls.invalid(requests.no_longer_a_match)
   if needs_confirming(fit.score(), request.agreed_score) {
     fail calls.invalid("Your score is now {fit.score()}%, so the sender has to confirm first.")

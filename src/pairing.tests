@@ -392,6 +392,22 @@ test "declining someone withdraws your request to them, so an old screen can't a
   })
 }
 
+test "the dialog says that a no withdraws your request, if you have one waiting for them"
+    with test_tabs {
+  play(() => {
+    Dorm { ann, bo, cy, di, .. } = open_dorm()
+    _ = cross_requests(ann, bo)
+    _ = cross_requests(di, bo)
+    bo.client.send(Server.requests.withdraw(request_with(bo, di)))
+    send_request(cy, bo)
+    (tab, name) = (bo.client.open_tab("/requests"), each("ann", "cy", "di"))
+    tab.click("Decline {name}")
+    expect tab.has_text(css("dialog"), "also withdraws your own request") == (name == "ann")
+    tab.click("Say no")
+    expect tab.is_visible("Waiting for theirs") == (name != "ann")
+  })
+}
+
 test "if a no and a yes arrive at once, the two are only paired if the yes came first" {
   play(() => {
     Dorm { ann, bo, .. } = open_dorm()

@@ -184,6 +184,11 @@ export mutation decline(user: User, edit db: State, seen: Seen<Request>) {
     db.requests.row((seen.value.other_id, user.id))?.status == :declined
   }
 
+  // A no leaves no request of your own for them to accept.
+  claim if succeeds {
+    db.requests.row((user.id, seen.value.other_id))?.status != :pending
+  }
+
   // Until the recipient has answered, nothing can keep them from saying no, however old their
   // screen is and whoever has left the list.
   claim succeeds
@@ -198,6 +203,7 @@ export mutation decline(user: User, edit db: State, seen: Seen<Request>) {
   if status is not :withdrawn | :closed { check_waiting(status) }
   seen.check_unchanged(Request { ..seen.value, name: account.name_of(db, id), is_incoming: true })
   db.set_request_status(id, me.id, :declined)
+  if db.request_status(me.id, id) == :pending { db.set_request_status(me.id, id, :withdrawn) }
 }
 
 pub fn waiting_request(db: State, me: Student, key: (Text, Text)) -> Request {

@@ -112,7 +112,7 @@ fn Model.apply(edit self, move: Move, me: Int, other: Who, score: Int) {
       @take_off(who)
     }
     :decline => {
-      @asked.retain((request, _) => request != (other, me))
+      @asked.retain((request, _) => request != (other, me) and request != (me, other))
       @declined.push((other, me))
     }
     :withdraw => @asked.retain((request, _) => request != (me, other))

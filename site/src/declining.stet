@@ -25,10 +25,22 @@ pub view DeclineDialog() {
     <form on.submit={decline(request)}>
       <h2>"Say no to {request.name}?"</h2>
       <p class="muted">"They won't be able to ask you again, but you can still ask them."</p>
+      <OwnRequestWarning other_id={request.other_id}/>
       <footer>
         <button type="button" on.click={@chosen = none}>"Cancel"</button>
         <button class="primary" disabled={decline.running}>"Say no"</button>
       </footer>
     </form>
   </dialog.Dialog>
+}
+
+view OwnRequestWarning(other_id: Text) {
+  live loaded = Server.requests.mine()
+  live all_requests = @loaded else []
+
+  if @all_requests.any(
+    it => it.other_id == other_id and not it.is_incoming and it.status is :pending
+  ) {
+    <p class="alert warning">"This also withdraws your own request to them."</p>
+  }
 }
