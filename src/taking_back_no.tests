@@ -1,7 +1,9 @@
 // Taking back a no.
+import calls { Seen }
 import test_tabs { css }
 import server/scenarios { checkpoint, wait }
 import ./dorm { Dorm, Resident, open_dorm }
+import ./listing
 import ./main { play }
 import ./pairing { cross_requests, pair_up, paired_at }
 import ./requests { request_with, send_request }
@@ -25,5 +27,42 @@ test "two who have each said no can still become roommates" {
     expect send_request(ann, bo) fails e and e.message.contains("They've declined")
     pair_up(bo, ann)
     expect [ann, bo].all(it => paired_at(it) == 40)
+  })
+}
+
+fn decline(student: Resident, other: Resident) {
+  all = student.client.send(Server.requests.mine())
+  theirs = all.first_where(it => it.other_id == other.id and it.is_incoming)
+  student.client.send(Server.requests.decline(Seen.of(theirs else panic("they haven't asked"))))
+}
+
+type History = only_asked | declined | declined_and_left
+
+test "whatever two students have said to each other, their own screens lead back to a pairing" {
+  set_time_limit(2m)
+  play(() => {
+    Dorm { ann, bo, .. } = open_dorm()
+    both = [(copy ann, copy bo), (copy bo, copy ann)]
+    for (me, other) in both {
+      send_request(me, other)
+      me.client.send(Server.requests.withdraw(request_with(me, other)))
+      wait(1s)
+    }
+
+    histories = [each(History.all), each(History.all)]
+    for at, (me, other) in both {
+      if histories[at] is not :only_asked { decline(me, other) }
+      if histories[at] is :declined_and_left { me.client.send(Server.listing.leave()) }
+    }
+
+    for at, (me, _) in both {
+      tab = me.client.open_tab("/requests")
+      if tab.is_visible("You declined") { tab.click(css("li button", text: "Take back my no")) }
+      if histories[at] is :declined_and_left { me.client.send(Server.listing.join("")) }
+    }
+
+    wait(1s)
+    pair_up(ann, bo)
+    expect paired_at(bo) == 40
   })
 }
