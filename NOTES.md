@@ -55,7 +55,7 @@ Nobody else is shown which answers you ticked, or how much a question matters to
 - A request remembers the score that its sender saw. While the pair's score is lower, whoever moved it, the request can be withdrawn or declined but not accepted, and both screens show both scores. The sender can confirm at the current score, if that's the one on their screen, which sends no mail. A request that was saved with no score needs confirming once.
 - A recipient can decline a request that's waiting, withdrawn or closed, whether or not either of them is on the list, and even if it has been sent again since they saw it.
 - Declining someone also withdraws your waiting request to them, at the same moment, and the dialog says so when there is one. If their acceptance came first, the pairing stands. A request from before this, which waits despite its sender's no, is still shown as waiting, but accepting it is refused while that no stands.
-- Someone who has been declined can't ask that person again, unless that person asks them first.
+- Someone who has been declined can't ask that person again until that person takes back their no, by asking them or with "Take back my no". That button is beside each "You declined", on or off the list. It closes the request, sends no mail, doesn't count as asking, and leaves the other's no standing. If the no has already gone, it changes nothing.
 - Coming off the list closes a student's waiting requests for good. That includes being disabled or made an officer, though neither ends a pairing.
 - A pairing keeps the score that it was made at, and lasts even if either student's answers change. Once an officer ends it, each chooses whether to join the list again.
 - While a paired student is disabled, the list of pairs marks them, the download's "Disabled" column has their address, and their roommate's screen says to contact the office. The list shows both students' addresses.

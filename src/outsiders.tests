@@ -15,7 +15,8 @@ import ./placement { proposal }
 import ./questions { ask }
 import ./requests { Request, match_with, send_request }
 
-// Aims each write at this question and these students, in a way that has to be refused.
+// Aims each write at this question and these students, in a way that has to be refused. Taking
+// back a no is the exception, since a student is never refused that.
 pub fn collect_refusals(outsider: TestClient, question: Question, ids: [Text]) {
   stale = Wording { ..question.wording, prompt: "Never asked?" }
   not_offered = Answer { own: 9, could_live_with: [9], importance: :a_lot }
@@ -51,6 +52,7 @@ pub fn collect_refusals(outsider: TestClient, question: Question, ids: [Text]) {
     refuse(outsider, Server.requests.confirm(request))
     refuse(outsider, Server.requests.withdraw(request))
     refuse(outsider, Server.requests.decline(request))
+    expect outsider.post_call(Server.requests.take_back_no(id)).status() < 500
     refuse(outsider, Server.pairing.accept(request))
     refuse(outsider, Server.placement.confirm([proposal(id, id)]))
     refuse(outsider, Server.keeping_apart.add(id, id))
@@ -110,6 +112,7 @@ pub fn decline_and_withdraw(outsider: Resident, other: Resident) {
   send_request(other, outsider)
   refuse(outsider.client, Server.requests.send(match_with(outsider, other), ""))
   outsider.client.send(Server.requests.decline(waiting_request(outsider)))
+  outsider.client.send(Server.requests.take_back_no(other.id))
   send_request(outsider, other)
   outsider.client.send(Server.requests.confirm(waiting_request(outsider)))
   outsider.client.send(Server.requests.withdraw(waiting_request(outsider)))

@@ -12,7 +12,7 @@ import ./pairing { roommate_of }
 import ./people
 import ./placement { agreed_dorm, drafted, open_draft, shown_pairs }
 import ./questions { ask }
-import ./requests
+import ./requests { request_with, send_request }
 
 with scenarios, test_tabs
 
@@ -104,6 +104,11 @@ fn students_buttons() -> List<Opposites> {
       way_in: ["bo"],
       one: clicks(["Ask to be roommates", "Send request"]),
       other: clicks(["Withdraw your request to bo"]),
+    },
+    Opposites {
+      way_in: ["Requests"],
+      one: clicks(["Decline cy", "Say no"]),
+      other: clicks(["Take back my no to cy"]),
     },
   ]
 }
@@ -201,6 +206,9 @@ test "once a student has reversed what a button did, their next press of it is s
   set_time_limit(5m)
   play(() => {
     dorm = agreed_dorm()
+    send_request(dorm.cy, dorm.ann)
+    dorm.ann.client.send(Server.requests.decline(request_with(dorm.ann, dorm.cy)))
+    dorm.ann.client.send(Server.requests.take_back_no(dorm.cy.id))
     expect_saved_at_once(dorm, dorm.ann.client, each(students_buttons()))
   })
 }

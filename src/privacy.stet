@@ -29,6 +29,7 @@ pub type Write =
   | confirm(Seen<Request>)
   | withdraw(Seen<Request>)
   | decline(Seen<Request>)
+  | take_back_no(Text)
   | accept(Seen<Request>)
 
 pub type OfficeWrite =
@@ -112,6 +113,8 @@ pub fn tells_a_student_nothing(
     :confirm(seen) => end_alike(edit one, edit other, db => requests.confirm(user, edit db, seen))
     :withdraw(seen) => end_alike(edit one, edit other, db => requests.withdraw(user, edit db, seen))
     :decline(seen) => end_alike(edit one, edit other, db => requests.decline(user, edit db, seen))
+    :take_back_no(id) =>
+      end_alike(edit one, edit other, db => requests.take_back_no(user, edit db, id))
     :accept(seen) =>
       end_alike(edit one, edit other, db => pairing.accept(user, edit db, edit tx, seen))
   }

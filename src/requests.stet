@@ -1,5 +1,5 @@
-// Asking someone to be your roommate, confirming that or taking it back, and saying no.
-// pairing.stet has the yes.
+// Asking someone to be your roommate, confirming that or taking it back, and saying no or
+// taking that back. pairing.stet has the yes.
 import calls { Seen }
 import server/backend { Tx, User }
 import ./access { Student }
@@ -96,8 +96,7 @@ export mutation send(user: User, edit db: State, edit tx: Tx, seen: Seen<Match>,
   if reason_not_to_ask(sent, received) is some(reason) { fail calls.invalid(reason) }
   daily_limit.check(db, me, id, tx.now)
 
-  // Asking someone takes back your own no, or two who had each declined could never be paired.
-  if received == :declined { db.set_request_status(id, me.id, :closed) }
+  clear_no(edit db, me, id)  // Asking someone takes back your own no.
 
   // Asking again and again mustn't fill someone's inbox.
   is_repeat = db.requests.get((me.id, id)) is some(last) and tx.now - last.sent_at < 24h
@@ -123,7 +122,7 @@ pub const no_longer_a_match = "You two are no longer a match. One of you has fou
 table reason_not_to_ask(sent: Status?, received: Status?) -> Str? {
   _               | some(:pending) => "They've already asked you, so you only have to accept."
   some(:pending)  | _              => "You've already asked them."
-  some(:declined) | _              => "They've declined, so you can't ask them again."
+  some(:declined) | _              => "They've declined, so you can't ask them again unless they take that back."
   _               | _              => none
 }
 
@@ -206,6 +205,29 @@ export mutation decline(user: User, edit db: State, seen: Seen<Request>) {
   if db.request_status(me.id, id) == :pending { db.set_request_status(me.id, id, :withdrawn) }
 }
 
+// This only takes who it was said to, so that an old screen can't hold a student to their no.
+export mutation take_back_no(user: User, edit db: State, other_id: Text) {
+  spec key = (other_id, user.id)
+  claim succeeds == not access.is_officer(user)
+  claim if succeeds and (old db).requests.row(key) is some(was) and was.status is :declined {
+    db.requests.row(key) == SavedRequest { ..was, status: :closed }
+  } else {
+    db.requests.row(key) == (old db).requests.row(key)
+  }
+
+  // It asks nobody, and leaves the other's no standing.
+  claim db.requests.differs_only_at(old db.requests, key)
+  claim identical(db, State { ..old db, requests: db.requests })
+
+  clear_no(edit db, access.student(user), other_id)
+}
+
+fn clear_no(edit db: State, me: Student, other_id: Str) {
+  if db.request_status(other_id, me.id) == :declined {
+    db.set_request_status(other_id, me.id, :closed)
+  }
+}
+
 pub fn waiting_request(db: State, me: Student, key: (Text, Text)) -> Request {
   saved = find(db, key)
   check_waiting(saved.status)
@@ -226,7 +248,7 @@ table reason_it_ended(status: Status) -> Str? {
   :declined  => "That request has been declined."
   :accepted  => "That request has already been accepted."
   :ended     => "The housing office has ended that pairing."
-  :closed    => "That request is closed, since one of you has found a roommate or left the list."
+  :closed    => "That request is closed. One of you found a roommate, left the list or took back a no."
 }
 
 fn describe(db: State, me: Student, key: (Text, Text), saved: SavedRequest) -> Request {

@@ -21,6 +21,7 @@ type Move =
   | confirm
   | accept
   | decline
+  | take_back_no
   | withdraw
   | change_music
   | toggle_bedtime
@@ -64,6 +65,11 @@ fn Model.take_off(edit self, who: Int) {
   @asked.retain((request, _) => request.0 != who and request.1 != who)
 }
 
+fn Model.take_back_no(edit self, me: Int, other: Int) {
+  if @declined.has((other, me)) { _ = @unanswered.add((other, me)) }
+  @declined.retain(request => request != (other, me))
+}
+
 fn Model.would_take(self, me: Int, other: Int, score: Int) -> Bool {
   @lowest[me] is some(lowest) and score >= lowest and not @declined.has((other, me))
 }
@@ -81,7 +87,7 @@ fn Model.allows(self, move: Move, me: Int, other: Int, score: Int) -> Bool {
     :decline => @unanswered.has((other, me))
     :confirm => sent and @are_a_match(me, other)
     :withdraw => sent
-    :change_music | :toggle_bedtime | :leave => true
+    :change_music | :toggle_bedtime | :take_back_no | :leave => true
     :join => not @listed[me] and @roommates[me] is none
     :unpair => @roommates[me] is not none
     :agree | :take_back => @listed[me]
@@ -101,9 +107,9 @@ fn Model.apply(edit self, move: Move, me: Int, other: Who, score: Int) {
     :ask => {
       @asked[(me, other)] = score
       _ = @unanswered.add((me, other))
-      if @declined.has((other, me)) { _ = @unanswered.add((other, me)) }
-      @declined.retain(request => request != (other, me))
+      @take_back_no(me, other)
     }
+    :take_back_no => @take_back_no(me, other)
     :confirm => @asked[(me, other)] = score
     :change_music => {}
     :toggle_bedtime => @is_bedtime_retired = not @is_bedtime_retired
@@ -154,6 +160,7 @@ fn attempt(
     :confirm => Server.requests.confirm(Seen.of(sent else return false))
     :accept => Server.pairing.accept(Seen.of(received else return false))
     :decline => Server.requests.decline(Seen.of(received else return false))
+    :take_back_no => Server.requests.take_back_no(other.id)
     :withdraw => Server.requests.withdraw(Seen.of(sent else return false))
     :leave => Server.listing.leave()
     :join => Server.listing.join("")

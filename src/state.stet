@@ -51,8 +51,8 @@ pub type LowestScore = Int where 0 <= it <= 100, "Enter a whole number from 0 to
 // by the office, so coming off the list ends that too.
 pub data Listing { intro: Message, lowest_score: LowestScore? = none }
 
-// A pending request is closed when either of its students comes off the list. An accepted one is
-// ended when an officer ends the pairing.
+// A pending request is closed when either of its students comes off the list, and a declined one
+// when that no is taken back. An accepted one is ended when an officer ends the pairing.
 pub type RequestStatus = pending | withdrawn | declined | accepted | closed | ended
 
 // `agreed_score` is the score that the sender saw when they asked, or last confirmed. Requests from

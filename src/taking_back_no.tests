@@ -1,11 +1,12 @@
 // Taking back a no.
 import calls { Seen }
-import test_tabs { css }
+import test_tabs { css, role }
 import server/scenarios { checkpoint, wait }
 import ./dorm { Dorm, Resident, open_dorm }
 import ./listing
 import ./main { play }
 import ./pairing { cross_requests, pair_up, paired_at }
+import ./placement { agreed_dorm, drafted }
 import ./requests { request_with, send_request }
 
 with scenarios, test_tabs
@@ -34,6 +35,40 @@ fn decline(student: Resident, other: Resident) {
   all = student.client.send(Server.requests.mine())
   theirs = all.first_where(it => it.other_id == other.id and it.is_incoming)
   student.client.send(Server.requests.decline(Seen.of(theirs else panic("they haven't asked"))))
+}
+
+test "a no that's taken back no longer counts in a draft, and an old tab then changes nothing" {
+  play(() => {
+    Dorm { officer, ann, cy, .. } = agreed_dorm()
+    send_request(cy, ann)
+    decline(ann, cy)
+    expect drafted(officer) == "ann bo 40, cy di 57 | ed | "
+
+    old_tab = ann.client.open_tab("/requests")
+    ann.client.send(Server.requests.take_back_no(cy.id))
+    expect drafted(officer) == "ann cy 66, bo ed 100 | di | "
+    send_request(cy, ann)
+    old_tab.click("Take back my no to cy")
+    expect request_with(cy, ann).value.status is :pending and old_tab.count(role(:alert)) == 0
+  })
+}
+
+test "only whoever said a no can take it back, even once they have a roommate" {
+  play(() => {
+    Dorm { officer, ann, bo, cy, .. } = open_dorm()
+    send_request(cy, ann)
+    decline(ann, cy)
+    for id in [copy ann.id, copy cy.id, "nobody"] {
+      for it in [bo, cy] { it.client.send(Server.requests.take_back_no(id)) }
+      expect officer.send(Server.requests.take_back_no(id)) fails e and e.kind is :forbidden
+    }
+
+    expect request_with(cy, ann).value.status is :declined
+    expect cy.client.open_tab("/requests").count(css("li button")) == 0
+    pair_up(bo, ann)
+    ann.client.open_tab("/requests").click("Take back my no to cy")
+    expect request_with(cy, ann).value.status is :closed and paired_at(ann) == 40
+  })
 }
 
 type History = only_asked | declined | declined_and_left

@@ -10,7 +10,7 @@ const suggested_score = 70
 
 const warning = "The office may pair you without asking you again, but never across a deal breaker or below your lowest score. Nobody else is shown that number, and you can take this back until you're paired."
 
-const ruling_out = "Declining someone rules them out, unless you ask them later. Withdrawing a request doesn't, so you could still be placed with that person."
+const ruling_out = "Declining someone rules them out, until you take back your no or ask them. Withdrawing a request doesn't, so you could still be placed with that person."
 
 const score_label = "Lowest score you'd take (0 to 100)"
 

@@ -1,8 +1,9 @@
-// Saying no to a request. This doesn't use `dialog.confirm`, which closes when the request leaves
-// the screen, since the sender can make that happen at will.
+// Saying no to a request, and taking that back. This doesn't use `dialog.confirm`, which closes
+// when the request leaves the screen, since the sender can make that happen at will.
 import calls { Seen }
 import widgets/dialog
 import ../../src/requests { Request }
+import ./parts { RowButton }
 
 var chosen: Request? = none
 
@@ -24,7 +25,9 @@ pub view DeclineDialog() {
   <dialog.Dialog aria-label="Say no to {request.name}?" on.close={@chosen = none}>
     <form on.submit={decline(request)}>
       <h2>"Say no to {request.name}?"</h2>
-      <p class="muted">"They won't be able to ask you again, but you can still ask them."</p>
+      <p class="muted">
+        "They won't be able to ask you again, and the office won't place you together. You can take back your no under Requests."
+      </p>
       <OwnRequestWarning other_id={request.other_id}/>
       <footer>
         <button type="button" on.click={@chosen = none}>"Cancel"</button>
@@ -43,4 +46,19 @@ view OwnRequestWarning(other_id: Text) {
   ) {
     <p class="alert warning">"This also withdraws your own request to them."</p>
   }
+}
+
+pub view TakeBackButton(request: Request) {
+  action take_back() {
+    queue if running
+
+    await Server.requests.take_back_no(request.other_id)
+  }
+
+  <RowButton
+    verb="Take back my no"
+    subject="to {request.name}"
+    disabled={take_back.running}
+    on.click={take_back()}
+  />
 }

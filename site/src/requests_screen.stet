@@ -2,7 +2,7 @@
 import avatar { Avatar }
 import widgets/relative_time { RelativeTime }
 import ../../src/requests { Request }
-import ./declining { DeclineButton }
+import ./declining { DeclineButton, TakeBackButton }
 import ./layout { Shell }
 import ./parts { Heading }
 import ./request_parts { RequestBadge, RequestButtons, RequestNote, ScoreWarning }
@@ -76,6 +76,8 @@ view Earlier(shown: [Request]) {
           <RequestBadge request={request}/>
           if request.is_incoming and request.status is :withdrawn | :closed {
             <DeclineButton class="small" request={request}/>
+          } else if request.is_incoming and request.status is :declined {
+            <TakeBackButton request={request}/>
           }
         </li>
       }
