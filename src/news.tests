@@ -1,8 +1,9 @@
 import calls { Seen }
-import server/scenarios { Checkpoint, checkpoint, set_peer, wait }
+import server/scenarios { Checkpoint, PeerResponse, checkpoint, kill, set_peer, start, wait }
 import ./account { signed_in }
 import ./answers { ask_bedtime }
 import ./dorm { Dorm, move_in, open_dorm }
+import ./keeping_apart { end_first_pairing, undoing_the_first }
 import ./listing { agree_at }
 import ./main { play }
 import ./pairing { pair_up }
@@ -91,5 +92,115 @@ test "two whose placement is ended during a big draft's mail hear of the ending 
     wait(1m)
     for name in names[..198] { expect mailed_so_far(name, since) == [:placed] }
     for name in names[198..] { expect mailed_so_far(name, since).last() == :ended }
+  })
+}
+
+table Relay  | response: PeerResponse {
+  working    | :ok
+  slow       | :slow(10s)
+  down       | :down
+  deferring  | :status(451)
+  hanging_up | :drop
+}
+
+// Ann and Bo are paired, or else unpaired if they were paired.
+data Turn { relay: Relay, is_by_office: Bool, is_restarted: Bool, pause: Pause }
+
+table Pause | length: Duration {
+  moment    | 100ms
+  short     | 3s
+  long      | 1m
+}
+
+// A mail that's tried again has the same id, and counts once if nothing came between.
+fn news_for_ann(since: Checkpoint) -> List<News> {
+  var heard = List<News>(), last_id = ""
+  for sent in since.outgoing_calls("MAIL ann@example.com") {
+    if sent.header("message-id") == last_id { continue }
+    last_id = sent.header("message-id")
+    heard.push(News.all.first_where(it => sent.contains(it.subject)) else panic("it's news"))
+  }
+
+  heard
+}
+
+fn expect_in_order(turns: [Turn]) {
+  play(() => {
+    (officer, asked) = (signed_in("admin"), [ask_bedtime()])
+    (ann, bo) =
+      (move_in("ann", asked, [(0, [0], :a_lot)]), move_in("bo", asked, [(0, [0], :a_lot)]))
+    for it in [ann, bo] { agree_at(it, 0) }
+    since = checkpoint()
+    var happened = List<News>()
+    for at, Turn { relay, is_by_office, is_restarted, pause } in turns {
+      set_peer("smtp", relay.response, optional: true)
+      if at % 2 == 1 {
+        end_first_pairing(officer)
+        happened.push(:ended)
+        officer.send(undoing_the_first(officer))
+        for it in [ann, bo] { it.client.send(Server.listing.join("", lowest_score: 0)) }
+      } else if is_by_office {
+        _ = officer.send(confirming(officer))
+        happened.push(:placed)
+      } else {
+        pair_up(ann, bo)
+        happened.push(:accepted)
+      }
+
+      wait(pause.length)
+      if is_restarted {
+        kill()
+        start([])
+      }
+    }
+
+    set_peer("smtp", :ok, optional: true)
+    wait(30m)
+
+    // She may have missed some of it, but not the latest, and the rest came in order.
+    heard = news_for_ann(since)
+    expect heard.last() == happened.last()
+    var next = 0
+    for news in heard {
+      expect happened[next..].has(news)
+      next += (happened[next..].find(news) else panic("it's there")) + 1
+    }
+  })
+}
+
+test "a student hears their news in order, whatever the relay does and through restarts" (
+  turns: [Turn; 8],
+  is_left_paired: Bool,
+) {
+  set_time_limit(2m)
+  expect_in_order(turns[Int(is_left_paired)..])
+}
+
+test "a mail that couldn't be sent doesn't follow any later news, however much there has been" {
+  set_time_limit(2m)
+  working = Turn {
+    relay: :working,
+    is_by_office: each(true, false),
+    is_restarted: false,
+    pause: :short,
+  }
+
+  var turns = List.filled(each(3, 4), working)
+  turns[each(0, 1)] = Turn { ..working, relay: :deferring, is_by_office: each(true, false) }
+  expect_in_order(turns)
+}
+
+test "later news waits while the relay is still taking the mail before it" {
+  play(() => {
+    Dorm { officer, ann, bo, .. } = open_dorm()
+    for it in [ann, bo] { agree_at(it, 0) }
+    set_peer("smtp", :slow(10s))
+    since = checkpoint()
+    if each(true, false) { pair_up(ann, bo) } else { _ = officer.send(confirming(officer)) }
+    wait(1s)
+    end_first_pairing(officer)
+    wait(1m)
+    expect since.outgoing_calls("MAIL ann@example.com") is [first, second]
+      and second.at - first.at >= 10_000
   })
 }
