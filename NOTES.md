@@ -28,6 +28,7 @@ Ours:
 18. The pairs that an officer confirms are those in the draft on their screen.
 19. Once someone has reversed what a button did, their next press of it is saved the first time, even if the page never heard what became of the last one.
 20. No pairing is made, by a request or by the office, while either one's no to the other stands. Only you can take back your no.
+21. A mail about your pairing never follows one with later news of it.
 
 Who may see and do what:
 
@@ -60,6 +61,7 @@ Nobody else is shown which answers you ticked, or how much a question matters to
 - A pairing keeps the score that it was made at, and lasts even if either student's answers change. Once an officer ends it, each chooses whether to join the list again.
 - While a paired student is disabled, the list of pairs marks them, the download's "Disabled" column has their address, and their roommate's screen says to contact the office. The list shows both students' addresses.
 - A student is mailed when they're asked, when their request is accepted, when they're placed, and when their pairing is ended. Asking the same person again within a day sends no mail.
+- A mail about being accepted, placed or unpaired is dropped if it's out of date by its turn, so a student may hear that a pairing has ended without having heard of it. It waits until the relay has answered for the one before it. A big draft's mail doesn't hold up the mail about a request.
 - An introduction or a note has up to 280 characters.
 - After lost replies, every press counts, so inviting someone again mails them again. The two exceptions mustn't act twice: "Save question" in a new question's dialog that's still open, and "Confirm the draft" for the same draft, are a second try of the first press, whatever has been done elsewhere meanwhile.
 

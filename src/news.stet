@@ -6,6 +6,7 @@ import smtp
 import server/jobs
 import server/mail
 import server/saved_state { Tx }
+import server/slots
 import ./account_mail
 import ./mail_settings { Mailer }
 import ./state { database }
@@ -31,14 +32,39 @@ Letters is jobs.Queue {
 // The letter is saved along with the change that it's about, and sent afterward.
 pub fn tell(edit tx: Tx, student_id: Str, news: News) {
   // Owners take turns, so a thousand placements don't hold up the news of a request.
-  owner = if news is :placed { "office" } else { student_id }
+  owner: Text = match news {
+    :placed => "office"
+    :asked => "asking {student_id}"
+    :accepted | :ended => student_id
+  }
+
+  // `is_current` can't tell an earlier ending from this one.
+  if news is :ended { Letters {}.remove_for(edit tx, owner) }
   Letters {}.add(edit tx, owner, Letter { student_id, news })
 }
 
 // Sends the letters until the server stops.
 pub fn send_letters() {
   (mailer, site_url) = account_mail.read_settings() catch _ { return }
-  Letters {}.run_calls(database, :one_peer, job => send(mailer, site_url, job))
+  Letters {}.run_calls(database, :one_peer, job => send_in_order(mailer, site_url, job))
+}
+
+const one_at_a_time = slots.Limit { name: "news of a pairing", max_per_key: 1 }
+
+// The queue tries letters several at once, in any order. So one about a pairing is only sent if
+// it's still the latest news, and no other goes to that student until the relay has answered.
+fn send_in_order(mailer: Mailer, site_url: Href, job: jobs.Job<Letter>) {
+  if job.value.news is :asked { return send(mailer, site_url, job) }
+  slots.try_run(one_at_a_time, job.value.student_id, () => {
+    if is_current(job) { send(mailer, site_url, job) }
+  }) else fail jobs.again_in(1s)
+}
+
+fn is_current(job: jobs.Job<Letter>) -> Bool {
+  pairing = database.state().pairings.get(job.value.student_id)
+
+  // A pairing and its letter are saved in one change, so they have the same time.
+  if job.value.news is :ended { pairing is none } else { pairing?.since == job.added_at }
 }
 
 fn send(mailer: Mailer, site_url: Href, job: jobs.Job<Letter>) {

@@ -257,6 +257,15 @@ def proposals(draft):
     ]
 
 
+def check_mail(news, expected):
+    """None of this news is out of date, so none of it may be dropped."""
+    deadline = time.monotonic() + 60
+    while (sent := LOG.read_text().count(f"{news}. Sign in")) < expected:
+        assert time.monotonic() < deadline, (news, sent, expected)
+        time.sleep(0.1)
+    assert sent == expected
+
+
 def play(officer):
     students = [sign_up(number) for number in range(STUDENTS)]
     with ThreadPoolExecutor(8) as pool:
@@ -276,6 +285,8 @@ def play(officer):
     with ThreadPoolExecutor(24) as pool:
         accepted = sum(pool.map(lambda it: accept(*it), waiting))
     check_placement(officer, check_pairings(students, accepted))
+    check_mail("request was accepted", accepted)
+    check_mail("has placed you with a roommate", 2 * (len(officer.call("pairs/list")) - accepted))
 
 
 def serve(scene, **settings):
