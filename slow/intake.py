@@ -71,6 +71,12 @@ def play(officer):
         assert seconds < 15 and longest < 0.25
         assert rest["pairs"] == draft["pairs"][staying:]
 
+    # A retired question's deal breakers are still tested, and everyone passes these too.
+    for written in officer.call("questions/list")[1:]:
+        officer.call("questions/set_retired", id=written["question"]["id"], is_retired=True)
+    again, seconds, longest = while_a_student_waits(bystander, officer, "placement/draft")
+    assert seconds < 15 and longest < 0.25 and again == draft
+
     outcome, _, _ = while_a_student_waits(
         bystander, officer, "placement/confirm", proposals=proposals(draft)
     )

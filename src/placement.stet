@@ -82,6 +82,7 @@ fn draft_of(db: State, officer: Staff, emails: Map<Text, Text>, paired: Set<Text
     score: pick.score,
   })
 
+  prove every pair in pairs { db.are_possible_partners(pair.first.id, pair.second.id) }
   prove every j in 0..picks.size {
     every i in 0..j {
       drafting.are_separate(picks[i], picks[j])
