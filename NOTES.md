@@ -1,7 +1,8 @@
 # Notes
 
 ## Open questions for the owner
-- **When keeping two apart frees someone who has another possible partner, should the draft pair them?** The ticket only speaks of taking the row out, but that alone can leave out two who are possible partners, which rule 16 forbids. So today any such pair is added at the end of the draft, after undoing too, and no other pair moves. The alternative is to leave them out until the next "Make a draft", and have rule 16 cover only fresh drafts.
+- **Should a student be able to see and relax a deal breaker on a retired question?** It still stops a placement, but their Answers screen only has the questions that are asked. So today they can't change it, or the answer that fails someone else's, unless an officer restores the question. They can still ask anyone who is a match.
+- **Should a press that may be a second try ever be saved as new?** Writing a question and confirming a draft mustn't act twice. So after lost replies, "Save question" in the dialog that's still open, and "Confirm the draft" on the same draft, are second tries, even if the first was reversed from another tab meanwhile. That's the one gap in rule 19. A new dialog or a new draft is always saved.
 
 ## Rules that must always hold
 The brief's:
@@ -35,11 +36,11 @@ Who may see and do what:
 | Person | Sees | Does |
 |-|-|-|
 | Visitor | The sign-in screen | Joins, signs in, resets a password |
-| Student | The questions, and their own answers, requests and lowest score. Of a match: the name, the introduction, their own answers, and how satisfied each of the two would be. Of a roommate: the email address too, and whether they're disabled | Answers, joins or leaves the list, agrees to be placed or takes that back, and sends, withdraws, accepts or declines requests |
-| Housing officer | Each student's name, address and progress, whether they have any match, whether they've agreed to be placed, drafts, who is kept apart, and each pairing with its score. Never anyone's answers, requests or lowest score | Writes questions, places students, keeps two apart, ends pairings, invites and disables students. Can't be on the list |
+| Student | The questions, and their own answers, requests and lowest score. Of a match: the name, the introduction, their own answers, and how satisfied each of the two would be. Of a roommate: the email address too, and whether they're disabled | Answers, joins or leaves the list, agrees to be placed or takes that back, sends, withdraws, accepts or declines requests, and takes back a no |
+| Housing officer | Each student's name, address and progress, whether they have any match, whether they've agreed to be placed, drafts, who is kept apart, and each pairing with its score. Is never shown anyone's answers, requests or lowest score | Writes questions, places students, keeps two apart, ends pairings, invites and disables students. Can't be on the list |
 | Admin | What an officer sees | What an officer does, and gives out roles |
 
-Nobody else is shown which answers you ticked, or how much a question matters to you. Scores may give that away, and the page warns of it. An officer might guess at a no or a lowest score from drafts, which the owner accepts. Students aren't told that they're kept apart.
+Nobody else is shown which answers you ticked, or how much a question matters to you. Scores may give that away, and the page warns of it. The owner trusts officers, and accepts that drafts let a determined one work out answers, a no or a lowest score. Students aren't told that they're kept apart.
 
 ## Other rules
 - If JOIN_DOMAINS lists any domains, only an address whose whole domain is one of them, ignoring case, can create an account. Any other is refused before a code is mailed, with a message that names the domains. So is an address with a + in it, with a message that says why. Invitations can go to any address, and existing accounts keep working. The Accounts screen warns when anyone may join.
@@ -63,7 +64,7 @@ Nobody else is shown which answers you ticked, or how much a question matters to
 - A student is mailed when they're asked, when their request is accepted, when they're placed, and when their pairing is ended. Asking the same person again within a day sends no mail.
 - A mail about being accepted, placed or unpaired is dropped if it's out of date by its turn, so a student may hear that a pairing has ended without having heard of it. It waits until the relay has answered for the one before it. A big draft's mail doesn't hold up the mail about a request.
 - An introduction or a note has up to 280 characters.
-- After lost replies, every press counts, so inviting someone again mails them again. The two exceptions mustn't act twice: "Save question" in a new question's dialog that's still open, and "Confirm the draft" for the same draft, are a second try of the first press, whatever has been done elsewhere meanwhile.
+- After lost replies, pressing "Invite" again sends a second invitation. A form that edits something closes if what was typed turns out to have been saved.
 
 Placement:
 - A student who agrees to be placed gives the lowest score that they'd take, a whole number from 0 to 100. It's offered when they join the list, switched off, with 70 suggested. While on the list they can agree, change the number or take it back, and an old screen never stops them from taking it back.
