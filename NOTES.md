@@ -1,8 +1,7 @@
 # Notes
 
 ## Open questions for the owner
-- **Should a student be able to see and relax a deal breaker on a retired question?** It still stops a placement, but their Answers screen only has the questions that are asked. So today they can't change it, or the answer that fails someone else's, unless an officer restores the question. They can still ask anyone who is a match.
-- **Should a press that may be a second try ever be saved as new?** Writing a question and confirming a draft mustn't act twice. So after lost replies, "Save question" in the dialog that's still open, and "Confirm the draft" on the same draft, are second tries, even if the first was reversed from another tab meanwhile. That's the one gap in rule 19. A new dialog or a new draft is always saved.
+There are none.
 
 ## Rules that must always hold
 The brief's:
@@ -27,7 +26,7 @@ Ours:
 16. No draft has a student twice, or leaves out two who are possible partners.
 17. Keeping two apart, or undoing that, never breaks up any other pair on the officer's screen.
 18. The pairs that an officer confirms are those in the draft on their screen.
-19. Once someone has reversed what a button did, their next press of it is saved the first time, even if the page never heard what became of the last one.
+19. Once someone has reversed what a button did, their next press of it is saved the first time, even if the page never heard what became of the last one. The two presses among README.md's known problems are the only exceptions.
 20. No pairing is made, by a request or by the office, while either one's no to the other stands. Only you can take back your no.
 21. A mail about your pairing never follows one with later news of it.
 

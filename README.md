@@ -14,6 +14,8 @@ A question is worth 1 point if it matters a little to you, 3 if it matters a lot
 A retired question doesn't count in matches, scores or requests. But the office never places you with someone whose saved answer fails your deal breaker on one. **That doesn't rule out someone who never answered it,** such as anyone who joined after it was retired.
 
 ## Known problems
+- A student can't see or change their answer to a retired question unless an officer restores it, though a deal breaker on it still stops a placement.
+- Writing a question and confirming a draft mustn't act twice. So after lost replies, "Save question" in a new question's dialog that's still open, and "Confirm the draft" on the same draft, count as second tries, even if the first was reversed from another tab. A new dialog or a new draft is always saved.
 - An officer who presses "Make a draft" while a confirmation is on its way isn't told which pairs were made or skipped.
 - Pairs that keeping two apart adds to the end of a draft are only announced by a passing message, and confirming places them.
 - When a placement is ended, its students are mailed, but no screen tells them so.
