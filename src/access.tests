@@ -3,18 +3,18 @@ import server/scenarios { TestClient, anonymous }
 import server/two_worlds
 import ../share/answer { Answer }
 import ../share/question { Question }
-import ./account { joined, signed_in }
-import ./answers { answering, ask_bedtime }
-import ./dorm { Resident, move_in }
 import ./keeping_apart
-import ./listing { agree_at, agreeing, lowest_score_of }
 import ./main { play }
-import ./outsiders { collect_refusals, decline_and_withdraw, go_through_a_season, write_a_question }
-import ./pairing { pair_up }
-import ./people { invited }
-import ./placement { confirming }
-import ./questions { ask }
-import ./requests { request_with, send_request }
+import ./people
+import ./questions
+import ./requests
+import ./helpers/accounts { invited, joined, signed_in }
+import ./helpers/office { ask, ask_bedtime, confirming_draft }
+import ./helpers/outsiders {
+  collect_refusals, decline_and_withdraw, go_through_a_season, write_a_question,
+}
+import ./helpers/requesting { match_with, pair_up, request_with, send_request }
+import ./helpers/residents { Resident, agree_at, agreeing, answering, lowest_score_of, move_in }
 
 // This fails if a user can see or change what's another's, or use what's only for officers. It
 // finds each export by itself. What the app is meant to share is listed here.
@@ -106,7 +106,7 @@ test "nobody else can tell whom you've asked" with scenarios {
     (ann, bo, cy) =
       (early_bird("ann", bedtime), early_bird("bo", bedtime), early_bird("cy", bedtime))
     partner = if closes_it { copy ann } else { early_bird("di", bedtime) }
-    asking = Server.requests.send(requests.match_with(ann, bo), "Shall we?")
+    asking = Server.requests.send(match_with(ann, bo), "Shall we?")
     _ = worlds.secretly(
       owner: ann.client,
       outsiders: [cy.client, officer],
@@ -142,7 +142,7 @@ test "nobody else is shown your lowest score" with scenarios {
     write_a_question(officer)
     go_through_a_season(bo, cy, officer)
     agree_at(bo, 0)
-    if is_placed { expect officer.send(confirming(officer)).made == 1 }
+    if is_placed { expect officer.send(confirming_draft(officer)).made == 1 }
     for outsider in [bo.client, officer] { collect_refusals(outsider, bedtime, [ann.id]) }
   })
 }
@@ -217,6 +217,6 @@ fn circle_of_matches(name: Str, admin: TestClient) -> List<TestClient> {
   send_request(third, first)
   admin.send(Server.keeping_apart.add(first.id, second.id))
   agree_at(first, 70)
-  _ = admin.send(confirming(admin))
+  _ = admin.send(confirming_draft(admin))
   circle.map(student => student.client)
 }

@@ -1,38 +1,14 @@
 import tasks
 import test_tabs { css, role }
-import server/scenarios { TestClient, anonymous, kill, start, wait }
-import ../share/answer { Importance }
+import server/scenarios { anonymous, kill, start, wait }
 import ../share/question { Wording }
-import ./account { joined, signed_in }
 import ./main { play }
-import ./questions { ask }
+import ./questions
+import ./helpers/accounts { joined, signed_in }
+import ./helpers/office { ask, ask_bedtime }
+import ./helpers/residents { answering, give_answer }
 
 with scenarios
-
-// Returns the call that saves this answer over whatever the student has now.
-pub fn answering(
-  student: TestClient,
-  question: Question,
-  given: Answer,
-) -> calls.ExportCall<Answer?> {
-  asked = student.send(Server.answers.mine())
-  saved = asked.first_where(it => it.question.id == question.id)?.answer
-  Server.answers.save(Seen.of(question), Edit.of(saved, some(given)))
-}
-
-pub fn give_answer(
-  student: TestClient,
-  question: Question,
-  own: Int,
-  could_live_with: List<Int>,
-  importance: Importance,
-) {
-  _ = student.send(answering(student, question, Answer { own, could_live_with, importance }))
-}
-
-pub fn ask_bedtime() -> Question {
-  ask(signed_in("admin"), :sleep, "Bedtime?", ["Early", "Midnight", "Late"])
-}
 
 test "an answer has to come from a student, and use the question's choices" {
   play(() => {

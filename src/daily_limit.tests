@@ -1,11 +1,12 @@
 import tasks
 import test_tabs { css }
 import server/scenarios { checkpoint, kill, start, wait }
-import ./answers { ask_bedtime }
-import ./dorm { Resident, move_in }
 import ./listing
 import ./main { play }
-import ./requests { match_with, request_with, send_request }
+import ./requests
+import ./helpers/office { ask_bedtime }
+import ./helpers/requesting { match_with, request_with, send_request }
+import ./helpers/residents { Resident, move_in }
 
 // A student and their twelve matches.
 fn crowd() -> (Resident, List<Resident>) {

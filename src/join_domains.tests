@@ -1,9 +1,10 @@
 import test_tabs { css, open_tab }
 import server/scenarios { anonymous, checkpoint, kill, start, wait }
-import ./account { code_mailed_to, joined, mailed_code, signed_in }
+import ./account
 import ./main { play }
-import ./people { invited }
+import ./people
 import ./reset
+import ./helpers/accounts { code_mailed_to, invited, joined, mailed_code, signed_in }
 
 with scenarios
 

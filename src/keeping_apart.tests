@@ -1,24 +1,13 @@
 import test_tabs { css }
-import server/scenarios { TestClient, checkpoint, kill, start, wait }
-import ./dorm { Dorm, open_dorm }
+import server/scenarios { checkpoint, kill, start, wait }
 import ./listing
 import ./main { play }
-import ./matches { suggested_to }
-import ./pairing { pair_up, paired_at }
+import ./helpers/dorm { Dorm, open_dorm }
+import ./helpers/office { end_first_pairing, kept_apart, undoing_the_first }
+import ./helpers/requesting { pair_up }
+import ./helpers/residents { paired_at, suggested_to }
 
 with scenarios
-
-pub fn kept_apart(officer: TestClient) -> List<Text> {
-  officer.send(Server.keeping_apart.list()).map(it => "{it.first.name} {it.second.name}")
-}
-
-pub fn undoing_the_first(officer: TestClient) -> calls.ExportCall<()> {
-  Server.keeping_apart.undo(Seen.of(officer.send(Server.keeping_apart.list())[0].separation))
-}
-
-pub fn end_first_pairing(officer: TestClient) {
-  officer.send(Server.pairs.end(Seen.of(officer.send(Server.pairs.list())[0])))
-}
 
 test "two are kept apart, even off the list, until an officer undoes it" with test_tabs {
   play(() => {

@@ -1,15 +1,17 @@
 import tasks
 import test_tabs { css }
 import server/scenarios { kill, start }
-import ./account { joined, signed_in }
-import ./answers { ask_bedtime, give_answer }
-import ./dorm { Dorm, Resident, move_in, open_dorm }
+import ./answers
 import ./main { play }
-import ./matches { suggested_to }
-import ./pairing { pair_up }
-import ./people { invited }
-import ./questions { ask }
 import ./pairs
+import ./people
+import ./helpers/accounts { invited, joined, signed_in }
+import ./helpers/dorm { Dorm, open_dorm }
+import ./helpers/office { ask, ask_bedtime }
+import ./helpers/requesting { pair_up }
+import ./helpers/residents {
+  agree_at, agreeing, give_answer, lowest_score_of, move_in, suggested_to,
+}
 
 with scenarios
 
@@ -135,18 +137,6 @@ test "an introduction has up to 280 characters, however many bytes they take" {
 }
 
 // ## Agreeing to be placed
-
-pub fn lowest_score_of(student: Resident) -> LowestScore? {
-  student.client.send(Server.listing.progress()).lowest_score
-}
-
-pub fn agreeing(student: Resident, lowest: LowestScore) -> calls.ExportCall<LowestScore?> {
-  Server.listing.agree(Edit.of(lowest_score_of(student), some(lowest)))
-}
-
-pub fn agree_at(student: Resident, lowest: LowestScore) {
-  _ = student.client.send(agreeing(student, lowest))
-}
 
 test "a lowest score is a whole number from 0 to 100, at joining and afterward" {
   play(() => {

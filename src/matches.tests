@@ -1,17 +1,14 @@
 import test_tabs { css }
 import server/scenarios { becomes_true, kill, start }
-import ./account { joined }
-import ./answers { ask_bedtime, give_answer }
-import ./dorm { Dorm, Resident, move_in, open_dorm }
 import ./listing
 import ./main { play }
-import ./questions { ask }
+import ./questions
+import ./helpers/accounts { joined }
+import ./helpers/dorm { Dorm, open_dorm }
+import ./helpers/office { ask, ask_bedtime }
+import ./helpers/residents { Resident, give_answer, move_in, suggested_to }
 
 with scenarios
-
-pub fn suggested_to(student: Resident) -> List<Text> {
-  student.client.send(Server.matches.list("", 99)).best.map(it => "{it.name} {it.scores.pair}")
-}
 
 test "each list goes by the lower score, and leaves out deal breakers both ways" {
   play(() => {

@@ -1,27 +1,17 @@
 import calls { Seen }
 import server/scenarios { Checkpoint, PeerResponse, checkpoint, kill, set_peer, start, wait }
-import ./account { signed_in }
-import ./answers { ask_bedtime }
-import ./dorm { Dorm, move_in, open_dorm }
-import ./keeping_apart { end_first_pairing, undoing_the_first }
-import ./listing { agree_at }
+import ./listing
 import ./main { play }
-import ./pairing { pair_up }
 import ./pairs
-import ./placement { confirming }
-import ./requests { request_with, send_request }
+import ./requests
+import ./helpers/accounts { signed_in }
+import ./helpers/dorm { Dorm, open_dorm }
+import ./helpers/inbox { mailed_so_far, mailed_to }
+import ./helpers/office { ask_bedtime, confirming_draft, end_first_pairing, undoing_the_first }
+import ./helpers/requesting { pair_up, request_with, send_request }
+import ./helpers/residents { agree_at, move_in }
 
 with scenarios
-
-pub fn mailed_to(name: Str, since: Checkpoint) -> List<News> {
-  wait(1m)
-  mailed_so_far(name, since)
-}
-
-fn mailed_so_far(name: Str, since: Checkpoint) -> List<News> {
-  mails = since.outgoing_calls("MAIL {name}@example.com")
-  mails.filter_map(sent => News.all.first_where(news => sent.contains(news.subject)))
-}
 
 test "students are mailed when they're asked, accepted or unpaired" {
   play(() => {
@@ -78,7 +68,7 @@ test "two whose placement is ended during a big draft's mail hear of the ending 
     wait(1m)
     set_peer("smtp", :slow(500ms))
     (officer, since) = (signed_in("admin"), checkpoint())
-    expect officer.send(confirming(officer)).made == 100
+    expect officer.send(confirming_draft(officer)).made == 100
     wait(2s)
     last = officer.send(Server.pairs.list()).first_where(it => it.second.name == "s199")
     officer.send(Server.pairs.end(Seen.of(last else panic("the last two were placed"))))
@@ -140,7 +130,7 @@ fn expect_in_order(turns: [Turn]) {
         officer.send(undoing_the_first(officer))
         for it in [ann, bo] { it.client.send(Server.listing.join("", lowest_score: 0)) }
       } else if is_by_office {
-        _ = officer.send(confirming(officer))
+        _ = officer.send(confirming_draft(officer))
         happened.push(:placed)
       } else {
         pair_up(ann, bo)
@@ -196,7 +186,7 @@ test "later news waits while the relay is still taking the mail before it" {
     for it in [ann, bo] { agree_at(it, 0) }
     set_peer("smtp", :slow(10s))
     since = checkpoint()
-    if each(true, false) { pair_up(ann, bo) } else { _ = officer.send(confirming(officer)) }
+    if each(true, false) { pair_up(ann, bo) } else { _ = officer.send(confirming_draft(officer)) }
     wait(1s)
     end_first_pairing(officer)
     wait(1m)

@@ -3,38 +3,22 @@ import test_tabs { css }
 import server/saved_state
 import server/scenarios { becomes_true, checkpoint, kill, start, wait }
 import ../share/answer { Answer }
-import ./answers { answering, give_answer }
-import ./dorm { Dorm, Resident, open_dorm }
 import ./listing
 import ./main { play }
-import ./matches { suggested_to }
-import ./requests { request_with, send_request }
-import ./people
+import ./matches
 import ./pairs
+import ./people
+import ./requests
+import ./helpers/dorm { Dorm, open_dorm }
+import ./helpers/requesting { accepting, cross_requests, pair_up, request_with, send_request }
+import ./helpers/residents {
+  Resident, answering, give_answer, paired_at, roommate_of, suggested_to,
+}
 
 with scenarios
 
-fn accepting(recipient: Resident, sender: Resident) -> calls.ExportCall<()> {
-  Server.pairing.accept(request_with(recipient, sender))
-}
-
-fn confirming(sender: Resident, recipient: Resident) -> calls.ExportCall<()> {
+fn confirming_request(sender: Resident, recipient: Resident) -> calls.ExportCall<()> {
   Server.requests.confirm(request_with(sender, recipient))
-}
-
-pub fn pair_up(sender: Resident, recipient: Resident) {
-  send_request(sender, recipient)
-  recipient.client.send(accepting(recipient, sender))
-}
-
-pub fn roommate_of(student: Resident) -> Text {
-  standing = student.client.send(Server.listing.progress()).standing
-  if standing is :paired(roommate) { roommate.name } else { "" }
-}
-
-pub fn paired_at(student: Resident) -> Int? {
-  standing = student.client.send(Server.listing.progress()).standing
-  if standing is :paired(roommate) { roommate.score } else { none }
 }
 
 test "accepting pairs both students, takes them off the list and closes their other requests" {
@@ -118,7 +102,8 @@ test "a request isn't accepted at a score that wasn't shown, or across a new dea
     tab = ann.client.open_tab("/requests")
     expect tab.is_visible("Not a match right now") and not tab.is_visible("Accept cy")
     expect ann.client.send(accepting(ann, cy)) fails e and e.message == requests.no_longer_a_match
-    expect cy.client.send(confirming(cy, ann)) fails e and e.message == requests.no_longer_a_match
+    expect cy.client.send(confirming_request(cy, ann)) fails e
+      and e.message == requests.no_longer_a_match
   })
 }
 
@@ -145,12 +130,12 @@ test "only the sender confirms a lower score, which has to be the one on their s
     give_answer(ed.client, music, 1, [0], :a_little)
     wait(1m)
     since = checkpoint()
-    expect ed.client.send(confirming(ed, bo)) fails e and e.kind is :not_found
-    bo.client.send(confirming(bo, ed))
+    expect ed.client.send(confirming_request(ed, bo)) fails e and e.kind is :not_found
+    bo.client.send(confirming_request(bo, ed))
     wait(1m)
     expect since.outgoing_calls("MAIL").is_empty()
 
-    at_80 = confirming(bo, ed)
+    at_80 = confirming_request(bo, ed)
     give_answer(ed.client, guests, 1, [0], :a_little)
     expect ed.client.send(accepting(ed, bo)) fails e
       and e.message == "Your score is now 60%, so the sender has to confirm first."
@@ -198,7 +183,7 @@ test "if a confirmation, a new answer and a yes arrive at once, nobody gets an u
       answering(ed.client, guests, Answer { own: 1, could_live_with: [0], importance: :a_little })
     foreseen = Request { ..request_with(ed, bo).value, score: each(80, 60), agreed_score: 80 }
     racing = [
-      bo.client.new_call(confirming(bo, ed)),
+      bo.client.new_call(confirming_request(bo, ed)),
       ed.client.new_call(often),
       ed.client.new_call(Server.pairing.accept(Seen.of(foreseen))),
     ]
@@ -363,16 +348,6 @@ test "a student's screen shows them as your roommate if they are, and otherwise 
 }
 
 // ## A no to someone whom you've asked
-
-// Ann has asked Bo and withdrawn, and his own request to her is waiting.
-pub fn cross_requests(ann: Resident, bo: Resident) -> Seen<Request> {
-  send_request(ann, bo)
-  ann.client.send(Server.requests.withdraw(request_with(ann, bo)))
-  old_request = request_with(bo, ann)
-  wait(1s)
-  send_request(bo, ann)
-  old_request
-}
 
 test "declining someone withdraws your request to them, so an old screen can't accept it" {
   play(() => {

@@ -1,11 +1,13 @@
 import test_tabs { css }
-import server/scenarios { TestClient, anonymous, becomes_true }
-import ./dorm { Dorm, open_dorm }
+import server/scenarios { anonymous, becomes_true }
 import ./listing
 import ./main { play }
-import ./pairing { pair_up, roommate_of }
+import ./pairing
 import ./people
-import ./requests { request_with }
+import ./helpers/dorm { Dorm, open_dorm }
+import ./helpers/office { download }
+import ./helpers/requesting { pair_up, request_with }
+import ./helpers/residents { roommate_of }
 
 with scenarios
 
@@ -44,10 +46,6 @@ test "neither an old request nor an old screen affects what comes after a pairin
     pair_up(ann, bo)
     expect officer.send(ending) fails e and e.code == "changed_elsewhere"
   })
-}
-
-pub fn download(officer: TestClient) -> List<Text> {
-  officer.get("/pairs.csv").body.replace("\"", "").lines().map(line => Text(line))
 }
 
 test "only an officer can download the pairs" {

@@ -1,40 +1,26 @@
 import tasks
-import test_tabs { BrowserTab, css }
+import test_tabs { css }
 import server/scenarios { TestClient, anonymous, becomes_true, checkpoint, kill, start, wait }
-import ./answers { give_answer }
-import ./dorm { Dorm, Resident, move_in, open_dorm }
-import ./keeping_apart { end_first_pairing, kept_apart, undoing_the_first }
-import ./listing { agree_at, agreeing, lowest_score_of }
+import ./keeping_apart
+import ./listing
 import ./main { play }
-import ./matches { suggested_to }
-import ./news { mailed_to }
-import ./people { invited }
-import ./pairing { pair_up, paired_at, roommate_of }
-import ./pairs { download }
+import ./pairing
 import ./questions
-import ./requests { request_with, send_request }
+import ./requests
+import ./helpers/accounts { invited }
+import ./helpers/dorm { Dorm, agreed_dorm, open_dorm }
+import ./helpers/inbox { mailed_to }
+import ./helpers/office {
+  confirming_draft, download, drafted, end_first_pairing, kept_apart, open_draft, proposal,
+  shown_pairs, summary, undoing_the_first,
+}
+import ./helpers/requesting { pair_up, request_with, send_request }
+import ./helpers/residents {
+  Resident, agree_at, agreeing, give_answer, lowest_score_of, move_in, paired_at, roommate_of,
+  suggested_to,
+}
 
 with scenarios
-
-// The dorm's matches are Ann and Bo 40%, Ann and Cy 66%, Bo and Cy 20%, Bo and Di 60%, Bo and Ed
-// 100%, Cy and Di 57%, and Di and Ed 71%.
-pub fn agreed_dorm() -> Dorm {
-  dorm = open_dorm()
-  for student in [dorm.ann, dorm.bo, dorm.cy, dorm.di, dorm.ed] { agree_at(student, 0) }
-  dorm
-}
-
-// The pairs, those who are left out, and those who haven't agreed.
-pub fn drafted(officer: TestClient) -> Text { summary(officer.send(Server.placement.draft())) }
-
-fn summary(draft: Draft) -> Text {
-  Draft { pairs, left_out, not_agreed } = draft
-  [
-    pairs.map(it => "{it.first.name} {it.second.name} {it.score}").join(", "),
-    left_out.map(it => it.name).join(" "),
-    not_agreed.map(it => it.name).join(" "),
-  ].join(" | ")
-}
 
 const usual_draft = "ann cy 66, bo ed 100 | di | "
 
@@ -139,23 +125,13 @@ test "only an officer can see a draft" {
 
 // ## Confirming
 
-// The call that confirms the draft as it is now.
-pub fn confirming(officer: TestClient) -> calls.ExportCall<Outcome> {
-  pairs = officer.send(Server.placement.draft()).pairs
-  Server.placement.confirm(pairs.map(it => Proposal {
-    first_id: it.first.id,
-    second_id: it.second.id,
-    score: it.score,
-  }))
-}
-
 test "confirming pairs the draft's students, closes their requests and mails each once" {
   play(() => {
     Dorm { officer, ann, bo, cy, di, ed, .. } = agreed_dorm()
     send_request(di, bo)
     wait(1m)
     since = checkpoint()
-    expect officer.send(confirming(officer)) == Outcome { made: 2, skipped: [] }
+    expect officer.send(confirming_draft(officer)) == Outcome { made: 2, skipped: [] }
     wait(1m)
     kill()
     start([])
@@ -180,7 +156,7 @@ test "the roommates' screens, the list of pairs and the download say who made ea
       pair_up(bo, ed)
     }
 
-    _ = officer.send(confirming(officer))
+    _ = officer.send(confirming_draft(officer))
     kill()
     start([])
     for (student, is_placed) in [
@@ -207,7 +183,7 @@ test "the roommates' screens, the list of pairs and the download say who made ea
 test "a pair is skipped if one of them has accepted a request since the draft" {
   play(() => {
     Dorm { officer, ann, bo, cy, di, ed, .. } = agreed_dorm()
-    call = confirming(officer)
+    call = confirming_draft(officer)
     pair_up(di, bo)
     expect officer.send(call).skipped.map(it => it.second_id) == [ed.id]
     expect [ann, bo, cy, di, ed].map(roommate_of) == ["cy", "di", "ann", "bo", ""]
@@ -220,7 +196,7 @@ test "a request between two who are placed is closed" {
     Dorm { officer, ann, cy, .. } = agreed_dorm()
     decline(ann, cy)
     send_request(ann, cy)
-    expect officer.send(confirming(officer)).made == 2
+    expect officer.send(confirming_draft(officer)).made == 2
     expect ann.client.send(Server.requests.mine()).map(it => it.status) == [:closed, :closed]
   })
 }
@@ -228,7 +204,7 @@ test "a request between two who are placed is closed" {
 test "a pair that has changed since the draft is skipped, and nobody is substituted" {
   play(() => {
     Dorm { officer, ann, bo, cy, di, ed, music, bedtime, .. } = agreed_dorm()
-    call = confirming(officer)
+    call = confirming_draft(officer)
     match each("lower", "taken back", "rejoined", "declined", "kept apart", "deal breaker") {
       "lower" => give_answer(ed.client, music, 1, [0], :a_little)
       "taken back" => ed.client.send(Server.listing.take_back_agreement())
@@ -256,7 +232,7 @@ test "a pair that has changed since the draft is skipped, and nobody is substitu
 test "a pair is made at its current score, if that's no lower than was shown or than they'd take" {
   play(() => {
     Dorm { officer, ann, cy, music, .. } = agreed_dorm()
-    call = confirming(officer)
+    call = confirming_draft(officer)
     give_answer(cy.client, music, 0, [1], :a_little)
     lowest = each(85, 86)
     agree_at(ann, lowest)
@@ -276,19 +252,15 @@ test "a made-up draft can't place anyone twice, or two who aren't possible partn
 
     skipped = [proposal(ann.id, ed.id), proposal(bo.id, "nobody")]
     expect officer.send(Server.placement.confirm(skipped)) == Outcome { made: 0, skipped }
-    expect ann.client.send(confirming(officer)) fails e and e.kind is :forbidden
+    expect ann.client.send(confirming_draft(officer)) fails e and e.kind is :forbidden
     expect drafted(officer) == usual_draft
   })
-}
-
-pub fn proposal(first_id: Str, second_id: Str) -> Proposal {
-  Proposal { first_id, second_id, score: 0 }
 }
 
 test "a placement that's ended isn't drafted again" {
   play(() => {
     Dorm { officer, ann, cy, .. } = agreed_dorm()
-    _ = officer.send(confirming(officer))
+    _ = officer.send(confirming_draft(officer))
     end_first_pairing(officer)
     for student in [ann, cy] { student.client.send(Server.listing.join("")) }
     expect drafted(officer) == " | di | ann cy"
@@ -331,7 +303,7 @@ test "a retired deal breaker doesn't rule out someone who never answered it, unt
     flo = move_in("flo", [guests, music], [(0, [0], :a_little), (0, [0], :a_little)])
     for student in [ed, flo] { agree_at(student, 0) }
     expect drafted(officer) == "ed flo 100 |  | ann bo cy di"
-    (call, is_restored) = (confirming(officer), each(false, true))
+    (call, is_restored) = (confirming_draft(officer), each(false, true))
     if is_restored {
       officer.send(Server.questions.set_retired(bedtime.id, false))
     }
@@ -347,7 +319,7 @@ test "a student who accepts a request as a draft is confirmed gets one roommate"
     Dorm { officer, ann, bo, cy, di, ed, .. } = agreed_dorm()
     send_request(di, bo)
     racing = [
-      officer.new_call(confirming(officer)),
+      officer.new_call(confirming_draft(officer)),
       bo.client.new_call(Server.pairing.accept(request_with(bo, di))),
     ]
 
@@ -362,7 +334,7 @@ test "a student who accepts a request as a draft is confirmed gets one roommate"
 test "if two officers confirm at once, each pair is made once and each student mailed once" {
   play(() => {
     Dorm { officer, ann, bo, .. } = agreed_dorm()
-    (officers, call) = ([copy officer, invited("olga", :officer).0], confirming(officer))
+    (officers, call) = ([copy officer, invited("olga", :officer).0], confirming_draft(officer))
     since = checkpoint()
     outcomes = simulate(only: [], () => tasks.map_index(2, i => officers[i].send(call)))
     expect outcomes.map(it => (it.made, Int(it.skipped.size))).sorted() == [(0, 2), (2, 0)]
@@ -380,7 +352,7 @@ test "a student who is told that their change of mind was saved isn't placed aga
       ann.client.new_call(agreeing(ann, 67))
     }
 
-    racing = [change, officer.new_call(confirming(officer))]
+    racing = [change, officer.new_call(confirming_draft(officer))]
     replies = simulate(only: [], () => tasks.map_index(2, i => racing[i].send()))
     expect replies[0].status() < 500 and replies[1].status() < 300
     expect roommate_of(ann) == if replies[0].status() < 300 { "" } else { "cy" }
@@ -391,7 +363,7 @@ test "a crash never leaves half a draft confirmed, and confirming again finishes
   set_time_limit(5m)
   play(() => {
     Dorm { officer, ann, bo, cy, ed, .. } = agreed_dorm()
-    (call, same_key) = (confirming(officer), officer.with_header("idempotency-key", "go"))
+    (call, same_key) = (confirming_draft(officer), officer.with_header("idempotency-key", "go"))
     _ = simulate(() => same_key.post_call(call))
     expect [ann, bo, cy, ed].map(roommate_of).join(",") is ",,," | "cy,ed,ann,bo"
     expect same_key.send(call) == Outcome { made: 2, skipped: [] }
@@ -400,17 +372,6 @@ test "a crash never leaves half a draft confirmed, and confirming again finishes
 }
 
 // ## Through the page
-
-pub fn open_draft(officer: TestClient) -> BrowserTab {
-  tab = officer.open_tab("/")
-  tab.click("Placement")
-  tab.click("Make a draft")
-  tab
-}
-
-pub fn shown_pairs(tab: BrowserTab) -> Text {
-  tab.texts(css(".drafted :is(.name, strong)")).join(" ")
-}
 
 test "the screen shows a draft's pairs in order, and then everyone else on the list"
     with test_tabs {

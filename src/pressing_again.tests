@@ -2,17 +2,19 @@
 import calls { Seen }
 import test_tabs { BrowserTab, css }
 import server/scenarios { TestClient, wait }
-import ./account { signed_in }
-import ./answers { give_answer }
-import ./dorm { Dorm }
-import ./keeping_apart { end_first_pairing, kept_apart, undoing_the_first }
-import ./listing { lowest_score_of }
+import ./answers
+import ./listing
 import ./main { play }
-import ./pairing { roommate_of }
 import ./people
-import ./placement { agreed_dorm, drafted, open_draft, shown_pairs }
-import ./questions { ask }
-import ./requests { request_with, send_request }
+import ./questions
+import ./requests
+import ./helpers/accounts { signed_in }
+import ./helpers/dorm { Dorm, agreed_dorm }
+import ./helpers/office {
+  ask, drafted, end_first_pairing, kept_apart, open_draft, shown_pairs, undoing_the_first,
+}
+import ./helpers/requesting { request_with, send_request }
+import ./helpers/residents { give_answer, lowest_score_of, roommate_of }
 
 with scenarios, test_tabs
 

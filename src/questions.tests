@@ -1,16 +1,10 @@
 import test_tabs { BrowserTab, css }
-import server/scenarios { TestClient }
-import ../share/question { ChoiceLabel, Topic }
-import ./account { joined, signed_in }
+import server/scenarios
 import ./main { play }
+import ./helpers/accounts { joined, signed_in }
+import ./helpers/office { ask }
 
 with scenarios
-
-// Adds a question whose choices have the ids 0, 1 and so on.
-pub fn ask(officer: TestClient, topic: Topic, prompt: Str, labels: List<ChoiceLabel>) -> Question {
-  wording = suggested_questions.wording(topic, prompt, labels)
-  Question { id: officer.send(Server.questions.add(wording)), wording }
-}
 
 fn begin_question(prompt: Str, first: Str, second: Str) -> BrowserTab {
   tab = signed_in("admin").open_tab("/questions")

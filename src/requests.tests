@@ -1,29 +1,16 @@
 import test_tabs { css }
 import server/scenarios { becomes_true, wait }
-import ./account { signed_in }
-import ./answers { give_answer }
-import ./dorm { Dorm, Resident, open_dorm }
 import ./listing
 import ./main { play }
 import ./matches { Scores }
-import ./pairing { pair_up, paired_at }
+import ./pairing
 import ./people
+import ./helpers/accounts { signed_in }
+import ./helpers/dorm { Dorm, open_dorm }
+import ./helpers/requesting { match_with, pair_up, request_with, send_request }
+import ./helpers/residents { give_answer, paired_at }
 
 with scenarios
-
-pub fn match_with(student: Resident, other: Resident) -> Seen<Match> {
-  Seen.of(student.client.send(Server.matches.one(other.id)) else panic("they aren't a match"))
-}
-
-pub fn send_request(sender: Resident, recipient: Resident) {
-  sender.client.send(Server.requests.send(match_with(sender, recipient), "Shall we?"))
-}
-
-// The newest request between the two, as `student` sees it now.
-pub fn request_with(student: Resident, other: Resident) -> Seen<Request> {
-  requests = student.client.send(Server.requests.mine())
-  Seen.of(requests.first_where(it => it.other_id == other.id) else panic("neither has asked"))
-}
 
 test "a request is seen by its two students, with one score, and by nobody else" {
   play(() => {

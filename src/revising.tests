@@ -1,16 +1,16 @@
 // What keeping two apart, or undoing that, does to the draft on an officer's screen.
 import test_tabs { BrowserTab, css, role }
 import server/scenarios { becomes_true, checkpoint, wait }
-import ./account { signed_in }
-import ./answers { ask_bedtime, give_answer }
-import ./dorm { Dorm, Resident, move_in }
-import ./keeping_apart { kept_apart }
-import ./listing { agree_at }
+import ./keeping_apart
+import ./listing
 import ./main { play }
-import ./news { mailed_to }
-import ./pairing { pair_up, roommate_of }
-import ./placement { agreed_dorm, open_draft, shown_pairs }
 import ./pairs
+import ./helpers/accounts { signed_in }
+import ./helpers/dorm { Dorm, agreed_dorm }
+import ./helpers/inbox { mailed_to }
+import ./helpers/office { ask_bedtime, kept_apart, open_draft, shown_pairs }
+import ./helpers/requesting { pair_up }
+import ./helpers/residents { Resident, agree_at, give_answer, move_in, roommate_of }
 
 with scenarios, test_tabs
 

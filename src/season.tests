@@ -2,17 +2,19 @@
 // list, who has asked whom at what score, who may be placed, and who is paired.
 import calls { Seen }
 import server/scenarios
-import ./answers { give_answer }
-import ./dorm { Dorm, Resident, open_dorm }
+import ./answers
 import ./keeping_apart
-import ./listing { agreeing }
+import ./listing
 import ./main { play }
 import ./matches
-import ./pairing { roommate_of }
+import ./pairing
 import ./pairs
-import ./placement { proposal }
+import ./placement
 import ./questions
 import ./requests { Request }
+import ./helpers/dorm { Dorm, open_dorm }
+import ./helpers/office { proposal }
+import ./helpers/residents { Resident, agreeing, give_answer, roommate_of }
 
 type Who = Int where 0 <= it <= 3
 

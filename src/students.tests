@@ -1,13 +1,13 @@
 import test_tabs { css }
 import server/scenarios
-import ./account { joined, signed_in }
-import ./answers { give_answer }
-import ./dorm { Dorm, open_dorm }
-import ./listing { agree_at }
+import ./listing
 import ./main { play }
-import ./pairing { pair_up }
-import ./people { invited }
+import ./people
 import ./questions
+import ./helpers/accounts { invited, joined, signed_in }
+import ./helpers/dorm { Dorm, open_dorm }
+import ./helpers/requesting { pair_up }
+import ./helpers/residents { agree_at, give_answer }
 
 with scenarios
 

@@ -2,12 +2,13 @@
 import calls { Seen }
 import test_tabs { css, role }
 import server/scenarios { checkpoint, wait }
-import ./dorm { Dorm, Resident, open_dorm }
 import ./listing
 import ./main { play }
-import ./pairing { cross_requests, pair_up, paired_at }
-import ./placement { agreed_dorm, drafted }
-import ./requests { request_with, send_request }
+import ./requests
+import ./helpers/dorm { Dorm, agreed_dorm, open_dorm }
+import ./helpers/office { drafted }
+import ./helpers/requesting { cross_requests, pair_up, request_with, send_request }
+import ./helpers/residents { Resident, paired_at }
 
 with scenarios, test_tabs
 

@@ -2,18 +2,20 @@
 // with what's saved, so outsiders send these in the scene, where it compares every reply.
 import calls { Edit, Seen }
 import server/scenarios { TestClient }
-import ../share/answer { Answer }
-import ../share/question { Question, Wording }
-import ./answers { give_answer }
-import ./dorm { Resident }
-import ./keeping_apart { Separation, undoing_the_first }
-import ./listing
-import ./matches { Match, Scores }
-import ./pairing
-import ./pairs { Occupant, Pair }
-import ./placement { proposal }
-import ./questions { ask }
-import ./requests { Request, match_with, send_request }
+import ../../share/answer { Answer }
+import ../../share/question { Question, Wording }
+import ../answers
+import ../keeping_apart { Separation }
+import ../listing
+import ../matches { Match, Scores }
+import ../pairing
+import ../pairs { Occupant, Pair }
+import ../placement
+import ../questions
+import ../requests { Request }
+import ./office { ask, proposal, undoing_the_first }
+import ./requesting { match_with, send_request }
+import ./residents { Resident, give_answer }
 
 // Aims each write at this question and these students, in a way that has to be refused. Taking
 // back a no is the exception, since a student is never refused that.

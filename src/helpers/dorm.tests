@@ -8,15 +8,10 @@
 //   Di    100  100  100  -    100
 //   Ed    x    100  x    71   -
 import server/scenarios { TestClient }
-import ../share/answer { Importance }
-import ../share/question { Question }
-import ./account { signed_in }
-import ./answers { ask_bedtime, give_answer }
-import ./listing
-import ./people { invited }
-import ./questions { ask }
-
-pub data Resident { client: TestClient, id: Text }
+import ../../share/question { Question }
+import ./accounts { signed_in }
+import ./office { ask, ask_bedtime }
+import ./residents { Resident, agree_at, move_in }
 
 pub data Dorm {
   officer: TestClient,
@@ -52,16 +47,10 @@ pub fn open_dorm() -> Dorm {
   }
 }
 
-pub fn move_in(
-  name: Str,
-  asked: [Question],
-  given: List<(Int, List<Int>, Importance)>,
-) -> Resident {
-  (client, id) = invited(name)
-  for at, (own, ticks, importance) in given {
-    give_answer(client, asked[at], own, ticks, importance)
-  }
-
-  client.send(Server.listing.join("I'm {name}."))
-  Resident { client, id }
+// The dorm's matches are Ann and Bo 40%, Ann and Cy 66%, Bo and Cy 20%, Bo and Di 60%, Bo and Ed
+// 100%, Cy and Di 57%, and Di and Ed 71%.
+pub fn agreed_dorm() -> Dorm {
+  dorm = open_dorm()
+  for student in [dorm.ann, dorm.bo, dorm.cy, dorm.di, dorm.ed] { agree_at(student, 0) }
+  dorm
 }
