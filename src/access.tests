@@ -13,8 +13,12 @@ import ./helpers/office { ask, ask_bedtime, confirming_draft }
 import ./helpers/outsiders {
   collect_refusals, decline_and_withdraw, go_through_a_season, write_a_question,
 }
-import ./helpers/requesting { match_with, pair_up, request_with, send_request }
-import ./helpers/residents { Resident, agree_at, agreeing, answering, lowest_score_of, move_in }
+import ./helpers/requesting {
+  confirming_request, decline_request, match_with, pair_up, send_request, withdraw_request,
+}
+import ./helpers/residents {
+  Resident, agree_at, agreeing, answering, early_bird, lowest_score_of, move_in,
+}
 
 // This fails if a user can see or change what's another's, or use what's only for officers. It
 // finds each export by itself. What the app is meant to share is listed here.
@@ -33,7 +37,7 @@ test "a student can't tell what another's email address is" with scenarios {
   set_time_limit(5m)
   two_worlds.run(play, worlds => {
     (admin, bedtime) = (signed_in("admin"), ask_bedtime())
-    (bo, cy) = (early_bird("bo", bedtime), early_bird("cy", bedtime))
+    (bo, cy) = (strict_early_bird("bo", bedtime), strict_early_bird("cy", bedtime))
     _ = worlds.secretly_either(
       owner: admin,
       outsiders: [bo.client, anonymous()],
@@ -55,8 +59,7 @@ test "a match, a roommate and an officer aren't shown your ticks or how much the
   two_worlds.run(play_with_question, worlds => {
     officer = signed_in("admin")
     bedtime = copy officer.send(Server.questions.list())[0].question
-    (ann, bo) =
-      (move_in("ann", [bedtime], [(0, [0], :a_lot)]), move_in("bo", [bedtime], [(0, [0], :a_lot)]))
+    (ann, bo) = (early_bird("ann", bedtime), early_bird("bo", bedtime))
     strict = Answer { own: 0, could_live_with: [0], importance: :deal_breaker }
     relaxed = Answer { own: 0, could_live_with: [0, 1], importance: :a_little }
     _ = worlds.secretly_either(
@@ -81,7 +84,7 @@ test "an officer, or a student who isn't your match, can't tell what you answere
   two_worlds.run(play, worlds => {
     (officer, bedtime) = (signed_in("admin"), ask_bedtime())
     ann = move_in("ann", [bedtime], [(1, [0], :a_lot)])
-    (bo, cy) = (early_bird("bo", bedtime), early_bird("cy", bedtime))
+    (bo, cy) = (strict_early_bird("bo", bedtime), strict_early_bird("cy", bedtime))
     midnight = Answer { own: 1, could_live_with: [0, 1], importance: :a_little }
     late = Answer { own: 2, could_live_with: [2], importance: :deal_breaker }
     _ = worlds.secretly_either(
@@ -103,9 +106,8 @@ test "nobody else can tell whom you've asked" with scenarios {
   closes_it = each(false, true)
   two_worlds.run(play, worlds => {
     (officer, bedtime) = (signed_in("admin"), ask_bedtime())
-    (ann, bo, cy) =
-      (early_bird("ann", bedtime), early_bird("bo", bedtime), early_bird("cy", bedtime))
-    partner = if closes_it { copy ann } else { early_bird("di", bedtime) }
+    (ann, bo, cy) = ann_bo_and_cy(bedtime)
+    partner = if closes_it { copy ann } else { strict_early_bird("di", bedtime) }
     asking = Server.requests.send(match_with(ann, bo), "Shall we?")
     _ = worlds.secretly(
       owner: ann.client,
@@ -129,8 +131,7 @@ test "nobody else is shown your lowest score" with scenarios {
   is_placed = each(false, true)
   two_worlds.run(play, worlds => {
     (officer, bedtime) = (signed_in("admin"), ask_bedtime())
-    (ann, bo, cy) =
-      (early_bird("ann", bedtime), early_bird("bo", bedtime), early_bird("cy", bedtime))
+    (ann, bo, cy) = ann_bo_and_cy(bedtime)
     _ = worlds.secretly_either(
       owner: ann.client,
       outsiders: [bo.client, officer],
@@ -151,8 +152,7 @@ test "students can't tell that they're kept apart" with scenarios {
   set_time_limit(5m)
   two_worlds.run(play, worlds => {
     (officer, bedtime) = (signed_in("admin"), ask_bedtime())
-    (ann, bo, cy) =
-      (early_bird("ann", bedtime), early_bird("bo", bedtime), early_bird("cy", bedtime))
+    (ann, bo, cy) = ann_bo_and_cy(bedtime)
     _ = worlds.secretly(
       owner: officer,
       outsiders: [ann.client],
@@ -165,8 +165,13 @@ test "students can't tell that they're kept apart" with scenarios {
   })
 }
 
-fn early_bird(name: Str, bedtime: Question) -> Resident {
-  move_in(name, [bedtime], [(0, [0], :deal_breaker)])
+fn strict_early_bird(name: Str, bedtime: Question) -> Resident {
+  early_bird(name, bedtime, importance: :deal_breaker)
+}
+
+fn ann_bo_and_cy(bedtime: Question) -> (Resident, Resident, Resident) {
+  (ann, bo) = (strict_early_bird("ann", bedtime), strict_early_bird("bo", bedtime))
+  (ann, bo, strict_early_bird("cy", bedtime))
 }
 
 // List what a lower role may use after `except`, so that a route that's added later is refused too.
@@ -209,11 +214,11 @@ fn circle_of_matches(name: Str, admin: TestClient) -> List<TestClient> {
   [first, second, third, fourth, fifth] = circle else panic("there are five")
   pair_up(fourth, fifth)
   send_request(second, third)
-  third.client.send(Server.requests.decline(request_with(third, second)))
+  decline_request(third, second)
   send_request(first, third)
-  first.client.send(Server.requests.withdraw(request_with(first, third)))
+  withdraw_request(first, third)
   send_request(first, second)
-  first.client.send(Server.requests.confirm(request_with(first, second)))
+  first.client.send(confirming_request(first, second))
   send_request(third, first)
   admin.send(Server.keeping_apart.add(first.id, second.id))
   agree_at(first, 70)

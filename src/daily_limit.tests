@@ -5,19 +5,21 @@ import ./listing
 import ./main { play }
 import ./requests
 import ./helpers/office { ask_bedtime }
-import ./helpers/requesting { match_with, request_with, send_request }
-import ./helpers/residents { Resident, move_in }
+import ./helpers/requesting {
+  confirming_request, decline_request, match_with, send_request, withdraw_request,
+}
+import ./helpers/residents { Resident, early_bird }
 
 // A student and their twelve matches.
 fn crowd() -> (Resident, List<Resident>) {
-  asked = [ask_bedtime()]
-  ann = move_in("ann", asked, [(0, [0], :a_lot)])
-  (ann, List.filled_by(12, i => move_in("match-{i}", asked, [(0, [0], :a_lot)])))
+  bedtime = ask_bedtime()
+  ann = early_bird("ann", bedtime)
+  (ann, List.filled_by(12, i => early_bird("match-{i}", bedtime)))
 }
 
 fn ask_and_withdraw(sender: Resident, recipient: Resident) {
   send_request(sender, recipient)
-  sender.client.send(Server.requests.withdraw(request_with(sender, recipient)))
+  withdraw_request(sender, recipient)
 }
 
 test "an eleventh student can't be asked until a day after the first" with scenarios {
@@ -63,11 +65,9 @@ test "a no still counts, but confirming and being asked don't" with scenarios, t
     (ann, others) = crowd()
     send_request(others[11], ann)
     for other in others[..10] { send_request(ann, other) }
-    others[0].client.send(Server.requests.decline(request_with(others[0], ann)))
+    decline_request(others[0], ann)
     wait(22h + 30m)
-    for other in others[1..10] {
-      ann.client.send(Server.requests.confirm(request_with(ann, other)))
-    }
+    for other in others[1..10] { ann.client.send(confirming_request(ann, other)) }
 
     tab = ann.client.open_tab("/matches/{others[10].id}")
     tab.click("Ask to be roommates")
@@ -76,7 +76,7 @@ test "a no still counts, but confirming and being asked don't" with scenarios, t
     tab.close()
 
     wait(1h + 30m)
-    ann.client.send(Server.requests.decline(request_with(ann, others[11])))
+    decline_request(ann, others[11])
     for other in others[10..] { send_request(ann, other) }
   })
 }

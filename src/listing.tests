@@ -3,14 +3,14 @@ import test_tabs { css }
 import server/scenarios { kill, start }
 import ./answers
 import ./main { play }
-import ./pairs
 import ./people
 import ./helpers/accounts { invited, joined, signed_in }
 import ./helpers/dorm { Dorm, open_dorm }
-import ./helpers/office { ask, ask_bedtime }
+import ./helpers/office { ask, ask_bedtime, end_first_pairing }
 import ./helpers/requesting { pair_up }
 import ./helpers/residents {
-  agree_at, agreeing, give_answer, lowest_score_of, move_in, suggested_to,
+  agree_at, agreeing, early_bird, give_answer, lowest_field, lowest_score_of, stop_agreeing,
+  suggested_to,
 }
 
 with scenarios
@@ -106,9 +106,8 @@ test "someone who is disabled, or made an officer, comes off the list" {
 
 test "someone who joins just as they're disabled or made an officer isn't left on the list" {
   play(() => {
-    (admin, asked) = (signed_in("admin"), [ask_bedtime()])
-    (ann, bo) =
-      (move_in("ann", asked, [(0, [0], :a_lot)]), move_in("bo", asked, [(0, [0], :a_lot)]))
+    (admin, bedtime) = (signed_in("admin"), ask_bedtime())
+    (ann, bo) = (early_bird("ann", bedtime), early_bird("bo", bedtime))
     ann.client.send(Server.listing.leave())
     removing =
       each(Server.people.set_disabled(ann.id, true), Server.people.set_role(ann.id, :officer))
@@ -140,7 +139,7 @@ test "an introduction has up to 280 characters, however many bytes they take" {
 
 test "a lowest score is a whole number from 0 to 100, at joining and afterward" {
   play(() => {
-    ann = move_in("ann", [ask_bedtime()], [(0, [0], :a_lot)])
+    ann = early_bird("ann", ask_bedtime())
     (number, is_joining) = (each("-1", "101", "70.5", "0", "100"), each(false, true))
     reply = if is_joining {
       ann.client.send(Server.listing.leave())
@@ -183,7 +182,7 @@ test "an agreement outlasts a new introduction and a restart, but not coming off
       "leaves" => ann.client.send(Server.listing.leave())
       "is paired" => {
         pair_up(ann, bo)
-        officer.send(Server.pairs.end(calls.Seen.of(officer.send(Server.pairs.list())[0])))
+        end_first_pairing(officer)
       }
       else => for is_disabled in [true, false] {
         officer.send(Server.people.set_disabled(ann.id, is_disabled))
@@ -198,21 +197,20 @@ test "an agreement outlasts a new introduction and a restart, but not coming off
 
 test "a late change of the number doesn't undo taking the agreement back" {
   play(() => {
-    ann = move_in("ann", [ask_bedtime()], [(0, [0], :a_lot)])
+    ann = early_bird("ann", ask_bedtime())
     agree_at(ann, 70)
     late = agreeing(ann, 60)
-    ann.client.send(Server.listing.take_back_agreement())
+    stop_agreeing(ann)
     expect ann.client.send(late) fails e and e.code == "changed_elsewhere"
     expect lowest_score_of(ann) is none
   })
 }
 
 const offer = "Let the housing office place me"
-const lowest_field = "Lowest score you'd take (0 to 100)"
 
 test "joining offers placement, switched off, with 70 suggested" with test_tabs {
   play(() => {
-    ann = move_in("ann", [ask_bedtime()], [(0, [0], :a_lot)])
+    ann = early_bird("ann", ask_bedtime())
     ann.client.send(Server.listing.leave())
     tab = ann.client.open_tab("/")
     expect not tab.is_checked(offer) and tab.has_text(css("form"), "without asking you again")
@@ -238,7 +236,7 @@ test "joining offers placement, switched off, with 70 suggested" with test_tabs 
 test "both forms for agreeing say that declining rules someone out, and withdrawing doesn't"
     with test_tabs {
   play(() => {
-    ann = move_in("ann", [ask_bedtime()], [(0, [0], :a_lot)])
+    ann = early_bird("ann", ask_bedtime())
     is_joining = each(true, false)
     if is_joining { ann.client.send(Server.listing.leave()) }
     tab = ann.client.open_tab("/")
@@ -250,7 +248,7 @@ test "both forms for agreeing say that declining rules someone out, and withdraw
 
 test "a student on the list agrees, changes the number and takes it back" with test_tabs {
   play(() => {
-    ann = move_in("ann", [ask_bedtime()], [(0, [0], :a_lot)])
+    ann = early_bird("ann", ask_bedtime())
     tab = ann.client.open_tab("/")
     tab.click("Agree to be placed")
     expect tab.has_text(css("dialog"), "without asking you again")

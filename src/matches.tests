@@ -6,7 +6,7 @@ import ./questions
 import ./helpers/accounts { joined }
 import ./helpers/dorm { Dorm, open_dorm }
 import ./helpers/office { ask, ask_bedtime }
-import ./helpers/residents { Resident, give_answer, move_in, suggested_to }
+import ./helpers/residents { Resident, early_bird, give_answer, suggested_to }
 
 with scenarios
 
@@ -27,10 +27,10 @@ test "each list goes by the lower score, and leaves out deal breakers both ways"
 // They join the list in the opposite order, and their names are in neither.
 test "equal scores are listed in the order that the accounts were made, even across a restart" {
   play(() => {
-    (asked, names) = ([ask_bedtime()], ["mo", "zed", "al", "vi"])
+    (bedtime, names) = (ask_bedtime(), ["mo", "zed", "al", "vi"])
     var students = List<Resident>()
     for name in names {
-      students.push(move_in(name, asked, [(0, [0], :a_lot)]))
+      students.push(early_bird(name, bedtime))
       kill()
       start([])
     }

@@ -3,13 +3,12 @@ import server/scenarios { Checkpoint, PeerResponse, checkpoint, kill, set_peer, 
 import ./listing
 import ./main { play }
 import ./pairs
-import ./requests
 import ./helpers/accounts { signed_in }
 import ./helpers/dorm { Dorm, open_dorm }
 import ./helpers/inbox { mailed_so_far, mailed_to }
 import ./helpers/office { ask_bedtime, confirming_draft, end_first_pairing, undoing_the_first }
-import ./helpers/requesting { pair_up, request_with, send_request }
-import ./helpers/residents { agree_at, move_in }
+import ./helpers/requesting { decline_request, pair_up, send_request, withdraw_request }
+import ./helpers/residents { agree_at, early_bird }
 
 with scenarios
 
@@ -20,7 +19,7 @@ test "students are mailed when they're asked, accepted or unpaired" {
     pair_up(ann, bo)
     expect mailed_to("bo", since) == [:asked] and mailed_to("ann", since) == [:accepted]
 
-    officer.send(Server.pairs.end(Seen.of(officer.send(Server.pairs.list())[0])))
+    end_first_pairing(officer)
     expect mailed_to("bo", since) == [:asked, :ended]
     expect mailed_to("ann", since) == [:accepted, :ended]
   })
@@ -32,7 +31,7 @@ test "asking and withdrawing over and over sends at most one mail a day" {
     since = checkpoint()
     for _ in 0..3 {
       send_request(ann, bo)
-      ann.client.send(Server.requests.withdraw(request_with(ann, bo)))
+      withdraw_request(ann, bo)
     }
 
     expect mailed_to("bo", since) == [:asked]
@@ -47,10 +46,10 @@ test "asking again just under a day later sends no mail, and nor does a no" {
     Dorm { ann, bo, .. } = open_dorm()
     since = checkpoint()
     send_request(ann, bo)
-    ann.client.send(Server.requests.withdraw(request_with(ann, bo)))
+    withdraw_request(ann, bo)
     wait(23h + 59m)
     send_request(ann, bo)
-    bo.client.send(Server.requests.decline(request_with(bo, ann)))
+    decline_request(bo, ann)
     expect mailed_to("bo", since) == [:asked] and mailed_to("ann", since).is_empty()
   })
 }
@@ -62,9 +61,8 @@ test "two whose placement is ended during a big draft's mail hear of the ending 
   play(() => {
     bedtime = ask_bedtime()
     names = List.filled_by(200, number => "s{number}")
-    for name in names { agree_at(move_in(name, [bedtime], [(0, [0], :a_lot)]), 0) }
-    (ann, bo) =
-      (move_in("ann", [bedtime], [(0, [0], :a_lot)]), move_in("bo", [bedtime], [(0, [0], :a_lot)]))
+    for name in names { agree_at(early_bird(name, bedtime), 0) }
+    (ann, bo) = (early_bird("ann", bedtime), early_bird("bo", bedtime))
     wait(1m)
     set_peer("smtp", :slow(500ms))
     (officer, since) = (signed_in("admin"), checkpoint())
@@ -116,9 +114,8 @@ fn news_for_ann(since: Checkpoint) -> List<News> {
 
 fn expect_in_order(turns: [Turn]) {
   play(() => {
-    (officer, asked) = (signed_in("admin"), [ask_bedtime()])
-    (ann, bo) =
-      (move_in("ann", asked, [(0, [0], :a_lot)]), move_in("bo", asked, [(0, [0], :a_lot)]))
+    (officer, bedtime) = (signed_in("admin"), ask_bedtime())
+    (ann, bo) = (early_bird("ann", bedtime), early_bird("bo", bedtime))
     for it in [ann, bo] { agree_at(it, 0) }
     since = checkpoint()
     var happened = List<News>()

@@ -10,16 +10,14 @@ import ./pairs
 import ./people
 import ./requests
 import ./helpers/dorm { Dorm, open_dorm }
-import ./helpers/requesting { accepting, cross_requests, pair_up, request_with, send_request }
-import ./helpers/residents {
-  Resident, answering, give_answer, paired_at, roommate_of, suggested_to,
+import ./helpers/office { end_first_pairing }
+import ./helpers/requesting {
+  accepting, confirming_request, cross_requests, decline_request, declining, pair_up, request_with,
+  send_request, withdraw_request,
 }
+import ./helpers/residents { answering, give_answer, paired_at, roommate_of, suggested_to }
 
 with scenarios
-
-fn confirming_request(sender: Resident, recipient: Resident) -> calls.ExportCall<()> {
-  Server.requests.confirm(request_with(sender, recipient))
-}
 
 test "accepting pairs both students, takes them off the list and closes their other requests" {
   play(() => {
@@ -84,7 +82,7 @@ test "only its recipient can accept a request, and not once it's withdrawn" {
     expect ann.client.send(accepting(ann, bo)) fails e and e.kind is :not_found
     expect cy.client.send(call) fails e and e.kind is :not_found
     expect officer.send(call) fails e and e.kind is :forbidden
-    ann.client.send(Server.requests.withdraw(request_with(ann, bo)))
+    withdraw_request(ann, bo)
     expect bo.client.send(call) fails e and e.message == "That request has been withdrawn."
   })
 }
@@ -207,7 +205,7 @@ test "a pairing outlasts one of its students being disabled or made an officer" 
 
     pairs = officer.send(Server.pairs.list())
     expect pairs.map(it => "{it.first.name} {it.second.name} {it.score}") == ["ann bo 40"]
-    officer.send(Server.pairs.end(Seen.of(pairs[0])))
+    end_first_pairing(officer)
     bo.client.send(Server.listing.join(""))
     expect suggested_to(bo) == ["ed 100", "di 60", "cy 20"]
   })
@@ -352,10 +350,10 @@ test "a student's screen shows them as your roommate if they are, and otherwise 
 test "declining someone withdraws your request to them, so an old screen can't accept it" {
   play(() => {
     Dorm { ann, bo, cy, .. } = open_dorm()
-    old_request = cross_requests(ann, bo)
+    cross_requests(ann, bo)
     send_request(bo, cy)
     from_old_screen = accepting(ann, bo)
-    bo.client.send(Server.requests.decline(old_request))
+    decline_request(bo, ann)
     expect request_with(bo, ann).value.status is :withdrawn
     expect ann.client.send(from_old_screen) fails e
       and e.message == "That request has been withdrawn."
@@ -371,9 +369,9 @@ test "the dialog says that a no withdraws your request, if you have one waiting 
     with test_tabs {
   play(() => {
     Dorm { ann, bo, cy, di, .. } = open_dorm()
-    _ = cross_requests(ann, bo)
-    _ = cross_requests(di, bo)
-    bo.client.send(Server.requests.withdraw(request_with(bo, di)))
+    cross_requests(ann, bo)
+    cross_requests(di, bo)
+    withdraw_request(bo, di)
     send_request(cy, bo)
     (tab, name) = (bo.client.open_tab("/requests"), each("ann", "cy", "di"))
     tab.click("Decline {name}")
@@ -386,8 +384,8 @@ test "the dialog says that a no withdraws your request, if you have one waiting 
 test "if a no and a yes arrive at once, the two are only paired if the yes came first" {
   play(() => {
     Dorm { ann, bo, .. } = open_dorm()
-    declining = bo.client.new_call(Server.requests.decline(cross_requests(ann, bo)))
-    racing = [declining, ann.client.new_call(accepting(ann, bo))]
+    cross_requests(ann, bo)
+    racing = [bo.client.new_call(declining(bo, ann)), ann.client.new_call(accepting(ann, bo))]
     replies = if each(true, false) {
       simulate(only: [], () => tasks.map_index(2, i => racing[i].send()))
     } else {

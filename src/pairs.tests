@@ -2,11 +2,10 @@ import test_tabs { css }
 import server/scenarios { anonymous, becomes_true }
 import ./listing
 import ./main { play }
-import ./pairing
 import ./people
 import ./helpers/dorm { Dorm, open_dorm }
-import ./helpers/office { download }
-import ./helpers/requesting { pair_up, request_with }
+import ./helpers/office { download, ending_the_first }
+import ./helpers/requesting { accepting, pair_up }
 import ./helpers/residents { roommate_of }
 
 with scenarios
@@ -35,13 +34,13 @@ test "neither an old request nor an old screen affects what comes after a pairin
   play(() => {
     Dorm { officer, ann, bo, cy, .. } = open_dorm()
     pair_up(ann, cy)
-    ending = Server.pairs.end(Seen.of(officer.send(Server.pairs.list())[0]))
+    ending = ending_the_first(officer)
     expect ann.client.send(ending) fails e and e.kind is :forbidden
     officer.send(ending)
     expect officer.send(ending) fails e and e.message == "That pairing has already been ended."
 
     for student in [ann, cy] { student.client.send(Server.listing.join("")) }
-    expect cy.client.send(Server.pairing.accept(request_with(cy, ann))) fails e
+    expect cy.client.send(accepting(cy, ann)) fails e
       and e.message == "The housing office has ended that pairing."
     pair_up(ann, bo)
     expect officer.send(ending) fails e and e.code == "changed_elsewhere"

@@ -4,30 +4,26 @@ import server/scenarios { TestClient, anonymous, becomes_true, checkpoint, kill,
 import ./keeping_apart
 import ./listing
 import ./main { play }
-import ./pairing
 import ./questions
 import ./requests
 import ./helpers/accounts { invited }
 import ./helpers/dorm { Dorm, agreed_dorm, open_dorm }
 import ./helpers/inbox { mailed_to }
 import ./helpers/office {
-  confirming_draft, download, drafted, end_first_pairing, kept_apart, open_draft, proposal,
-  shown_pairs, summary, undoing_the_first,
+  confirm_on_screen, confirming_draft, download, drafted, end_first_pairing, kept_apart, open_draft,
+  proposal, shown_pairs, summary, undoing_the_first,
 }
-import ./helpers/requesting { pair_up, request_with, send_request }
+import ./helpers/requesting {
+  accepting, decline_request, pair_up, request_with, send_request, withdraw_request,
+}
 import ./helpers/residents {
-  Resident, agree_at, agreeing, give_answer, lowest_score_of, move_in, paired_at, roommate_of,
+  agree_at, agreeing, give_answer, lowest_score_of, move_in, paired_at, roommate_of, stop_agreeing,
   suggested_to,
 }
 
 with scenarios
 
 const usual_draft = "ann cy 66, bo ed 100 | di | "
-
-fn decline(recipient: Resident, sender: Resident) {
-  send_request(sender, recipient)
-  recipient.client.send(Server.requests.decline(request_with(recipient, sender)))
-}
 
 test "nobody is drafted until they agree, and a draft changes nothing" {
   play(() => {
@@ -47,7 +43,7 @@ test "nobody is drafted until they agree, and a draft changes nothing" {
 test "a draft goes by who has agreed, and by each one's lowest score" {
   play(() => {
     Dorm { officer, ann, bo, cy, .. } = agreed_dorm()
-    cy.client.send(Server.listing.take_back_agreement())
+    stop_agreeing(cy)
     choosy = each(copy bo, copy ann)
     agree_at(choosy, 40)
     expect drafted(officer) == "ann bo 40, di ed 71 |  | cy"
@@ -60,7 +56,8 @@ test "a no keeps two out of a draft, whichever said it, until it's taken back" {
   play(() => {
     Dorm { officer, ann, cy, .. } = agreed_dorm()
     (decliner, declined) = each((copy ann, copy cy), (copy cy, copy ann))
-    decline(decliner, declined)
+    send_request(declined, decliner)
+    decline_request(decliner, declined)
     expect drafted(officer) == "ann bo 40, cy di 57 | ed | "
     send_request(decliner, declined)
     expect drafted(officer) == usual_draft
@@ -71,7 +68,7 @@ test "a withdrawal isn't a no" {
   play(() => {
     Dorm { officer, ann, cy, .. } = agreed_dorm()
     send_request(ann, cy)
-    ann.client.send(Server.requests.withdraw(request_with(ann, cy)))
+    withdraw_request(ann, cy)
     expect drafted(officer) == usual_draft
   })
 }
@@ -104,7 +101,7 @@ test "the rest of a draft has everyone on the list but those who already have a 
     expect rest_without(officer, [ann.id, bo.id]) == "cy di 57 | ed | "
     expect rest_without(officer, [ann.id, bo.id, cy.id, di.id, ed.id]) == " |  | "
 
-    for student in [ann, cy] { student.client.send(Server.listing.take_back_agreement()) }
+    for student in [ann, cy] { stop_agreeing(student) }
     expect rest_without(officer, [ann.id, bo.id, bo.id, "nobody"]) == "di ed 71 |  | cy"
   })
 }
@@ -194,7 +191,8 @@ test "a pair is skipped if one of them has accepted a request since the draft" {
 test "a request between two who are placed is closed" {
   play(() => {
     Dorm { officer, ann, cy, .. } = agreed_dorm()
-    decline(ann, cy)
+    send_request(cy, ann)
+    decline_request(ann, cy)
     send_request(ann, cy)
     expect officer.send(confirming_draft(officer)).made == 2
     expect ann.client.send(Server.requests.mine()).map(it => it.status) == [:closed, :closed]
@@ -207,11 +205,14 @@ test "a pair that has changed since the draft is skipped, and nobody is substitu
     call = confirming_draft(officer)
     match each("lower", "taken back", "rejoined", "declined", "kept apart", "deal breaker") {
       "lower" => give_answer(ed.client, music, 1, [0], :a_little)
-      "taken back" => ed.client.send(Server.listing.take_back_agreement())
+      "taken back" => stop_agreeing(ed)
       "rejoined" => for step in [Server.listing.leave(), Server.listing.join("")] {
         ed.client.send(step)
       }
-      "declined" => decline(ed, bo)
+      "declined" => {
+        send_request(bo, ed)
+        decline_request(ed, bo)
+      }
       "kept apart" => invited("olga", :officer).0.send(Server.keeping_apart.add(bo.id, ed.id))
       else => give_answer(ed.client, bedtime, 1, [2], :deal_breaker)
     }
@@ -318,10 +319,7 @@ test "a student who accepts a request as a draft is confirmed gets one roommate"
   play(() => {
     Dorm { officer, ann, bo, cy, di, ed, .. } = agreed_dorm()
     send_request(di, bo)
-    racing = [
-      officer.new_call(confirming_draft(officer)),
-      bo.client.new_call(Server.pairing.accept(request_with(bo, di))),
-    ]
+    racing = [officer.new_call(confirming_draft(officer)), bo.client.new_call(accepting(bo, di))]
 
     replies = simulate(only: [], () => tasks.map_index(2, i => racing[i].send()))
     is_accepted = replies[1].status() < 300
@@ -377,7 +375,7 @@ test "the screen shows a draft's pairs in order, and then everyone else on the l
     with test_tabs {
   play(() => {
     Dorm { officer, bo, cy, .. } = agreed_dorm()
-    cy.client.send(Server.listing.take_back_agreement())
+    stop_agreeing(cy)
     agree_at(bo, 41)
     tab = open_draft(officer)
     expect shown_pairs(tab) == "bo ed 100%"
@@ -440,9 +438,7 @@ test "the draft on the screen is the one that's confirmed, and its skipped pairs
     give_answer(ed.client, music, 1, [0], :a_little)
     wait(1m)
     expect shown_pairs(tab) == "ann cy 66% bo ed 100%"
-    tab.click("Confirm the draft")
-    tab.click("Place them")
-    expect tab.texts(css("main .alert :is(p, li)"))
+    expect confirm_on_screen(tab)
       == ["1 pair was made. These were skipped:", "bo (bo@example.com) and ed (ed@example.com)"]
     expect [ann, bo].map(roommate_of) == ["cy", ""]
   })

@@ -13,8 +13,8 @@ import ./helpers/dorm { Dorm, agreed_dorm }
 import ./helpers/office {
   ask, drafted, end_first_pairing, kept_apart, open_draft, shown_pairs, undoing_the_first,
 }
-import ./helpers/requesting { request_with, send_request }
-import ./helpers/residents { give_answer, lowest_score_of, roommate_of }
+import ./helpers/requesting { decline_request, send_request }
+import ./helpers/residents { give_answer, lowest_field, lowest_score_of, roommate_of }
 
 with scenarios, test_tabs
 
@@ -27,12 +27,6 @@ fn with_replies_lost(tab: BrowserTab, press: fn()) {
   wait(20s)
 }
 
-fn click_each(tab: BrowserTab, labels: [Str]) {
-  for label in labels { tab.click(label) }
-}
-
-const lowest_field = "Lowest score you'd take (0 to 100)"
-
 test "a student who has agreed again takes that back with one press" {
   play(() => {
     Dorm { officer, ann, .. } = agreed_dorm()
@@ -40,7 +34,7 @@ test "a student who has agreed again takes that back with one press" {
     with_replies_lost(tab, () => tab.click("Take back agreement"))
     tab.click("Agree to be placed")
     tab.type(lowest_field, "50")
-    click_each(tab, ["Agree", "Take back agreement"])
+    follow(tab, clicks(["Agree", "Take back agreement"]))
     expect lowest_score_of(ann) is none and drafted(officer) == "cy di 57, bo ed 100 |  | ann"
   })
 }
@@ -49,8 +43,8 @@ test "a student who has joined again leaves with one press" {
   play(() => {
     ann = agreed_dorm().ann.client
     tab = ann.open_tab("/matches")
-    with_replies_lost(tab, () => click_each(tab, ["Leave the list", "Leave"]))
-    click_each(tab, ["Join the list", "Leave the list", "Leave"])
+    with_replies_lost(tab, () => follow(tab, clicks(["Leave the list", "Leave"])))
+    follow(tab, clicks(["Join the list", "Leave the list", "Leave"]))
     expect ann.send(Server.listing.progress()).standing is :off_the_list
   })
 }
@@ -60,7 +54,7 @@ test "an officer who has undone keeping two apart does it again with one press" 
     officer = agreed_dorm().officer
     tab = open_draft(officer)
     with_replies_lost(tab, () => tab.click("Keep apart ann and cy"))
-    click_each(tab, ["Undo keeping ann and cy apart", "Keep apart ann and cy"])
+    follow(tab, clicks(["Undo keeping ann and cy apart", "Keep apart ann and cy"]))
     expect kept_apart(officer) == ["ann cy"] and shown_pairs(tab) == "bo ed 100% cy di 57%"
   })
 }
@@ -209,7 +203,7 @@ test "once a student has reversed what a button did, their next press of it is s
   play(() => {
     dorm = agreed_dorm()
     send_request(dorm.cy, dorm.ann)
-    dorm.ann.client.send(Server.requests.decline(request_with(dorm.ann, dorm.cy)))
+    decline_request(dorm.ann, dorm.cy)
     dorm.ann.client.send(Server.requests.take_back_no(dorm.cy.id))
     expect_saved_at_once(dorm, dorm.ann.client, each(students_buttons()))
   })
@@ -228,11 +222,11 @@ test "an answer that was changed back elsewhere is saved again with one press" {
   play(() => {
     Dorm { ann, music, .. } = agreed_dorm()
     tab = ann.client.open_tab("/answers/{music.id}")
-    with_replies_lost(tab, () => click_each(tab, ["Deal breaker", "Save"]))
+    with_replies_lost(tab, () => follow(tab, clicks(["Deal breaker", "Save"])))
     give_answer(ann.client, music, 0, [0], :a_lot)
     wait(15s)
     if not tab.is_visible("Save") { tab.click("Music?") }
-    click_each(tab, ["Deal breaker", "Save"])
+    follow(tab, clicks(["Deal breaker", "Save"]))
     expect ann.client.send(Server.answers.mine())[2].answer?.importance == :deal_breaker
   })
 }
@@ -289,7 +283,7 @@ test "confirming a draft again gives its report, but a new draft of the same pai
   play(() => {
     Dorm { officer, ann, bo, cy, ed, .. } = agreed_dorm()
     tab = open_draft(officer)
-    with_replies_lost(tab, () => click_each(tab, ["Confirm the draft", "Place them"]))
+    with_replies_lost(tab, () => follow(tab, clicks(["Confirm the draft", "Place them"])))
     if each(false, true) {
       for _ in 0..2 {
         end_first_pairing(officer)
@@ -300,7 +294,7 @@ test "confirming a draft again gives its report, but a new draft of the same pai
       tab.click("Make a draft")
     }
 
-    click_each(tab, ["Confirm the draft", "Place them"])
+    follow(tab, clicks(["Confirm the draft", "Place them"]))
     expect tab.texts(css("main .alert")) == ["2 pairs were made."]
     expect [ann, bo].map(roommate_of) == ["cy", "ed"]
   })

@@ -3,11 +3,13 @@ import server/scenarios { becomes_true, wait }
 import ./listing
 import ./main { play }
 import ./matches { Scores }
-import ./pairing
 import ./people
 import ./helpers/accounts { signed_in }
 import ./helpers/dorm { Dorm, open_dorm }
-import ./helpers/requesting { match_with, pair_up, request_with, send_request }
+import ./helpers/requesting {
+  accepting, confirming_request, decline_request, declining, match_with, pair_up, request_with,
+  send_request, withdraw_request, withdrawing,
+}
 import ./helpers/residents { give_answer, paired_at }
 
 with scenarios
@@ -49,16 +51,16 @@ test "only its sender can withdraw a request, and they can then ask again" {
   play(() => {
     Dorm { ann, bo, cy, .. } = open_dorm()
     send_request(ann, bo)
-    withdrawing = Server.requests.withdraw(request_with(ann, bo))
-    expect cy.client.send(withdrawing) fails e and e.kind is :not_found
+    call = withdrawing(ann, bo)
+    expect cy.client.send(call) fails e and e.kind is :not_found
     expect bo.client.send(Server.requests.withdraw(request_with(bo, ann))) fails e
       and e.kind is :not_found
-    ann.client.send(withdrawing)
+    ann.client.send(call)
     expect request_with(bo, ann).value.status is :withdrawn
 
     wait(1s)
     send_request(ann, bo)
-    expect ann.client.send(withdrawing) fails e and e.code == "changed_elsewhere"
+    expect ann.client.send(call) fails e and e.code == "changed_elsewhere"
   })
 }
 
@@ -66,13 +68,13 @@ test "a no lasts, even through leaving the list, until whoever said it asks" {
   play(() => {
     Dorm { ann, bo, .. } = open_dorm()
     send_request(ann, bo)
-    bo.client.send(Server.requests.decline(request_with(bo, ann)))
+    decline_request(bo, ann)
     ann.client.send(Server.listing.leave())
     ann.client.send(Server.listing.join(""))
     expect send_request(ann, bo) fails e and e.message.contains("They've declined")
 
     send_request(bo, ann)
-    ann.client.send(Server.requests.decline(request_with(ann, bo)))
+    decline_request(ann, bo)
     send_request(ann, bo)
   })
 }
@@ -95,7 +97,7 @@ test "being disabled or made an officer closes your requests, and an old screen 
     Dorm { officer, ann, bo, cy, .. } = open_dorm()
     send_request(ann, bo)
     send_request(cy, ann)
-    accepting = Server.pairing.accept(request_with(bo, ann))
+    from_old_screen = accepting(bo, ann)
     if each(true, false) {
       for is_disabled in [true, false] {
         officer.send(Server.people.set_disabled(ann.id, is_disabled))
@@ -108,7 +110,7 @@ test "being disabled or made an officer closes your requests, and an old screen 
     back = signed_in("ann")
     back.send(Server.listing.join(""))
     expect back.send(Server.requests.mine()).map(it => it.status) == [:closed, :closed]
-    expect bo.client.send(accepting) fails e and e.message.contains("That request is closed")
+    expect bo.client.send(from_old_screen) fails e and e.message.contains("That request is closed")
   })
 }
 
@@ -227,9 +229,7 @@ test "a withdrawn or closed request can be declined, with the usual effect" with
   play(() => {
     (Dorm { cy, di, .. }, leaves) = (open_dorm(), each(false, true))
     send_request(cy, di)
-    cy.client.send(
-      if leaves { Server.listing.leave() } else { Server.requests.withdraw(request_with(cy, di)) }
-    )
+    if leaves { cy.client.send(Server.listing.leave()) } else { withdraw_request(cy, di) }
 
     tab = di.client.open_tab("/requests")
     tab.click("Decline cy")
@@ -253,10 +253,10 @@ test "nothing that the sender does while a no is being said can stop it" with te
     tab.click("Decline cy")
     dodge = each(Dodge.all)
     match dodge {
-      :withdraw | :ask_again => cy.client.send(Server.requests.withdraw(request_with(cy, di)))
+      :withdraw | :ask_again => withdraw_request(cy, di)
       :confirm => {
         give_answer(cy.client, guests, 0, [0], :a_lot)
-        cy.client.send(Server.requests.confirm(request_with(cy, di)))
+        cy.client.send(confirming_request(cy, di))
       }
       :leave => cy.client.send(Server.listing.leave())
       :pair_elsewhere => pair_up(cy, bo)
@@ -280,10 +280,10 @@ test "a no can be said from off the list, but only once, and never to an accepte
     Dorm { bo, cy, di, .. } = open_dorm()
     send_request(cy, di)
     pair_up(bo, di)
-    declining = Server.requests.decline(request_with(di, cy))
-    di.client.send(declining)
-    expect di.client.send(declining) fails e and e.message == "That request has been declined."
-    expect di.client.send(Server.requests.decline(request_with(di, bo))) fails e
+    call = declining(di, cy)
+    di.client.send(call)
+    expect di.client.send(call) fails e and e.message == "That request has been declined."
+    expect decline_request(di, bo) fails e
       and e.message == "That request has already been accepted."
   })
 }

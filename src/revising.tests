@@ -2,15 +2,14 @@
 import test_tabs { BrowserTab, css, role }
 import server/scenarios { becomes_true, checkpoint, wait }
 import ./keeping_apart
-import ./listing
 import ./main { play }
 import ./pairs
 import ./helpers/accounts { signed_in }
 import ./helpers/dorm { Dorm, agreed_dorm }
 import ./helpers/inbox { mailed_to }
-import ./helpers/office { ask_bedtime, kept_apart, open_draft, shown_pairs }
+import ./helpers/office { ask_bedtime, confirm_on_screen, kept_apart, open_draft, shown_pairs }
 import ./helpers/requesting { pair_up }
-import ./helpers/residents { Resident, agree_at, give_answer, move_in, roommate_of }
+import ./helpers/residents { agree_at, early_bird, give_answer, roommate_of, stop_agreeing }
 
 with scenarios, test_tabs
 
@@ -23,19 +22,10 @@ fn shown(tab: BrowserTab) -> Text {
   ].join(" | ")
 }
 
-fn take_back(student: Resident) { student.client.send(Server.listing.take_back_agreement()) }
-
-// Returns the lines of the report.
-fn confirm_draft(tab: BrowserTab) -> List<Text> {
-  tab.click("Confirm the draft")
-  tab.click("Place them")
-  tab.texts(css("main .alert :is(p, li)"))
-}
-
 test "keeping a pair apart takes out its row, and the rest is what's confirmed" {
   play(() => {
     Dorm { officer, ann, bo, cy, di, ed, .. } = agreed_dorm()
-    take_back(ed)
+    stop_agreeing(ed)
     (tab, since) = (open_draft(officer), checkpoint())
     expect shown(tab) == "ann cy 66% bo di 60% |  | ed"
     tab.click("Keep apart ann and cy")
@@ -43,7 +33,7 @@ test "keeping a pair apart takes out its row, and the rest is what's confirmed" 
     expect tab.texts(css("main h2"))
       == ["Drafted pairs (1)", "Agreed but left out (2)", "Not agreed (1)", "Kept apart"]
 
-    expect confirm_draft(tab) == ["1 pair was made."]
+    expect confirm_on_screen(tab) == ["1 pair was made."]
     wait(1m)
     expect [ann, bo, cy, di, ed].map(roommate_of) == ["", "di", "", "bo", ""]
     for name in ["bo", "di"] { expect mailed_to(name, since) == [:placed] }
@@ -54,7 +44,7 @@ test "keeping a pair apart takes out its row, and the rest is what's confirmed" 
 test "Make a draft starts afresh, and undoing leaves its pairs where they are" {
   play(() => {
     Dorm { officer, ed, .. } = agreed_dorm()
-    take_back(ed)
+    stop_agreeing(ed)
     tab = open_draft(officer)
     tab.click("Keep apart ann and cy")
     tab.click("Make a draft")
@@ -71,7 +61,7 @@ test "Make a draft starts afresh, and undoing leaves its pairs where they are" {
 test "a pair stays, though a fresh draft would break it up" {
   play(() => {
     Dorm { officer, cy, .. } = agreed_dorm()
-    take_back(cy)
+    stop_agreeing(cy)
     tab = open_draft(officer)
     expect shown(tab) == "ann bo 40% di ed 71% |  | cy"
     tab.click("Keep apart ann and bo")
@@ -82,7 +72,7 @@ test "a pair stays, though a fresh draft would break it up" {
 test "a pair keeps the score that was shown, and is skipped if that has dropped" {
   play(() => {
     Dorm { officer, ann, bo, ed, music, .. } = agreed_dorm()
-    take_back(ann)
+    stop_agreeing(ann)
     tab = open_draft(officer)
     expect shown(tab) == "cy di 57% bo ed 100% |  | ann"
     drops_first = each(false, true)
@@ -91,7 +81,7 @@ test "a pair keeps the score that was shown, and is skipped if that has dropped"
     expect shown(tab) == "bo ed 100% | cy di | ann"
 
     if not drops_first { give_answer(ed.client, music, 1, [0], :a_little) }
-    expect confirm_draft(tab)
+    expect confirm_on_screen(tab)
       == ["0 pairs were made. These were skipped:", "bo (bo@example.com) and ed (ed@example.com)"]
     expect roommate_of(bo) == ""
   })
@@ -100,7 +90,7 @@ test "a pair keeps the score that was shown, and is skipped if that has dropped"
 test "if keeping two apart is refused, the draft doesn't change" {
   play(() => {
     Dorm { officer, ann, cy, ed, .. } = agreed_dorm()
-    take_back(ed)
+    stop_agreeing(ed)
     tab = open_draft(officer)
     pair_up(ann, cy)
     tab.click("Keep apart ann and cy")
@@ -119,7 +109,7 @@ test "a student who is freed is paired at the end of the draft, with one who was
     tab.click("Keep apart ann and cy")
     expect shown(tab) == "bo ed 100% cy di 57% | ann | "
     expect tab.is_visible("cy and di were added to the end of the draft.")
-    expect confirm_draft(tab) == ["2 pairs were made."]
+    expect confirm_on_screen(tab) == ["2 pairs were made."]
     expect [ann, bo, cy, di, ed].map(roommate_of) == ["", "ed", "di", "cy", "bo"]
   })
 }
@@ -127,7 +117,7 @@ test "a student who is freed is paired at the end of the draft, with one who was
 test "undoing pairs the two again, at the end, if both are still left out" {
   play(() => {
     Dorm { officer, ed, .. } = agreed_dorm()
-    take_back(ed)
+    stop_agreeing(ed)
     tab = open_draft(officer)
     tab.click("Keep apart ann and cy")
     tab.click("Undo keeping ann and cy apart")
@@ -138,9 +128,9 @@ test "undoing pairs the two again, at the end, if both are still left out" {
 test "those with no pair are listed as they are now, and nobody is shown twice" {
   play(() => {
     Dorm { officer, bo, cy, ed, .. } = agreed_dorm()
-    take_back(ed)
+    stop_agreeing(ed)
     tab = open_draft(officer)
-    for student in [bo, cy] { take_back(student) }
+    for student in [bo, cy] { stop_agreeing(student) }
     agree_at(ed, 0)
     tab.click("Keep apart ann and cy")
     expect shown(tab) == "bo di 60% | ann ed | cy"
@@ -162,9 +152,7 @@ test "undoing doesn't make a draft when there's none" {
 // Everyone matches at 100%, so the draft pairs s01 with s02, and so on.
 fn open_long_draft(students: Int) -> BrowserTab {
   bedtime = ask_bedtime()
-  for number in 1..=students {
-    agree_at(move_in("s{number.zero_pad(2)}", [bedtime], [(0, [0], :a_lot)]), 0)
-  }
+  for number in 1..=students { agree_at(early_bird("s{number.zero_pad(2)}", bedtime), 0) }
 
   open_draft(signed_in("admin"))
 }
@@ -181,7 +169,7 @@ test "the officer stays on their page" {
     tab.click("Keep apart s51 and s52")
     expect first_column(tab) == "s53 s55 s57 s59" and tab.is_visible("Drafted pairs (29)")
     expect tab.texts(css(".left-out td:first-child")) == ["s51", "s52"]
-    expect confirm_draft(tab) == ["29 pairs were made."]
+    expect confirm_on_screen(tab) == ["29 pairs were made."]
   })
 }
 
@@ -207,7 +195,7 @@ test "the search and the sorting stay, and don't limit what's confirmed" {
     tab.click("Keep apart s05 and s06")
     expect first_column(tab) == "s09 s07 s03 s01"
     expect tab.value(css(".drafted input[type=search]")) == "s0"
-    expect confirm_draft(tab) == ["5 pairs were made."]
+    expect confirm_on_screen(tab) == ["5 pairs were made."]
   })
 }
 
@@ -232,7 +220,7 @@ test "two pairs that are kept apart in quick succession both go" {
 test "the draft can't be confirmed while keeping apart or undoing is on its way" {
   play(() => {
     Dorm { officer, ed, .. } = agreed_dorm()
-    take_back(ed)
+    stop_agreeing(ed)
     tab = open_draft(officer)
     slow_call = each("keeping_apart/", "draft_the_rest")
     for (button, outcome) in [
@@ -263,9 +251,9 @@ test "keeping two apart as the draft is confirmed doesn't bring the draft back" 
   play(() => {
     Dorm { officer, ann, bo, ed, .. } = agreed_dorm()
     tab = open_draft(officer)
-    take_back(ed)
+    stop_agreeing(ed)
     tab.set_network(:late_request(2s))
-    _ = confirm_draft(tab)
+    _ = confirm_on_screen(tab)
     tab.click("Keep apart bo and ed")
     wait(15s)
     expect tab.has_text(css("main .alert"), "1 pair was made.") and shown(tab) == " |  | "
@@ -282,7 +270,7 @@ test "if the rest can't be drafted, the draft stays, and the two still aren't pl
     wait_until_ready(tab)
     expect shown(tab) == "ann cy 66% bo ed 100% | di | " and tab.count(role(:alert)) == 1
     tab.set_network(:ok)
-    expect confirm_draft(tab)[0] == "1 pair was made. These were skipped:"
+    expect confirm_on_screen(tab)[0] == "1 pair was made. These were skipped:"
     expect [ann, bo].map(roommate_of) == ["", "ed"]
   })
 }
@@ -333,7 +321,7 @@ test "no run of clicks breaks up another pair, or leaves out two who are possibl
     }
 
     on_screen = names_in(tab, ".drafted")
-    if not on_screen.is_empty() { _ = confirm_draft(tab) }
+    if not on_screen.is_empty() { _ = confirm_on_screen(tab) }
     expect officer.send(Server.pairs.list()).map(it => (it.first.name, it.second.name)).sorted()
       == on_screen.map(it => if it.0 < it.1 { copy it } else { (it.1, it.0) }).sorted()
   })

@@ -11,9 +11,10 @@ import ./pairing
 import ./pairs
 import ./placement
 import ./questions
-import ./requests { Request }
+import ./requests
 import ./helpers/dorm { Dorm, open_dorm }
 import ./helpers/office { proposal }
+import ./helpers/requesting { find_request }
 import ./helpers/residents { Resident, agreeing, give_answer, roommate_of }
 
 type Who = Int where 0 <= it <= 3
@@ -191,11 +192,6 @@ fn change_music(student: Resident) {
   asked = copy student.client.send(Server.answers.mine()).reversed()[0]
   was = asked.answer else panic("they've answered everything")
   give_answer(student.client, asked.question, 1 - was.own, was.could_live_with, was.importance)
-}
-
-fn find_request(me: Resident, other: Resident, is_incoming: Bool) -> Request? {
-  all = me.client.send(Server.requests.mine())
-  all.first_where(it => it.other_id == other.id and it.is_incoming == is_incoming)
 }
 
 fn find_pair(dorm: Dorm, name: Str) -> pairs.Pair? {

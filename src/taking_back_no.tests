@@ -1,5 +1,4 @@
 // Taking back a no.
-import calls { Seen }
 import test_tabs { css, role }
 import server/scenarios { checkpoint, wait }
 import ./listing
@@ -7,17 +6,19 @@ import ./main { play }
 import ./requests
 import ./helpers/dorm { Dorm, agreed_dorm, open_dorm }
 import ./helpers/office { drafted }
-import ./helpers/requesting { cross_requests, pair_up, request_with, send_request }
-import ./helpers/residents { Resident, paired_at }
+import ./helpers/requesting {
+  cross_requests, decline_request, pair_up, request_with, send_request, withdraw_request,
+}
+import ./helpers/residents { paired_at }
 
 with scenarios, test_tabs
 
 test "two who have each said no can still become roommates" {
   play(() => {
     Dorm { ann, bo, .. } = open_dorm()
-    old_request = cross_requests(ann, bo)
-    ann.client.send(Server.requests.decline(request_with(ann, bo)))
-    bo.client.send(Server.requests.decline(old_request))
+    cross_requests(ann, bo)
+    decline_request(ann, bo)
+    decline_request(bo, ann)
     wait(1m)
 
     (tab, since) = (ann.client.open_tab("/requests"), checkpoint())
@@ -32,17 +33,11 @@ test "two who have each said no can still become roommates" {
   })
 }
 
-fn decline(student: Resident, other: Resident) {
-  all = student.client.send(Server.requests.mine())
-  theirs = all.first_where(it => it.other_id == other.id and it.is_incoming)
-  student.client.send(Server.requests.decline(Seen.of(theirs else panic("they haven't asked"))))
-}
-
 test "a no that's taken back no longer counts in a draft, and an old tab then changes nothing" {
   play(() => {
     Dorm { officer, ann, cy, .. } = agreed_dorm()
     send_request(cy, ann)
-    decline(ann, cy)
+    decline_request(ann, cy)
     expect drafted(officer) == "ann bo 40, cy di 57 | ed | "
 
     old_tab = ann.client.open_tab("/requests")
@@ -58,7 +53,7 @@ test "only whoever said a no can take it back, even once they have a roommate" {
   play(() => {
     Dorm { officer, ann, bo, cy, .. } = open_dorm()
     send_request(cy, ann)
-    decline(ann, cy)
+    decline_request(ann, cy)
     for id in [copy ann.id, copy cy.id, "nobody"] {
       for it in [bo, cy] { it.client.send(Server.requests.take_back_no(id)) }
       expect officer.send(Server.requests.take_back_no(id)) fails e and e.kind is :forbidden
@@ -81,13 +76,13 @@ test "whatever two students have said to each other, their own screens lead back
     both = [(copy ann, copy bo), (copy bo, copy ann)]
     for (me, other) in both {
       send_request(me, other)
-      me.client.send(Server.requests.withdraw(request_with(me, other)))
+      withdraw_request(me, other)
       wait(1s)
     }
 
     histories = [each(History.all), each(History.all)]
     for at, (me, other) in both {
-      if histories[at] is not :only_asked { decline(me, other) }
+      if histories[at] is not :only_asked { decline_request(me, other) }
       if histories[at] is :declined_and_left { me.client.send(Server.listing.leave()) }
     }
 

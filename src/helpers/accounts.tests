@@ -1,7 +1,8 @@
 // Getting a client who is signed in.
 //
 // `Server.FILE.NAME(…)` makes the call that the page would. A client's `send` sends it and returns
-// the result, or fails as it would on the page. `post_call` returns the whole reply.
+// the result, or fails as it would on the page. `post_call` returns the whole reply. A helper
+// with a name like `accepting` returns its call unsent, to send late, twice or as someone else.
 import test_tabs { BrowserTab }
 import server/scenarios {
   Checkpoint, Reply, TestClient, anonymous, as_user, becomes_true, checkpoint, last_as_reply,

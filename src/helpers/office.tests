@@ -59,15 +59,24 @@ pub fn shown_pairs(tab: BrowserTab) -> Text {
   tab.texts(css(".drafted :is(.name, strong)")).join(" ")
 }
 
+// Returns the lines of the report.
+pub fn confirm_on_screen(tab: BrowserTab) -> List<Text> {
+  tab.click("Confirm the draft")
+  tab.click("Place them")
+  tab.texts(css("main .alert :is(p, li)"))
+}
+
 // ## Pairs
 
 pub fn download(officer: TestClient) -> List<Text> {
   officer.get("/pairs.csv").body.replace("\"", "").lines().map(line => Text(line))
 }
 
-pub fn end_first_pairing(officer: TestClient) {
-  officer.send(Server.pairs.end(Seen.of(officer.send(Server.pairs.list())[0])))
+pub fn ending_the_first(officer: TestClient) -> calls.ExportCall<()> {
+  Server.pairs.end(Seen.of(officer.send(Server.pairs.list())[0]))
 }
+
+pub fn end_first_pairing(officer: TestClient) { officer.send(ending_the_first(officer)) }
 
 pub fn kept_apart(officer: TestClient) -> List<Text> {
   officer.send(Server.keeping_apart.list()).map(it => "{it.first.name} {it.second.name}")

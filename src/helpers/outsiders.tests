@@ -13,9 +13,9 @@ import ../pairs { Occupant, Pair }
 import ../placement
 import ../questions
 import ../requests { Request }
-import ./office { ask, proposal, undoing_the_first }
-import ./requesting { match_with, send_request }
-import ./residents { Resident, give_answer }
+import ./office { ask, end_first_pairing, proposal, undoing_the_first }
+import ./requesting { decline_request, match_with, send_request, withdraw_request }
+import ./residents { Resident, give_answer, stop_agreeing }
 
 // Aims each write at this question and these students, in a way that has to be refused. Taking
 // back a no is the exception, since a student is never refused that.
@@ -95,14 +95,14 @@ pub fn go_through_a_season(outsider: Resident, other: Resident, officer: TestCli
   refuse(me, rejoining)
   _ = me.send(Server.listing.set_intro(Edit.of("Back", "Hello")))
   _ = me.send(Server.listing.agree(Edit.of(none, some(70))))
-  me.send(Server.listing.take_back_agreement())
+  stop_agreeing(outsider)
 
   decline_and_withdraw(outsider, other)
   send_request(other, outsider)
   me.send(Server.pairing.accept(waiting_request(outsider)))
   refuse(me, rejoining)
 
-  officer.send(Server.pairs.end(Seen.of(officer.send(Server.pairs.list())[0])))
+  end_first_pairing(officer)
   me.send(rejoining)
   other.client.send(rejoining)
   officer.send(undoing_the_first(officer))
@@ -113,11 +113,11 @@ pub fn go_through_a_season(outsider: Resident, other: Resident, officer: TestCli
 pub fn decline_and_withdraw(outsider: Resident, other: Resident) {
   send_request(other, outsider)
   refuse(outsider.client, Server.requests.send(match_with(outsider, other), ""))
-  outsider.client.send(Server.requests.decline(waiting_request(outsider)))
+  decline_request(outsider, other)
   outsider.client.send(Server.requests.take_back_no(other.id))
   send_request(outsider, other)
   outsider.client.send(Server.requests.confirm(waiting_request(outsider)))
-  outsider.client.send(Server.requests.withdraw(waiting_request(outsider)))
+  withdraw_request(outsider, other)
 }
 
 fn waiting_request(student: Resident) -> Seen<Request> {

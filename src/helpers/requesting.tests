@@ -16,8 +16,35 @@ pub fn request_with(student: Resident, other: Resident) -> Seen<Request> {
   Seen.of(requests.first_where(it => it.other_id == other.id) else panic("neither has asked"))
 }
 
+pub fn find_request(me: Resident, other: Resident, is_incoming: Bool) -> Request? {
+  all = me.client.send(Server.requests.mine())
+  all.first_where(it => it.other_id == other.id and it.is_incoming == is_incoming)
+}
+
 pub fn send_request(sender: Resident, recipient: Resident) {
   sender.client.send(Server.requests.send(match_with(sender, recipient), "Shall we?"))
+}
+
+pub fn confirming_request(sender: Resident, recipient: Resident) -> calls.ExportCall<()> {
+  Server.requests.confirm(request_with(sender, recipient))
+}
+
+pub fn withdrawing(sender: Resident, recipient: Resident) -> calls.ExportCall<()> {
+  sent = find_request(sender, recipient, is_incoming: false) else panic("they haven't asked")
+  Server.requests.withdraw(Seen.of(sent))
+}
+
+pub fn withdraw_request(sender: Resident, recipient: Resident) {
+  sender.client.send(withdrawing(sender, recipient))
+}
+
+pub fn declining(recipient: Resident, sender: Resident) -> calls.ExportCall<()> {
+  received = find_request(recipient, sender, is_incoming: true) else panic("they haven't asked")
+  Server.requests.decline(Seen.of(received))
+}
+
+pub fn decline_request(recipient: Resident, sender: Resident) {
+  recipient.client.send(declining(recipient, sender))
 }
 
 pub fn accepting(recipient: Resident, sender: Resident) -> calls.ExportCall<()> {
@@ -30,11 +57,9 @@ pub fn pair_up(sender: Resident, recipient: Resident) {
 }
 
 // Ann has asked Bo and withdrawn, and his own request to her is waiting.
-pub fn cross_requests(ann: Resident, bo: Resident) -> Seen<Request> {
+pub fn cross_requests(ann: Resident, bo: Resident) {
   send_request(ann, bo)
-  ann.client.send(Server.requests.withdraw(request_with(ann, bo)))
-  old_request = request_with(bo, ann)
+  withdraw_request(ann, bo)
   wait(1s)
   send_request(bo, ann)
-  old_request
 }

@@ -1,5 +1,4 @@
-// Putting a student on the list, and reading what they're shown. A helper whose name ends in "ing"
-// returns its call unsent, for a scene to send late, twice or as someone else.
+// Putting a student on the list, and reading what they're shown.
 import calls { Edit, Seen }
 import server/scenarios { TestClient }
 import ../../share/answer { Answer, Importance }
@@ -11,6 +10,7 @@ import ./accounts { invited }
 
 pub data Resident { client: TestClient, id: Text }
 
+// `given` has their own answer to each question, their ticks and how much it matters.
 pub fn move_in(
   name: Str,
   asked: [Question],
@@ -23,6 +23,11 @@ pub fn move_in(
 
   client.send(Server.listing.join("I'm {name}."))
   Resident { client, id }
+}
+
+// Goes to bed early and ticks only that, so any two early birds match at 100%.
+pub fn early_bird(name: Str, bedtime: Question, importance: Importance = :a_lot) -> Resident {
+  move_in(name, [bedtime], [(0, [0], importance)])
 }
 
 // Returns the call that saves this answer over whatever the student has now.
@@ -53,6 +58,12 @@ pub fn agreeing(student: Resident, lowest: LowestScore) -> calls.ExportCall<Lowe
 pub fn agree_at(student: Resident, lowest: LowestScore) {
   _ = student.client.send(agreeing(student, lowest))
 }
+
+pub fn stop_agreeing(student: Resident) {
+  student.client.send(Server.listing.take_back_agreement())
+}
+
+pub const lowest_field = "Lowest score you'd take (0 to 100)"
 
 pub fn lowest_score_of(student: Resident) -> LowestScore? {
   student.client.send(Server.listing.progress()).lowest_score
