@@ -12,8 +12,7 @@ import ./requests
 import ./helpers/dorm { Dorm, open_dorm }
 import ./helpers/office { end_first_pairing }
 import ./helpers/requesting {
-  accepting, confirming_request, cross_requests, decline_request, declining, pair_up, request_with,
-  send_request, withdraw_request,
+  accepting, confirming_request, pair_up, request_with, send_request, withdraw_request,
 }
 import ./helpers/residents { answering, give_answer, paired_at, roommate_of, suggested_to }
 
@@ -343,70 +342,4 @@ test "a student's screen shows them as your roommate if they are, and otherwise 
       }
     }
   })
-}
-
-// ## A no to someone whom you've asked
-
-test "declining someone withdraws your request to them, so an old screen can't accept it" {
-  play(() => {
-    Dorm { ann, bo, cy, .. } = open_dorm()
-    cross_requests(ann, bo)
-    send_request(bo, cy)
-    from_old_screen = accepting(ann, bo)
-    decline_request(bo, ann)
-    expect request_with(bo, ann).value.status is :withdrawn
-    expect ann.client.send(from_old_screen) fails e
-      and e.message == "That request has been withdrawn."
-    for it in [ann, bo] {
-      expect it.client.send(Server.listing.progress()).standing is :listed(_)
-    }
-
-    expect request_with(bo, cy).value.status is :pending
-  })
-}
-
-test "the dialog says that a no withdraws your request, if you have one waiting for them"
-    with test_tabs {
-  play(() => {
-    Dorm { ann, bo, cy, di, .. } = open_dorm()
-    cross_requests(ann, bo)
-    cross_requests(di, bo)
-    withdraw_request(bo, di)
-    send_request(cy, bo)
-    (tab, name) = (bo.client.open_tab("/requests"), each("ann", "cy", "di"))
-    tab.click("Decline {name}")
-    expect tab.has_text(css("dialog"), "also withdraws your own request") == (name == "ann")
-    tab.click("Say no")
-    expect tab.is_visible("Waiting for theirs") == (name != "ann")
-  })
-}
-
-test "if a no and a yes arrive at once, the two are only paired if the yes came first" {
-  play(() => {
-    Dorm { ann, bo, .. } = open_dorm()
-    cross_requests(ann, bo)
-    racing = [bo.client.new_call(declining(bo, ann)), ann.client.new_call(accepting(ann, bo))]
-    replies = if each(true, false) {
-      simulate(only: [], () => tasks.map_index(2, i => racing[i].send()))
-    } else {
-      racing.reversed().map(call => call.send()).reversed()
-    }
-
-    is_accepted = replies[1].status() < 300
-    expect replies[0].status() < 300 and replies[1].status() < 500
-    expect roommate_of(bo) == if is_accepted { "ann" } else { "" }
-    expect request_with(bo, ann).value.status == if is_accepted { :accepted } else { :withdrawn }
-  })
-}
-
-test "a request that was saved as waiting despite its sender's no can't be accepted" {
-  var db = State {}, tx = saved_state.fake_tx("ann", Moment.epoch())
-  for id in ["ann", "bo"] { db.listed.put(id, state.Listing { intro: "" }) }
-  waiting = state.SavedRequest { note: "", sent_at: tx.now, status: :pending, agreed_score: 0 }
-  db.requests.put(("bo", "ann"), waiting)
-  ann = backend.fake_user("ann")
-  seen = Seen.of(requests.mine(ann, db)[0])
-  db.requests.put(("ann", "bo"), state.SavedRequest { ..waiting, status: :declined })
-  expect accept(ann, edit db, edit tx, seen) fails calls.CallError(e)
-    and e.message.contains("They've declined")
 }

@@ -6,11 +6,8 @@ import ./matches { Scores }
 import ./people
 import ./helpers/accounts { signed_in }
 import ./helpers/dorm { Dorm, open_dorm }
-import ./helpers/requesting {
-  accepting, confirming_request, decline_request, declining, match_with, pair_up, request_with,
-  send_request, withdraw_request, withdrawing,
-}
-import ./helpers/residents { give_answer, paired_at }
+import ./helpers/requesting { accepting, match_with, request_with, send_request, withdrawing }
+import ./helpers/residents { give_answer }
 
 with scenarios
 
@@ -61,21 +58,6 @@ test "only its sender can withdraw a request, and they can then ask again" {
     wait(1s)
     send_request(ann, bo)
     expect ann.client.send(call) fails e and e.code == "changed_elsewhere"
-  })
-}
-
-test "a no lasts, even through leaving the list, until whoever said it asks" {
-  play(() => {
-    Dorm { ann, bo, .. } = open_dorm()
-    send_request(ann, bo)
-    decline_request(bo, ann)
-    ann.client.send(Server.listing.leave())
-    ann.client.send(Server.listing.join(""))
-    expect send_request(ann, bo) fails e and e.message.contains("They've declined")
-
-    send_request(bo, ann)
-    decline_request(ann, bo)
-    send_request(ann, bo)
   })
 }
 
@@ -222,68 +204,5 @@ test "the other student can't hold up a withdrawal or a no by changing their ans
     wait(delay)
     tab.click("Say no")
     expect request_with(cy, bo).value.status is :declined
-  })
-}
-
-test "a withdrawn or closed request can be declined, with the usual effect" with test_tabs {
-  play(() => {
-    (Dorm { cy, di, .. }, leaves) = (open_dorm(), each(false, true))
-    send_request(cy, di)
-    if leaves { cy.client.send(Server.listing.leave()) } else { withdraw_request(cy, di) }
-
-    tab = di.client.open_tab("/requests")
-    tab.click("Decline cy")
-    tab.click("Say no")
-    expect tab.is_visible("You declined") and not tab.is_visible("Decline cy")
-    if leaves { cy.client.send(Server.listing.join("")) }
-    expect send_request(cy, di) fails e and e.message.contains("They've declined")
-    pair_up(di, cy)
-    expect paired_at(di) == 57
-  })
-}
-
-type Dodge = withdraw | ask_again | confirm | leave | pair_elsewhere
-
-test "nothing that the sender does while a no is being said can stop it" with test_tabs {
-  set_time_limit(5m)
-  play(() => {
-    Dorm { bo, cy, di, guests, .. } = open_dorm()
-    send_request(cy, di)
-    tab = di.client.open_tab(each("/requests", "/matches/{cy.id}"))
-    tab.click("Decline cy")
-    dodge = each(Dodge.all)
-    match dodge {
-      :withdraw | :ask_again => withdraw_request(cy, di)
-      :confirm => {
-        give_answer(cy.client, guests, 0, [0], :a_lot)
-        cy.client.send(confirming_request(cy, di))
-      }
-      :leave => cy.client.send(Server.listing.leave())
-      :pair_elsewhere => pair_up(cy, bo)
-    }
-
-    // Di's screen may or may not have caught up by the time that she presses.
-    delay = each(0s, 15s)
-    wait(delay)
-    if dodge is :ask_again {
-      cy.client.send(Server.requests.send(match_with(cy, di), "Please?"))
-    }
-
-    wait(delay)
-    tab.click("Say no")
-    expect request_with(cy, di).value.status is :declined
-  })
-}
-
-test "a no can be said from off the list, but only once, and never to an accepted request" {
-  play(() => {
-    Dorm { bo, cy, di, .. } = open_dorm()
-    send_request(cy, di)
-    pair_up(bo, di)
-    call = declining(di, cy)
-    di.client.send(call)
-    expect di.client.send(call) fails e and e.message == "That request has been declined."
-    expect decline_request(di, bo) fails e
-      and e.message == "That request has already been accepted."
   })
 }

@@ -54,3 +54,6 @@ pub fn agreed_dorm() -> Dorm {
   for student in [dorm.ann, dorm.bo, dorm.cy, dorm.di, dorm.ed] { agree_at(student, 0) }
   dorm
 }
+
+// What `drafted` gives for that dorm.
+pub const usual_draft = "ann cy 66, bo ed 100 | di | "
