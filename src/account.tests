@@ -4,6 +4,8 @@ import ./main { play }
 import ./people
 import ./reset
 import ./helpers/accounts { joined, mailed_code, post_join, sign_in_by_form, signed_in }
+import ./helpers/dorm { Dorm, agreed_dorm, usual_draft }
+import ./helpers/office { drafted }
 
 test "signing in takes the right password, which its owner can change" with scenarios, test_tabs {
   play(() => {
@@ -16,6 +18,19 @@ test "signing in takes the right password, which its owner can change" with scen
     tab.type("New password", "another-password")
     tab.click("Change password")
     expect tab.is_visible("Your password has been changed.")
+  })
+}
+
+test "signing out hides a student's screens, and leaves them in the draft"
+    with scenarios, test_tabs {
+  play(() => {
+    Dorm { officer, ann, .. } = agreed_dorm()
+    tab = ann.client.open_tab("/")
+    tab.click("Account menu")
+    tab.click("Sign out")
+    tab.visit("/requests")
+    expect tab.is_visible("Sign in") and not tab.is_visible("Requests")
+    expect drafted(officer) == usual_draft
   })
 }
 

@@ -222,6 +222,22 @@ test "a no that's taken back no longer counts in a draft, and an old tab then ch
   })
 }
 
+test "taking back a no doesn't bring back the request, which can be declined again" {
+  play(() => {
+    Dorm { officer, ann, cy, .. } = agreed_dorm()
+    send_request(cy, ann)
+    from_old_screen = accepting(ann, cy)
+    decline_request(ann, cy)
+    ann.client.send(Server.requests.take_back_no(cy.id))
+    expect ann.client.send(from_old_screen) fails e
+      and e.message
+        == "That request is closed. One of you found a roommate, left the list or took back a no."
+
+    decline_request(ann, cy)
+    expect drafted(officer) == "ann bo 40, cy di 57 | ed | "
+  })
+}
+
 test "only whoever said a no can take it back, even once they have a roommate" {
   play(() => {
     Dorm { officer, ann, bo, cy, .. } = open_dorm()

@@ -4,7 +4,7 @@ import ./listing
 import ./main { play }
 import ./questions
 import ./helpers/accounts { joined }
-import ./helpers/dorm { Dorm, open_dorm }
+import ./helpers/dorm { Dorm, agreed_dorm, open_dorm }
 import ./helpers/office { ask, ask_bedtime }
 import ./helpers/residents { Resident, early_bird, give_answer, suggested_to }
 
@@ -113,6 +113,15 @@ test "the list shows each score, both sides of it, and how many are ruled out" w
   })
 }
 
+test "a search doesn't find someone who is ruled out, and still counts them" with test_tabs {
+  play(() => {
+    tab = agreed_dorm().ann.client.open_tab("/")
+    tab.type("Find by name", "ed")
+    expect becomes_true(5s, () => tab.is_visible("None of your matches has that name"))
+    expect tab.is_visible("0 matches · 2 ruled out by a deal breaker")
+  })
+}
+
 test "a list that's cut short counts everyone, and shows the rest on request" with test_tabs {
   play(() => {
     tab = open_dorm().bo.client.open_tab("/matches?limit=2")
@@ -151,6 +160,13 @@ test "a match's screen shows both answers, and points that add up to your side" 
     other = cy.client.open_tab("/matches/{ann.id}")
     expect other.texts(css(".score")) == ["66%"] and other.texts(css(".sides b")) == ["85%", "66%"]
     expect other.is_visible("They'd be the less satisfied, so their side sets the score.")
+  })
+}
+
+test "a match's screen says when the two would be equally satisfied" with test_tabs {
+  play(() => {
+    Dorm { bo, ed, .. } = agreed_dorm()
+    expect bo.client.open_tab("/matches/{ed.id}").is_visible("You'd be equally satisfied.")
   })
 }
 

@@ -1,10 +1,12 @@
 import calls { Seen }
+import test_tabs { css }
 import server/scenarios { Checkpoint, PeerResponse, checkpoint, kill, set_peer, start, wait }
 import ./listing
 import ./main { play }
 import ./pairs
+import ./people
 import ./helpers/accounts { signed_in }
-import ./helpers/dorm { Dorm, open_dorm }
+import ./helpers/dorm { Dorm, agreed_dorm, open_dorm }
 import ./helpers/inbox { mailed_so_far, mailed_to }
 import ./helpers/office { ask_bedtime, confirming_draft, end_first_pairing, undoing_the_first }
 import ./helpers/requesting { decline_request, pair_up, send_request, withdraw_request }
@@ -51,6 +53,21 @@ test "asking again just under a day later sends no mail, and nor does a no" {
     send_request(ann, bo)
     decline_request(bo, ann)
     expect mailed_to("bo", since) == [:asked] and mailed_to("ann", since).is_empty()
+  })
+}
+
+test "a disabled student isn't mailed of an ending, and is marked under Kept apart" with test_tabs {
+  play(() => {
+    Dorm { officer, ann, cy, .. } = agreed_dorm()
+    pair_up(ann, cy)
+    wait(1m)
+    since = checkpoint()
+    officer.send(Server.people.set_disabled(cy.id, true))
+    end_first_pairing(officer)
+    expect mailed_to("ann", since) == [:ended] and mailed_to("cy", since).is_empty()
+
+    tab = officer.open_tab("/placement")
+    expect tab.texts(css(".kept-apart :is(.name, .badge)")) == ["ann", "cy", "Disabled"]
   })
 }
 

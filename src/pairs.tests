@@ -3,10 +3,11 @@ import server/scenarios { anonymous, becomes_true }
 import ./listing
 import ./main { play }
 import ./people
+import ./helpers/accounts { invited, signed_in }
 import ./helpers/dorm { Dorm, open_dorm }
-import ./helpers/office { download, ending_the_first }
+import ./helpers/office { ask_bedtime, download, ending_the_first }
 import ./helpers/requesting { accepting, pair_up }
-import ./helpers/residents { roommate_of }
+import ./helpers/residents { Resident, early_bird, give_answer, roommate_of }
 
 with scenarios
 
@@ -54,6 +55,17 @@ test "only an officer can download the pairs" {
     expect download(officer)[1..] == ["ann,ann@example.com,cy,cy@example.com,66,,Students"]
     expect ann.client.get("/pairs.csv").status() == 403
     expect anonymous().get("/pairs.csv").status() == 401
+  })
+}
+
+test "the download doesn't let a spreadsheet run a name as a formula" {
+  play(() => {
+    (officer, bedtime) = (signed_in("admin"), ask_bedtime())
+    (client, id) = invited("zoe", shown_as: `=1+1, "Zoë"`)
+    give_answer(client, bedtime, 0, [0], :a_lot)
+    client.send(Server.listing.join(""))
+    pair_up(Resident { client, id }, early_bird("bo", bedtime))
+    expect officer.get("/pairs.csv").body.lines()[1].starts_with(`"'=1+1, ""Zoë""",`)
   })
 }
 

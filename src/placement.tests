@@ -1,3 +1,4 @@
+import test_tabs
 import server/scenarios { TestClient, anonymous, checkpoint, kill, start, wait }
 import ./keeping_apart
 import ./listing
@@ -126,5 +127,19 @@ test "a retired deal breaker doesn't rule out someone who never answered it, unt
     }
 
     expect officer.send(call).made == if is_restored { 0 } else { 1 }
+  })
+}
+
+test "with every question retired, everyone matches at 0%, and is drafted in order" with test_tabs {
+  play(() => {
+    Dorm { officer, ann, bedtime, guests, music, .. } = agreed_dorm()
+    for question in [bedtime, guests, copy music] {
+      officer.send(Server.questions.set_retired(question.id, true))
+    }
+
+    expect suggested_to(ann) == ["bo 0", "cy 0", "di 0", "ed 0"]
+    expect drafted(officer) == "ann bo 0, cy di 0 | ed | "
+    expect ann.client.open_tab("/answers/{music.id}")
+      .is_visible("That question is no longer asked.")
   })
 }

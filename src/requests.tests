@@ -5,7 +5,7 @@ import ./main { play }
 import ./matches { Scores }
 import ./people
 import ./helpers/accounts { signed_in }
-import ./helpers/dorm { Dorm, open_dorm }
+import ./helpers/dorm { Dorm, agreed_dorm, open_dorm }
 import ./helpers/requesting { accepting, match_with, request_with, send_request, withdrawing }
 import ./helpers/residents { give_answer }
 
@@ -202,6 +202,23 @@ test "the other student can't hold up a withdrawal or a no by changing their ans
     tab.click("Decline cy")
     give_answer(cy.client, music, 1, [1], :deal_breaker)
     wait(delay)
+    tab.click("Say no")
+    expect request_with(cy, bo).value.status is :declined
+  })
+}
+
+test "a request from someone who is no longer a match is listed, but isn't counted" with test_tabs {
+  play(() => {
+    Dorm { ann, bo, cy, music, .. } = agreed_dorm()
+    for sender in [ann, copy cy] { send_request(sender, bo) }
+    give_answer(cy.client, music, 1, [1], :deal_breaker)
+
+    tab = bo.client.open_tab("/requests")
+    expect tab.texts(css(".count")) == ["1"]
+    expect tab.texts(css("main :is(.person strong, .badge, button)"))
+      == ["cy", "Not a match right now", "Decline", "ann", "Accept", "Decline"]
+    expect bo.client.send(accepting(bo, cy)) fails e and e.message == no_longer_a_match
+    tab.click("Decline cy")
     tab.click("Say no")
     expect request_with(cy, bo).value.status is :declined
   })

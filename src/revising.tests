@@ -114,6 +114,19 @@ test "a student who is freed is paired at the end of the draft, with one who was
   })
 }
 
+test "when several pairs are added at once, the message counts them" {
+  play(() => {
+    bedtime = ask_bedtime()
+    for name in ["fay", "gus", "hal", "ivy"] { agree_at(early_bird(name, bedtime), 0) }
+    tab = open_draft(signed_in("admin"))
+    expect shown(tab) == "fay gus 100% hal ivy 100% |  | "
+    tab.click("Keep apart fay and gus")
+    tab.click("Keep apart hal and ivy")
+    expect shown(tab) == "fay hal 100% gus ivy 100% |  | "
+    expect tab.is_visible("2 pairs were added to the end of the draft.")
+  })
+}
+
 test "undoing pairs the two again, at the end, if both are still left out" {
   play(() => {
     Dorm { officer, ed, .. } = agreed_dorm()
