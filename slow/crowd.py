@@ -3,16 +3,11 @@
 
 This is too slow for the gate. Run it after `stet build`.
 """
-import os
-import sys
-import tempfile
 import timeit
 from concurrent.futures import ThreadPoolExecutor
-from pathlib import Path
 
-PROJECT = Path(__file__).resolve().parent.parent
-sys.path.append(str(PROJECT / "test"))
-from campus import serve, sign_up
+from start_up import serve_on_one_core
+from campus import sign_up
 
 STUDENTS = 3000
 
@@ -45,8 +40,4 @@ def play(officer):
     assert stages == ["no_matches"] * STUDENTS
 
 
-port = os.environ.setdefault("PORT", "8090")
-os.environ |= {"PROGRAM": str(PROJECT / "tmp/main"), "URL": f"http://127.0.0.1:{port}"}
-with tempfile.TemporaryDirectory() as folder:
-    os.chdir(folder)
-    serve(play, DATA="data", STET_CORES="1")  # so that the two are on the same core
+serve_on_one_core(play)

@@ -3,16 +3,12 @@
 
 This is too slow for the gate. Run it after `stet build`. An argument sets the number of questions.
 """
-import os
 import sys
-import tempfile
 import time
 from concurrent.futures import ThreadPoolExecutor
-from pathlib import Path
 
-PROJECT = Path(__file__).resolve().parent.parent
-sys.path.append(str(PROJECT / "test"))
-from campus import LOG, paired_ids, proposals, serve, shown_pairs, sign_up
+from start_up import serve_on_one_core
+from campus import LOG, paired_ids, proposals, shown_pairs, sign_up
 
 STUDENTS = 2000
 QUESTIONS = int(sys.argv[1]) if len(sys.argv) > 1 else 40
@@ -88,8 +84,4 @@ def play(officer):
     assert placement_mails() == STUDENTS
 
 
-port = os.environ.setdefault("PORT", "8090")
-os.environ |= {"PROGRAM": str(PROJECT / "tmp/main"), "URL": f"http://127.0.0.1:{port}"}
-with tempfile.TemporaryDirectory() as folder:
-    os.chdir(folder)
-    serve(play, DATA="data", STET_CORES="1")  # so that the two are on the same core
+serve_on_one_core(play)
