@@ -38,9 +38,7 @@ test "nobody joins without the code that was mailed to their address" with scena
   play(() => {
     since = checkpoint()
     _ = post_join("ann", none)
-    code = if anyone_may_join { mailed_code("ann", since) } else { "" }
-    refusal = if anyone_may_join { "That code is wrong" } else { "You need an invitation" }
-    expect post_join("bo", code).contains(refusal)
+    expect post_join("bo", mailed_code("ann", since)).contains("That code is wrong")
     expect anonymous().send(Server.account.sign_in("bo@example.com", "a-password")) fails _
   })
 }
@@ -48,7 +46,6 @@ test "nobody joins without the code that was mailed to their address" with scena
 const blank_name = "Enter a name with at least one letter or digit."
 
 test "nobody joins with a name that can't be seen" with scenarios, test_tabs {
-  if not anyone_may_join { return }
   play(() => {
     tab = open_tab("/")
     tab.click("Create an account")
@@ -71,7 +68,7 @@ fn post_name(name: UserName, email: Str, is_invited: Bool, code: Text? = none) -
 
 test "a name with no visible letter or digit is refused, and nobody is mailed" with scenarios {
   play(() => {
-    (is_invited, since) = (each(true, not anyone_may_join), checkpoint())
+    (is_invited, since) = (each(true, false), checkpoint())
     names: List<UserName> = [
       "\u{3164}",
       "\u{2800}",
@@ -96,7 +93,7 @@ test "a name with no visible letter or digit is refused, and nobody is mailed" w
 
 test "a name with a letter or digit in any script is taken as it's typed" with scenarios {
   play(() => {
-    (is_invited, since) = (each(true, not anyone_may_join), checkpoint())
+    (is_invited, since) = (each(true, false), checkpoint())
     names: List<UserName> = ["李", "O'Neil", "민수", "ليلى", "7", "७", "\u{3164}é"]
     for at, name in names {
       email: Text = "s{at}@example.com"

@@ -8,7 +8,6 @@ import fields
 import server/backend { After, Staff, Tx }
 import server/members
 import server/password_reset
-import ../share/joining { anyone_may_join }
 import ./account
 import ./account { UserName }
 import ./account_mail
@@ -54,9 +53,7 @@ export query list(staff: Staff) -> List<Person> {
   })
 }
 
-export query can_strangers_join(_: Staff) -> Bool {
-  anyone_may_join and join_domains.admit_anyone()
-}
+export query can_strangers_join(_: Staff) -> Bool { join_domains.admit_anyone() }
 
 // Adds a member, and mails them a link. Until they've used it, inviting them again sends a new one.
 // Checking the mail settings needs a port, which a transaction can't use. So this returns `After`,
