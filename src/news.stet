@@ -31,14 +31,17 @@ Letters is jobs.Queue {
 
 // The letter is saved along with the change that it's about, and sent afterward.
 pub fn tell(edit tx: Tx, student_id: Str, news: News) {
-  // Owners take turns, so a thousand placements don't hold up the news of a request.
+  // A letter's owner decides two things. Owners take turns, so with all placements under one, a
+  // thousand of them don't hold up the news of a request. And an ending removes its owner's unsent
+  // letters, so :asked has an owner apart from the student's, where it's safe from that.
   owner: Text = match news {
     :placed => "office"
     :asked => "asking {student_id}"
     :accepted | :ended => student_id
   }
 
-  // `is_current` can't tell an earlier ending from this one.
+  // `is_current` can't tell an earlier ending from this one, so that's removed here, along with any
+  // :accepted. A :placed stays in the office's line, and `is_current` drops it when its turn comes.
   if news is :ended { Letters {}.remove_for(edit tx, owner) }
   Letters {}.add(edit tx, owner, Letter { student_id, news })
 }

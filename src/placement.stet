@@ -49,11 +49,12 @@ fn draft_of(db: State, officer: Staff, emails: Map<Text, Text>, paired: Set<Text
       and db.can_live_with(pair.second.id, pair.first.id)
   }
 
-  // Nobody is in two pairs.
+  // Nobody who already has a pair is drafted again.
   claim every pair in result.pairs {
     not paired.has(pair.first.id) and not paired.has(pair.second.id)
   }
 
+  // Nobody is in two pairs.
   claim every j in 0..result.pairs.size {
     every i in 0..j {
       not result.pairs[i].has(result.pairs[j].first.id)
