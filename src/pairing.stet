@@ -1,7 +1,7 @@
 // Accepting a request, which makes two students roommates.
 import calls { Seen }
 import server/backend { Tx, User }
-import ../share/agreement { needs_confirming }
+import ../share/request_score { needs_confirming }
 import ./access
 import ./account
 import ./news

@@ -11,16 +11,20 @@ import ./drafting
 import ./news
 import ./state { database, Pairing, State }
 
-pub data Student { id: Text, name: Text, email: Text }
+pub data ListedStudent { id: Text, name: Text, email: Text }
 
-pub Student is fields.Fields
+pub ListedStudent is fields.Fields
 
-pub data DraftPair { first: Student, second: Student, score: Int }
+pub data DraftPair { first: ListedStudent, second: ListedStudent, score: Int }
 
 pub DraftPair is fields.Fields
 
 // `left_out` and `not_agreed` have everyone else on the list.
-pub data Draft { pairs: List<DraftPair>, left_out: List<Student>, not_agreed: List<Student> }
+pub data Draft {
+  pairs: List<DraftPair>,
+  left_out: List<ListedStudent>,
+  not_agreed: List<ListedStudent>,
+}
 
 export query draft(officer: Staff, request: http.Request) -> Draft {
   draft_around(officer, request, [])
@@ -119,6 +123,6 @@ fn draft_of(db: State, officer: Staff, emails: Map<Text, Text>, paired: Set<Text
 
 fn DraftPair.has(self, id: Str) -> Bool { @first.id == id or @second.id == id }
 
-fn student(db: State, emails: Map<Text, Text>, id: Str) -> Student {
-  Student { id, name: account.name_of(db, id), email: emails.get(id) else "" }
+fn student(db: State, emails: Map<Text, Text>, id: Str) -> ListedStudent {
+  ListedStudent { id, name: account.name_of(db, id), email: emails.get(id) else "" }
 }

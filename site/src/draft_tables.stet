@@ -1,7 +1,8 @@
 // The parts of a draft.
 import extra/data_table { DataTable, actions_column, column }
-import ../../src/placement { DraftPair, Student }
-import ./parts { RowButton }
+import ../../src/pairs { Occupant }
+import ../../src/placement { DraftPair, ListedStudent }
+import ./parts { OccupantCell, RowButton }
 
 pub view DraftPairs(pairs: List<DraftPair>, on.keep_apart: DraftPair) {
   live columns = [
@@ -18,8 +19,8 @@ pub view DraftPairs(pairs: List<DraftPair>, on.keep_apart: DraftPair) {
     <DataTable table={@table} label="Drafted pairs" empty="No two students can be placed together.">
       view cell(pair, field) {
         match field {
-          "first.name" => <StudentCell student={pair.first}/>
-          "second.name" => <StudentCell student={pair.second}/>
+          "first.name" => <OccupantCell occupant={as_occupant(pair.first)}/>
+          "second.name" => <OccupantCell occupant={as_occupant(pair.second)}/>
           "score" => <strong>"{pair.score}%"</strong>
           else => <RowButton
             verb="Keep apart"
@@ -32,14 +33,12 @@ pub view DraftPairs(pairs: List<DraftPair>, on.keep_apart: DraftPair) {
   </section>
 }
 
-view StudentCell(student: Student) {
-  <div>
-    <div class="name">{student.name}</div>
-    <small class="muted">{student.email}</small>
-  </div>
+// Disabling a student takes them off the list, so a draft has none to mark.
+fn as_occupant(student: ListedStudent) -> Occupant {
+  Occupant { name: student.name, email: student.email, is_disabled: false }
 }
 
-pub view StudentGroup(title: Str, students: List<Student>, ...section) {
+pub view StudentGroup(title: Str, students: List<ListedStudent>, ...section) {
   live columns = [column("name", "Name"), column("email", "Email")]
   live table = data_table.table(students, student => student.id, @columns)
 

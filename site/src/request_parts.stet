@@ -2,7 +2,7 @@
 import calls
 import router
 import widgets/dialog
-import ../../share/agreement { needs_confirming }
+import ../../share/request_score { needs_confirming }
 import ../../src/pairing
 import ../../src/requests { Request }
 import ./declining { DeclineButton }
@@ -13,7 +13,7 @@ fn waits_for_sender(request: Request) -> Bool {
 }
 
 pub view RequestButtons(request: Request) {
-  live agreeing = calls.deciding_on(request)
+  live saying_yes = calls.deciding_on(request)
 
   // A new score is a reason to look again before a yes, but it mustn't hold up a withdrawal.
   live withdrawing = calls.deciding_on(Request { ..request, score: none, agreed_score: none })
@@ -25,7 +25,7 @@ pub view RequestButtons(request: Request) {
       detail: detail,
       accept: "Yes, be roommates",
     ) {
-      await Server.pairing.accept(@agreeing.seen)
+      await Server.pairing.accept(@saying_yes.seen)
       router.push("/matches")
     }
   }
@@ -49,7 +49,7 @@ pub view RequestButtons(request: Request) {
         <RowButton
           verb="Confirm"
           subject="your request to {request.name}"
-          on.click={await Server.requests.confirm(@agreeing.seen)}
+          on.click={await Server.requests.confirm(@saying_yes.seen)}
         />
       }
     }
