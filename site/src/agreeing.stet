@@ -3,7 +3,7 @@ import calls { Edit }
 import editing { Draft }
 import widgets/dialog
 import ../../src/listing { LowestScore }
-import ./lost_replies { fail_unless_saved }
+import ./lost_replies { save_edit }
 import ./parts { Field }
 
 const suggested_score = 70
@@ -41,7 +41,7 @@ pub view Agreement(lowest_score: LowestScore?) {
   var is_editing = false
 
   action take_back() {
-    queue if running
+    queue if running  // so that every press counts (lost_replies.stet)
 
     await Server.listing.take_back_agreement()
   }
@@ -68,14 +68,12 @@ view AgreementDialog(lowest_score: LowestScore?, on.close) {
     .preset((edit new) => if lowest_score is none { new.set(suggested_score) })
 
   action agree(change: Edit<LowestScore?>) {
-    queue if running
+    queue if running  // so that every press counts (lost_replies.stet)
 
-    await Server.listing.agree(change) catch e {
-      await fail_unless_saved(e, () => {
-        saved = await Server.listing.progress()
-        saved.lowest_score == @draft.value()
-      })
-    }
+    await save_edit(() => await Server.listing.agree(change), is_saved: () => {
+      saved = await Server.listing.progress()
+      saved.lowest_score == @draft.value()
+    })
 
     await on.close()
   }

@@ -6,7 +6,7 @@ import ../../share/answer { Answer, Importance }
 import ../../share/question { Choice, Question }
 import ../../src/answers { AskedQuestion }
 import ./layout { Shell }
-import ./lost_replies { fail_unless_saved }
+import ./lost_replies { save_edit }
 import ./topics { TopicIcon }
 
 pub const privacy_note = "Nobody else is shown your ticks or how much they matter, but a match could work them out from your scores."
@@ -55,15 +55,13 @@ view AnswerForm(asked: AskedQuestion, next_id: Text?) {
   }
 
   action save(seen: Seen<Question>, change: Edit<Answer?>) {
-    queue if running
+    queue if running  // so that every press counts (lost_replies.stet)
 
     destination = after_saving(asked, next_id)
-    await Server.answers.save(seen, change) catch e {
-      await fail_unless_saved(e, () => {
-        saved = await Server.answers.mine()
-        saved.has(AskedQuestion { question: seen.value, answer: @draft.value() })
-      })
-    }
+    await save_edit(() => await Server.answers.save(seen, change), is_saved: () => {
+      saved = await Server.answers.mine()
+      saved.has(AskedQuestion { question: seen.value, answer: @draft.value() })
+    })
 
     router.push(destination)
   }

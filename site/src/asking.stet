@@ -32,7 +32,7 @@ view AskDialog(person: Match, on.close) {
   live decision = calls.deciding_on(person)
 
   action send(seen: Seen<Match>, note: Note) {
-    queue if running
+    queue if running  // so that every press counts (lost_replies.stet)
 
     await Server.requests.send(seen, note)
     await on.close()

@@ -12,7 +12,7 @@ pub view DeclineButton(request: Request, ...button) {
 }
 
 action decline(request: Request) {
-  queue if running
+  queue if running  // so that every press counts (lost_replies.stet)
 
   // allow(unchecked-edit): no change to a request should stop a no.
   await Server.requests.decline(Seen.of(request))
@@ -50,7 +50,7 @@ view OwnRequestWarning(other_id: Text) {
 
 pub view TakeBackButton(request: Request) {
   action take_back() {
-    queue if running
+    queue if running  // so that every press counts (lost_replies.stet)
 
     await Server.requests.take_back_no(request.other_id)
   }

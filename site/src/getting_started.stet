@@ -70,7 +70,7 @@ view QuestionProgress(progress: Progress) {
 
 view JoinForm() {
   action join(intro: Intro, lowest_score: LowestScore? = none) {
-    queue if running
+    queue if running  // so that every press counts (lost_replies.stet)
 
     await Server.listing.join(intro, lowest_score: lowest_score)
   }

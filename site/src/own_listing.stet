@@ -3,13 +3,13 @@ import calls { Edit }
 import editing { Draft }
 import widgets/dialog
 import ../../src/listing { Intro }
-import ./lost_replies { fail_unless_saved }
+import ./lost_replies { save_edit }
 
 pub view ListingButtons(intro: Intro) {
   var is_editing = false
 
   action leave() {
-    queue if running
+    queue if running  // so that every press counts (lost_replies.stet)
 
     await Server.listing.leave()
   }
@@ -32,14 +32,12 @@ view IntroDialog(intro: Intro, on.close) {
   var draft = Draft.of(intro)
 
   action save(change: Edit<Intro>) {
-    queue if running
+    queue if running  // so that every press counts (lost_replies.stet)
 
-    await Server.listing.set_intro(change) catch e {
-      await fail_unless_saved(e, () => {
-        saved = await Server.listing.progress()
-        saved.standing is :listed(text) and text == @draft.value()
-      })
-    }
+    await save_edit(() => await Server.listing.set_intro(change), is_saved: () => {
+      saved = await Server.listing.progress()
+      saved.standing is :listed(text) and text == @draft.value()
+    })
 
     await on.close()
   }

@@ -59,13 +59,13 @@ view RoleCell(person: Person) {
 
 view PersonMenu(person: Person, is_admin: Bool) {
   action set_role(role: Role) {
-    queue if running
+    queue if running  // so that every press counts (lost_replies.stet)
 
     await Server.people.set_role(person.id, role)
   }
 
   action set_disabled(is_disabled: Bool) {
-    queue if running
+    queue if running  // so that every press counts (lost_replies.stet)
 
     await Server.people.set_disabled(person.id, is_disabled)
   }
@@ -88,7 +88,7 @@ view PersonMenu(person: Person, is_admin: Bool) {
 
 view InviteDialog(is_admin: Bool, on.close) {
   action invite(name: UserName, email: Text, role: Role) {
-    queue if running
+    queue if running  // so that every press counts (lost_replies.stet)
 
     await Server.people.invite(name, email, role)
     toasts.show("The invitation is on its way.", kind: :success)

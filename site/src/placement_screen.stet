@@ -25,9 +25,8 @@ view PlacementScreen() at "/placement" in Shell {
   live is_busy =
     update.running or keep_apart.running or not Server.keeping_apart.undo.pending.is_empty()
 
-  // Each change starts from the draft that the one before it left.
   action update(change: Change) {
-    queue if running
+    queue if running  // so that each change starts from the draft that the one before it left
 
     match change {
       :afresh => {
@@ -50,7 +49,7 @@ view PlacementScreen() at "/placement" in Shell {
   }
 
   action keep_apart(pair: DraftPair) {
-    queue if running
+    queue if running  // so that every press counts (lost_replies.stet)
 
     await Server.keeping_apart.add(pair.first.id, pair.second.id)
     update(:kept_apart(pair))

@@ -6,7 +6,7 @@ import extra/sortable { Sortable }
 import widgets/dialog
 import ../../share/question { Choice, Question, Topic, Wording, max_choices, min_choices }
 import ../../src/questions
-import ./lost_replies { fail_unless_saved }
+import ./lost_replies { save_edit }
 import ./parts { Field }
 
 pub view NewQuestionDialog(on.close) {
@@ -35,14 +35,12 @@ pub view RewordDialog(question: Question, on.close) {
   var draft = Draft.of(question.wording)
 
   action reword(change: Edit<Wording>) {
-    queue if running
+    queue if running  // so that every press counts (lost_replies.stet)
 
-    await Server.questions.reword(question.id, change) catch e {
-      await fail_unless_saved(e, () => {
-        saved = await Server.questions.list()
-        saved.any(it => it.question.id == question.id and it.question.wording == @draft.value())
-      })
-    }
+    await save_edit(() => await Server.questions.reword(question.id, change), is_saved: () => {
+      saved = await Server.questions.list()
+      saved.any(it => it.question.id == question.id and it.question.wording == @draft.value())
+    })
 
     await on.close()
   }

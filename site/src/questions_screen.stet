@@ -32,7 +32,7 @@ view QuestionsScreen() at "/questions" in Shell {
 
 view NoQuestions() {
   action add_suggested() {
-    queue if running
+    queue if running  // so that every press counts (lost_replies.stet)
 
     await Server.questions.add_suggested()
   }
@@ -69,7 +69,7 @@ view QuestionRow(written: WrittenQuestion) {
   }
 
   action set_retired(is_retired: Bool) {
-    queue if running
+    queue if running  // so that every press counts (lost_replies.stet)
 
     await Server.questions.set_retired(@question.id, is_retired)
   }
