@@ -7,13 +7,12 @@ pub data Proposal { first_id: Text, second_id: Text, score: Int }
 pub data Outcome { made: Int, skipped: List<Proposal> }
 
 // Changes take effect one at a time, so what's tested here is still true when it's saved.
-// `_draft_id` only keeps the page from taking a new draft of the same pairs for a second try.
 export mutation confirm(
   officer: Staff,
   edit db: State,
   edit tx: Tx,
   proposals: List<Proposal>,
-  _draft_id: Int = 0,
+  _draft_id: OnceId = 0,
 ) -> Outcome {
   claim succeeds == are_separate(proposals)
   claim if succeeds {

@@ -5,6 +5,7 @@ import calls
 import fields
 import server/backend { Staff, Tx }
 import server/http
+import ../share/once_id { OnceId }
 import ./access
 import ./account
 import ./drafting

@@ -1,6 +1,7 @@
 // The questions, as the housing office writes them.
 import calls { Edit, Seen }
 import server/backend { Staff, Tx }
+import ../share/once_id { OnceId }
 import ../share/question { Question, Wording }
 import ./state { SavedQuestion, State }
 import ./suggested_questions
@@ -15,13 +16,12 @@ export query list(_: Staff, db: State) -> List<WrittenQuestion> {
   })
 }
 
-// `_form_id` only keeps the page from taking a question that's written again for a second try.
 export mutation add(
   _: Staff,
   edit db: State,
   edit tx: Tx,
   wording: Wording,
-  _form_id: Int = 0,
+  _form_id: OnceId = 0,
 ) -> Text {
   claim identical(db.listed, old db.listed)
 

@@ -3,6 +3,7 @@
 //
 // So a button that can be reversed saves in an action that says `queue if running`, which counts
 // every press. That's often the action's only job. src/pressing_again.tests tries each one.
+// A button that mustn't act twice sends a OnceId instead (share/once_id.stet).
 import calls { CallError }
 
 // A form that edits a value would then take its own unheard save for someone else's change. So

@@ -4,13 +4,14 @@ import editing { Draft }
 import icons { Icon }
 import extra/sortable { Sortable }
 import widgets/dialog
+import ../../share/once_id { new_once_id }
 import ../../share/question { Choice, Question, Topic, Wording, max_choices, min_choices }
 import ../../src/questions
 import ./lost_replies { save_edit }
 import ./parts { Field }
 
 pub view NewQuestionDialog(on.close) {
-  var form_id = Random.below(1 << 50)
+  var form_id = new_once_id()
   var draft = Draft<Wording>.blank().preset((edit blank) => {
     blank.topic.set(:sleep)
     for id in 0..min_choices { blank.choices.add().id.set(id) }
@@ -112,9 +113,12 @@ view ChoiceFields(edit draft: Draft<Wording>) {
       type="button"
       class="small"
       disabled={@ids.size >= max_choices}
-      on.click={@draft.choices.add().id.set(Random.below(1 << 50))}
+      on.click={@draft.choices.add().id.set(new_choice_id())}
     >
       <Icon name={icons.plus}/>"Add a choice"
     </button>
   </fieldset>
 }
+
+// This is random, so that a new choice can't inherit an open form's tick on one that was removed.
+fn new_choice_id() -> Int { Random.below(1 << 50) }

@@ -1,4 +1,5 @@
 // Bringing the draft on the screen up to date, after two are kept apart or that's undone.
+import widgets/toasts
 import ../../src/placement { Draft, DraftPair }
 
 pub data Revision { draft: Draft, added: List<DraftPair> }
@@ -39,3 +40,14 @@ spec fn is_parted(pair: DraftPair, parted: DraftPair?) -> Bool {
 }
 
 spec fn is_in(id: Text, pair: DraftPair) -> Bool { pair.first.id == id or pair.second.id == id }
+
+// The officer may have sorted the draft, or be on another page, and would miss these.
+pub fn announce(added: [DraftPair]) {
+  pairs = match added {
+    [] => return
+    [only] => "{only.first.name} and {only.second.name}"
+    else => "{added.size.with_commas()} pairs"
+  }
+
+  toasts.show("{pairs} were added to the end of the draft.")
+}
