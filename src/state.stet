@@ -1,5 +1,7 @@
-// What the server saves. rules.stet has the rules that every change has to follow.
-part rules
+// What the server saves, with the plain ways to read and edit it. matching.stet and partners.stet
+// work out from that who is a match and who may be placed together, and rules.stet has the rules
+// that every change has to follow.
+part matching, partners, rules
 
 import unicode
 import server/members
@@ -162,45 +164,6 @@ pub fn State.answers_of(self, student_id: Str) -> Answers {
     else panic("answers are saved under their owner's id")
 }
 
-// Returns none unless these are two students on the list, with no deal breaker between them.
-pub fn State.fit_between(self, first: Str, second: Str) -> Fit? {
-  claim (result is not none) == @are_a_match(first, second)
-  claim if result is some(fit) {
-    fit.mine == @satisfaction(first, second) and fit.theirs == @satisfaction(second, first)
-  }
-
-  if first == second or not @listed.has(first) or not @listed.has(second) { return none }
-  scoring.fit(@asked_ids(), @answers_of(first), @answers_of(second))
-}
-
-pub spec fn State.are_a_match(self, first: Str, second: Str) -> Bool {
-  first != second
-    and @listed.has(first)
-    and @listed.has(second)
-    and @respects_deal_breakers(first, second)
-}
-
-pub spec fn State.respects_deal_breakers(self, first: Str, second: Str) -> Bool {
-  scoring.passes_deal_breakers(@asked_ids(), @answers_of(first), @answers_of(second))
-    and scoring.passes_deal_breakers(@asked_ids(), @answers_of(second), @answers_of(first))
-}
-
-// How well the other student suits the judge.
-pub spec fn State.satisfaction(self, judge: Str, other: Str) -> Int {
-  scoring.share_earned(@asked_ids(), @answers_of(judge), @answers_of(other))
-}
-
-// Each query that shows a match's score claims that it's this.
-pub spec fn State.pair_score(self, first: Str, second: Str) -> Int {
-  min(@satisfaction(first, second), @satisfaction(second, first))
-}
-
-pub proof fn both_get_the_same_score(db: State, first: Str, second: Str) {
-  claim db.are_a_match(first, second) == db.are_a_match(second, first)
-  claim db.pair_score(first, second) == db.pair_score(second, first)
-  claim db.fit_between(first, second)?.score() == db.fit_between(second, first)?.score()
-}
-
 pub fn State.has_agreed(self, student_id: Str) -> Bool {
   @listed.get(student_id)?.lowest_score is not none
 }
@@ -211,57 +174,6 @@ pub fn pair_key(one: Str, other: Str) -> (Text, Text) {
 
 pub fn State.are_kept_apart(self, one: Str, other: Str) -> Bool {
   @kept_apart.has(pair_key(one, other))
-}
-
-// Whether a standing no or the office keeps these two from being placed together.
-pub fn State.are_barred(self, one: Str, other: Str) -> Bool {
-  @request_status(one, other) == :declined
-    or @request_status(other, one) == :declined
-    or @are_kept_apart(one, other)
-}
-
-// Returns none unless the two are possible partners.
-pub fn State.placement_score(self, one: Text, other: Text) -> Int? {
-  claim (result is not none) == @are_possible_partners(one, other)
-  claim if result is some(score) { score == @pair_score(one, other) }
-
-  // The rule about placing goes by this, so it holds for any change that places someone.
-  claim if result is not none { @can_live_with(one, other) and @can_live_with(other, one) }
-
-  score = (try @fit_between(one, other)).score()
-  lowest = max(try @listed.get(one)?.lowest_score, try @listed.get(other)?.lowest_score)
-  if score < lowest or @are_barred(one, other) { return none }
-  retired = @retired_ids()
-  (mine, theirs) =
-    (scoring.sheet(retired, @answers_of(one)), scoring.sheet(retired, @answers_of(other)))
-  if scoring.clash(retired, mine, theirs) { none } else { score }
-}
-
-// Each claim about drafting and placing goes by this.
-pub spec fn State.are_possible_partners(self, one: Text, other: Text) -> Bool {
-  @are_a_match(one, other)
-    and @would_take(one, other)
-    and @would_take(other, one)
-    and not @kept_apart.has((min(one, other), max(one, other)))
-}
-
-spec fn State.would_take(self, student_id: Text, other: Text) -> Bool {
-  @listed.row(student_id)?.lowest_score is some(lowest)
-    and @pair_score(student_id, other) >= lowest
-    and @requests.row((other, student_id))?.status != :declined
-    and scoring.passes_retired(@retired_ids(), @answers_of(student_id), @answers_of(other))
-}
-
-// No saved answer of the other student's fails a deal breaker of the judge's, on any question.
-pub spec fn State.can_live_with(self, judge: Str, other: Str) -> Bool {
-  every id: Text {
-    if @questions.has(id)
-        and @answers_of(judge).get(id) is some(wish)
-        and wish.importance is :deal_breaker
-        and @answers_of(other).get(id) is some(given) {
-      wish.could_live_with.has(given.own)
-    }
-  }
 }
 
 pub fn State.roommate_of(self, student_id: Str) -> Text? { @pairings.get(student_id)?.roommate }
