@@ -162,7 +162,7 @@ fn cell(db: State, asked: [Text], retired: [Text], one: Entrant, other: Entrant)
   if one.id == other.id { return none }
   score = (try scoring.quick_fit(asked, one.sheet, other.sheet)).score()
   if score < max(try one.lowest_score, try other.lowest_score) { return none }
-  if scoring.clash(retired, one.retired_sheet, other.retired_sheet) { return none }
+  if scoring.clash_on_retired(retired, one.retired_sheet, other.retired_sheet) { return none }
   if db.are_barred(one.id, other.id) { none } else { u8(score) }
 }
 

@@ -37,8 +37,8 @@ export mutation confirm(
     if db.pairings.row(id) is some(pairing) and (old db).pairings.row(id) is none {
       (old db).listed.row(id)?.lowest_score is some(lowest)
         and pairing.score >= lowest
-        and (old db).respects_deal_breakers(id, pairing.roommate)
-        and (old db).can_live_with(id, pairing.roommate)
+        and (old db).respects_asked_deal_breakers(id, pairing.roommate)
+        and (old db).passes_all_deal_breakers(id, pairing.roommate)
         and (old db).requests.row((pairing.roommate, id))?.status != :declined
     }
   }

@@ -20,7 +20,7 @@ export query list(user: User, db: State, search: Text, limit: Size) -> MatchList
   // Everyone shown is on the list, and no deal breaker is failed in either direction.
   claim if succeeds {
     every shown in result.best {
-      db.respects_deal_breakers(user.id, shown.id) and db.listed.has(shown.id)
+      db.respects_asked_deal_breakers(user.id, shown.id) and db.listed.has(shown.id)
     }
   }
 

@@ -16,12 +16,12 @@ pub spec fn State.are_a_match(self, first: Str, second: Str) -> Bool {
   first != second
     and @listed.has(first)
     and @listed.has(second)
-    and @respects_deal_breakers(first, second)
+    and @respects_asked_deal_breakers(first, second)
 }
 
-pub spec fn State.respects_deal_breakers(self, first: Str, second: Str) -> Bool {
-  scoring.passes_deal_breakers(@asked_ids(), @answers_of(first), @answers_of(second))
-    and scoring.passes_deal_breakers(@asked_ids(), @answers_of(second), @answers_of(first))
+pub spec fn State.respects_asked_deal_breakers(self, first: Str, second: Str) -> Bool {
+  scoring.passes_asked_deal_breakers(@asked_ids(), @answers_of(first), @answers_of(second))
+    and scoring.passes_asked_deal_breakers(@asked_ids(), @answers_of(second), @answers_of(first))
 }
 
 // How well the other student suits the judge.

@@ -13,11 +13,16 @@ spec fn State.would_take(self, student_id: Text, other: Text) -> Bool {
   @listed.row(student_id)?.lowest_score is some(lowest)
     and @pair_score(student_id, other) >= lowest
     and @requests.row((other, student_id))?.status != :declined
-    and scoring.passes_retired(@retired_ids(), @answers_of(student_id), @answers_of(other))
+    and scoring.passes_retired_deal_breakers(
+      @retired_ids(),
+      @answers_of(student_id),
+      @answers_of(other),
+    )
 }
 
-// No saved answer of the other student's fails a deal breaker of the judge's, on any question.
-pub spec fn State.can_live_with(self, judge: Str, other: Str) -> Bool {
+// No saved answer of the other student's fails a deal breaker of the judge's, on any question,
+// asked or retired.
+pub spec fn State.passes_all_deal_breakers(self, judge: Str, other: Str) -> Bool {
   every id: Text {
     if @questions.has(id)
         and @answers_of(judge).get(id) is some(wish)
@@ -34,7 +39,9 @@ pub fn State.placement_score(self, one: Text, other: Text) -> Int? {
   claim if result is some(score) { score == @pair_score(one, other) }
 
   // The rule about placing goes by this, so it holds for any change that places someone.
-  claim if result is not none { @can_live_with(one, other) and @can_live_with(other, one) }
+  claim if result is not none {
+    @passes_all_deal_breakers(one, other) and @passes_all_deal_breakers(other, one)
+  }
 
   score = (try @fit_between(one, other)).score()
   lowest = max(try @listed.get(one)?.lowest_score, try @listed.get(other)?.lowest_score)
@@ -42,7 +49,7 @@ pub fn State.placement_score(self, one: Text, other: Text) -> Int? {
   retired = @retired_ids()
   (mine, theirs) =
     (scoring.sheet(retired, @answers_of(one)), scoring.sheet(retired, @answers_of(other)))
-  if scoring.clash(retired, mine, theirs) { none } else { score }
+  if scoring.clash_on_retired(retired, mine, theirs) { none } else { score }
 }
 
 // Whether a standing no or the office keeps these two from being placed together.

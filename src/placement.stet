@@ -50,8 +50,8 @@ fn draft_of(db: State, officer: Staff, emails: Map<Text, Text>, paired: Set<Text
   }
 
   claim every pair in result.pairs {
-    db.can_live_with(pair.first.id, pair.second.id)
-      and db.can_live_with(pair.second.id, pair.first.id)
+    db.passes_all_deal_breakers(pair.first.id, pair.second.id)
+      and db.passes_all_deal_breakers(pair.second.id, pair.first.id)
   }
 
   // Nobody who already has a pair is drafted again.

@@ -1,5 +1,5 @@
-// How well two students fit. These are plain functions of their answers, and `asked` is always the
-// ids of the questions that count.
+// How well two students fit. These are plain functions of their answers. `asked` has the ids of the
+// questions that count in a score, and `retired` those whose deal breakers only stop a placement.
 import ../share/answer { Importance, Ticks }
 
 // This is apart from the page's Answer, so that the compiler refuses any export that would send it.
@@ -29,7 +29,8 @@ pub fn Fit.score(self) -> Percent {
 // Returns none if either student fails a deal breaker of the other's.
 pub fn fit(asked: [Text], mine: Answers, theirs: Answers) -> Fit? {
   claim (result is not none)
-    == (passes_deal_breakers(asked, mine, theirs) and passes_deal_breakers(asked, theirs, mine))
+    == (passes_asked_deal_breakers(asked, mine, theirs)
+      and passes_asked_deal_breakers(asked, theirs, mine))
   claim if result is some(found) {
     found.mine == share_earned(asked, mine, theirs)
       and found.theirs == share_earned(asked, theirs, mine)
@@ -40,7 +41,7 @@ pub fn fit(asked: [Text], mine: Answers, theirs: Answers) -> Fit? {
 }
 
 // For each of the judge's deal breakers, the other student gave an answer that the judge ticked.
-pub spec fn passes_deal_breakers(asked: [Text], judge: Answers, other: Answers) -> Bool {
+pub spec fn passes_asked_deal_breakers(asked: [Text], judge: Answers, other: Answers) -> Bool {
   every id in asked {
     if judge.get(id) is some(wish) and wish.importance is :deal_breaker {
       other.get(id) is some(given) and wish.could_live_with.has(given.own)
@@ -95,18 +96,19 @@ fn satisfaction(asked: [Text], judge: Answers, other: Answers) -> Percent {
   if possible == 0 { 0 } else { earned * 100 / possible }
 }
 
-// A student's answers, lined up with the questions. A draft scores millions of pairs, and looking
-// each answer up by its id would be most of that work.
+// A student's answers, lined up with a list of questions, whether asked or retired. A draft scores
+// millions of pairs, and looking each answer up by its id would be most of that work.
 pub data Sheet { answers: Answers, in_order: List<SavedAnswer?> }
 
-pub fn sheet(asked: [Text], answers: Answers) -> Sheet {
-  claim identical(result.answers, answers) and result.is_lined_up(asked)
+pub fn sheet(question_ids: [Text], answers: Answers) -> Sheet {
+  claim identical(result.answers, answers) and result.is_lined_up(question_ids)
 
-  Sheet { answers, in_order: asked.map(id => answers.get(id)) }
+  Sheet { answers, in_order: question_ids.map(id => answers.get(id)) }
 }
 
-pub spec fn Sheet.is_lined_up(self, asked: [Text]) -> Bool {
-  @in_order.size == asked.size and every at, id in asked { @in_order[at] == @answers.get(id) }
+pub spec fn Sheet.is_lined_up(self, question_ids: [Text]) -> Bool {
+  @in_order.size == question_ids.size
+    and every at, id in question_ids { @in_order[at] == @answers.get(id) }
 }
 
 pub fn quick_fit(asked: [Text], mine: Sheet, theirs: Sheet) -> Fit? {
@@ -122,12 +124,12 @@ pub fn quick_fit(asked: [Text], mine: Sheet, theirs: Sheet) -> Fit? {
 // Returns none if the other student fails a deal breaker of the judge's.
 fn quick_satisfaction(asked: [Text], judge: Sheet, other: Sheet) -> Percent? {
   proved require judge.is_lined_up(asked) and other.is_lined_up(asked)
-  claim (result is not none) == passes_deal_breakers(asked, judge.answers, other.answers)
+  claim (result is not none) == passes_asked_deal_breakers(asked, judge.answers, other.answers)
   claim if result is some(share) { share == share_earned(asked, judge.answers, other.answers) }
 
   var earned = 0, possible = 0
   for at in 0..asked.size {
-    invariant passes_deal_breakers(asked[..at], judge.answers, other.answers)
+    invariant passes_asked_deal_breakers(asked[..at], judge.answers, other.answers)
     invariant possible == asked[..at].sum(id => points_possible(id, judge.answers))
     invariant earned == asked[..at].sum(id => points_earned(id, judge.answers, other.answers))
 
@@ -144,7 +146,7 @@ fn quick_satisfaction(asked: [Text], judge: Sheet, other: Sheet) -> Percent? {
 }
 
 // A retired question can't be answered any more, so only an answer that was given can fail it.
-pub spec fn passes_retired(retired: [Text], judge: Answers, other: Answers) -> Bool {
+pub spec fn passes_retired_deal_breakers(retired: [Text], judge: Answers, other: Answers) -> Bool {
   every id in retired {
     if judge.get(id) is some(wish)
         and wish.importance is :deal_breaker
@@ -155,24 +157,27 @@ pub spec fn passes_retired(retired: [Text], judge: Answers, other: Answers) -> B
 }
 
 // Whether either student fails a deal breaker of the other's on a retired question.
-pub fn clash(retired: [Text], one: Sheet, other: Sheet) -> Bool {
+pub fn clash_on_retired(retired: [Text], one: Sheet, other: Sheet) -> Bool {
   proved require one.is_lined_up(retired) and other.is_lined_up(retired)
   claim result
-    == not (passes_retired(retired, one.answers, other.answers)
-      and passes_retired(retired, other.answers, one.answers))
+    == not (passes_retired_deal_breakers(retired, one.answers, other.answers)
+      and passes_retired_deal_breakers(retired, other.answers, one.answers))
 
   for at in 0..retired.size {
-    invariant passes_retired(retired[..at], one.answers, other.answers)
-    invariant passes_retired(retired[..at], other.answers, one.answers)
+    invariant passes_retired_deal_breakers(retired[..at], one.answers, other.answers)
+    invariant passes_retired_deal_breakers(retired[..at], other.answers, one.answers)
 
     mine = one.in_order[at] else continue
     theirs = other.in_order[at] else continue
-    if refuses(mine, theirs) or refuses(theirs, mine) { return true }
+    if answer_fails_deal_breaker(theirs, mine) or answer_fails_deal_breaker(mine, theirs) {
+      return true
+    }
   }
 
   false
 }
 
-fn refuses(wish: SavedAnswer, given: SavedAnswer) -> Bool {
+// Both of these are answers to one question.
+fn answer_fails_deal_breaker(given: SavedAnswer, wish: SavedAnswer) -> Bool {
   wish.importance is :deal_breaker and not wish.could_live_with.has(given.own)
 }
