@@ -4,8 +4,8 @@ import calls
 import server/backend { Staff, Tx, User }
 import ./drafting { Grid }
 import ./roles { Role }
-import ./scoring { Answers, Fit, Sheet }
-import ./state { LowestScore, SavedRequest, State }
+import ./scoring { Answers, Fit }
+import ./state { SavedRequest, State }
 
 pub fn is_officer(user: User) -> Bool { user.role >= Role.officer.rank() }
 
@@ -114,62 +114,4 @@ pub fn placement_score(db: State, _: Staff, one: Text, other: Text) -> Int? {
 }
 
 // The same for each two of these students.
-pub fn partner_grid(db: State, _: Staff, ids: [Text]) -> Grid {
-  claim result.rows.size == ids.size
-  claim every one in 0..ids.size {
-    every other in 0..ids.size { is_cell(db, ids[one], ids[other], result.score(one, other)) }
-  }
-
-  (asked, retired) = (db.asked_ids(), db.retired_ids())
-  entrants = ids.map(id => Entrant {
-    id,
-    sheet: scoring.sheet(asked, db.answers_of(id)),
-    retired_sheet: scoring.sheet(retired, db.answers_of(id)),
-    lowest_score: db.listed.get(id)?.lowest_score,
-  })
-
-  prove every at in 0..ids.size { entrants[at].id == ids[at] and is_entrant(db, entrants[at]) }
-  rows = List.filled_by(ids.size, one => {
-    List.filled_by(one, other => cell(db, asked, retired, entrants[one], entrants[other]))
-  })
-
-  prove every one in 0..ids.size {
-    every other in 0..one {
-      is_cell(db, ids[one], ids[other], rows[one][other])
-        and is_cell(db, ids[other], ids[one], rows[one][other])
-    }
-  }
-
-  Grid(rows)
-}
-
-// What's read once for each student, and not again for each pair.
-data Entrant { id: Text, sheet: Sheet, retired_sheet: Sheet, lowest_score: LowestScore? }
-
-spec fn is_entrant(db: State, entrant: Entrant) -> Bool {
-  identical(entrant.sheet.answers, db.answers_of(entrant.id))
-    and entrant.sheet.is_lined_up(db.asked_ids())
-    and identical(entrant.retired_sheet.answers, db.answers_of(entrant.id))
-    and entrant.retired_sheet.is_lined_up(db.retired_ids())
-    and entrant.lowest_score == db.listed.row(entrant.id)?.lowest_score
-}
-
-fn cell(db: State, asked: [Text], retired: [Text], one: Entrant, other: Entrant) -> u8? {
-  proved require identical(asked, db.asked_ids()) and identical(retired, db.retired_ids())
-  proved require is_entrant(db, one) and is_entrant(db, other)
-  claim is_cell(db, one.id, other.id, result) and is_cell(db, other.id, one.id, result)
-
-  if one.id == other.id { return none }
-  score = (try scoring.quick_fit(asked, one.sheet, other.sheet)).score()
-  if score < max(try one.lowest_score, try other.lowest_score) { return none }
-  if scoring.clash_on_retired(retired, one.retired_sheet, other.retired_sheet) { return none }
-  if db.are_barred(one.id, other.id) { none } else { u8(score) }
-}
-
-pub spec fn is_cell(db: State, one: Text, other: Text, found: u8?) -> Bool {
-  if found is some(score) {
-    db.are_possible_partners(one, other) and score == db.pair_score(one, other)
-  } else {
-    not db.are_possible_partners(one, other)
-  }
-}
+pub fn partner_grid(db: State, _: Staff, ids: [Text]) -> Grid { db.partner_grid(ids) }

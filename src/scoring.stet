@@ -100,10 +100,10 @@ fn satisfaction(asked: [Text], judge: Answers, other: Answers) -> Percent {
 // millions of pairs, and looking each answer up by its id would be most of that work.
 pub data Sheet { answers: Answers, in_order: List<SavedAnswer?> }
 
-pub fn sheet(question_ids: [Text], answers: Answers) -> Sheet {
+pub fn sheet(question_ids: [Text], take answers: Answers) -> Sheet {
   claim identical(result.answers, answers) and result.is_lined_up(question_ids)
 
-  Sheet { answers, in_order: question_ids.map(id => answers.get(id)) }
+  Sheet { in_order: question_ids.map(id => answers.get(id)), answers }
 }
 
 pub spec fn Sheet.is_lined_up(self, question_ids: [Text]) -> Bool {

@@ -9,8 +9,9 @@ import server/private_rows { Private }
 import server/saved_state { Tx }
 import server/store
 import ../share/question { Question, Wording }
+import ./drafting { Grid }
 import ./roles { Role }
-import ./scoring { Answers, Fit }
+import ./scoring { Answers, Fit, Sheet }
 
 // A form shows the message that follows each `where`.
 pub type UserName = Text
