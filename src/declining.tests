@@ -1,5 +1,3 @@
-// Saying no to a request, and taking that back.
-import calls { Seen }
 import tasks
 import test_tabs { css, role }
 import server/backend
@@ -9,7 +7,6 @@ import ./listing
 import ./main { play }
 import ./pairing
 import ./requests
-import ./state { State }
 import ./helpers/dorm { Dorm, agreed_dorm, open_dorm, usual_draft }
 import ./helpers/office { drafted }
 import ./helpers/requesting {
@@ -178,7 +175,7 @@ test "a request that was saved as waiting despite its sender's no can't be accep
   waiting = state.SavedRequest { note: "", sent_at: tx.now, status: :pending, agreed_score: 0 }
   db.requests.put(("bo", "ann"), waiting)
   ann = backend.fake_user("ann")
-  seen = Seen.of(requests.mine(ann, db)[0])
+  seen = Seen.of(mine(ann, db)[0])
   db.requests.put(("ann", "bo"), state.SavedRequest { ..waiting, status: :declined })
   expect pairing.accept(ann, edit db, edit tx, seen) fails calls.CallError(e)
     and e.message.contains("They've declined")
