@@ -18,7 +18,7 @@ export mutation send(user: User, edit db: State, edit tx: Tx, seen: Seen<Match>,
   if reason_not_to_ask(sent, received) is some(reason) { fail calls.invalid(reason) }
   daily_limit.check(db, me, id, tx.now)
 
-  clear_no(edit db, me, id)  // Asking someone takes back your own no.
+  db.take_back_no(me.id, to: id)  // Asking someone takes back your own no.
 
   // Asking again and again mustn't fill someone's inbox.
   is_repeat = db.requests.get((me.id, id)) is some(last) and tx.now - last.sent_at < 24h

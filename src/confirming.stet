@@ -39,7 +39,7 @@ export mutation confirm(
         and pairing.score >= lowest
         and (old db).respects_asked_deal_breakers(id, pairing.roommate)
         and (old db).passes_all_deal_breakers(id, pairing.roommate)
-        and (old db).requests.row((pairing.roommate, id))?.status != :declined
+        and not (old db).no_stands(id, to: pairing.roommate)
     }
   }
 

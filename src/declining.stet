@@ -4,9 +4,7 @@ part of requests
 // A no is said to the sender, who can change their request at will. So only who it's from has to
 // be as it was seen.
 export mutation decline(user: User, edit db: State, seen: Seen<Request>) {
-  claim if succeeds {
-    db.requests.row((seen.value.other_id, user.id))?.status == :declined
-  }
+  claim if succeeds { db.no_stands(user.id, to: seen.value.other_id) }
 
   // A no leaves no request of your own for them to accept.
   claim if succeeds {
@@ -26,7 +24,7 @@ export mutation decline(user: User, edit db: State, seen: Seen<Request>) {
   status = find(db, (id, me.id)).status
   if status is not :withdrawn | :closed { check_waiting(status) }
   seen.check_unchanged(Request { ..seen.value, name: account.name_of(db, id), is_incoming: true })
-  db.set_request_status(id, me.id, :declined)
+  db.say_no(me.id, to: id)
   if db.request_status(me.id, id) == :pending { db.set_request_status(me.id, id, :withdrawn) }
 }
 
@@ -44,11 +42,5 @@ export mutation take_back_no(user: User, edit db: State, other_id: Text) {
   claim db.requests.differs_only_at(old db.requests, key)
   claim identical(db, State { ..old db, requests: db.requests })
 
-  clear_no(edit db, access.student(user), other_id)
-}
-
-fn clear_no(edit db: State, me: Student, other_id: Str) {
-  if db.request_status(other_id, me.id) == :declined {
-    db.set_request_status(other_id, me.id, :closed)
-  }
+  db.take_back_no(access.student(user).id, to: other_id)
 }

@@ -31,7 +31,7 @@ export mutation accept(user: User, edit db: State, edit tx: Tx, seen: Seen<Reque
       and requests.shows_waiting_request(old db, user.id, seen.value)
       and requests.shows_agreed_score(old db, user.id, seen.value)
       and seen.value.is_incoming
-      and (old db).requests.row((user.id, asker))?.status != :declined
+      and not (old db).no_stands(asker, to: user.id)
       and seen.value.score is some(score)
       and score == (old db).pair_score(user.id, asker)
       and seen.value.agreed_score is some(agreed)
@@ -44,7 +44,7 @@ export mutation accept(user: User, edit db: State, edit tx: Tx, seen: Seen<Reque
   request = requests.waiting_request(db, me, (sender, me.id))
 
   // A no withdraws its owner's request, but older data may have both.
-  if db.request_status(me.id, sender) == :declined {
+  if db.has_said_no(sender, to: me.id) {
     fail calls.invalid("They've declined you since they asked, so you can't accept.")
   }
 

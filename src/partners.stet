@@ -13,7 +13,7 @@ pub spec fn State.are_possible_partners(self, one: Text, other: Text) -> Bool {
 spec fn State.would_take(self, student_id: Text, other: Text) -> Bool {
   @listed.row(student_id)?.lowest_score is some(lowest)
     and @pair_score(student_id, other) >= lowest
-    and @requests.row((other, student_id))?.status != :declined
+    and not @no_stands(student_id, to: other)
     and scoring.passes_retired_deal_breakers(
       @retired_ids(),
       @answers_of(student_id),
@@ -127,7 +127,5 @@ pub spec fn State.is_score_as_partners(self, one: Text, other: Text, found: u8?)
 
 // Whether a standing no or the office keeps these two from being placed together.
 fn State.are_barred(self, one: Str, other: Str) -> Bool {
-  @request_status(one, other) == :declined
-    or @request_status(other, one) == :declined
-    or @are_kept_apart(one, other)
+  @has_said_no(one, to: other) or @has_said_no(other, to: one) or @are_kept_apart(one, other)
 }

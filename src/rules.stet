@@ -350,12 +350,12 @@ fn pairs_as_agreed(before: State, after: State) -> Bool {
   })
 }
 
-// Each of two roommates has a row, so this looks at both of their requests.
+// Each of two roommates has a row, so this looks for a no from each.
 fn pairs_without_a_no(before: State, after: State) -> Bool {
   after.pairings.all_changes(before.pairings, (id, _, now) => {
     pairing = now else return true
-    before.request_status(id, pairing.roommate) != :declined
-      and after.request_status(id, pairing.roommate) != :declined
+    not before.has_said_no(pairing.roommate, to: id)
+      and not after.has_said_no(pairing.roommate, to: id)
   })
 }
 

@@ -204,6 +204,28 @@ pub fn State.set_request_status(edit self, sender: Str, recipient: Str, status: 
   _ = @requests.update((sender, recipient), request => { request.status = status })
 }
 
+// A no is saved on the request that it answers, which is the one that `to` sent. The claims go by
+// this, and the code by the three functions below.
+pub spec fn State.no_stands(self, decliner: Text, to: Text) -> Bool {
+  @requests.row((to, decliner))?.status == :declined
+}
+
+// Whether they've declined that student, and haven't taken it back.
+pub fn State.has_said_no(self, decliner: Str, to: Str) -> Bool {
+  claim result == @no_stands(decliner, to: to)
+
+  @request_status(to, decliner) == :declined
+}
+
+pub fn State.say_no(edit self, decliner: Str, to: Str) {
+  @set_request_status(to, decliner, :declined)
+}
+
+// This closes the request. It does nothing unless the no stands.
+pub fn State.take_back_no(edit self, decliner: Str, to: Str) {
+  if @has_said_no(decliner, to: to) { @set_request_status(to, decliner, :closed) }
+}
+
 pub fn State.take_off_list(edit self, student_id: Str) {
   claim not @listed.has(student_id)
 
