@@ -36,6 +36,21 @@ fn dorm() -> State {
   db
 }
 
+fn keep_apart(edit db: State, one: Str, other: Str) {
+  db.kept_apart.put(pair_key(one, other), Moment.epoch())
+}
+
+test "only an officer can keep two apart, or undo that" {
+  (user_id, rule) = (each("ann", officer), "only an officer can keep two apart, or undo that")
+  var apart = dorm()
+  keep_apart(edit apart, "ann", "bo")
+  expected: Text? = if user_id == officer { none } else { rule }
+  expect broken_rule(dorm(), user_id, db => keep_apart(edit db, "ann", "bo")) == expected
+  expect broken_rule(apart, user_id, db => db.kept_apart.clear()) == expected
+}
+
+// ## Names
+
 test "only an officer can set someone else's name" {
   expect broken_rule(State {}, each("ann", officer), db => db.names.put("ann", "Ann")) is none
   expect broken_rule(State {}, "bo", db => db.names.put("ann", "Ann"))
@@ -50,6 +65,8 @@ test "a new name has a visible letter or digit, but an old one stays" {
   before.names.put("ann", "\u{3164}")
   expect broken_rule(before, "bo", db => db.names.put("bo", "Bo")) is none
 }
+
+// ## Questions and answers
 
 test "only an officer can write questions" {
   expect broken_rule(State {}, officer, db => db.questions.put("bed", bedtime())) is none
@@ -85,6 +102,8 @@ test "an answered question isn't reworded or deleted" {
   expect broken_rule(dorm(), officer, db => db.questions.remove("bed")) == rule
 }
 
+// ## The list
+
 test "only you can put yourself on the list" {
   (id, listing) = (each("ann", "ed"), Listing { intro: "Hi" })
   expect broken_rule(dorm(), id, db => db.listed.put(id, listing)) is none
@@ -115,6 +134,8 @@ test "an officer only takes off the list someone who is placed, disabled or made
   expect tx.broken_rule.map(rule => "{rule.text()}")
     == "an officer only takes off the list someone who is placed, disabled or made an officer"
 }
+
+// ## Requests
 
 fn put_request(
   edit db: State,
@@ -202,28 +223,7 @@ test "only whoever declined can take it back" {
     == "only whoever declined can take it back"
 }
 
-// The sender is an officer, since an earlier rule stops anyone else from taking Bo off the list.
-test "a request only waits while both students are on the list" {
-  var before = dorm()
-  before.answers.put(officer, insists_on(officer, 0))
-  before.listed.put(officer, Listing { intro: "" })
-  leaver = each(officer, "bo")
-  asked_and_left = broken_rule(before, officer, db => {
-    put_request(edit db, officer, "bo", :pending)
-    db.listed.remove(leaver)
-  })
-
-  expect asked_and_left == "a request only waits while both students are on the list"
-}
-
-test "coming off the list closes your requests" {
-  (asked, leaver) = (ann_asked_everyone(), each("ann", "bo"))
-  expect broken_rule(asked, leaver, db => db.take_off_list(leaver)) is none
-  expect broken_rule(asked, leaver, db => db.listed.remove(leaver))
-    == "coming off the list closes your requests"
-}
-
-// ## Pairings
+// ## Making a pairing
 
 fn give_roommate(edit db: State, id: Str, roommate: Str, score: Int = 100) {
   db.pairings.put(id, Pairing { roommate, score, since: Moment.epoch() })
@@ -329,23 +329,7 @@ test "nobody is paired while either one's no stands" {
   expect broken == "nobody is paired while either one's no stands"
 }
 
-fn keep_apart(edit db: State, one: Str, other: Str) {
-  db.kept_apart.put(pair_key(one, other), Moment.epoch())
-}
-
-test "only an officer can keep two apart, or undo that" {
-  (user_id, rule) = (each("ann", officer), "only an officer can keep two apart, or undo that")
-  var apart = dorm()
-  keep_apart(edit apart, "ann", "bo")
-  expected: Text? = if user_id == officer { none } else { rule }
-  expect broken_rule(dorm(), user_id, db => keep_apart(edit db, "ann", "bo")) == expected
-  expect broken_rule(apart, user_id, db => db.kept_apart.clear()) == expected
-}
-
-test "ending a pairing keeps those two apart" {
-  expect broken_rule(ann_lives_with_bo(), officer, db => db.pairings.clear())
-    == "ending a pairing keeps those two apart"
-}
+// ## Ending a pairing
 
 test "a pairing lasts until an officer ends it" {
   ended = broken_rule(ann_lives_with_bo(), officer, db => {
@@ -357,6 +341,13 @@ test "a pairing lasts until an officer ends it" {
   expect broken_rule(ann_lives_with_bo(), "ann", db => db.pairings.clear())
     == "a pairing lasts until an officer ends it"
 }
+
+test "ending a pairing keeps those two apart" {
+  expect broken_rule(ann_lives_with_bo(), officer, db => db.pairings.clear())
+    == "ending a pairing keeps those two apart"
+}
+
+// ## What's true of every pairing
 
 test "your roommate's roommate is you" {
   rule = "your roommate's roommate is you"
@@ -386,4 +377,27 @@ test "nobody on the list has a roommate" {
   })
 
   expect left_on == rule
+}
+
+// ## What's true of every waiting request
+
+// The sender is an officer, since an earlier rule stops anyone else from taking Bo off the list.
+test "a request only waits while both students are on the list" {
+  var before = dorm()
+  before.answers.put(officer, insists_on(officer, 0))
+  before.listed.put(officer, Listing { intro: "" })
+  leaver = each(officer, "bo")
+  asked_and_left = broken_rule(before, officer, db => {
+    put_request(edit db, officer, "bo", :pending)
+    db.listed.remove(leaver)
+  })
+
+  expect asked_and_left == "a request only waits while both students are on the list"
+}
+
+test "coming off the list closes your requests" {
+  (asked, leaver) = (ann_asked_everyone(), each("ann", "bo"))
+  expect broken_rule(asked, leaver, db => db.take_off_list(leaver)) is none
+  expect broken_rule(asked, leaver, db => db.listed.remove(leaver))
+    == "coming off the list closes your requests"
 }
