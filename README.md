@@ -1,17 +1,61 @@
 # Roommates Both Ways
 
-A roommate finder that scores each pair by its less satisfied half. A housing officer writes multiple-choice questions. Each student answers them, ticks what they could live with, and says how much it matters. They then join the list, compare their matches, and send or accept a request. The office follows everyone's progress, places those who have agreed to that, and downloads the pairs.
+Roommates Both Ways is a web app in which a college's students find roommates. It scores each possible pair by its less satisfied half, so a good fit for only one of the two never tops a list.
+
+A housing officer writes multiple-choice questions. Each student answers them, ticks the answers that they could live with, and says how much each question matters. They then join the list, compare their matches, and send or accept a request. The housing office follows everyone's progress, places the rest if they agree to that, and downloads the pairs.
+
+## Trying it
+Start an empty server from the project's folder, and open http://127.0.0.1:8081.
 
     ADMIN_EMAIL=you@example.com ADMIN_PASSWORD='a long password' stet run --watch
 
-Open http://127.0.0.1:8081, sign in as that admin, and add the suggested questions. Students create their own accounts, with a mailed code that `stet run` prints. The admin makes officers under Accounts, and any admin can demote or disable another. `stet test --scripts` and `stet prove` run the checks. They need Node 22.15 or later, Chromium and Python 3.
+It saves in data/, and prints each mail in the terminal instead of sending it. You'll play three people. To change from one to the next, choose **Sign out** from the account menu, at the top right.
 
-We trust officers not to use a second account. An officer's own account isn't shown anyone's answers, but nothing stops them from joining as a student, or inviting themselves, at another address.
+1. Sign in with that address and password. Open **Questions**, and use **Write a question** to save these two. (A real office can start with **Add the suggested questions** instead.)
+
+   | Topic | Question | Choice 1 | Choice 2 |
+   |-|-|-|-|
+   | Sleep | Bedtime? | Early | Late |
+   | Noise | Music? | Quiet | Loud |
+
+2. Sign out, and choose **Create an account**. Enter ann@example.com, the name Ann and the same password, and press **Join**. The terminal prints a code under "Your code to join". Enter that, and press **Join** again.
+3. Press **Start the questions**, save Ann's two answers from this table, and press **Join the list**.
+
+   | Student | Question | Own answer | Could live with | How much it matters |
+   |-|-|-|-|-|
+   | Ann | Bedtime? | Early | Early and Late | Matters a lot |
+   | Ann | Music? | Quiet | Quiet | Matters a little |
+   | Bo | Bedtime? | Late | Early and Late | Matters a lot |
+   | Bo | Music? | Loud | Quiet and Loud | Matters a little |
+
+4. Repeat steps 2 and 3 for Bo, at bo@example.com. His matches show Ann at **75%**. She suits him 100%, but he suits her only 75%, and the lower one is their score.
+5. Open Ann's card, press **Ask to be roommates**, and then **Send request**.
+6. Sign out, and sign in as Ann. Her matches show Bo at the same **75%**. Open **Requests**, press **Accept**, and then **Yes, be roommates**. Both are now off the list, and each one's screen says "You have a roommate", with the other's address.
+
+### How the office places the rest
+A student who would rather be placed presses **Agree to be placed**, or switches that on as they join the list, and gives the lowest score that they'd take. Two students are *possible partners* if all of these are true:
+- They're a match, which means that both are on the list and neither fails a deal breaker of the other's.
+- Both have agreed, and their score is at least each one's lowest.
+- Neither one's saved answer fails the other's deal breaker on a retired question.
+- Neither has declined the other, unless they've taken that back.
+- The office isn't keeping them apart.
+
+An officer opens **Placement** and presses **Make a draft**, which pairs possible partners and changes nothing yet. **Keep apart** takes a pair out of the draft. **Confirm the draft** makes the pairs and mails their students, and skips any pair that's no longer possible or whose score has dropped. Under **Pairs**, an officer can end a pairing, or download them all as a spreadsheet.
+
+An admin can do all that an officer can, and makes officers under **Accounts**. Any admin can demote or disable another.
 
 ## The score
-A question is worth 1 point if it matters a little to you, 3 if it matters a lot, and 5 if it's a deal breaker. Someone earns those points if you ticked their answer. Their share of your points, rounded down, is how well they suit you, and the pair's score is the lower of the two shares.
+A question is worth 1 point if it matters a little to you, 3 if it matters a lot, and 5 if it's a deal breaker. Someone earns those points if you ticked their answer. Their share of your points, rounded down, is how well they suit you, and the pair's score is the lower of the two shares. In the example, Bo earns 3 of Ann's 4 points.
 
-A retired question doesn't count in matches, scores or requests. But the office never places you with someone whose saved answer fails your deal breaker on one. **That doesn't rule out someone who never answered it,** such as anyone who joined after it was retired.
+An officer can retire a question that has answers. It then doesn't count in matches, scores or requests. But the office never places you with someone whose saved answer fails your deal breaker on it. **That doesn't rule out someone who never answered it,** such as anyone who joined after it was retired.
+
+## Limits
+- A question has 2 to 6 choices, and an introduction or a note has up to 280 characters.
+- A student can ask ten different students in 24 hours.
+- A draft for 2,000 students who have answered 40 questions takes about 2 seconds, and keeps nobody waiting. That time grows with the square of their number. Keeping two apart only drafts those with no pair, which takes 0.01 seconds if that's just the two. Confirming such a draft holds up other writes for under half a second.
+- A student who keeps changing their own answers can work out your ticks from how the scores move.
+- We trust officers not to use a second account. An officer's own account isn't shown anyone's answers, but nothing stops them from joining as a student, or inviting themselves, at another address.
+- We also accept that a determined officer can work out answers, a no or a lowest score from drafts, or from which pairs are skipped. With a hand-made call, they can ask for a draft of any two students. By retiring all the questions but one, they can work out from a draft's scores how those who have agreed to be placed answered it.
 
 ## Known problems
 - A student can't see or change their answer to a retired question unless an officer restores it, though a deal breaker on it still stops a placement.
@@ -24,71 +68,92 @@ A retired question doesn't count in matches, scores or requests. But the office 
 - Searching Accounts for "Housing officer" finds nobody, though "officer" does.
 
 ## What's proved
-These hold for the server, taking Stet's store and libraries on trust. Unless they name the page, they stop at the server's reply. They say nothing of a call that panics, which saves nothing. Three limits apply throughout:
+`stet prove` shows that everything in this section holds for every input, taking Stet's store and libraries on trust. It's about the server and stops at the server's reply, unless it names the page. It says nothing of a call that panics, which saves nothing. Read it with these three things in mind:
 - A deal breaker is one on a question that's asked, unless it says otherwise. Restoring a question undoes no pairing that was made meanwhile.
-- The rules go by your saved answers and lowest score. That those are the ones that you last typed is only tested.
-- "Isn't refused" and "can always" don't cover a call that's taken for a repeat of an earlier one. That the page sends a press as a new call, once the last one has been reversed, is only tested.
+- Your answers and your lowest score are the ones that are saved.
+- "Isn't refused" and "can always" don't cover a call that's taken for a repeat of an earlier one.
 
-Matches and scores:
+### Matches and scores
 - Nobody in your list of matches fails a deal breaker of yours, and you fail none of theirs. No request is sent and no pairing is made across a deal breaker.
 - The score in your list, on a match's screen and on a waiting request is worked out as above, and is the same from both sides. "Suits you" goes by your ticks and points, and "Suits them" by theirs.
+- Your list has each match that your search finds once, best first, with equal scores in the order of their account ids. If it's cut short, everyone who's left out ranks below everyone who's shown. While you're on the list, its counts of matches and of people ruled out are right.
 - Saving an answer changes none of your other answers.
 - Two roommates are given the same score, which is the one that they had when they were paired.
-- Your list has each match that fits your search once, best first. If it's cut short, everyone who's left out ranks below everyone who's shown. Its counts of matches and of people ruled out are right. Which names fit a search is only tested.
-- Equal scores are listed by account id. That this puts older accounts first is only tested.
 
-Requests and pairings:
+### The list
+- Only you can change your answers or your introduction, put yourself on the list, or agree to be placed.
+- You can always leave the list, and otherwise only an officer or a pairing takes you off it.
+- Disabling a student or making them an officer takes them off the list, and changes no pairing. Nobody else comes off the list when an account is disabled, enabled or given a role.
+- Changing the questions or invitations, ending a pairing, and keeping two apart or undoing that all leave the list as it is.
+
+### Requests
+- Only you can ask in your name. No request is sent that would make more than ten different students asked in the last 24 hours, by the server's clock, whatever became of the others. That limit refuses nothing else.
+- A request waits until its sender withdraws it, its recipient answers it, or one of them comes off the list. None is left waiting for someone who is off the list.
+- While a request to another student waits, its sender can withdraw it from a screen that shows it, whatever has happened to the score.
+- Only its sender can confirm a request, which agrees to its current score. That isn't refused if the two are a match and the screen is up to date. It changes no other request, and doesn't count as asking.
+- Its recipient can decline a request while it's waiting, withdrawn or closed, however it has changed since they saw it and whoever is on the list. Declining someone leaves no request of yours waiting for them.
+- Only you can take back your no, and you always can, on or off the list. Doing so closes the request, and changes no other request, listing or pairing. If your no has already gone, it changes nothing.
+
+### Pairings
 - Your roommate's roommate is you, so nobody has two, and nobody who has one is on the list.
 - Unless it's a placement, a pairing is only made when the recipient of a waiting request accepts it. Accepting isn't refused if the two are still a match, the sender hasn't declined the recipient, their score is at least what the sender agreed to, and the recipient's screen is up to date.
-- Nobody is paired, by a request or by the office, while either one's no to the other stands. Declining someone leaves no request of yours waiting for them. That yours then counts as withdrawn is only tested.
-- You can always take back your no, on or off the list. That closes the request, and changes no other request, listing or pairing. If your no has already gone, it changes nothing. That it sends no mail is only tested.
+- Nobody is paired, by a request or by the office, while either one's no to the other stands.
 - Nobody is paired at a lower score than they last agreed to. For the sender, that's the one on their screen when they asked or confirmed, and for the recipient, when they accepted. For a placement, it's each one's lowest score. A request that was saved with no score isn't accepted until it's confirmed.
-- Only its sender can confirm a request, which agrees to its current score. That isn't refused if the two are a match and the screen is up to date. It changes no other request, and doesn't count as asking. That it sends no mail is only tested.
-- No request is sent that would make more than ten different students asked in the last 24 hours, by the server's clock, whatever became of the others. That limit refuses nothing else. The wait that its message gives is only tested.
-- Only an officer can end a pairing, and ending one ends no other. Disabling a student or making them an officer takes them off the list, and changes no pairing.
-- Nobody else comes off the list when an account is disabled, enabled or given a role. Changing the questions or invitations, ending a pairing, and keeping two apart or undoing that all leave the list as it is.
-- A request waits until its sender withdraws it, its recipient answers it, or one of them comes off the list. None is left waiting for someone who is off the list.
-- While a request to another student waits, its sender can withdraw it, whatever has happened to the score. Its recipient can decline it while it's waiting, withdrawn or closed, however it has changed since they saw it and whoever is on the list.
-- Only you can change your answers or your introduction, put yourself on the list, agree to be placed, ask in your name, or take back your no. You can always leave the list, and otherwise only an officer or a pairing takes you off it.
+- Only an officer can end a pairing. That ends no other, and keeps its two students apart.
 
-Placement:
-- Two students are possible partners if they're a match, both have agreed, their score is at least each one's lowest, neither's saved answer fails the other's deal breaker on a retired question, neither has declined the other, and the office isn't keeping them apart. Asking someone takes back your no to them. Only an officer places anyone, and only two who are possible partners at that moment.
+### Placement
+- Only an officer places anyone, and only two who are possible partners at that moment.
 - You're never drafted or placed with someone whose saved answer fails your deal breaker, on any question, retired or not.
 - Changing your introduction keeps your lowest score. While you're on the list, you can always take your agreement back.
-- When a draft is drawn, each of its pairs is of possible partners, with their score. It has no student in two pairs, and leaves out no two who are possible partners. That "Make a draft" starts from everyone on the list is only tested, and so are the order of the pairs, their names and addresses, and the two lists of everyone else.
-- When the page revises a draft, after two are kept apart or that's undone, every other pair stays as it was, in order, even if it's out of date. Any new pairs go at the end. The server drafts those with no pair by the rule above. That the page starts from the draft on the screen, tells the server who has a pair, and shows the pairs that it gets back is only tested.
-- Confirming makes each pair that it's sent, at its current score, if they're still possible partners and that's no lower than the score shown. It reports just the others as skipped, and counts the rest. Nobody else is paired or comes off the list. It only refuses an officer if a student comes twice. That each is mailed once is only tested, and so is that the page sends the draft that it shows. The page can lose the report (see Known problems).
-- Only an officer can keep two apart or undo that, which changes no other two. Ending a pairing keeps its two apart. Being kept apart only stops a placement, and not a request.
+- When a draft is drawn, each of its pairs is of possible partners, with their score. It has no student in two pairs, and nobody who it's told already has a pair. Of the rest, it leaves out no two who are possible partners.
+- When the page revises a draft, after two are kept apart or that's undone, every other pair that it started from stays as it was, in order, even if it's out of date. Any new pairs go at the end.
+- Confirming makes each pair that it's sent, at its current score, if they're still possible partners and that's no lower than the score shown. Its reply has just the others as skipped, and counts the rest. Nobody else is paired or comes off the list. It only refuses an officer if a student comes twice.
+- Only an officer can keep two apart or undo that, which changes no other two. Being kept apart doesn't stop a request.
 
-Questions and privacy:
+### Questions and privacy
 - Only an officer can change the questions, and one that anyone has answered isn't reworded or deleted.
-- Your list of requests has all those that you sent or received, and no others. The comparison of answers is empty unless it's with a match or your roommate. It then has the choice that they made on each question that's asked, and nothing of their ticks or weights.
+- Your list of requests has all those that you sent or received, and no others.
+- The comparison of answers is empty unless it's with a match or your roommate. It then has the choice that they made on each asked question that they've answered, and nothing of their ticks or weights.
 - When you answer, join, leave, change your introduction or agreement, deal with a request or take back a no, the reply or refusal tells you nothing of other people's requests or agreements, or of who is kept apart. Of other people's answers, it tells you no more than your own matches and scores do.
-- When an officer changes the questions, ends a pairing, keeps two apart or undoes that, the reply or refusal tells them nothing of any request or lowest score. Of the answers, it only tells them which questions have one. For a new question's id, and the refusal of choices that read the same, that's only tested.
+- When an officer changes the questions, ends a pairing, keeps two apart or undoes that, the reply or refusal tells them nothing of any request or lowest score. Of the answers, it only tells them which questions have one. This doesn't cover a new question's id, or the refusal of choices that read the same.
 - The reply to confirming a draft only depends on which of its pairs are possible partners and at what score, so it gives no reason for a skip.
 
 ## What's checked as it runs
-Each rule in src/rules.stet is tested on every change, and a change that breaks one isn't saved. All but these four are proved too:
+Each rule in src/rules.stet is checked on every change, and a change that breaks one isn't saved. All but these four are proved too:
 - Only an officer can set someone else's name.
 - A new name has a visible letter or digit.
 - No two choices of a new or reworded question read the same.
 - An officer's write, even one that's added later, only takes off the list someone who is placed, disabled or made an officer.
 
 ## What's only tested
-- Everything else about the page, the mail and the accounts, including which addresses can create one, who is signed in and in what role, and that an officer can't join the list.
-- That a mail about your pairing never follows one with later news of it, through outages and restarts, and that a big draft doesn't hold up the mail about a request. The order is that in which the relay is given them. A mail that's out of date is dropped.
-- The officers' figures and spreadsheet, including how many people have answered a question, who has agreed to be placed, who is shown as kept apart, who made each pairing, and what the office and a roommate are told of a disabled student.
-- That any other call which should work does, and that a question has 2 to 6 choices, and an introduction or a note up to 280 characters.
-- Calls that arrive at the same moment, old screens, lost replies, crashes and restarts. test/campus.py takes 300 students through the built server, and compares their draft with a slow model's.
-- Speed. That script times the longest search, and slow/crowd.py, which takes two minutes and is run by hand, checks that the officers' figures don't keep students waiting. slow/intake.py, which takes three, drafts and places 2,000 students who have answered 40 questions. The draft takes about 2 seconds, which grows with the square of their number, and keeps nobody waiting. Keeping two apart only drafts those with no pair, which takes 0.01 seconds if that's just the two. Confirming it holds up other writes for under half a second.
-- The rest of privacy: that no query or account call gives away your ticks, your weights, your requests, your lowest score or your address, your answers to an officer or a non-match, or to a student that they're kept apart. src/access.tests plays each scene with two different secrets, and compares all that outsiders are sent. The compiler also checks that only the functions listed in src/main.stet can read saved answers.
+Nothing in this section is proved.
+- **The page.** Apart from revising a draft, what it shows and sends is left to tests, one of which follows the example above. They check that what's saved is the answer or the lowest score that you last typed, and that a press is sent as a new call once the last one has been reversed.
+- **Accounts.** Tests cover which addresses can create one, who is signed in and in what role, and that an officer can't join the list.
+- **Matches.** Tests cover which names fit a search, and that the order of ids puts older accounts first.
+- **Requests.** Tests check that declining someone marks your own request to them as withdrawn, that asking someone takes back your no to them, and that the daily limit's message gives the right wait.
+- **Drafts.** Tests check that "Make a draft" starts from everyone on the list, and cover the order of the pairs, their names and addresses, and the two lists of everyone else. They check that the page revises and confirms the draft that it shows, tells the server who has a pair, and shows the pairs that it gets back.
+- **Mail.** Tests check that each placed student is mailed once, and that confirming a request or taking back a no mails nobody. They check that a big draft doesn't hold up the mail about a request, and that a mail about your pairing never reaches the relay after one with later news of it, through outages and restarts.
+- **The officers' figures and spreadsheet.** Tests cover how many people have answered a question, who has agreed to be placed, who is shown as kept apart, who made each pairing, and what the office and a roommate are told of a disabled student.
+- **The rest of privacy.** Tests check that no query or account call gives away your ticks, your weights, your requests, your lowest score or your address. Nor does one give your answers to an officer or a non-match, or tell a student that they're kept apart. src/access.tests plays each scene with two different secrets, and compares all that outsiders are sent, including a new question's id. The compiler also checks that only the functions listed in src/main.stet can read saved answers.
+- **Everything else.** Tests check that any other call which should work does, and the limits on choices, introductions and notes. They try calls that arrive at the same moment, old screens, lost replies, crashes and restarts. test/campus.py takes 300 students through the built server, and compares their draft with a slow model's.
+- **Speed.** test/campus.py times the longest search. slow/crowd.py checks that the officers' figures don't keep students waiting, and slow/intake.py drafts and places 2,000 students.
 
-A student who keeps changing their own answers can still work out your ticks from how the scores move. We trust officers, and accept that a determined one can work out answers, a no or a lowest score from drafts, or from which pairs are skipped. With a hand-made call, they can ask for a draft of any two students. By retiring all the questions but one, they can also work out from a draft's scores how those who have agreed to be placed answered it.
+The tests' report lists two things in src/access.tests as "Not tested", and each is covered another way. `questions/add_suggested` can't succeed once there's an answer or a request to hide, so the scenes compare its refusal. `matches/habits` sends no name to recognize, so it has the claims above and a scene of its own.
 
-The gate lists three things in src/access.tests as "Not tested", and each is covered another way. `questions/add_suggested` can't succeed once there's an answer or a request to hide, so the scenes compare its refusal. `matches/habits` sends no name to recognize, so it has the claims above and a scene of its own. A disabled officer has no records to lose, so src/people.tests checks that they're signed out.
+## Working on the code
+`stet prove` and `stet test --scripts` run the checks, which need Node 22.15 or later, Chromium and Python 3. The two scripts in slow/ take a few minutes each, so run them by hand, one at a time, after `stet build`. NOTES.md has the rules, and AGENTS.md says what to keep in step as you change things.
 
-## Reading the code
-Start with src/scoring.stet, then src/state.stet and src/rules.stet for what's saved, and src/access.stet and src/privacy.stet for who sees it. src/drafting.stet picks a draft's pairs, and src/placement.stet and src/confirming.stet serve it. The page starts in site/src/app.stet, and site/src/revising.stet keeps a draft still when two are kept apart. site/src/lost_replies.stet says how a button saves, and src/news.stet keeps a student's mail in order. NOTES.md has the rules and the open questions, and REVIEWS.md what the reviews found at the time.
+| To see | Read |
+|-|-|
+| How a score is worked out | src/scoring.stet |
+| What's saved, and the rules for every change | src/state.stet and src/rules.stet |
+| Who is a match, and who are possible partners | src/matching.stet and src/partners.stet |
+| Who may see what | src/access.stet and src/privacy.stet |
+| Requests, and their answers | src/requests.stet, src/asking.stet, src/declining.stet and src/pairing.stet |
+| How a draft is picked, served and confirmed | src/drafting.stet, src/placement.stet and src/confirming.stet |
+| How a student's mail is kept in order | src/news.stet |
+| Where the page starts, and how a button saves | site/src/app.stet and site/src/lost_replies.stet |
+| What the tests share | src/helpers/ |
 
 The page uses Stet's look, data tables, sortable list, dialogs, menus, toasts, avatars and icons. It leaves out the combobox, since a question's few choices should all stay in view, and tabs, since a student's requests fit on one screen, and a draft is read from top to bottom. Declining uses a plain dialog and not the ready-made confirmation, which would close if the sender withdrew.
 
